@@ -1,0 +1,29 @@
+// A city: its places, the roads between them, and the trips that people want to make.
+
+// Traffic is counted exactly, in fractions of a trip, and this many trips leave room for that in
+// 64 bits.
+pub const max_trips = 1_000_000_000
+
+pub type Trips = i32 where 0 <= it <= max_trips
+
+// A junction or a district, as a position in `City.places`.
+pub type Place = u32
+
+// One direction of a road.
+pub data Link {
+  road: Int,  // a position in `City.roads`
+  from: Place,
+  to: Place,
+  free_minutes: F64,  // the time that it takes when it's empty
+  capacity: F64,
+}
+
+// All the trips from one district to another.
+pub data Journey { from: Place, to: Place, trips: Trips }
+
+pub data City {
+  places: List<Text>,
+  roads: List<Text>,
+  links: List<Link>,
+  journeys: List<Journey>,  // sorted by origin and then destination, with no pair twice
+}

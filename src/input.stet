@@ -1,0 +1,138 @@
+// Reads a city from the planner's two CSV files. Every number's range is checked here.
+import csv
+import ./city { City, Journey, Link, Place, Trips, max_trips }
+
+const optional_column = "one_way"
+
+// With these two bounds, a delay stays finite however many trips crowd onto a road.
+type Minutes = F64 where 0.0 <= it <= 1_000_000.0, "must be from 0 to 1000000"
+type Capacity = F64 where 1.0 <= it <= F64.max_value(), "must be a finite number, and at least 1"
+
+type Name = Text where not it.is_empty(), "can't be blank"
+type Count = Int where it >= 0, "can't be negative"
+type Answer = yes | no
+
+data RoadRow {
+  road: Name,
+  from: Name,
+  to: Name,
+  minutes: Minutes,
+  capacity: Capacity,
+  one_way: Answer?,
+}
+
+data TripRow { from: Name, to: Name, trips: Count }
+
+RoadRow is csv.Csv
+TripRow is csv.Csv
+
+pub type Source = roads | trips
+pub data InvalidInput { source: Source, message: Text }
+
+// Numbers the places in the order that they first appear.
+type Places { numbers: Map<Text, Place> = Map() }
+
+fn Places.number(edit self, name: Str) -> Place {
+  if @numbers.get(name) is some(known) { return known }
+  place = Place(@numbers.size)
+  @numbers[name] = place
+  place
+}
+
+pub fn read_city(roads_csv: Str, trips_csv: Str) -> City {
+  var places = Places {}
+  (roads, links) = read_roads(roads_csv, edit places)
+  journeys = read_journeys(trips_csv, edit places)
+  City { places: places.numbers.keys(), roads, links, journeys }
+}
+
+fn read_roads(text: Str, edit places: Places) -> (List<Text>, List<Link>) {
+  var names = Set<Text>(), links = List<Link>()
+  each_row<RoadRow>(:roads, text, (line, row) => {
+    if names.has(row.road) {
+      fail invalid(:roads, line, "there's already a road called {row.road}")
+    }
+
+    link = Link {
+      road: names.size,
+      from: places.number(row.from),
+      to: places.number(row.to),
+      free_minutes: row.minutes.abs(),  // "-0" is in range, and would print with its sign.
+      capacity: row.capacity,
+    }
+
+    names.add(row.road)
+    links.push(link)
+    if row.one_way != :yes { links.push(Link { ..link, from: link.to, to: link.from }) }
+  })
+
+  (names.keys(), links)
+}
+
+fn read_journeys(text: Str, edit places: Places) -> List<Journey> {
+  var journeys = List<Journey>(), total = 0
+  each_row<TripRow>(:trips, text, (line, row) => {
+    if row.trips > max_trips - total {
+      fail invalid(:trips, line, "the trips add up to more than {max_trips.with_commas()}")
+    }
+
+    total += row.trips
+    if row.trips > 0 {
+      (from, to) = (places.number(row.from), places.number(row.to))
+      journeys.push(Journey { from, to, trips: Trips(row.trips) })
+    }
+  })
+
+  journeys.sort_by_int(journey => Int(journey.from) * places.numbers.size + journey.to)
+  merge_repeats(journeys)
+}
+
+// Adds up neighbors that have the same origin and destination.
+fn merge_repeats(journeys: [Journey]) -> List<Journey> {
+  var merged = List<Journey>()
+  for journey in journeys {
+    if merged.last() is some(last) and last.from == journey.from and last.to == journey.to {
+      merged[merged.size - 1].trips += journey.trips
+    } else {
+      merged.push(journey)
+    }
+  }
+
+  merged
+}
+
+// Passes each row to `handle`, with the number of the line that it starts on.
+fn each_row<Row: csv.Csv + Owned>(
+  source: Source,
+  text: Str,
+  handle: fn(Int, Row) fails InvalidInput,
+) {
+  options = csv.RecordOptions { allow_missing: [optional_column], trim_cells: true }
+  {
+    var reader = csv.named_reader(text, ',')
+    reader.rename_columns(name => name.trim().lower_ascii())
+    check_header(source, reader.names, csv.column_names<Row>())
+    while reader.next() { handle(reader.line, reader.decode<Row>(options)) }
+  } catch e {
+    match e {
+      InvalidInput(problem) => fail problem
+      csv.ParseError(problem) => fail InvalidInput { source, message: "{problem}" }
+      csv.RecordError(cell) => fail invalid(source, cell.line, "{cell.column}: {cell.message}")
+    }
+  }
+}
+
+// An unknown column is refused, or a misspelled `one_way` would open every road in both directions.
+fn check_header(source: Source, found: [Text], expected: [Text]) {
+  if expected.first_where(name => name != optional_column and not found.has(name)) is some(name) {
+    fail InvalidInput { source, message: "the header has no column called {name}" }
+  }
+
+  if found.first_where(name => not expected.has(name)) is some(name) {
+    fail InvalidInput { source, message: "the header has an unknown column, \"{name}\"" }
+  }
+}
+
+fn invalid(source: Source, line: Int, problem: Str) -> InvalidInput {
+  InvalidInput { source, message: "line {line}: {problem}" }
+}

@@ -1,0 +1,73 @@
+const road_header = "road,from,to,minutes,capacity,one_way\n"
+const trip_header = "from,to,trips\n"
+
+fn problem(roads_csv: Str, trips_csv: Str) -> Text {
+  _ = read_city(roads_csv, trips_csv) catch e { return "{e.source.name}: {e.message}" }
+  "accepted"
+}
+
+fn road_problem(rows: Str) -> Text { problem(road_header + rows, trip_header) }
+fn trip_problem(rows: Str) -> Text { problem(road_header, trip_header + rows) }
+
+test "a road has a link each way, unless it's one-way" {
+  city = read_city(road_header + "High St,a,b,2.5,900,\nRamp,b,c,1,400,yes\n", trip_header)
+  expect city.places == ["a", "b", "c"] and city.roads == ["High St", "Ramp"]
+  expect city.links == [
+    Link { road: 0, from: 0, to: 1, free_minutes: 2.5, capacity: 900.0 },
+    Link { road: 0, from: 1, to: 0, free_minutes: 2.5, capacity: 900.0 },
+    Link { road: 1, from: 1, to: 2, free_minutes: 1.0, capacity: 400.0 },
+  ]
+}
+
+test "columns can be in any order and case, and one_way can be left out" {
+  city = read_city("To, From, Road, Capacity, Minutes\r\nb, a, r, 9, 1\r\n", trip_header)
+  expect city == read_city(road_header + "r,a,b,1,9,no\n", trip_header)
+}
+
+test "trips are sorted and added up by pair, and may name a place that has no road" {
+  city = read_city(road_header + "r,a,b,1,9,\n", trip_header + "b,a,1\na,x,2\na,b,0\nb,a,4\n")
+  expect city.places == ["a", "b", "x"]
+  expect city.journeys
+    == [Journey { from: 0, to: 2, trips: 2 }, Journey { from: 1, to: 0, trips: 5 }]
+}
+
+test "no trip is lost in reading" (rows: List<(Bool, u8, u16)>) {
+  text = rows.map(((from, to, trips)) => "{from},{to % 3},{trips}\n").join("")
+  city = read_city(road_header, trip_header + text)
+  expect city.journeys.sum(journey => Int(journey.trips)) == rows.sum(row => Int(row.2))
+}
+
+test "minutes that are out of range are refused" {
+  expect road_problem("r,a,b,{each("-1", "1000001", "NaN", "inf", "x", "")},9,\n")
+    .starts_with("roads: line 2: minutes: ")
+}
+
+test "a capacity is a finite number, and at least 1" {
+  expect road_problem("r,a,b,1,{each("0", "0.5", "-3", "NaN", "inf", "1e999")},\n")
+    .starts_with("roads: line 2: capacity: ")
+}
+
+test "trips are whole, and a billion at most" {
+  expect trip_problem("a,b,-1\n").starts_with("trips: line 2: trips: ")
+  expect trip_problem("a,b,1.5\n").starts_with("trips: line 2: trips: ")
+  expect trip_problem("a,b,999999999\na,b,1\n") == "accepted"
+  expect trip_problem("a,b,999999999\nb,a,2\n")
+    == "trips: line 3: the trips add up to more than 1,000,000,000"
+}
+
+test "names and headers are checked" {
+  expect road_problem("r,a,b,1,9,\nr,b,c,1,9,\n")
+    == "roads: line 3: there's already a road called r"
+  expect road_problem("r,,b,1,9,\n").starts_with("roads: line 2: from: ")
+  expect road_problem("r,a,b,1,9,maybe\n").starts_with("roads: line 2: one_way: ")
+  expect problem(road_header, "") == "trips: the header has no column called from"
+  expect problem("road,from,to,minutes,capacity,oneway\n", trip_header)
+    == "roads: the header has an unknown column, \"oneway\""
+}
+
+test "a damaged file is read or refused, and never panics" (position: u8, new_byte: u8?) {
+  var damaged = copy (road_header + "\"High, St\",a,b,2.5,900,\nRamp,b,c,1,4e2,yes\n").bytes
+  at = Int(position) % damaged.size
+  if new_byte is some(byte) { damaged[at] = byte } else { damaged.truncate(at) }
+  _ = problem(damaged.utf8_lossy(), trip_header + "a,c,5\n")
+}
