@@ -1,0 +1,28 @@
+// The roads that are open in one scenario, laid out for searching. A closed road has no arc, so the
+// code that routes and shifts traffic can't put any on it.
+import ./city { City, Place }
+
+// An arc is an open link. Arcs are numbered so that those which leave a place are side by side.
+pub type Graph {
+  pub readonly first_arcs: List<u32>,  // Place p's arcs are first_arcs[p]..first_arcs[p + 1].
+  pub readonly heads: List<Place>,     // where each arc leads
+  pub readonly links: List<Int>,       // each arc's position in `City.links`
+}
+
+// `closed` has positions in `City.roads`.
+pub fn Graph.new(city: City, closed: [Int]) -> Graph {
+  var links = List<Int>()
+  for position, link in city.links {
+    if not closed.has(link.road) { links.push(position) }
+  }
+
+  links.sort_by_int(link => city.links[link].from)
+  first_arcs = List.filled_by(city.places.size + 1, place => {
+    u32(links.partition_point(link => city.links[link].from < place))
+  })
+
+  Graph { first_arcs, heads: links.map(link => city.links[link].to), links }
+}
+
+pub fn Graph.place_count(self) -> Int { @first_arcs.size - 1 }
+pub fn Graph.arc_count(self) -> Int { @links.size }

@@ -1,0 +1,64 @@
+// Generated cities, and slow and obvious answers about them, for other modules' tests.
+import random
+import ./city { City, Link, Place }
+import ./input
+
+// How much the roads of a generated city differ from each other.
+pub type Terrain =
+  | even  // Times are small whole numbers, so that many routes tie. Some are zero.
+  | varied
+  | extreme  // Times and capacities range over all that the input allows.
+
+// Returns a city with loops, parallel and one-way roads, and often places that are cut off.
+pub fn random_city(seed: u32, terrain: Terrain, max_places: Int = 12) -> City {
+  var rng = random.new(seed)
+  places = 1 + rng.below(max_places)
+  var roads = "road,from,to,minutes,capacity,one_way\n", trips = "from,to,trips\n"
+  for road in 0..rng.below(3 * places + 1) {
+    (minutes, capacity) = match terrain {
+      :even => (F64(rng.below(3)), 100.0)
+      :varied => (0.5 + 10.0 * rng.float(), 50.0 + 400.0 * rng.float())
+      :extreme => (10.0.pow(12.0 * rng.float() - 6.0), 10.0.pow(9.0 * rng.float()))
+    }
+
+    one_way = if rng.below(3) == 0 { "yes" } else { "no" }
+    roads.add("r{road},p{rng.below(places)},p{rng.below(places)},{minutes},{capacity},{one_way}\n")
+  }
+
+  rows = rng.below(3 * places + 1)
+  for _ in 0..rows {
+    most = if terrain is :extreme { 1_000_000_000 / rows } else { 200 }
+    trips.add("p{rng.below(places)},p{rng.below(places)},{rng.below(most)}\n")
+  }
+
+  input.read_city(roads, trips) catch e { panic("a generated city is valid: {e.message}") }
+}
+
+// Returns up to two of the city's roads.
+pub fn random_closure(city: City, seed: u32) -> List<Int> {
+  if city.roads.is_empty() { return [] }
+  var rng = random.new(Int(seed) + 1)
+  List.filled_by(rng.below(3), _ => rng.below(city.roads.size))
+}
+
+// Returns the time from `origin` to each place, by trying every open link until nothing improves.
+pub fn plain_minutes(city: City, closed: [Int], link_minutes: [F64], origin: Place) -> List<F64?> {
+  var best = List<F64?>.filled(city.places.size, none), has_improved = true
+  best[origin] = 0.0
+  while has_improved {
+    has_improved = false
+    for position, link in city.links {
+      if closed.has(link.road) { continue }
+      minutes = (best[link.from] else continue) + link_minutes[position]
+      if minutes < (best[link.to] else F64.infinity()) {
+        best[link.to] = minutes
+        has_improved = true
+      }
+    }
+  }
+
+  best
+}
+
+// Two sums of the same floats can differ in their last bits.
+pub fn is_close(a: F64, b: F64) -> Bool { (a - b).abs() <= 1e-12 * max(a.abs(), b.abs()) }
