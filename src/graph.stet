@@ -26,3 +26,10 @@ pub fn Graph.new(city: City, closed: [Int]) -> Graph {
 
 pub fn Graph.place_count(self) -> Int { @first_arcs.size - 1 }
 pub fn Graph.arc_count(self) -> Int { @links.size }
+
+// Turns a value for each arc into one for each of the city's links.
+pub fn Graph.by_link<T: Copy>(self, city: City, by_arc: [T], if_closed: T) -> List<T> {
+  var values = List.filled(city.links.size, if_closed)
+  for arc, link in @links { values[link] = by_arc[arc] }
+  values
+}

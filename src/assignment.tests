@@ -1,0 +1,127 @@
+import ./input
+import ./samples { Terrain, is_close, plain_minutes, random_city, random_closure }
+
+const tight = Goal { tolerance: 1e-7, max_rounds: 1000 }
+
+type Rounds = Int where 1 <= it <= 30
+type WorkerCount = Int where 2 <= it <= 20
+
+// All the roads are one-way, so that road n is link n.
+fn city_of(roads: [Str], trips: Str) -> City {
+  rows = roads.map(road => "{road},yes\n").join("")
+  input.read_city("road,from,to,minutes,capacity,one_way\n{rows}", "from,to,trips\n{trips}")
+}
+
+fn rounded_vehicles(assignment: Assignment) -> List<F64> {
+  assignment.volumes.map(volume => vehicles(volume).round())
+}
+
+// Checks an assignment against the rules in NOTES.md, with none of the code that made it.
+fn expect_rules_hold(city: City, closed: [Int], goal: Goal, assignment: Assignment) {
+  var link_minutes = List<F64>(), driven = 0.0
+  var surplus = List.filled(city.places.size, i128(0))
+  for at, link in city.links {
+    volume = assignment.volumes[at]
+    cars = F64(volume) / 4_294_967_296.0
+    expect volume >= 0
+    if closed.has(link.road) {
+      expect volume == 0 and assignment.link_minutes[at] is none
+      link_minutes.push(0.0)
+      continue
+    }
+
+    minutes = assignment.link_minutes[at] else panic("an open link has a time")
+    expect is_close(minutes, link.free_minutes * (1.0 + 0.15 * (cars / link.capacity).powi(4)))
+    link_minutes.push(minutes)
+    driven += cars * minutes
+    surplus[link.from] -= volume
+    surplus[link.to] += volume
+  }
+
+  var needed = 0.0
+  for at, journey in city.journeys {
+    quickest = plain_minutes(city, closed, link_minutes, journey.from)[journey.to]
+    expect assignment.journey_minutes[at] == quickest
+    needed += F64(journey.trips) * (quickest else continue)
+    surplus[journey.from] += Int(journey.trips) * 4_294_967_296
+    surplus[journey.to] -= Int(journey.trips) * 4_294_967_296
+  }
+
+  // What drives into a place or starts there is exactly what drives out or ends there.
+  expect surplus.all(left => left == 0)
+
+  gap = if driven == 0.0 { 0.0 } else { (driven - needed) / driven }
+  verdict = assignment.verdict
+  expect (verdict.gap - gap).abs() < 1e-12
+  expect (verdict.ending is :settled) == (verdict.gap < goal.tolerance)
+  expect 1 <= verdict.rounds <= goal.max_rounds
+}
+
+test "the rules hold, whether or not the traffic has time to settle" (
+  seed: u32,
+  terrain: Terrain,
+  max_rounds: Rounds,
+) {
+  city = random_city(seed, terrain)
+  closed = random_closure(city, seed)
+  goal = Goal { tolerance: 1e-5, max_rounds }
+  expect_rules_hold(city, closed, goal, assign(city, closed, goal, 3))
+}
+
+test "the number of workers changes nothing" (seed: u32, terrain: Terrain, workers: WorkerCount) {
+  city = random_city(seed, terrain)
+  closed = random_closure(city, seed)
+  goal = Goal { tolerance: 1e-6, max_rounds: 8 }
+  expect assign(city, closed, goal, workers) == assign(city, closed, goal, 1)
+}
+
+test "equally long roads share the traffic by their capacities, and a slow one gets none" {
+  city = city_of(["wide,a,b,10,300", "narrow,a,b,10,100", "slow,a,b,90,900"], "a,b,800")
+  assignment = assign(city, [], tight, 1)
+  expect assignment.verdict.ending is :settled
+  expect rounded_vehicles(assignment) == [600.0, 200.0, 0.0]
+  expect assignment.journey_minutes[0]?.round() == 34.0
+}
+
+test "closing a shortcut can speed everyone up, as Braess showed" {
+  city = city_of(
+    ["an,a,n,1,100", "nb,n,b,45,1e9", "as,a,s,45,1e9", "sb,s,b,1,100", "shortcut,n,s,0,1e9"],
+    "a,b,400",
+  )
+
+  open = assign(city, [], tight, 2)
+  expect rounded_vehicles(open) == [400.0, 0.0, 0.0, 400.0, 400.0]
+  expect open.journey_minutes[0]?.round() == 79.0
+
+  closed = assign(city, [4], tight, 2)
+  expect rounded_vehicles(closed) == [200.0, 200.0, 200.0, 200.0, 0.0]
+  expect closed.journey_minutes[0]?.round() == 48.0
+}
+
+test "a tolerance that's too fine to reach isn't called settled" {
+  city = city_of(["x,a,b,10,300", "y,a,b,11,100"], "a,b,800")
+  goal = Goal { tolerance: 1e-30, max_rounds: 1000 }
+  assignment = assign(city, [], goal, 1)
+  expect assignment.verdict.ending is :stuck
+  expect_rules_hold(city, [], goal, assignment)
+}
+
+test "a gap that equals the tolerance isn't below it" {
+  city = city_of(["x,a,b,10,300", "y,a,b,11,100"], "a,b,800")
+  gap = assign(city, [], Goal { ..tight, max_rounds: 1 }, 1).verdict.gap
+  expect assign(city, [], Goal { tolerance: gap, max_rounds: 1 }, 1).verdict.ending
+    is :out_of_rounds
+}
+
+test "a billion trips can take the slowest, narrowest road" {
+  city = city_of(["x,a,b,1000000,1", "y,a,b,1000000,1"], "a,b,1000000000")
+  assignment = assign(city, [], tight, 1)
+  expect assignment.verdict.ending is :settled
+  expect_rules_hold(city, [], tight, assignment)
+}
+
+test "a city with no roads is settled at once, and only a trip that goes nowhere is routed" {
+  assignment = assign(city_of([], "a,b,5\na,a,2"), [], tight, 4)
+  expect assignment.verdict == Verdict { ending: :settled, rounds: 1, gap: 0.0 }
+  expect assignment.journey_minutes == [0.0, none]
+}
