@@ -1,0 +1,25 @@
+// The scenarios that the planner compares, and what came of each.
+import csv
+import ./assignment { Assignment }
+import ./city { City }
+
+// `closed` has positions in `City.roads`.
+pub data Scenario { name: Text, closed: List<Int> }
+pub data Outcome { scenario: Scenario, assignment: Assignment }
+
+pub type InvalidClosure = not_a_list(Text) | unknown_road(Text)
+
+pub fn Scenario.all_open() -> Scenario { Scenario { name: "all open", closed: [] } }
+
+// `list` is one CSV row of road names, so a name that has a comma is written in quotes.
+pub fn Scenario.closing(city: City, list: Str) -> Scenario {
+  rows = csv.rows(list, ',') catch _ { fail InvalidClosure.not_a_list(list) }
+  [cells] = rows else fail InvalidClosure.not_a_list(list)
+  var closed = List<Int>()
+  for cell in cells {
+    road = city.roads.find(cell.trim()) else fail InvalidClosure.unknown_road(cell.trim())
+    closed.push_unique(road)
+  }
+
+  Scenario { name: "without {closed.map(road => city.roads[road]).join(" + ")}", closed }
+}
