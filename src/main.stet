@@ -25,6 +25,7 @@ data Options {
   close: List<Text>,  // add a scenario that closes these roads, with commas between them
   tolerance: Tolerance = 0.0001,  // the traffic is settled once the relative gap is below this
   max_rounds: Positive = 1000,  // give up on a scenario after this many rounds
+  rows: Positive = 10,  // how many rows each list in the report shows
   threads: Positive?,  // use at most this many threads, and not one for each core
 }
 
@@ -66,7 +67,7 @@ fn run(options: Options) -> Bool {
     Outcome { scenario, assignment: assign(city, scenario.closed, goal, workers) }
   })
 
-  io.with_stdout(print => print(report.summary(city, outcomes))) catch e {
+  io.with_stdout(print => print(report.write(city, outcomes, options.rows))) catch e {
     fail Failure { exit_code: exit_output_lost, message: "the report is incomplete: {e}" }
   }
 

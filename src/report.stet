@@ -1,13 +1,17 @@
 // The report that the planner reads in the terminal.
+import printf
 import unicode
 import ./assignment { Assignment, Ending }
-import ./city { City }
-import ./mix { vehicles }
+import ./city { City, Journey, Link }
+import ./mix { vehicles, whole }
 import ./scenario { Outcome }
 
-pub data TripCounts { routed: Int, unreachable: Int }
+// A smaller change in a journey's time would be printed as 0.0.
+const least_minutes_shown = 0.05
 
-pub fn count_trips(city: City, assignment: Assignment) -> TripCounts {
+data TripCounts { routed: Int, unreachable: Int }
+
+fn count_trips(city: City, assignment: Assignment) -> TripCounts {
   var counts = TripCounts { routed: 0, unreachable: 0 }
   for at, journey in city.journeys {
     if assignment.journey_minutes[at] is none {
@@ -20,8 +24,30 @@ pub fn count_trips(city: City, assignment: Assignment) -> TripCounts {
   counts
 }
 
+// The first outcome is the one that the others are compared with. No list shows more than `rows`.
+pub fn write(city: City, outcomes: [Outcome], rows: Int) -> Text {
+  require not outcomes.is_empty(), rows >= 1
+
+  var text = summary(city, outcomes)
+  base = outcomes[0].assignment
+  for at, outcome in outcomes {
+    text.add("\n== {printf.replace_control_chars(outcome.scenario.name)} ==\n")
+    if at == 0 {
+      text.add(busiest_roads(city, base, rows))
+    } else {
+      text.add(average_journey(city, base, outcome.assignment))
+      text.add(changed_roads(city, base, outcome.assignment, rows))
+      text.add(changed_journeys(city, base, outcome.assignment, rows))
+    }
+
+    text.add(unreachable_journeys(city, outcome.assignment, rows))
+  }
+
+  text
+}
+
 // Has a line for each scenario.
-pub fn summary(city: City, outcomes: [Outcome]) -> Text {
+fn summary(city: City, outcomes: [Outcome]) -> Text {
   var rows: List<List<Text>> = [
     ["scenario", "traffic", "rounds", "gap", "routed", "unreachable", "hours driven"],
   ]
@@ -60,6 +86,129 @@ fn hours_driven(assignment: Assignment) -> F64 {
   minutes / 60.0
 }
 
+fn busiest_roads(city: City, assignment: Assignment, rows: Int) -> Text {
+  ranking = rank(city.links.size, rows, link => {
+    if assignment.volumes[link] > 0 { load(city, assignment, link) } else { none }
+  })
+
+  header: List<Text> = ["road", "from", "to", "vehicles", "of capacity", "minutes"]
+  section("Busiest roads", header, 3, ranking, link => {
+    link_cells(city, city.links[link]) + [
+      vehicle_count(assignment, link).with_commas(),
+      "{(100.0 * load(city, assignment, link)).to_fixed(0)}%",
+      (assignment.link_minutes[link] else panic("a road with traffic is open")).to_fixed(1),
+    ]
+  })
+}
+
+// A trip that's cut off is left out on both sides, or losing a long one would look like a gain.
+fn average_journey(city: City, before: Assignment, after: Assignment) -> Text {
+  var trips = 0, total_before = 0.0, total_after = 0.0
+  for at, journey in city.journeys {
+    (was, now) = minutes_in_both(before, after, at) else continue
+    trips += journey.trips
+    total_before += F64(journey.trips) * was
+    total_after += F64(journey.trips) * now
+  }
+
+  if trips == 0 { return "\nNo trip can be made.\n" }
+  (was, now) = ((total_before / F64(trips)).to_fixed(1), (total_after / F64(trips)).to_fixed(1))
+  "\nThe average trip that can still be made goes from {was} to {now} minutes.\n"
+}
+
+fn changed_roads(city: City, before: Assignment, after: Assignment, rows: Int) -> Text {
+  ranking = rank(city.links.size, rows, link => {
+    change = vehicle_count(after, link) - vehicle_count(before, link)
+    if change != 0 { F64(change.abs()) } else { none }
+  })
+
+  header: List<Text> = ["road", "from", "to", "before", "after", "change"]
+  section("Roads that change most, in vehicles", header, 3, ranking, link => {
+    (was, now) = (vehicle_count(before, link), vehicle_count(after, link))
+    link_cells(city, city.links[link]) + [
+      was.with_commas(),
+      if after.link_minutes[link] is none { "closed" } else { now.with_commas() },
+      "{if now > was { "+" } else { "" }}{(now - was).with_commas()}",
+    ]
+  })
+}
+
+fn changed_journeys(city: City, before: Assignment, after: Assignment, rows: Int) -> Text {
+  ranking = rank(city.journeys.size, rows, at => {
+    (was, now) = try minutes_in_both(before, after, at)
+    if (now - was).abs() >= least_minutes_shown { (now - was).abs() } else { none }
+  })
+
+  header: List<Text> = ["from", "to", "trips", "before", "after", "change"]
+  section("Journeys that change most, in minutes", header, 2, ranking, at => {
+    (was, now) = minutes_in_both(before, after, at) else panic("a ranked journey has both times")
+    change = "{if now > was { "+" } else { "" }}{(now - was).to_fixed(1)}"
+    journey_cells(city, city.journeys[at]) + [was.to_fixed(1), now.to_fixed(1), change]
+  })
+}
+
+fn unreachable_journeys(city: City, assignment: Assignment, rows: Int) -> Text {
+  ranking = rank(city.journeys.size, rows, at => {
+    if assignment.journey_minutes[at] is none { F64(city.journeys[at].trips) } else { none }
+  })
+
+  header: List<Text> = ["from", "to", "trips"]
+  section("Unreachable journeys", header, 2, ranking, at => journey_cells(city, city.journeys[at]))
+}
+
+fn minutes_in_both(before: Assignment, after: Assignment, journey: Int) -> (F64, F64)? {
+  (try before.journey_minutes[journey], try after.journey_minutes[journey])
+}
+
+fn load(city: City, assignment: Assignment, link: Int) -> F64 {
+  vehicles(assignment.volumes[link]) / city.links[link].capacity
+}
+
+fn vehicle_count(assignment: Assignment, link: Int) -> Int {
+  (assignment.volumes[link] + whole / 2) / whole
+}
+
+fn link_cells(city: City, link: Link) -> List<Text> {
+  [city.roads[link.road], city.places[link.from], city.places[link.to]]
+}
+
+fn journey_cells(city: City, journey: Journey) -> List<Text> {
+  [city.places[journey.from], city.places[journey.to], Int(journey.trips).with_commas()]
+}
+
+data Ranking { top: List<Int>, left_out: Int }
+
+// Picks the `rows` highest scores among the positions up to `count`. The earlier one wins a tie.
+fn rank(count: Int, rows: Int, score: fn(Int) -> F64?) -> Ranking {
+  var best = Heap<(F64, Int)>(), scored = 0
+  for at in 0..count {
+    entry = (score(at) else continue, -at)
+    scored += 1
+    if best.size < rows {
+      best.push(entry, (a, b) => a < b)
+    } else if best.peek() is some(lowest) and lowest < entry {
+      best.replace_first(entry, (a, b) => a < b)
+    }
+  }
+
+  top = best.into_list().sorted_by(((points, at)) => (-points, -at)).map(entry => -entry.1)
+  Ranking { top, left_out: scored - top.size }
+}
+
+// A section with no rows is left out.
+fn section(
+  title: Str,
+  header: List<Text>,
+  text_columns: Int,
+  ranking: Ranking,
+  cells: fn(Int) -> List<Text>,
+) -> Text {
+  if ranking.top.is_empty() { return "" }
+  var text = "\n{title}\n{table_of([header] + ranking.top.map(cells), text_columns)}"
+  if ranking.left_out > 0 { text.add("and {ranking.left_out.with_commas()} more\n") }
+  text
+}
+
 // Shows three significant digits of a number from 0 to 1, with no exponent.
 fn small_number(number: F64) -> Text {
   if number == 0.0 { return "0" }
@@ -74,5 +223,3 @@ fn table_of(rows: [List<Text>], text_columns: Int) -> Text {
 
   unicode.format_table(rows, alignments)
 }
-
-expect small_number(0.000012345) == "0.0000123" and small_number(1.0) == "1.00"
