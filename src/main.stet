@@ -7,6 +7,7 @@ import io
 import system
 import ./assignment { Goal, assign }
 import ./city { City }
+import ./export
 import ./input { InvalidInput }
 import ./report
 import ./scenario { InvalidClosure, Outcome, Scenario }
@@ -26,6 +27,8 @@ data Options {
   tolerance: Tolerance = 0.0001,  // the traffic is settled once the relative gap is below this
   max_rounds: Positive = 1000,  // give up on a scenario after this many rounds
   rows: Positive = 10,  // how many rows each list in the report shows
+  volumes: cli.File?,  // save every road's traffic as CSV
+  journeys: cli.File?,  // save every journey's time as CSV
   threads: Positive?,  // use at most this many threads, and not one for each core
 }
 
@@ -36,6 +39,8 @@ Options is cli.Cli {
 data Failure { exit_code: u8, message: Text }
 
 fn bad_input(take message: Text) -> Failure { Failure { exit_code: exit_bad_input, message } }
+
+fn output_lost(take message: Text) -> Failure { Failure { exit_code: exit_output_lost, message } }
 
 fn read_city(roads: Path, trips: Path) -> City {
   input.read_city(io.read_text(roads), io.read_text(trips)) catch e {
@@ -55,10 +60,42 @@ fn read_closure(city: City, list: Str) -> Scenario {
   }
 }
 
+// An output that named an input would replace it.
+fn refuse_same_file(output: Path?, other: Path?) {
+  (some(first), some(second)) = (output, other) else return
+  is_same = io.is_same_file(first, second) catch e { fail bad_input("{e}") }
+  if is_same {
+    fail bad_input("--volumes and --journeys each need a file of their own")
+  }
+}
+
+fn save_tables(volumes: Path?, journeys: Path?, city: City, outcomes: [Outcome]) {
+  if volumes is some(file) {
+    io.save_or_print(file, add => export.write_volumes(city, outcomes, add)) catch e {
+      fail output_lost("{e}")
+    }
+  }
+
+  // Two names for a new file can only be told to be the same once it exists.
+  refuse_same_file(journeys, volumes)
+  if journeys is some(file) {
+    io.save_or_print(file, add => export.write_journeys(city, outcomes, add)) catch e {
+      fail output_lost("{e}")
+    }
+  }
+}
+
 // Returns whether every scenario settled.
 fn run(options: Options) -> Bool {
   if options.threads is some(threads) { cores.at_most(threads) }
-  city = read_city(options.roads.path(), options.trips.path())
+  (roads, trips) = (options.roads.path(), options.trips.path())
+  (volumes, journeys) = (options.volumes?.path(), options.journeys?.path())
+  for output in [volumes, journeys] {
+    refuse_same_file(output, roads)
+    refuse_same_file(output, trips)
+  }
+
+  city = read_city(roads, trips)
   scenarios = [Scenario.all_open()] + options.close.map(list => read_closure(city, list))
 
   goal = Goal { tolerance: options.tolerance, max_rounds: options.max_rounds }
@@ -67,8 +104,10 @@ fn run(options: Options) -> Bool {
     Outcome { scenario, assignment: assign(city, scenario.closed, goal, workers) }
   })
 
+  // The files come first, because a reader that closes the pipe early ends the program.
+  save_tables(volumes, journeys, city, outcomes)
   io.with_stdout(print => print(report.write(city, outcomes, options.rows))) catch e {
-    fail Failure { exit_code: exit_output_lost, message: "the report is incomplete: {e}" }
+    fail output_lost("the report is incomplete: {e}")
   }
 
   outcomes.all(outcome => outcome.assignment.verdict.ending is :settled)

@@ -1,5 +1,7 @@
 // These tests run the real main on a simulated machine.
-import server/scenarios { CommandResult, run_command, start_command }
+import server/scenarios {
+  CommandResult, check_all_or_nothing, read_file, run_command, start_command, write_file,
+}
 
 // The two bridges are equally long, so they share the traffic by their capacities, 3 to 1.
 const roads = """
@@ -58,6 +60,59 @@ test "bad input is refused before anything is printed" with scenarios {
       ran = run_command("roads trips {option}")
       expect ran.exit_code == 2 and ran.stdout == ""
     }
+  })
+}
+
+test "the saved tables have every link and journey of every scenario" with scenarios {
+  with_town(() => {
+    write_file("roads", "road,from,to,minutes,capacity\n\"=a, b\",west,east,10,400\n")
+    expect run_command("roads trips --volumes v --journeys j").exit_code == 0
+
+    // The writer marks a name that a spreadsheet would run, and quotes the rest of its row.
+    expect read_file("v") == """
+      scenario,settled,road,from,to,status,vehicles,minutes
+      all open,yes,"'=a, b","west","east","open","400","11.5"
+      all open,yes,"'=a, b","east","west","open","0","10"
+
+      """
+    expect read_file("j") == """
+      scenario,settled,from,to,status,trips,minutes
+      all open,yes,west,east,routed,400,11.5
+      all open,yes,island,east,unreachable,100,
+
+      """
+  })
+}
+
+test "the saved tables mark a closed road, and a scenario that didn't settle" with scenarios {
+  with_town(() => {
+    expect run_command("roads trips -c wide --max-rounds 1 --volumes v").exit_code == 1
+    lines = (read_file("v") else "").lines().map(line => copy line)
+    expect lines.size == 13 and lines.has("all open,no,narrow,west,east,open,0,10")
+    expect lines.has("without wide,yes,wide,west,east,closed,0,")
+    expect lines.has("without wide,yes,wide,east,west,closed,0,")
+  })
+}
+
+test "an output never replaces an input or the other output" with scenarios {
+  with_town(() => {
+    outputs = each("--volumes ./roads", "--journeys trips", "--volumes x --journeys ./x")
+    expect run_command("roads trips {outputs}")
+      == refusal("--volumes and --journeys each need a file of their own")
+    expect read_file("roads") == roads and read_file("trips") == trips
+  })
+}
+
+test "a table that can't be saved exits with 3" with scenarios {
+  with_town(() => {
+    expect run_command("roads trips --journeys missing/j").exit_code == 3
+  })
+}
+
+test "whatever fails, a saved table is the old one or the new one" with scenarios {
+  with_town(() => {
+    write_file("v", "old")
+    check_all_or_nothing("roads trips --volumes v")
   })
 }
 
