@@ -5,6 +5,7 @@ import ./city { City, Place }
 // An arc is an open link. Arcs are numbered so that those which leave a place are side by side.
 pub type Graph {
   pub readonly first_arcs: List<u32>,  // Place p's arcs are first_arcs[p]..first_arcs[p + 1].
+  pub readonly tails: List<Place>,     // where each arc starts
   pub readonly heads: List<Place>,     // where each arc leads
   pub readonly links: List<Int>,       // each arc's position in `City.links`
 }
@@ -21,7 +22,9 @@ pub fn Graph.new(city: City, closed: [Int]) -> Graph {
     u32(links.partition_point(link => city.links[link].from < place))
   })
 
-  Graph { first_arcs, heads: links.map(link => city.links[link].to), links }
+  tails = links.map(link => city.links[link].from)
+  heads = links.map(link => city.links[link].to)
+  Graph { first_arcs, tails, heads, links }
 }
 
 pub fn Graph.place_count(self) -> Int { @first_arcs.size - 1 }

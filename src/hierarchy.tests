@@ -1,0 +1,38 @@
+import ./input
+import ./samples { random_city, random_closure }
+
+fn graph_of(roads: [(Int, Int)]) -> Graph {
+  rows = roads.map(((from, to)) => "{from}-{to},{from},{to},1,1\n").join("")
+  Graph.new(input.read_city("road,from,to,minutes,capacity\n{rows}", "from,to,trips\n"), [])
+}
+
+test "every road is an edge, and so is every pair of a place's upper neighbors" (seed: u32) {
+  city = random_city(seed, :even, max_places: 30)
+  graph = Graph.new(city, random_closure(city, seed))
+  built = Hierarchy.build(graph, Int.max_value()) else panic("a small city fits")
+  edges = List.filled_by(built.uppers.size, edge => (built.lowers[edge], built.uppers[edge]))
+  known = Set.of(edges)
+  expect built.ranks.sorted() == List.filled_by(city.places.size, rank => Rank(rank))
+  expect edges.is_sorted() and known.size == edges.size
+
+  for arc, head in graph.heads {
+    (a, b) = (built.ranks[graph.tails[arc]], built.ranks[head])
+    expect a == b or known.has((min(a, b), max(a, b)))
+  }
+
+  for edge, (lower, upper) in edges {
+    expect lower < upper and built.edge_between(lower, upper) == edge
+    for other in built.uppers[edge + 1..built.first_edges[Int(lower) + 1]] {
+      expect known.has((upper, other))
+    }
+  }
+}
+
+test "a tree needs no shortcuts, and a square needs one" {
+  expect Hierarchy.build(graph_of([(0, 1), (0, 2), (0, 3), (3, 4)]), 99)?.uppers.size == 4
+  expect Hierarchy.build(graph_of([(0, 1), (1, 2), (2, 3), (3, 0)]), 99)?.uppers.size == 5
+}
+
+test "building gives up when it's too much work" {
+  expect Hierarchy.build(graph_of([(0, 1), (1, 2), (2, 3), (3, 0)]), 5) is none
+}
