@@ -41,9 +41,14 @@ pub fn Router.load_quickest(edit self, arc_minutes: [F64]) -> Loading {
     }
   })
 
-  var merged = List.filled(@graph.arc_count(), i32(0))
-  for worker in @workers {
-    for arc, trips in worker.totals { merged[arc] += trips }
+  add_up(@workers.map(worker => worker.totals[..]))
+}
+
+// Merges the workers' totals.
+pub fn add_up(totals: [[i32]]) -> List<i32> {
+  var merged = copy totals[0]
+  for own in totals[1..] {
+    for at, trips in own { merged[at] += trips }
   }
 
   merged

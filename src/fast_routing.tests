@@ -1,0 +1,69 @@
+import ./input
+import ./routing { Router }
+import ./samples { Terrain, random_city, random_closure }
+
+type WorkerCount = Int where 2 <= it <= 9
+
+// Returns how many more trips end at each place than start there.
+fn surplus(graph: Graph, loading: Loading) -> List<Int> {
+  var by_place = List.filled(graph.place_count(), 0)
+  for arc, trips in loading {
+    by_place[graph.tails[arc]] -= trips
+    by_place[graph.heads[arc]] += trips
+  }
+
+  by_place
+}
+
+fn total_minutes(loading: Loading, arc_minutes: [F64]) -> F64 {
+  List.filled_by(loading.size, arc => F64(loading[arc]) * arc_minutes[arc]).sum()
+}
+
+test "it routes the same trips as plain trees, as quickly, with any number of workers" (
+  seed: u32,
+  terrain: Terrain,
+  worker_count: WorkerCount,
+) {
+  city = random_city(seed, terrain, max_places: 40)
+  graph = Graph.new(city, random_closure(city, seed))
+  var one = FastRouter.build(city, graph, 1) else return
+  var many = FastRouter.build(city, graph, worker_count) else panic("workers don't change that")
+  var plain = Router.new(city, graph, 1)
+  free_minutes = graph.links.map(link => city.links[link].free_minutes)
+  for minutes in [free_minutes, free_minutes.reversed()] {
+    (found, expected) = (one.load_quickest(minutes), plain.load_quickest(minutes))
+    expect many.load_quickest(minutes) == found
+    expect surplus(graph, found) == surplus(graph, expected)
+
+    // A tick is less than 2^-48 of all the arcs' time, and each trip can lose one on each arc.
+    lost = total_minutes(found, minutes) - total_minutes(expected, minutes)
+    trips_on_arcs = F64(expected.sum(trips => Int(trips)))
+    expect lost.abs() <= trips_on_arcs * minutes.sum() * 1e-14
+  }
+}
+
+test "no trip goes around a loop, even on roads that take no time" (seed: u32) {
+  city = random_city(seed, :even, max_places: 20)
+  graph = Graph.new(city, [])
+  minutes = graph.links.map(link => city.links[link].free_minutes / 3.0)
+  for journey in city.journeys {
+    alone = City { ..city, journeys: [journey] }
+    var router = FastRouter.build(alone, graph, 1) else continue
+    var visited = Set.of([journey.from])
+    for arc, trips in router.load_quickest(minutes) {
+      if trips == 0 { continue }
+      expect trips == journey.trips and not visited.has(graph.heads[arc])
+      visited.add(graph.heads[arc])
+    }
+  }
+}
+
+test "a ring gets a hierarchy, and a hub with one origin doesn't" {
+  header = "road,from,to,minutes,capacity\n"
+  ring = List.filled_by(99, at => "r{at},{at},{(at + 1) % 99},1,1\n").join("")
+  hub = List.filled_by(99, at => "r{at},0,{at + 1},1,1\n").join("")
+  for (roads, pays) in [(ring, true), (hub, false)] {
+    city = input.read_city(header + roads, "from,to,trips\n0,1,5\n")
+    expect (FastRouter.build(city, Graph.new(city, []), 1) is not none) == pays
+  }
+}
