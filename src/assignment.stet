@@ -3,9 +3,10 @@
 import math
 import ./city { City }
 import ./delay { Curves }
+import ./fast_routing { FastRouter }
 import ./graph { Graph }
 import ./mix { Mix, vehicles, whole }
-import ./routing { Loading, Router }
+import ./routing { Loading, quickest_routes }
 
 pub data Goal { tolerance: F64, max_rounds: Int }
 
@@ -26,60 +27,85 @@ pub data Assignment {
   journey_minutes: List<F64?>,  // for each of the city's journeys, and none if it's unreachable
 }
 
+// The traffic as it stands in one round, for each arc.
+data Conditions { vehicles: List<F64>, minutes: List<F64> }
+
+// A loading to shift toward: how it differs from the traffic on each arc, and what it would save.
+data Target { loading: Loading, change: List<F64>, gap: F64 }
+
 // `closed` has positions in `City.roads`.
 pub fn assign(city: City, closed: [Int], goal: Goal, worker_count: Int) -> Assignment {
   graph = Graph.new(city, closed)
   curves = Curves.new(graph.links.map(link => city.links[link]))
-  var router = Router.new(city, graph, worker_count)
-  empty_roads = List.filled(graph.arc_count(), 0.0)
-  var traffic = Mix.new(router.load_quickest(curves.minutes(empty_roads)))
-  verdict = settle(edit traffic, edit router, curves, goal)
+  var fast = FastRouter.build(city, graph, worker_count)
+  free_minutes = curves.minutes(List.filled(graph.arc_count(), 0.0))
+  var traffic = Mix.new(
+    if edit fast is some(router) {
+      router.load_quickest(free_minutes)
+    } else {
+      quickest_routes(city, graph, free_minutes, worker_count).loading
+    }
+  )
 
-  arc_minutes = curves.minutes(traffic.volumes.map(vehicles))
-  Assignment {
-    verdict,
-    volumes: graph.by_link(city, traffic.volumes, 0),
-    link_minutes: graph.by_link<F64?>(city, arc_minutes.map(minutes => some(minutes)), none),
-    journey_minutes: router.journey_minutes(arc_minutes),
-  }
-}
-
-// Every way out comes after a measurement and before any shift, so the verdict's gap is that of the
-// traffic as it's left.
-fn settle(edit traffic: Mix, edit router: Router, curves: Curves, goal: Goal) -> Verdict {
-  var rounds = 1
+  var rounds = 0
   loop {
-    current = traffic.volumes.map(vehicles)
-    minutes = curves.minutes(current)
-    quickest = router.load_quickest(minutes)
+    rounds += 1
+    now = conditions(traffic, curves)
 
-    // Subtracting the exact volumes first keeps a small gap from being lost in rounding.
-    change = List.filled_by(current.size, arc => {
-      vehicles(whole * Int(quickest[arc]) - traffic.volumes[arc])
-    })
-
-    gap = relative_gap(-math.dot(change, minutes), math.dot(current, minutes))
-    if gap < goal.tolerance { return Verdict { ending: :settled, rounds, gap } }
-    if rounds >= goal.max_rounds { return Verdict { ending: :out_of_rounds, rounds, gap } }
-
-    step = curves.best_step(current, change, 1.0)
-    if not shift_toward(edit traffic, quickest, step) {
-      return Verdict { ending: :stuck, rounds, gap }
+    // The fast router only keeps the work going. Its routes may be a little slow, which would make
+    // the gap look small, so a verdict always comes from the plain trees below.
+    if rounds < goal.max_rounds and edit fast is some(router) {
+      estimate = aim(traffic, now, router.load_quickest(now.minutes))
+      if estimate.gap >= goal.tolerance and shift(edit traffic, curves, now, estimate) { continue }
     }
 
-    rounds += 1
+    routes = quickest_routes(city, graph, now.minutes, worker_count)
+    target = aim(traffic, now, routes.loading)
+    gap = target.gap
+    ending: Ending = if gap < goal.tolerance {
+      :settled
+    } else if rounds >= goal.max_rounds {
+      :out_of_rounds
+    } else if shift(edit traffic, curves, now, target) {
+      continue
+    } else {
+      :stuck
+    }
+
+    return Assignment {
+      verdict: Verdict { ending, rounds, gap },
+      volumes: graph.by_link(city, traffic.volumes, 0),
+      link_minutes: graph.by_link<F64?>(city, now.minutes.map(minutes => some(minutes)), none),
+      journey_minutes: routes.journey_minutes,
+    }
   }
 }
 
-// A saving is only ever below zero by the rounding of floats.
+fn conditions(traffic: Mix, curves: Curves) -> Conditions {
+  on_arcs = traffic.volumes.map(vehicles)
+  Conditions { minutes: curves.minutes(on_arcs), vehicles: on_arcs }
+}
+
+fn aim(traffic: Mix, now: Conditions, take loading: Loading) -> Target {
+  // Subtracting the exact volumes first keeps a small gap from being lost in rounding.
+  change = List.filled_by(loading.size, arc => {
+    vehicles(whole * Int(loading[arc]) - traffic.volumes[arc])
+  })
+
+  gap = relative_gap(-math.dot(change, now.minutes), math.dot(now.vehicles, now.minutes))
+  Target { loading, change, gap }
+}
+
+// A saving is only ever below zero by rounding.
 fn relative_gap(saving: F64, driven: F64) -> F64 {
   if saving <= 0.0 { 0.0 } else { saving / driven }
 }
 
-// Moves `step` of every part's share to a new part, and returns whether that moved anything.
-fn shift_toward(edit traffic: Mix, take loading: Loading, step: F64) -> Bool {
+// Moves the best fraction of every part's share to the target, and returns whether anything moved.
+fn shift(edit traffic: Mix, curves: Curves, now: Conditions, take target: Target) -> Bool {
+  step = curves.best_step(now.vehicles, target.change, 1.0)
   newest = traffic.parts.size
-  traffic.add(loading)
+  traffic.add(target.loading)
   for part in 0..newest {
     amount = (step * F64(traffic.parts[part].share)).to_int() else panic("a step is from 0 to 1")
     traffic.shift(part, newest, amount)

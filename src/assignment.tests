@@ -113,6 +113,15 @@ test "a gap that equals the tolerance isn't below it" {
     is :out_of_rounds
 }
 
+// Beside the endless road, the other two take one tick each, so the fast router can't tell them
+// apart.
+test "a verdict doesn't rest on the fast router's rounded times" {
+  city = city_of(["slow,a,b,2e-15,1e9", "quick,a,b,1e-15,1e9", "endless,b,a,1000000,1"], "a,b,10")
+  assignment = assign(city, [], tight, 1)
+  expect assignment.verdict == Verdict { ending: :settled, rounds: 2, gap: 0.0 }
+  expect rounded_vehicles(assignment) == [0.0, 10.0, 0.0]
+}
+
 test "a billion trips can take the slowest, narrowest road" {
   city = city_of(["x,a,b,1000000,1", "y,a,b,1000000,1"], "a,b,1000000000")
   assignment = assign(city, [], tight, 1)

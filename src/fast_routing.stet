@@ -1,4 +1,4 @@
-// Does the job of `Router.load_quickest` on a hierarchy, many times faster. Its times are rounded
+// Finds the loading of `quickest_routes` on a hierarchy, many times faster. Its times are rounded
 // to ticks, so where two routes nearly tie it may choose the slower.
 //
 // As there, each worker has whole-number totals of its own, and a tree depends only on its origin.

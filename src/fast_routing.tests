@@ -1,5 +1,5 @@
 import ./input
-import ./routing { Router }
+import ./routing { quickest_routes }
 import ./samples { Terrain, random_city, random_closure }
 
 type WorkerCount = Int where 2 <= it <= 9
@@ -28,10 +28,10 @@ test "it routes the same trips as plain trees, as quickly, with any number of wo
   graph = Graph.new(city, random_closure(city, seed))
   var one = FastRouter.build(city, graph, 1) else return
   var many = FastRouter.build(city, graph, worker_count) else panic("workers don't change that")
-  var plain = Router.new(city, graph, 1)
   free_minutes = graph.links.map(link => city.links[link].free_minutes)
   for minutes in [free_minutes, free_minutes.reversed()] {
-    (found, expected) = (one.load_quickest(minutes), plain.load_quickest(minutes))
+    (found, expected) =
+      (one.load_quickest(minutes), quickest_routes(city, graph, minutes, 1).loading)
     expect many.load_quickest(minutes) == found
     expect surplus(graph, found) == surplus(graph, expected)
 

@@ -11,37 +11,37 @@ import ./route_tree { RouteTree }
 // How many trips use each arc, when all the trips of a journey take one route.
 pub type Loading = List<i32>
 
-type Worker { tree: RouteTree, totals: Loading }
+// `journey_minutes` has the quickest time for each of the city's journeys, or none if it has no
+// route.
+pub data Routes { loading: Loading, journey_minutes: List<F64?> }
 
-pub type Router { graph: read Graph, by_origin: List<[Journey]>, workers: List<Worker> }
+type Worker { totals: Loading, minutes_by_origin: List<List<F64?>> }
 
-pub fn Router.new(city: City, graph: Graph, worker_count: Int) -> Router {
+pub fn quickest_routes(city: City, graph: Graph, arc_minutes: [F64], worker_count: Int) -> Routes {
   require worker_count >= 1
 
-  Router {
-    graph,
-    by_origin: city.journeys.chunks_by(journey => journey.from).list(),
-    workers: List.filled_by(worker_count, _ => Worker {
-      tree: RouteTree.new(graph),
-      totals: List.filled(graph.arc_count(), i32(0)),
-    }),
-  }
-}
-
-pub fn Router.load_quickest(edit self, arc_minutes: [F64]) -> Loading {
-  stride = @workers.size
-  @workers.parallel_each((first, edit worker) => {
-    worker.totals.fill(0)
+  by_origin = city.journeys.chunks_by(journey => journey.from).list()
+  workers = parallel.filled_by(worker_count, first => {
+    var worker = Worker { totals: List.filled(graph.arc_count(), i32(0)), minutes_by_origin: [] }
+    var tree = RouteTree.new(graph)
 
     // Neighboring origins tend to take about as long, so dealing them out in turn evens the work.
-    for origin in first..@by_origin.size by stride {
-      journeys = @by_origin[origin]
-      worker.tree.grow(@graph, arc_minutes, journeys[0].from)
-      worker.tree.load(journeys, edit worker.totals)
+    for origin in first..by_origin.size by worker_count {
+      journeys = by_origin[origin]
+      tree.grow(graph, arc_minutes, journeys[0].from)
+      tree.load(journeys, edit worker.totals)
+      worker.minutes_by_origin.push(journeys.map(journey => tree.minutes_to(journey.to)))
     }
+
+    worker
   })
 
-  add_up(@workers.map(worker => worker.totals[..]))
+  var journey_minutes = List<F64?>()
+  for origin in 0..by_origin.size {
+    journey_minutes.extend(workers[origin % worker_count].minutes_by_origin[origin / worker_count])
+  }
+
+  Routes { loading: add_up(workers.map(worker => worker.totals[..])), journey_minutes }
 }
 
 // Merges the workers' totals.
@@ -52,15 +52,4 @@ pub fn add_up(totals: [[i32]]) -> List<i32> {
   }
 
   merged
-}
-
-// Returns the quickest time for each of the city's journeys, or none if it has no route.
-pub fn Router.journey_minutes(self, arc_minutes: [F64]) -> List<F64?> {
-  parallel
-    .map(@by_origin, journeys => {
-      var tree = RouteTree.new(@graph)
-      tree.grow(@graph, arc_minutes, journeys[0].from)
-      journeys.map(journey => tree.minutes_to(journey.to))
-    })
-    .flatten()
 }

@@ -6,18 +6,16 @@ fn free_minutes(city: City, graph: Graph) -> List<F64> {
   graph.links.map(link => city.links[link].free_minutes)
 }
 
-test "any number of workers gives the same totals, round after round" (
+test "any number of workers gives the same totals and times" (
   seed: u32,
   terrain: Terrain,
   worker_count: WorkerCount,
 ) {
   city = random_city(seed, terrain, max_places: 30)
   graph = Graph.new(city, random_closure(city, seed))
-  var many = Router.new(city, graph, worker_count)
-  for minutes in [free_minutes(city, graph), free_minutes(city, graph).reversed()] {
-    var one = Router.new(city, graph, 1)
-    expect many.load_quickest(minutes) == one.load_quickest(minutes)
-  }
+  minutes = free_minutes(city, graph)
+  expect quickest_routes(city, graph, minutes, worker_count)
+    == quickest_routes(city, graph, minutes, 1)
 }
 
 test "the totals hold every trip that has a route, at its quickest time" (
@@ -33,11 +31,11 @@ test "the totals hold every trip that has a route, at its quickest time" (
     plain_minutes(city, closed, link_minutes, journey.from)[journey.to]
   })
 
-  var router = Router.new(city, graph, 3)
-  expect router.journey_minutes(minutes) == quickest
+  routes = quickest_routes(city, graph, minutes, 3)
+  expect routes.journey_minutes == quickest
 
   var needed = 0.0, driven = 0.0
   for at, journey in city.journeys { needed += F64(journey.trips) * (quickest[at] else 0.0) }
-  for arc, trips in router.load_quickest(minutes) { driven += F64(trips) * minutes[arc] }
+  for arc, trips in routes.loading { driven += F64(trips) * minutes[arc] }
   expect is_close(driven, needed)
 }
