@@ -6,6 +6,7 @@ import ./delay { Curves }
 import ./fast_routing { FastRouter }
 import ./graph { Graph }
 import ./mix { Mix, vehicles, whole }
+import ./rebalance { rebalance }
 import ./routing { Loading, quickest_routes }
 
 pub data Goal { tolerance: F64, max_rounds: Int }
@@ -101,7 +102,9 @@ fn relative_gap(saving: F64, driven: F64) -> F64 {
   if saving <= 0.0 { 0.0 } else { saving / driven }
 }
 
-// Moves the best fraction of every part's share to the target, and returns whether anything moved.
+// Moves the best fraction of every part's share to the target, and then evens out the parts. It
+// returns false, and leaves the volumes as they were, if that fraction is too small to move
+// anything.
 fn shift(edit traffic: Mix, curves: Curves, now: Conditions, take target: Target) -> Bool {
   step = curves.best_step(now.vehicles, target.change, 1.0)
   newest = traffic.parts.size
@@ -113,5 +116,6 @@ fn shift(edit traffic: Mix, curves: Curves, now: Conditions, take target: Target
 
   has_moved = traffic.parts[newest].share > 0
   traffic.drop_unused()
+  if has_moved { rebalance(edit traffic, curves) }
   has_moved
 }

@@ -68,6 +68,12 @@ test "the rules hold, whether or not the traffic has time to settle" (
   expect_rules_hold(city, closed, goal, assign(city, closed, goal, 3))
 }
 
+test "an ordinary city settles" (seed: u32) {
+  city = random_city(seed, :varied, max_places: 8)
+  goal = Goal { tolerance: 1e-4, max_rounds: 1000 }
+  expect assign(city, [], goal, 1).verdict.ending is :settled
+}
+
 test "the number of workers changes nothing" (seed: u32, terrain: Terrain, workers: WorkerCount) {
   city = random_city(seed, terrain)
   closed = random_closure(city, seed)
