@@ -10,8 +10,9 @@ import ./graph { Graph }
 // A place's position in the order of removal.
 pub type Rank = u32
 
-// Road maps need about 3 edges for each arc. Far more would cost memory and save no time.
-const max_edges_per_arc = 32
+// A road map's lists of neighbors grow to about 4 entries for each arc. Far more would cost memory
+// and save no time.
+const max_entries_per_arc = 32
 
 // An edge joins a lower rank to a higher one, and stands for both directions. Edges are sorted by
 // their lower end and then by their upper end.
@@ -26,7 +27,7 @@ pub type Hierarchy {
 // map.
 pub fn Hierarchy.build(graph: Graph, max_work: Int) -> Hierarchy? {
   var neighbors = neighbor_lists(graph)
-  order = try remove_all(edit neighbors, max_work, max_edges_per_arc * graph.arc_count())
+  order = try remove_all(edit neighbors, max_work, max_entries_per_arc * graph.arc_count())
 
   var ranks = List.filled(order.size, Rank(0))
   for rank, place in order { ranks[place] = Rank(rank) }
@@ -67,23 +68,23 @@ fn neighbor_lists(graph: Graph) -> List<List<Place>> {
 }
 
 // Returns the order of removal, and leaves each place with the neighbors that it had at its turn.
-fn remove_all(edit neighbors: [List<Place>], max_work: Int, max_edges: Int) -> List<Place>? {
+fn remove_all(edit neighbors: [List<Place>], max_work: Int, max_entries: Int) -> List<Place>? {
   var queue =
     Heap.of(List.filled_by(neighbors.size, at => (neighbors[at].size, Place(at))), is_less)
   var order = List<Place>(), is_removed = List.filled(neighbors.size, false)
-  var joined = List<Place>(), work = 0, edges = 0
+  var joined = List<Place>(), work = 0, entries = neighbors.sum(list => list.size)
   while queue.pop(is_less) is some((count, place)) {
     // The entry is out of date.
     if is_removed[place] or count != neighbors[place].size { continue }
     is_removed[place] = true
     order.push(place)
-    edges += count
 
     around = copy neighbors[place]
     for neighbor in around {
       work += count + neighbors[neighbor].size
-      if work > max_work or edges > max_edges { return none }
+      if work > max_work or entries > max_entries { return none }
       union_without(neighbors[neighbor], around, place, neighbor, edit joined)
+      entries += joined.size - neighbors[neighbor].size
       swap(edit neighbors[neighbor], edit joined)
       queue.push((neighbors[neighbor].size, neighbor), is_less)
     }

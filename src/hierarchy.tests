@@ -1,3 +1,4 @@
+import random
 import ./input
 import ./samples { random_city, random_closure }
 
@@ -35,4 +36,10 @@ test "a tree needs no shortcuts, and a square needs one" {
 
 test "building gives up when it's too much work" {
   expect Hierarchy.build(graph_of([(0, 1), (1, 2), (2, 3), (3, 0)]), 5) is none
+}
+
+test "building gives up when a tangle of roads would need too much memory" {
+  var rng = random.new(1)
+  roads = List.filled_by(15_000, at => (at / 3, (at / 3 + 1 + at % 3 + 3 * rng.below(1000)) % 5000))
+  expect Hierarchy.build(graph_of(roads), Int.max_value()) is none
 }
