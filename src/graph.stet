@@ -12,6 +12,9 @@ pub type Graph {
 
 // `closed` has positions in `City.roads`.
 pub fn Graph.new(city: City, closed: [Int]) -> Graph {
+  // The arcs are the open links, and no others.
+  claim every at, link in city.links { result.links.has(at) == not closed.has(link.road) }
+
   var links = List<Int>()
   for position, link in city.links {
     if not closed.has(link.road) { links.push(position) }
@@ -32,6 +35,9 @@ pub fn Graph.arc_count(self) -> Int { @links.size }
 
 // Turns a value for each arc into one for each of the city's links.
 pub fn Graph.by_link<T: Copy>(self, city: City, by_arc: [T], if_closed: T) -> List<T> {
+  claim result.size == city.links.size
+  claim every at, value in result { @links.has(at) or identical(value, if_closed) }
+
   var values = List.filled(city.links.size, if_closed)
   for arc, link in @links { values[link] = by_arc[arc] }
   values

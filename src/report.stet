@@ -12,6 +12,9 @@ const least_minutes_shown = 0.05
 data TripCounts { routed: Int, unreachable: Int }
 
 fn count_trips(city: City, assignment: Assignment) -> TripCounts {
+  // Every trip is counted once, as routed or as unreachable.
+  claim result.routed + result.unreachable == city.journeys.sum(journey => journey.trips)
+
   var counts = TripCounts { routed: 0, unreachable: 0 }
   for at, journey in city.journeys {
     if assignment.journey_minutes[at] is none {

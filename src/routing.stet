@@ -46,6 +46,10 @@ pub fn quickest_routes(city: City, graph: Graph, arc_minutes: [F64], worker_coun
 
 // Merges the workers' totals.
 pub fn add_up(totals: [[i32]]) -> List<i32> {
+  require totals.size >= 1, every own in totals { own.size == totals[0].size }
+  claim result.size == totals[0].size
+  claim every at, trips in result { trips == totals.sum(own => own.get(at) else 0) }
+
   var merged = copy totals[0]
   for own in totals[1..] {
     for at, trips in own { merged[at] += trips }
