@@ -74,6 +74,12 @@ test "an ordinary city settles" (seed: u32) {
   expect assign(city, [], goal, 1).verdict.ending is :settled
 }
 
+// Plain pairwise steps zigzagged here for 1,262 rounds.
+test "a city with both jammed and empty roads settles quickly" {
+  city = random_city(1476373446, :varied, max_places: 8)
+  expect assign(city, [], Goal { tolerance: 1e-4, max_rounds: 20 }, 1).verdict.ending is :settled
+}
+
 test "the number of workers changes nothing" (seed: u32, terrain: Terrain, workers: WorkerCount) {
   city = random_city(seed, terrain)
   closed = random_closure(city, seed)

@@ -25,6 +25,15 @@ pub fn Curves.minutes(self, vehicles: [F64]) -> List<F64> {
   })
 }
 
+// Returns how fast each arc's minutes rise as its vehicles move along `change`.
+pub fn Curves.added_minutes(self, vehicles: [F64], change: [F64]) -> List<F64> {
+  List.filled_by(vehicles.size, arc => {
+    load = vehicles[arc] * @inverse_capacities[arc]
+    added_load = change[arc] * @inverse_capacities[arc]
+    4.0 * slowdown_at_capacity * @free_minutes[arc] * (load * load) * (load * added_load)
+  })
+}
+
 // Returns how much of `change` to make to the vehicles on each arc, from 0 to `limit`: the step at
 // which the routes that gain traffic have become as slow as those that lose it.
 //
