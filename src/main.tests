@@ -43,7 +43,7 @@ test "traffic that hasn't settled says so, and exits with 1" with scenarios {
     ran = run_command("roads trips --max-rounds 1 --close narrow")
     expect ran.exit_code == 1
     expect line_of(ran.stdout, "all open")
-      == "all open NOT SETTLED: out of rounds 1 0.310 500 0 102.1"
+      == "all open NOT SETTLED: out of rounds 1 0.309 500 0 102.1"
     expect run_command("roads trips --max-rounds 1 --tolerance 0.30").exit_code == 1
     expect run_command("roads trips --max-rounds 1 --tolerance 0.31").exit_code == 0
   })

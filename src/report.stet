@@ -212,10 +212,12 @@ fn section(
   text
 }
 
-// Shows three significant digits of a number from 0 to 1, with no exponent.
+// Shows three significant digits of a number from 0 to 1, with no exponent. It rounds down, so that
+// a gap just below the tolerance doesn't look equal to it.
 fn small_number(number: F64) -> Text {
   if number == 0.0 { return "0" }
-  number.to_fixed((2.0 - number.log10().floor()).to_int_clamped(2, 100))
+  places = (2.0 - number.log10().floor()).to_int_clamped(2, 80)
+  number.to_fixed(places + 12).first_bytes("0.".size + places)
 }
 
 // The first columns hold words and line up on the left. The rest hold numbers.
