@@ -19,3 +19,20 @@ The spec is a short brief. These are the choices that its owner is most likely t
    that are reported, is below the planner's tolerance.
 5. Shifting traffic between routes never makes or loses a vehicle, or any fraction of one.
 6. A reported journey time is that of the quickest open route, at the reported delays.
+
+## Other rules
+- Rows for the same two districts are added up, and a row with no trips is ignored.
+- A trip from a district to itself is routed, takes no time and uses no road.
+- Routes may pass through districts, and turning costs nothing.
+- Names are trimmed, and their case matters. Columns may be in any order and case, and an unknown
+  one is refused.
+- Each scenario is worked out from empty roads, so its result doesn't depend on the others.
+- A scenario that doesn't settle is still reported and saved, and is marked in both. It's "out of
+  precision" if the shift that would help is under 2^-32 of a loading, which takes a tolerance near
+  1e-10 or roads that are absurdly overloaded.
+- The average that compares two scenarios only covers trips that can be made in both. "Hours driven"
+  covers each scenario's own routed trips, so it can fall when trips are cut off.
+- The report rounds volumes to whole vehicles and rounds the gap down. It leaves out a road whose
+  rounded volume is unchanged, and a journey that changes by under 0.05 minutes.
+- An output file is replaced all at once, and can't be an input or the other output. A name that a
+  spreadsheet would run as a formula is saved with a ' before it.
