@@ -42,6 +42,10 @@ pub fn Hierarchy.build(graph: Graph, max_work: Int) -> Hierarchy? {
   Hierarchy { ranks, first_edges, lowers, uppers }
 }
 
+pub fn Hierarchy.uppers_of(self, rank: Int) -> [Rank] {
+  @uppers[@first_edges[rank]..@first_edges[rank + 1]]
+}
+
 pub fn Hierarchy.edge_between(self, lower: Rank, upper: Rank) -> Int {
   first = @first_edges[lower]
   edge = first + @uppers[first..@first_edges[Int(lower) + 1]].partition_point(rank => rank < upper)
