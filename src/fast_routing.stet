@@ -2,51 +2,53 @@
 // to ticks, so where two routes nearly tie it may choose the slower.
 //
 // As there, each worker has whole-number totals of its own, and a tree depends only on its origin.
-import ./city { City, Journey }
-import ./forest { Forest, lanes, needed_ranks }
+import parallel
+import ./city { City }
+import ./forest { Forest, Plan }
 import ./graph { Graph }
-import ./hierarchy { Hierarchy, Rank }
-import ./legs { Legs }
+import ./hierarchy { Hierarchy }
+import ./layout { Layout }
 import ./routing { Loading, add_up }
+import ./shortcuts { Shortcuts }
 
 // Building a hierarchy may take this many steps for each origin and arc. One that takes more has so
 // many shortcuts that timing them would be slower than plain trees.
 const work_per_origin_and_arc = 8
 
-type Worker { forest: Forest, totals: List<i32> }
-
-pub type FastRouter {
-  legs: Legs,
-  needed: List<Rank>,
-  by_origin: List<[Journey]>,
-  workers: List<Worker>,
-}
+pub type FastRouter { shortcuts: Shortcuts, plan: Plan, worker_count: Int }
 
 // Returns none if a hierarchy wouldn't pay. That never depends on the number of workers.
 pub fn FastRouter.build(city: City, graph: Graph, worker_count: Int) -> FastRouter? {
   require worker_count >= 1
 
-  by_origin = city.journeys.chunks_by(journey => journey.from).list()
+  by_origin = city.journeys.chunks_by(journey => journey.from)
   max_work = work_per_origin_and_arc * by_origin.size * graph.arc_count()
-  legs = Legs.new(graph, try Hierarchy.build(graph, max_work))
-  needed = needed_ranks(legs.hierarchy, city.journeys)
-  workers = List.filled_by(worker_count, _ => {
-    Worker { forest: Forest.new(legs.hierarchy), totals: List.filled(legs.keys.size, i32(0)) }
-  })
+  layout = Layout.new(try Hierarchy.build(graph, max_work))
 
-  FastRouter { legs, needed, by_origin, workers }
+  var is_district = List.filled(city.places.size, false)
+  for journey in city.journeys {
+    is_district[journey.from] = true
+    is_district[journey.to] = true
+  }
+
+  shortcuts = Shortcuts.new(graph, layout, is_district)
+  plan = Plan.new(shortcuts, by_origin, is_district)
+  FastRouter { worker_count: min(worker_count, max(plan.batches.size, 1)), shortcuts, plan }
 }
 
 pub fn FastRouter.load_quickest(edit self, arc_minutes: [F64]) -> Loading {
-  @legs.set_times(arc_minutes)
-  stride = @workers.size * lanes
-  @workers.parallel_each((number, edit worker) => {
-    worker.totals.fill(0)
-    for first in number * lanes..@by_origin.size by stride {
-      batch = @by_origin[first..].first_items(lanes)
-      worker.forest.route(@legs, @needed, batch, edit worker.totals)
+  @shortcuts.set_times(arc_minutes)
+  totals = parallel.filled_by(@worker_count, first => {
+    var forest = Forest.new(@shortcuts, @plan)
+    var own = List.filled(@shortcuts.ups.count() + @shortcuts.downs.count(), i32(0))
+    for batch in first..@plan.batches.size by @worker_count {
+      forest.route(@shortcuts, @plan, @plan.batches[batch], edit own)
     }
+
+    own
   })
 
-  @legs.unpack(add_up(@workers.map(worker => worker.totals[..])))
+  by_way = add_up(totals.map(own => own[..]))
+  ups = @shortcuts.ups.count()
+  @shortcuts.unpack(by_way[..ups], by_way[ups..])
 }

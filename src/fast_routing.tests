@@ -1,4 +1,6 @@
+import random
 import ./input
+import ./plain/fast_routing { PlainRouter }
 import ./routing { quickest_routes }
 import ./samples { Terrain, random_city, random_closure }
 
@@ -39,6 +41,23 @@ test "it routes the same trips as plain trees, as quickly, with any number of wo
     lost = total_minutes(found, minutes) - total_minutes(expected, minutes)
     trips_on_arcs = F64(expected.sum(trips => Int(trips)))
     expect lost.abs() <= trips_on_arcs * minutes.sum() * 1e-14
+  }
+}
+
+// There can be more origins than lanes, and enough rounds for the detours to go stale.
+test "it chooses the very same routes as the plain router" (seed: u32, terrain: Terrain) {
+  city = random_city(seed, terrain, max_places: 90)
+  graph = Graph.new(city, random_closure(city, seed))
+  var fast = FastRouter.build(city, graph, 2), plain = PlainRouter.build(city, graph, 1)
+  expect (fast is none) == (plain is none)
+  edit fast_router = fast else return
+  edit plain_router = plain else return
+  var minutes = graph.links.map(link => city.links[link].free_minutes), rng = random.new(seed)
+  for _ in 0..6 {
+    expect fast_router.load_quickest(minutes) == plain_router.load_quickest(minutes)
+    for _ in 0..minutes.size / 8 {
+      minutes.swap(rng.below(minutes.size), rng.below(minutes.size))
+    }
   }
 }
 

@@ -51,6 +51,7 @@ pub type Shortcuts {
   // An up way's tag is its position in `ups`. A down way's counts from 1 at each node.
   pub readonly ups: Ways,
   pub readonly downs: Ways,
+  pub readonly climbers: List<Node> = [],  // the lower end of each up way
 
   directs: List<Direct>,    // sorted by leg
   arc_directs: List<u32?>,  // none for an arc that leads back to its start
@@ -186,6 +187,7 @@ fn Shortcuts.bounds(self) -> List<Bound> {
 fn Shortcuts.time_legs(edit self) {
   bounds = @bounds()
   (mask, stride) = (@mask(), @layout.slot_count)
+  @climbers.clear()
   var next_direct = 0, up_end = 0, down_end = 0
   for node, slot in @layout.slots {
     (first, end) = (Int(@layout.first_edges[node]), Int(@layout.first_edges[node + 1]))
@@ -230,6 +232,7 @@ fn Shortcuts.time_legs(edit self) {
     }
 
     if not @is_needed[node] { (up_end, down_end) = (up_first, down_first) }
+    @climbers.grow_to(up_end, Node(node))
     @ups.firsts[node + 1] = u32(up_end)
     @downs.firsts[node + 1] = u32(down_end)
   }
@@ -257,6 +260,7 @@ fn Shortcuts.find_parts(self, leg: Int, lower: Node, tag: Int) -> Parts {
   }
 }
 
+pub fn Ways.count(self) -> Int { @firsts[@firsts.size - 1] }
 pub inline fn Ways.of(self, node: Int) -> [Way] { @items[@firsts[node]..@firsts[node + 1]] }
 
 // Takes the needed nodes from the top down, and fills the table with the quickest time between the

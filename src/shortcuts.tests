@@ -2,7 +2,7 @@ import random
 import ./city { City }
 import ./hierarchy { Hierarchy }
 import ./input
-import ./legs { Legs }
+import ./plain/legs { Legs }
 import ./samples { Terrain, random_city }
 
 fn Shortcuts.unpack_one(self, is_up: Bool, way: Int) -> List<i32> {
