@@ -4,10 +4,12 @@ import math
 import ./city { City }
 import ./delay { Curves }
 import ./fast_routing { FastRouter }
+import ./gap
 import ./graph { Graph }
 import ./mix { Mix, vehicles, whole }
 import ./rebalance { rebalance }
 import ./routing { Loading, quickest_routes }
+import ./timetable { quickest_minutes }
 
 pub data Goal { tolerance: F64, max_rounds: Int }
 
@@ -16,8 +18,6 @@ pub type Ending =
   | out_of_rounds
   | stuck  // The shift that would help is too small for a share to hold.
 
-// `gap` is the room for improvement: the part of all driving time that the quickest routes would
-// save.
 pub data Verdict { ending: Ending, rounds: Int, gap: F64 }
 
 // Where the traffic goes in one scenario.
@@ -37,13 +37,13 @@ data Target { loading: Loading, change: List<F64>, gap: F64 }
 // `closed` has positions in `City.roads`.
 pub fn assign(city: City, closed: [Int], goal: Goal, worker_count: Int) -> Assignment {
   // A closed road carries nothing, in either direction.
-  claim result.volumes.size == city.links.size
-  claim every at, link in city.links {
+  tested claim result.volumes.size == city.links.size
+  tested claim every at, link in city.links {
     if closed.has(link.road) { result.volumes[at] == 0 }
   }
 
   // The traffic is called settled exactly when its gap is below the tolerance.
-  claim (result.verdict.ending is :settled) == (result.verdict.gap < goal.tolerance)
+  tested claim (result.verdict.ending is :settled) == (result.verdict.gap < goal.tolerance)
 
   graph = Graph.new(city, closed)
   curves = Curves.new(graph.links.map(link => city.links[link]))
@@ -63,33 +63,64 @@ pub fn assign(city: City, closed: [Int], goal: Goal, worker_count: Int) -> Assig
     now = conditions(traffic, curves)
 
     // The fast router only keeps the work going. Its routes may be a little slow, which would make
-    // the gap look small, so a verdict always comes from the plain trees below.
-    if rounds < goal.max_rounds and edit fast is some(router) {
-      estimate = aim(traffic, now, router.load_quickest(now.minutes))
-      if estimate.gap >= goal.tolerance and shift(edit traffic, curves, now, estimate) { continue }
+    // the gap look small, so a verdict always comes from the exact searches below.
+    if edit fast is some(router) {
+      if rounds < goal.max_rounds {
+        estimate = aim(traffic, now, router.load_quickest(now.minutes))
+        if estimate.gap >= goal.tolerance and shift(edit traffic, curves, now, estimate) {
+          continue
+        }
+      }
+
+      // This is nearly always the last round, which needs no routes.
+      minutes = quickest_minutes(city, graph, now.minutes, router.by_origin(), worker_count)
+      if gap.from_journeys(city, minutes, now.driven(), goal.tolerance) is some(measured)
+          and verdict_of(measured, rounds, goal) is some(verdict) {
+        return conclude(city, graph, verdict, traffic, now, minutes)
+      }
     }
 
     routes = quickest_routes(city, graph, now.minutes, worker_count)
     target = aim(traffic, now, routes.loading)
-    gap = target.gap
-    ending: Ending = if gap < goal.tolerance {
-      :settled
-    } else if rounds >= goal.max_rounds {
-      :out_of_rounds
-    } else if shift(edit traffic, curves, now, target) {
-      continue
-    } else {
-      :stuck
+    measured = target.gap
+    if verdict_of(measured, rounds, goal) is some(verdict) {
+      return conclude(city, graph, verdict, traffic, now, routes.journey_minutes)
     }
 
-    return Assignment {
-      verdict: Verdict { ending, rounds, gap },
-      volumes: graph.by_link(city, traffic.volumes, 0),
-      link_minutes: graph.by_link<F64?>(city, now.minutes.map(minutes => some(minutes)), none),
-      journey_minutes: routes.journey_minutes,
+    if not shift(edit traffic, curves, now, target) {
+      verdict = Verdict { ending: :stuck, rounds, gap: measured }
+      return conclude(city, graph, verdict, traffic, now, routes.journey_minutes)
     }
   }
 }
+
+// Returns none if the traffic should be shifted again.
+fn verdict_of(measured: F64, rounds: Int, goal: Goal) -> Verdict? {
+  if measured < goal.tolerance { return Verdict { ending: :settled, rounds, gap: measured } }
+  if rounds >= goal.max_rounds {
+    return Verdict { ending: :out_of_rounds, rounds, gap: measured }
+  }
+
+  none
+}
+
+inline fn conclude(
+  city: City,
+  graph: Graph,
+  verdict: Verdict,
+  traffic: Mix,
+  now: Conditions,
+  take journey_minutes: List<F64?>,
+) -> Assignment {
+  Assignment {
+    verdict,
+    volumes: graph.by_link(city, traffic.volumes, 0),
+    link_minutes: graph.by_link<F64?>(city, now.minutes.map(minutes => some(minutes)), none),
+    journey_minutes,
+  }
+}
+
+fn Conditions.driven(self) -> F64 { math.dot(@vehicles, @minutes) }
 
 fn conditions(traffic: Mix, curves: Curves) -> Conditions {
   on_arcs = traffic.volumes.map(vehicles)
@@ -102,13 +133,7 @@ fn aim(traffic: Mix, now: Conditions, take loading: Loading) -> Target {
     vehicles(whole * Int(loading[arc]) - traffic.volumes[arc])
   })
 
-  gap = relative_gap(-math.dot(change, now.minutes), math.dot(now.vehicles, now.minutes))
-  Target { loading, change, gap }
-}
-
-// A saving is only ever below zero by rounding.
-fn relative_gap(saving: F64, driven: F64) -> F64 {
-  if saving <= 0.0 { 0.0 } else { saving / driven }
+  Target { loading, gap: gap.relative(-math.dot(change, now.minutes), now.driven()), change }
 }
 
 // Moves the best fraction of every part's share to the target, and then evens out the parts. It

@@ -1,4 +1,5 @@
 import ./input
+import ./plain/assignment { plain_assign }
 import ./samples { Terrain, is_close, plain_minutes, random_city, random_closure }
 
 const tight = Goal { tolerance: 1e-7, max_rounds: 1000 }
@@ -66,6 +67,20 @@ test "the rules hold, whether or not the traffic has time to settle" (
   closed = random_closure(city, seed)
   goal = Goal { tolerance: 1e-5, max_rounds }
   expect_rules_hold(city, closed, goal, assign(city, closed, goal, 3))
+}
+
+// The gap can differ in bits that nobody sees.
+fn expect_same_as_plain(city: City, closed: [Int], goal: Goal) {
+  (found, plain) = (assign(city, closed, goal, 2), plain_assign(city, closed, goal))
+  expect gap.shown(found.verdict.gap) == gap.shown(plain.verdict.gap)
+  expect found
+    == Assignment { ..plain, verdict: Verdict { ..plain.verdict, gap: found.verdict.gap } }
+}
+
+test "every answer is the plain version's" (seed: u32, terrain: Terrain, max_rounds: Rounds) {
+  city = random_city(seed, terrain, max_places: 40)
+  goal = Goal { tolerance: [1e-2, 1e-4, 1e-13][seed % 3], max_rounds }
+  expect_same_as_plain(city, random_closure(city, seed), goal)
 }
 
 test "an ordinary city settles" (seed: u32) {

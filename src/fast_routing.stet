@@ -3,7 +3,7 @@
 //
 // As there, each worker has whole-number totals of its own, and a tree depends only on its origin.
 import parallel
-import ./city { City }
+import ./city { City, Journey }
 import ./forest { Forest, Plan }
 import ./graph { Graph }
 import ./hierarchy { Hierarchy }
@@ -34,6 +34,11 @@ pub fn FastRouter.build(city: City, graph: Graph, worker_count: Int) -> FastRout
   shortcuts = Shortcuts.new(graph, layout, is_district)
   plan = Plan.new(shortcuts, by_origin, is_district)
   FastRouter { worker_count: min(worker_count, max(plan.batches.size, 1)), shortcuts, plan }
+}
+
+// Returns each origin's journeys, with neighboring origins side by side.
+pub fn FastRouter.by_origin(self) -> List<[Journey]> {
+  @plan.batches.flat_map(batch => batch.by_origin)
 }
 
 pub fn FastRouter.load_quickest(edit self, arc_minutes: [F64]) -> Loading {

@@ -3,6 +3,7 @@ import printf
 import unicode
 import ./assignment { Assignment, Ending }
 import ./city { City, Journey, Link }
+import ./gap
 import ./mix { vehicles, whole }
 import ./scenario { Outcome }
 
@@ -62,7 +63,7 @@ fn summary(city: City, outcomes: [Outcome]) -> Text {
       outcome.scenario.name,
       describe(verdict.ending),
       verdict.rounds.with_commas(),
-      small_number(verdict.gap),
+      gap.shown(verdict.gap),
       counts.routed.with_commas(),
       counts.unreachable.with_commas(),
       hours_driven(outcome.assignment).to_fixed(1),
@@ -210,14 +211,6 @@ fn section(
   var text = "\n{title}\n{table_of([header] + ranking.top.map(cells), text_columns)}"
   if ranking.left_out > 0 { text.add("and {ranking.left_out.with_commas()} more\n") }
   text
-}
-
-// Shows three significant digits of a number from 0 to 1, with no exponent. It rounds down, so that
-// a gap just below the tolerance doesn't look equal to it.
-fn small_number(number: F64) -> Text {
-  if number == 0.0 { return "0" }
-  places = (2.0 - number.log10().floor()).to_int_clamped(2, 80)
-  number.to_fixed(places + 12).first_bytes("0.".size + places)
 }
 
 // The first columns hold words and line up on the left. The rest hold numbers.

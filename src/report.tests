@@ -2,9 +2,6 @@ import ./assignment { Goal, assign }
 import ./input
 import ./scenario { Scenario }
 
-expect small_number(0.000012345) == "0.0000123" and small_number(1.0) == "1.00"
-expect small_number(0.00009999) == "0.0000999"
-
 test "a ranking is the start of the sorted scores" (scores: List<u8?>, rows: u8) {
   limit = 1 + Int(rows % 5)
   ranking = rank(scores.size, limit, at => scores[at].map(score => F64(score % 4)))
