@@ -4,6 +4,7 @@
 import cli
 import cores
 import io
+import parallel
 import system
 import ./assignment { Goal, assign }
 import ./city { City }
@@ -100,7 +101,7 @@ fn run(options: Options) -> Bool {
 
   goal = Goal { tolerance: options.tolerance, max_rounds: options.max_rounds }
   workers = cores.count()
-  outcomes = scenarios.map(scenario => {
+  outcomes = parallel.map(scenarios, scenario => {
     Outcome { scenario, assignment: assign(city, scenario.closed, goal, workers) }
   })
 
