@@ -1,6 +1,7 @@
 // The Frank-Wolfe method. Each round finds everyone's quickest route at the current delays,
 // measures how much those routes would save, and shifts some of the traffic onto them.
 import math
+import cpu/simd512
 import ./city { City }
 import ./delay { Curves }
 import ./fast_routing { FastRouter }
@@ -28,9 +29,6 @@ pub data Assignment {
   journey_minutes: List<F64?>,  // for each of the city's journeys, and none if it's unreachable
 }
 
-// The traffic as it stands in one round, for each arc.
-data Conditions { vehicles: List<F64>, minutes: List<F64> }
-
 // A loading to shift toward: how it differs from the traffic on each arc, and what it would save.
 data Target { loading: Loading, change: List<F64>, gap: F64 }
 
@@ -48,7 +46,7 @@ pub fn assign(city: City, closed: [Int], goal: Goal, worker_count: Int) -> Assig
   graph = Graph.new(city, closed)
   curves = Curves.new(graph.links.map(link => city.links[link]))
   var fast = FastRouter.build(city, graph, worker_count)
-  free_minutes = curves.minutes(List.filled(graph.arc_count(), 0.0))
+  free_minutes = curves.minutes(List.filled(graph.arc_count(), 0))
   var traffic = Mix.new(
     if edit fast is some(router) {
       router.load_quickest(free_minutes)
@@ -60,36 +58,35 @@ pub fn assign(city: City, closed: [Int], goal: Goal, worker_count: Int) -> Assig
   var rounds = 0
   loop {
     rounds += 1
-    now = conditions(traffic, curves)
+    arc_minutes = curves.minutes(traffic.volumes)
 
     // The fast router only keeps the work going. Its routes may be a little slow, which would make
     // the gap look small, so a verdict always comes from the exact searches below.
     if edit fast is some(router) {
       if rounds < goal.max_rounds {
-        estimate = aim(traffic, now, router.load_quickest(now.minutes))
-        if estimate.gap >= goal.tolerance and shift(edit traffic, curves, now, estimate) {
-          continue
-        }
+        estimate = aim(traffic, arc_minutes, router.load_quickest(arc_minutes))
+        if estimate.gap >= goal.tolerance and shift(edit traffic, curves, estimate) { continue }
       }
 
       // This is nearly always the last round, which needs no routes.
-      minutes = quickest_minutes(city, graph, now.minutes, router.by_origin(), worker_count)
-      if gap.from_journeys(city, minutes, now.driven(), goal.tolerance) is some(measured)
+      quickest = quickest_minutes(city, graph, arc_minutes, router.by_origin(), worker_count)
+      if gap.from_journeys(city, quickest, driven(traffic, arc_minutes), goal.tolerance)
+            is some(measured)
           and verdict_of(measured, rounds, goal) is some(verdict) {
-        return conclude(city, graph, verdict, traffic, now, minutes)
+        return conclude(city, graph, verdict, traffic, arc_minutes, quickest)
       }
     }
 
-    routes = quickest_routes(city, graph, now.minutes, worker_count)
-    target = aim(traffic, now, routes.loading)
+    routes = quickest_routes(city, graph, arc_minutes, worker_count)
+    target = aim(traffic, arc_minutes, routes.loading)
     measured = target.gap
     if verdict_of(measured, rounds, goal) is some(verdict) {
-      return conclude(city, graph, verdict, traffic, now, routes.journey_minutes)
+      return conclude(city, graph, verdict, traffic, arc_minutes, routes.journey_minutes)
     }
 
-    if not shift(edit traffic, curves, now, target) {
+    if not shift(edit traffic, curves, target) {
       verdict = Verdict { ending: :stuck, rounds, gap: measured }
-      return conclude(city, graph, verdict, traffic, now, routes.journey_minutes)
+      return conclude(city, graph, verdict, traffic, arc_minutes, routes.journey_minutes)
     }
   }
 }
@@ -109,47 +106,57 @@ inline fn conclude(
   graph: Graph,
   verdict: Verdict,
   traffic: Mix,
-  now: Conditions,
+  arc_minutes: [F64],
   take journey_minutes: List<F64?>,
 ) -> Assignment {
   Assignment {
     verdict,
     volumes: graph.by_link(city, traffic.volumes, 0),
-    link_minutes: graph.by_link<F64?>(city, now.minutes.map(minutes => some(minutes)), none),
+    link_minutes: graph.by_link<F64?>(city, arc_minutes.map(minutes => some(minutes)), none),
     journey_minutes,
   }
 }
 
-fn Conditions.driven(self) -> F64 { math.dot(@vehicles, @minutes) }
-
-fn conditions(traffic: Mix, curves: Curves) -> Conditions {
-  on_arcs = traffic.volumes.map(vehicles)
-  Conditions { minutes: curves.minutes(on_arcs), vehicles: on_arcs }
+// Returns the minutes that everyone spends driving.
+fn driven(traffic: Mix, minutes: [F64]) -> F64 {
+  math.sum_of_pairs(
+    traffic.volumes,
+    minutes,
+    (volume, each_vehicle) => vehicles(volume) * each_vehicle,
+  )
 }
 
-fn aim(traffic: Mix, now: Conditions, take loading: Loading) -> Target {
-  // Subtracting the exact volumes first keeps a small gap from being lost in rounding.
-  change = List.filled_by(loading.size, arc => {
-    vehicles(whole * Int(loading[arc]) - traffic.volumes[arc])
-  })
+fn aim(traffic: Mix, minutes: [F64], take loading: Loading) -> Target {
+  change = added_vehicles(traffic.volumes, loading)
+  Target {
+    loading,
+    gap: gap.relative(-math.dot(change, minutes), driven(traffic, minutes)),
+    change,
+  }
+}
 
-  Target { loading, gap: gap.relative(-math.dot(change, now.minutes), now.driven()), change }
+// Subtracting the exact volumes first keeps a small gap from being lost in rounding.
+simd fn added_vehicles(volumes: [Int], loading: [i32]) -> List<F64> {
+  require loading.size == volumes.size
+
+  simd512.enable()
+  List.filled_by(loading.size, arc => vehicles(whole * Int(loading[arc]) - volumes[arc]))
 }
 
 // Moves the best fraction of every part's share to the target, and then evens out the parts. It
 // returns false, and leaves the volumes as they were, if that fraction is too small to move
 // anything.
-fn shift(edit traffic: Mix, curves: Curves, now: Conditions, take target: Target) -> Bool {
-  step = curves.best_step(now.vehicles, target.change, 1.0)
-  newest = traffic.parts.size
-  traffic.add(target.loading)
-  for part in 0..newest {
-    amount = (step * F64(traffic.parts[part].share)).to_int() else panic("a step is from 0 to 1")
-    traffic.shift(part, newest, amount)
-  }
+fn shift(edit traffic: Mix, curves: Curves, take target: Target) -> Bool {
+  step = curves.best_step(traffic.volumes, target.change, 1.0)
+  var shares = traffic.shares().map(share => {
+    share - ((step * F64(share)).to_int() else panic("a step is from 0 to 1"))
+  })
 
-  has_moved = traffic.parts[newest].share > 0
-  traffic.drop_unused()
-  if has_moved { rebalance(edit traffic, curves) }
-  has_moved
+  moved = whole - shares.sum()
+  if moved == 0 { return false }
+  shares.push(moved)
+  traffic.add(take target.loading)
+  traffic.set_shares(shares)
+  rebalance(edit traffic, curves)
+  true
 }

@@ -4,50 +4,53 @@
 // shift traffic, v + step * (target - v), has to round each arc's volume by itself, and vehicles
 // then appear and vanish at junctions. Here only a loading's share is rounded, and the volumes
 // follow from the shares exactly.
+import ./packed_loading { PackedLoading }
 import ./routing { Loading }
 
 // Shares and volumes count in parts of this, so a volume of `whole` is one vehicle.
 pub const whole = 1 << 32
 
-pub data Part { share: Int, loading: Loading }
+pub data Part { share: Int, loading: PackedLoading }
 
 pub type Mix { pub readonly parts: List<Part>, pub readonly volumes: List<Int> }
   // Every trip is counted once, and each arc carries just what the parts put on it.
-  claim @parts.sum(part => part.share) == whole
-  claim every part in @parts { part.share >= 0 and part.loading.size == @volumes.size }
-  claim every arc in 0..@volumes.size { @volumes[arc] == mixed_volume(@parts, arc) }
+  tested claim @parts.sum(part => part.share) == whole
+  tested claim every part in @parts {
+    part.share >= 0 and part.loading.arc_count() == @volumes.size
+  }
+  tested claim every arc in 0..@volumes.size { @volumes[arc] == mixed_volume(@parts, arc) }
 
 spec fn mixed_volume(parts: [Part], arc: Int) -> Int {
-  parts.sum(part => part.share * (part.loading.get(arc) else 0))
+  parts.sum(part => part.share * part.loading.trips(arc))
 }
 
 pub fn Mix.new(take loading: Loading) -> Mix {
   volumes = loading.map(trips => whole * Int(trips))
-  Mix { parts: [Part { share: whole, loading }], volumes }
+  Mix { parts: [Part { share: whole, loading: PackedLoading.new(loading) }], volumes }
 }
 
 // Adds a last part, which has no share yet.
 pub fn Mix.add(edit self, take loading: Loading) {
   require loading.size == @volumes.size
 
-  @parts.push(Part { share: 0, loading })
+  @parts.push(Part { share: 0, loading: PackedLoading.new(loading) })
 }
 
-// Moves `amount` of one part's share to another.
-pub fn Mix.shift(edit self, from: Int, to: Int, amount: Int) {
-  require 0 <= from < @parts.size, 0 <= to < @parts.size, 0 <= amount <= @parts[from].share
+pub fn Mix.shares(self) -> List<Int> { @parts.map(part => part.share) }
 
-  add_difference(edit @volumes, amount, @parts[from].loading, @parts[to].loading)
-  @parts[from].share -= amount
-  @parts[to].share += amount
+// Gives each part a new share, and drops those that are left with none.
+pub fn Mix.set_shares(edit self, shares: [Int]) {
+  require shares.size == @parts.size,
+    shares.all(share => 0 <= share <= whole),
+    shares.sum() == whole
+
+  for at, share in shares {
+    edit part = @parts[at]
+    if share != part.share { part.loading.add_to(edit @volumes, share - part.share) }
+    part.share = share
+  }
+
+  @parts.retain(part => part.share > 0)
 }
 
-pub fn Mix.drop_unused(edit self) { @parts.retain(part => part.share > 0) }
-
-simd fn add_difference(edit volumes: [Int], amount: Int, from: [i32], to: [i32]) {
-  require from.size == volumes.size, to.size == volumes.size
-
-  for arc in 0..volumes.size { volumes[arc] += amount * (Int(to[arc]) - from[arc]) }
-}
-
-pub fn vehicles(volume: Int) -> F64 { F64(volume) / F64(whole) }
+pub inline fn vehicles(volume: Int) -> F64 { F64(volume) / F64(whole) }

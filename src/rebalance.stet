@@ -6,13 +6,12 @@
 // hundreds of rounds. So each direction is first made conjugate to the ones before it, which means
 // that moving along it keeps them balanced.
 import math
-import parallel
+import cpu/simd512
 import ./delay { Curves }
-import ./mix { Mix, vehicles, whole }
+import ./mix { Mix, whole }
 
 // More steps than this saved too few rounds to pay for themselves.
 const steps_per_round = 10
-const lanes = 16
 
 // What a step of 1 adds to each part's fraction of the traffic, and so to each arc's vehicles.
 data Direction { by_part: List<F64>, by_arc: List<F64> }
@@ -23,43 +22,51 @@ data Followed { direction: Direction, added_minutes: List<F64>, curvature: F64 }
 
 pub fn rebalance(edit traffic: Mix, curves: Curves) {
   var followed = List<Followed>()
-  for _ in 0..steps_per_round {
-    current = traffic.volumes.map(vehicles)
-    var direction = slowest_to_quickest(traffic, curves.minutes(current))
+  for steps_left in reverse 0..steps_per_round {
+    var direction = slowest_to_quickest(traffic, curves.minutes(traffic.volumes))
     for earlier in followed { direction.make_conjugate(earlier) }
 
-    step = curves.best_step(current, direction.by_arc, longest_step(traffic, direction))
-    if step == 0.0 or not follow(edit traffic, direction, step) { return }
+    step = curves.best_step(traffic.volumes, direction.by_arc, longest_step(traffic, direction))
+    if step == 0.0 { return }
 
-    if traffic.parts.any(part => part.share == 0) {
+    (shares, has_moved) = shares_after(traffic, direction, step)
+    if shares.has(0) {
       // The earlier directions could need the part that has run out.
-      traffic.drop_unused()
       followed.clear()
-    } else {
-      added_minutes = curves.added_minutes(current, direction.by_arc)
+    } else if steps_left > 0 {
+      added_minutes = curves.added_minutes(traffic.volumes, direction.by_arc)
       curvature = math.dot(added_minutes, direction.by_arc)
       if curvature > 0.0 {
         followed.push(Followed { direction, added_minutes, curvature })
       }
     }
+
+    traffic.set_shares(shares)
+    if not has_moved { return }
   }
 }
 
 fn slowest_to_quickest(traffic: Mix, minutes: [F64]) -> Direction {
-  costs = parallel.map(traffic.parts, part => minutes_driven(part.loading, minutes))
+  costs = traffic.parts.map(part => part.loading.minutes_driven(minutes))
   slowest = costs.find_max_by(cost => cost) else panic("a mix has a part")
   quickest = costs.find_min_by(cost => cost) else panic("a mix has a part")
-  (from, to) = (traffic.parts[slowest].loading[..], traffic.parts[quickest].loading[..])
   Direction {
     by_part: List.filled_by(costs.size, part => F64(Int(part == quickest) - Int(part == slowest))),
-    by_arc: List.filled_by(from.size, arc => F64(to[arc] - from[arc])),
+    by_arc: traffic.parts[quickest].loading.less(traffic.parts[slowest].loading),
   }
 }
 
 fn Direction.make_conjugate(edit self, earlier: Followed) {
   overlap = math.dot(@by_arc, earlier.added_minutes) / earlier.curvature
-  for part, weight in earlier.direction.by_part { @by_part[part] -= overlap * weight }
-  for arc, change in earlier.direction.by_arc { @by_arc[arc] -= overlap * change }
+  subtract_multiple(edit @by_part, overlap, earlier.direction.by_part)
+  subtract_multiple(edit @by_arc, overlap, earlier.direction.by_arc)
+}
+
+simd fn subtract_multiple(edit values: [F64], factor: F64, others: [F64]) {
+  require others.size == values.size
+
+  simd512.enable()
+  for at in 0..values.size { values[at] -= factor * others[at] }
 }
 
 // A step ends where a part runs out. It also ends at 1, so that a direction which has canceled out
@@ -76,38 +83,27 @@ fn longest_step(traffic: Mix, direction: Direction) -> F64 {
   longest
 }
 
-// Returns whether anything moved. All shares pass through the part that gains most, so that it's
-// left with what the rounding of the others leaves over.
-fn follow(edit traffic: Mix, direction: Direction, step: F64) -> Bool {
+// Also returns whether the step takes from any part. All shares pass through the part that gains
+// most, so that it's left with what the rounding of the others leaves over.
+fn shares_after(traffic: Mix, direction: Direction, step: F64) -> (List<Int>, Bool) {
   hub = direction.by_part.find_max_by(weight => weight) else panic("a mix has a part")
   gains = direction.by_part.map(weight => {
     (step * weight * F64(whole)).round().to_int() else panic("a step moves at most every share")
   })
 
+  var shares = traffic.shares()
   for part, gain in gains {
-    if gain < 0 { traffic.shift(part, hub, -gain) }
+    if gain < 0 { move_share(edit shares, part, hub, -gain) }
   }
 
   for part, gain in gains {
-    if gain > 0 and part != hub {
-      traffic.shift(hub, part, min(gain, traffic.parts[hub].share))
-    }
+    if gain > 0 and part != hub { move_share(edit shares, hub, part, min(gain, shares[hub])) }
   }
 
-  gains.any(gain => gain < 0)
+  (shares, gains.any(gain => gain < 0))
 }
 
-// The order of the additions is fixed, so the sum is the same on any thread.
-simd fn minutes_driven(loading: [i32], minutes: [F64]) -> F64 {
-  require loading.size == minutes.size
-
-  var sums = [0.0; lanes], at = 0
-  while at + lanes <= loading.size {
-    for lane in 0..lanes { sums[lane] += F64(loading[at + lane]) * minutes[at + lane] }
-    at += lanes
-  }
-
-  var total = sums.sum()
-  for arc in at..loading.size { total += F64(loading[arc]) * minutes[arc] }
-  total
+fn move_share(edit shares: [Int], from: Int, to: Int, amount: Int) {
+  shares[from] -= amount
+  shares[to] += amount
 }

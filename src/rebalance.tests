@@ -1,9 +1,5 @@
 import ./city { Link }
-
-test "the vector sum is the plain one" (count: u8) {
-  loading = List.filled_by(count, arc => i32(arc + 1))
-  expect minutes_driven(loading, loading.map(_ => 0.5)) == F64(Int(count) * (Int(count) + 1)) / 4.0
-}
+import ./mix { vehicles }
 
 test "a loading that's always slower is dropped, and the others are evened out" {
   roads = [10.0, 10.0, 90.0].map(free_minutes => {
@@ -13,8 +9,7 @@ test "a loading that's always slower is dropped, and the others are evened out" 
   var traffic = Mix.new([0, 0, 200])
   traffic.add([200, 0, 0])
   traffic.add([0, 200, 0])
-  traffic.shift(0, 1, whole / 2)
-  traffic.shift(0, 2, whole / 8)
+  traffic.set_shares([whole / 8 * 3, whole / 2, whole / 8])
   rebalance(edit traffic, Curves.new(roads))
   expect traffic.parts.size == 2
   expect traffic.volumes.map(volume => vehicles(volume).round()) == [100.0, 100.0, 0.0]

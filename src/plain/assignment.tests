@@ -2,10 +2,10 @@
 import math
 import ../assignment { Assignment, Ending, Goal, Verdict }
 import ../city { City }
-import ../delay { Curves }
+import ./delay { Curves }
 import ../graph { Graph }
-import ../mix { Mix, vehicles, whole }
-import ../rebalance { rebalance }
+import ./mix { Mix, vehicles, whole }
+import ./rebalance { rebalance }
 import ../routing { Loading, quickest_routes }
 import ./fast_routing { PlainRouter }
 
