@@ -1,0 +1,99 @@
+import random
+import ./assignment { Assignment, Verdict }
+import ./city { Journey, Link, Place }
+import ./plain/export as plain
+import ./scenario { Scenario }
+
+const scraps: List<Text> = [
+  "a",
+  "Z",
+  "7",
+  "0",
+  "é",
+  " ",
+  "\t",
+  "\n",
+  "\r",
+  ",",
+  ";",
+  "\"",
+  "'",
+  "=",
+  "@",
+  "+",
+  "-",
+  ".",
+  "%",
+  "ID",
+  "\u{feff}",
+  "1e5",
+  "true",
+]
+
+const minutes: List<F64?> = [
+  none,
+  0.0,
+  5e-324,
+  9.99e-7,
+  1e-6,
+  0.1,
+  12.0,
+  123456.789012345,
+  1e20,
+  9.999999999999999e20,
+  1e21,
+  1.5e41,
+]
+
+fn any_name(edit rng: random.Rng) -> Text {
+  if rng.below(2) == 0 { return "n{rng.below(100)}" }
+  List.filled_by(1 + rng.below(4), _ => scraps[rng.below(scraps.size)]).join("")
+}
+
+fn expect_same_tables(seed: Int, rows: Int) {
+  var rng = random.new(seed)
+  city = City {
+    places: List.filled_by(8, _ => any_name(edit rng)),
+    roads: List.filled_by(8, _ => any_name(edit rng)),
+    links: List.filled_by(min(rows, 50), _ => {
+      (from, to) = (Place(rng.below(8)), Place(rng.below(8)))
+      Link { road: rng.below(8), from, to, free_minutes: 1.0, capacity: 1.0 }
+    }),
+    journeys: List.filled_by(rows, at => {
+      Journey {
+        from: Place(at / 3 % 8),
+        to: Place(rng.below(8)),
+        trips: i32(10.pow(rng.below(10))),
+      }
+    }),
+  }
+
+  outcomes = List.filled_by(2, _ => Outcome {
+    scenario: Scenario { name: "without {any_name(edit rng)}", closed: [] },
+    assignment: Assignment {
+      verdict: Verdict {
+        ending: if rng.below(2) == 0 { :settled } else { :stuck },
+        rounds: 1,
+        gap: 0.0,
+      },
+      volumes: city.links.map(_ => rng.below(1 << rng.below(62))),
+      link_minutes: city.links.map(_ => minutes[rng.below(minutes.size)]),
+      journey_minutes: city.journeys.map(_ => minutes[rng.below(minutes.size)]),
+    },
+  })
+
+  var found = List<u8>(), expected = List<u8>()
+  write_volumes(city, outcomes, piece => found.extend(piece))
+  write_journeys(city, outcomes, piece => found.extend(piece))
+  plain.write_volumes(city, outcomes, piece => expected.extend(piece))
+  plain.write_journeys(city, outcomes, piece => expected.extend(piece))
+  expect found.utf8_lossy() == expected.utf8_lossy()
+}
+
+test "the tables are the plain writer's, whatever the names and numbers" (seed: u32, rows: u8) {
+  expect_same_tables(seed, rows % 32)
+}
+
+test "no row is lost between pieces or batches" {
+  expect_same_tables(1, rows_per_piece * (pieces_per_batch + 1) + 1)
+}
