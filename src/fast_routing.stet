@@ -3,8 +3,9 @@
 //
 // As there, each worker has whole-number totals of its own, and a tree depends only on its origin.
 import parallel
+import ./batches { Batch }
 import ./city { City, Journey }
-import ./forest { Forest, Plan }
+import ./forest { Forest }
 import ./graph { Graph }
 import ./hierarchy { Hierarchy }
 import ./layout { Layout }
@@ -15,7 +16,7 @@ import ./shortcuts { Shortcuts }
 // many shortcuts that timing them would be slower than plain trees.
 const work_per_origin_and_arc = 8
 
-pub type FastRouter { shortcuts: Shortcuts, plan: Plan, worker_count: Int }
+pub type FastRouter { shortcuts: Shortcuts, batches: List<Batch>, worker_count: Int }
 
 // Returns none if a hierarchy wouldn't pay. That never depends on the number of workers.
 pub fn FastRouter.build(city: City, graph: Graph, worker_count: Int) -> FastRouter? {
@@ -32,22 +33,20 @@ pub fn FastRouter.build(city: City, graph: Graph, worker_count: Int) -> FastRout
   }
 
   shortcuts = Shortcuts.new(graph, layout, is_district)
-  plan = Plan.new(shortcuts, by_origin, is_district)
-  FastRouter { worker_count: min(worker_count, max(plan.batches.size, 1)), shortcuts, plan }
+  planned = batches.plan(shortcuts.layout, by_origin)
+  FastRouter { worker_count: min(worker_count, max(planned.size, 1)), shortcuts, batches: planned }
 }
 
 // Returns each origin's journeys, with neighboring origins side by side.
-pub fn FastRouter.by_origin(self) -> List<[Journey]> {
-  @plan.batches.flat_map(batch => batch.by_origin)
-}
+pub fn FastRouter.by_origin(self) -> List<[Journey]> { @batches.flat_map(batch => batch.by_origin) }
 
 pub fn FastRouter.load_quickest(edit self, arc_minutes: [F64]) -> Loading {
   @shortcuts.set_times(arc_minutes)
   totals = parallel.filled_by(@worker_count, first => {
-    var forest = Forest.new(@shortcuts, @plan)
+    var forest = Forest.new(@shortcuts)
     var own = List.filled(@shortcuts.ups.count() + @shortcuts.downs.count(), i32(0))
-    for batch in first..@plan.batches.size by @worker_count {
-      forest.route(@shortcuts, @plan, @plan.batches[batch], edit own)
+    for batch in first..@batches.size by @worker_count {
+      forest.route(@shortcuts, @batches[batch], edit own)
     }
 
     own

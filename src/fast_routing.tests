@@ -46,7 +46,7 @@ test "it routes the same trips as plain trees, as quickly, with any number of wo
 
 // There can be more origins than lanes, and enough rounds for the detours to go stale.
 test "it chooses the very same routes as the plain router" (seed: u32, terrain: Terrain) {
-  city = random_city(seed, terrain, max_places: 90)
+  city = random_city(seed, terrain, max_places: 160)
   graph = Graph.new(city, random_closure(city, seed))
   var fast = FastRouter.build(city, graph, 2), plain = PlainRouter.build(city, graph, 1)
   expect (fast is none) == (plain is none)

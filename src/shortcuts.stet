@@ -45,7 +45,8 @@ data Direct { leg: u32, cell: u32, arc: u32 = 0, key: Key = no_route }
 
 pub type Shortcuts {
   pub readonly layout: Layout,
-  pub readonly is_needed: List<Bool>,  // for each node
+  is_needed: List<Bool>,  // for each node
+  pub readonly needed: List<Node>,
   tag_bits: Int,
 
   // An up way's tag is its position in `ups`. A down way's counts from 1 at each node.
@@ -99,6 +100,7 @@ pub fn Shortcuts.new(graph: Graph, take layout: Layout, is_end: [Bool]) -> Short
     downs: no_ways,
     parts: List.filled(legs, Parts { tag: u32(tagged.size), first: unknown, second: unknown }),
     table: List<Key>.filled(layout.slot_count * layout.slot_count, no_route),
+    needed: List.filled_by(is_needed.size, node => Node(node)).filter(node => is_needed[node]),
     layout,
     is_needed,
     directs,
