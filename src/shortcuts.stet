@@ -33,15 +33,18 @@ pub data Way { key: Key, slot: u32, leg: u32 }
 // Node n's ways are items[firsts[n]..firsts[n + 1]]. Only the nodes that are needed have any.
 pub data Ways { items: List<Way>, firsts: List<u32> }
 
-// What a leg stood for when it was last kept, and the tag that its key had. The parts of a shortcut
-// are legs. An arc's leg has a direct's position after all the legs, and then `nothing`.
-data Parts { tag: u32, first: u32, second: u32 }
+// What a leg stood for when it was last kept. The parts of a shortcut are legs. An arc's leg has a
+// direct's position after all the legs, and then `nothing`.
+data Parts { first: u32, second: u32 }
 
 // Two legs that were quicker than `leg` at the last review.
 data Detour { leg: u32, first: u32, second: u32 }
 
 // A leg that has arcs, with its place in the table, and its quickest arc in this round.
-data Direct { leg: u32, cell: u32, arc: u32 = 0, key: Key = no_route }
+data Direct { leg: u32, cell: u32, arc: u32 }
+
+// Another arc of the leg that's at a position in `directs`.
+data Rival { direct: u32, arc: u32 }
 
 pub type Shortcuts {
   pub readonly layout: Layout,
@@ -54,15 +57,18 @@ pub type Shortcuts {
   pub readonly downs: Ways,
   pub readonly climbers: List<Node> = [],  // the lower end of each up way
 
-  directs: List<Direct>,    // sorted by leg
-  arc_directs: List<u32?>,  // none for an arc that leads back to its start
+  directs: List<Direct>,  // sorted by leg
+  rivals: List<Rival>,
+  arc_count: Int,
 
   // Of equally quick ways, a leg stands for the one by way of the lowest rank, and an arc is last.
   // So the nodes that have edges are tagged in order of rank.
   tags: List<u32>,
   tagged: List<Node>,
 
+  kept: List<u32> = [],  // the legs that are kept in this round, by their lower ends
   parts: List<Parts>,
+  part_tags: List<u32>,  // the tag that each leg's parts were found from
   detours: List<Detour> = [],
   rounds: Int = 0,
 
@@ -90,27 +96,28 @@ pub fn Shortcuts.new(graph: Graph, take layout: Layout, is_end: [Bool]) -> Short
   var tags = List.filled(layout.node_count(), u32(0))
   for tag, node in tagged { tags[node] = u32(tag) }
 
-  (directs, arc_directs) = find_directs(graph, layout)
+  (directs, rivals) = find_directs(graph, layout)
   legs = 2 * layout.uppers.size
-  unknown = u32(legs + directs.size + 1)
   no_ways = Ways { items: [], firsts: List.filled(layout.node_count() + 1, u32(0)) }
   Shortcuts {
     tag_bits: u32(legs).bit_width(),
     ups: no_ways,
     downs: no_ways,
-    parts: List.filled(legs, Parts { tag: u32(tagged.size), first: unknown, second: unknown }),
+    parts: List.filled(legs, Parts { first: 0, second: 0 }),
+    part_tags: List.filled(legs, u32(tagged.size)),
     table: List<Key>.filled(layout.slot_count * layout.slot_count, no_route),
     needed: List.filled_by(is_needed.size, node => Node(node)).filter(node => is_needed[node]),
     layout,
     is_needed,
     directs,
-    arc_directs,
+    rivals,
+    arc_count: graph.arc_count(),
     tags,
     tagged,
   }
 }
 
-fn find_directs(graph: Graph, layout: Layout) -> (List<Direct>, List<u32?>) {
+fn find_directs(graph: Graph, layout: Layout) -> (List<Direct>, List<Rival>) {
   var by_arc = List<Direct>()
   for arc, head in graph.heads {
     (from, to) = (layout.nodes[graph.tails[arc]], layout.nodes[head])
@@ -120,14 +127,17 @@ fn find_directs(graph: Graph, layout: Layout) -> (List<Direct>, List<u32?>) {
   }
 
   by_arc.sort_by_int(direct => direct.leg)
-  var directs = List<Direct>(), arc_directs = List<u32?>.filled(graph.arc_count(), none)
+  var directs = List<Direct>(), rivals = List<Rival>()
   directs.reserve_exact(by_arc.size)
   for direct in by_arc {
-    if directs.last()?.leg != direct.leg { directs.push(direct) }
-    arc_directs[direct.arc] = u32(directs.size - 1)
+    if directs.last()?.leg == direct.leg {
+      rivals.push(Rival { direct: u32(directs.size - 1), arc: direct.arc })
+    } else {
+      directs.push(direct)
+    }
   }
 
-  (directs, arc_directs)
+  (directs, rivals)
 }
 
 fn leg_between(layout: Layout, from: Node, to: Node) -> Int {
@@ -137,43 +147,53 @@ fn leg_between(layout: Layout, from: Node, to: Node) -> Int {
 // The bits of a key that hold its tag.
 pub fn Shortcuts.mask(self) -> Int { (1 << @tag_bits) - 1 }
 
-// The second part of an arc's leg. What follows it is the part of a leg that has never been kept.
+// The second part of an arc's leg.
 fn Shortcuts.nothing(self) -> Int { @parts.size + @directs.size }
 
 // Finds the ways that quickest routes can take at these times.
 pub fn Shortcuts.set_times(edit self, arc_minutes: [F64]) {
-  @time_directs(arc_minutes)
-  @time_legs()
+  direct_keys = @time_directs(arc_minutes)
+  @time_legs(direct_keys)
 
   // The times change less and less, so the detours are reviewed less and less often.
   @rounds += 1
   if @rounds.is_power_of_two() { @review_detours() }
-  if @rounds == 1 { @time_legs() }
+  if @rounds == 1 { @time_legs(direct_keys) }
 }
 
-fn Shortcuts.time_directs(edit self, arc_minutes: [F64]) {
-  for edit direct in @directs { direct.key = no_route }
+// Returns each direct's key. Of equally quick arcs, it takes the first.
+fn Shortcuts.time_directs(edit self, arc_minutes: [F64]) -> List<Key> {
+  arc_keys = to_keys(arc_minutes, @tag_bits)
+  for edit rival in @rivals {
+    edit direct = @directs[rival.direct]
+    if (arc_keys[rival.arc], rival.arc) < (arc_keys[direct.arc], direct.arc) {
+      swap(edit rival.arc, edit direct.arc)
+    }
+  }
 
-  (total_minutes, total_ticks) = (math.sum(arc_minutes), F64(1 << (60 - @tag_bits)))
-  mask = @mask()
-  for arc, minutes in arc_minutes {
-    edit direct = @directs[@arc_directs[arc] else continue]
+  @directs.map(direct => arc_keys[direct.arc])
+}
+
+fn to_keys(arc_minutes: [F64], tag_bits: Int) -> List<Key> {
+  require 0 <= tag_bits <= 32
+
+  (total_minutes, total_ticks) = (math.sum(arc_minutes), F64(1 << (60 - tag_bits)))
+  tick = 1 << tag_bits
+  arc_minutes.map(minutes => {
     share = if minutes > 0.0 { minutes / total_minutes } else { 0.0 }
     ticks = 1 + ((share * total_ticks).to_int() else panic("an arc's time is finite"))
-    key = (ticks << @tag_bits) | mask
-    if key < direct.key { (direct.key, direct.arc) = (key, u32(arc)) }
-  }
+    Key((ticks * tick) | (tick - 1))
+  })
 }
 
 // Returns a bound for each leg, above today's time of a route between its ends.
-fn Shortcuts.bounds(self) -> List<Bound> {
-  var bounds = List<Bound>.filled(@nothing() + 2, 0)
-  bounds[@nothing() + 1] = no_bound
-  for at, direct in @directs {
-    bounds[@parts.size + at] = Bound((direct.key >> bound_shift) + 1)
-  }
-
-  for leg, parts in @parts {
+fn Shortcuts.bounds(self, direct_keys: [Key]) -> List<Bound> {
+  hint.no_inline()
+  var bounds = List<Bound>.filled(@nothing() + 1, no_bound)
+  bounds[@nothing()] = 0
+  for at, key in direct_keys { bounds[@parts.size + at] = Bound((key >> bound_shift) + 1) }
+  for leg in @kept {
+    parts = @parts[leg]
     bounds[leg] = min(bounds[parts.first] + bounds[parts.second], no_bound)
   }
 
@@ -186,63 +206,103 @@ fn Shortcuts.bounds(self) -> List<Bound> {
 
 // Takes the nodes from the bottom up. At its turn, a node's legs have their final keys in the
 // table, and it offers every way down to it and up again to the leg between those two ends.
-fn Shortcuts.time_legs(edit self) {
-  bounds = @bounds()
-  (mask, stride) = (@mask(), @layout.slot_count)
+fn Shortcuts.time_legs(edit self, direct_keys: [Key]) {
+  bounds = @bounds(direct_keys)
+  (mask, stride) = (@mask(), Int(u32(@layout.slot_count)))
   @climbers.clear()
-  var next_direct = 0, up_end = 0, down_end = 0
-  for node, slot in @layout.slots {
-    (first, end) = (Int(@layout.first_edges[node]), Int(@layout.first_edges[node + 1]))
+  @kept.clear()
+  @ups.items.clear()
+  @downs.items.clear()
+
+  // A node has fewer edges than there are slots.
+  var rising = List.filled(stride, Way { key: 0, slot: 0, leg: 0 }), falling = copy rising
+  var next_direct = 0
+  for node in 0..@layout.node_count() {
+    (first, end) = (@layout.first_edges[node], @layout.first_edges[node + 1])
     while @directs.get(next_direct) is some(direct) and direct.leg < up(end) {
-      @table[direct.cell] = min(@table[direct.cell], direct.key)
+      @table[direct.cell] = min(@table[direct.cell], direct_keys[next_direct])
       next_direct += 1
     }
 
-    (up_first, down_first) = (up_end, down_end)
-    @ups.items.grow_to(up_end + end - first, Way { key: 0, slot: 0, leg: 0 })
-    @downs.items.grow_to(down_end + end - first, Way { key: 0, slot: 0, leg: 0 })
-    for edge in first..end {
-      other = @layout.slots[@layout.uppers[edge]]
-      up_key = replace(edit @table[slot * stride + other], no_route)
-      down_key = replace(edit @table[other * stride + slot], no_route)
-      keeps_up = (up_key >> bound_shift) < bounds[up(edge)]
-      keeps_down = (down_key >> bound_shift) < bounds[down(edge)]
-      if keeps_up & ((up_key & mask) != @parts[up(edge)].tag) {
-        @parts[up(edge)] = @find_parts(up(edge), Node(node), up_key & mask)
+    (up_count, down_count) = take_legs(
+      edit @table,
+      stride,
+      @layout.slots[node],
+      @layout.slots,
+      @layout.uppers[first..end],
+      bounds[up(first)..up(end)],
+      u32(up(first)),
+      edit rising,
+      edit falling,
+    )
+
+    for edit way in rising[..up_count] { @keep(Node(node), edit way, mask) }
+    for edit way in falling[..down_count] { @keep(Node(node), edit way, mask) }
+    offer(edit @table, stride, falling[..down_count], rising[..up_count], @tags[node])
+
+    if @is_needed[node] {
+      for way in rising[..up_count] {
+        @ups.items.push(Way { ..way, key: way.key | @ups.items.size })
       }
 
-      if keeps_down & ((down_key & mask) != @parts[down(edge)].tag) {
-        @parts[down(edge)] = @find_parts(down(edge), Node(node), down_key & mask)
+      for at, way in falling[..down_count] {
+        @downs.items.push(Way { ..way, key: way.key | (at + 1) })
       }
 
-      // Whether a leg is kept is hard to predict, so each is written, and the next may replace it.
-      down_tag = down_end - down_first + 1
-      @ups.items[up_end] = Way { key: (up_key & ~mask) | up_end, slot: other, leg: u32(up(edge)) }
-      @downs.items[down_end] = Way {
-        key: (down_key & ~mask) | down_tag,
-        slot: other,
-        leg: u32(down(edge)),
-      }
-
-      up_end += Int(keeps_up)
-      down_end += Int(keeps_down)
+      @climbers.grow_to(@ups.items.size, Node(node))
     }
 
-    (tag, ups) = (@tags[node], @ups.items[up_first..up_end])
-    for way_in in @downs.items[down_first..down_end] {
-      offer(edit @table.chunk(way_in.slot, stride), (way_in.key & ~mask) | tag, ups, ~mask)
-    }
-
-    if not @is_needed[node] { (up_end, down_end) = (up_first, down_first) }
-    @climbers.grow_to(up_end, Node(node))
-    @ups.firsts[node + 1] = u32(up_end)
-    @downs.firsts[node + 1] = u32(down_end)
+    @ups.firsts[node + 1] = u32(@ups.items.size)
+    @downs.firsts[node + 1] = u32(@downs.items.size)
   }
 }
 
-inline fn offer(edit row: [Key], key_in: Key, ups: [Way], time_bits: Int) {
-  for way in ups {
-    row[way.slot] = min(row[way.slot], key_in + (way.key & time_bits))
+// Takes a node's keys out of the table, and lists its legs that are within their bounds. Returns
+// how many of those climb, and how many descend.
+inline fn take_legs(
+  edit table: [Key],
+  stride: Int,
+  slot: u32,
+  slots: [u32],
+  uppers: [Node],
+  bounds: [Bound],
+  first_leg: u32,
+  edit rising: [Way],
+  edit falling: [Way],
+) -> (Int, Int) {
+  var up_count = 0, down_count = 0
+  for edge, upper in uppers {
+    other = slots[upper]
+    up_key = replace(edit table[slot * stride + other], no_route)
+    down_key = replace(edit table[other * stride + slot], no_route)
+
+    // Whether a leg is kept is hard to predict, so each is written, and the next may replace it.
+    rising[up_count] = Way { key: up_key, slot: other, leg: u32(first_leg + up(edge)) }
+    falling[down_count] = Way { key: down_key, slot: other, leg: u32(first_leg + down(edge)) }
+    up_count += Int((up_key >> bound_shift) < bounds[up(edge)])
+    down_count += Int((down_key >> bound_shift) < bounds[down(edge)])
+  }
+
+  (up_count, down_count)
+}
+
+// Notes what a way's leg stands for, and takes the tag off its key.
+inline fn Shortcuts.keep(edit self, lower: Node, edit way: Way, mask: Int) {
+  tag = way.key & mask
+  way.key &= ~mask
+  @kept.push(way.leg)
+  if tag != @part_tags[way.leg] {
+    @part_tags[way.leg] = u32(tag)
+    @parts[way.leg] = @find_parts(way.leg, lower, tag)
+  }
+}
+
+fn offer(edit table: [Key], stride: Int, falling: [Way], rising: [Way], tag: u32) {
+  hint.no_inline()
+  for way_in in falling {
+    edit row = table.chunk(way_in.slot, stride)
+    key_in = way_in.key | tag
+    for way in rising { row[way.slot] = min(row[way.slot], key_in + way.key) }
   }
 }
 
@@ -250,13 +310,12 @@ fn Shortcuts.find_parts(self, leg: Int, lower: Node, tag: Int) -> Parts {
   hint.no_inline()
   if tag == @mask() {
     direct = @parts.size + @directs.partition_point(direct => direct.leg < leg)
-    return Parts { tag: u32(tag), first: u32(direct), second: u32(@nothing()) }
+    return Parts { first: u32(direct), second: u32(@nothing()) }
   }
 
   (via, upper) = (@tagged[tag], @layout.uppers[leg / 2])
   (from, to) = if is_down(leg) { (upper, lower) } else { (lower, upper) }
   Parts {
-    tag: u32(tag),
     first: u32(down(@layout.edge_between(via, from))),
     second: u32(up(@layout.edge_between(via, to))),
   }
@@ -304,18 +363,19 @@ inline fn quickest(ways: [Way], leg: Int, mask: Int, onward: fn(u32) -> Key) -> 
 // Turns the trips on each way into the trips on each arc. A leg's parts have lower numbers than it
 // has, so one sweep does it.
 pub fn Shortcuts.unpack(self, up_trips: [i32], down_trips: [i32]) -> List<i32> {
-  var by_leg = List.filled(@nothing() + 2, i32(0))
+  hint.no_inline()
+  var by_leg = List.filled(@nothing() + 1, i32(0))
   for at, trips in up_trips { by_leg[@ups.items[at].leg] = trips }
   for at, trips in down_trips { by_leg[@downs.items[at].leg] = trips }
 
-  for leg, parts in reverse @parts {
-    trips = by_leg[leg]
-    if trips == 0 { continue }
+  nothing = @nothing()
+  for leg in reverse @kept {
+    (trips, parts) = (by_leg[leg], @parts[leg])
     by_leg[parts.first] += trips
-    if parts.second < @parts.size { by_leg[parts.second] += trips }
+    by_leg[parts.second] += trips * i32(Int(parts.second != nothing))
   }
 
-  var by_arc = List.filled(@arc_directs.size, i32(0))
+  var by_arc = List.filled(@arc_count, i32(0))
   for at, direct in @directs { by_arc[direct.arc] = by_leg[@parts.size + at] }
   by_arc
 }
