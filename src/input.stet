@@ -1,5 +1,6 @@
 // Reads a city from the planner's two CSV files. Every number's range is checked here.
 import csv
+import ./bare_trips
 import ./city { City, Journey, Link, Place, Trips, max_trips }
 
 const optional_column = "one_way"
@@ -70,6 +71,18 @@ fn read_roads(text: Str, edit places: Places) -> (List<Text>, List<Link>) {
 }
 
 fn read_journeys(text: Str, edit places: Places) -> List<Journey> {
+  var journeys = bare_trips.read(text, places.numbers) else read_trip_rows(text, edit places)
+  count = places.numbers.size
+  if not journeys.is_sorted_by(journey => (journey.from, journey.to)) {
+    journeys.sort_by_int(journey => Int(journey.from) * count + journey.to)
+  }
+
+  merge_repeats(edit journeys)
+  journeys
+}
+
+// Returns the rows that have trips, in the file's order.
+fn read_trip_rows(text: Str, edit places: Places) -> List<Journey> {
   var journeys = List<Journey>(), total = 0
   each_row<TripRow>(:trips, text, (line, row) => {
     if row.trips > max_trips - total {
@@ -83,22 +96,25 @@ fn read_journeys(text: Str, edit places: Places) -> List<Journey> {
     }
   })
 
-  journeys.sort_by_int(journey => Int(journey.from) * places.numbers.size + journey.to)
-  merge_repeats(journeys)
+  journeys
 }
 
 // Adds up neighbors that have the same origin and destination.
-fn merge_repeats(journeys: [Journey]) -> List<Journey> {
-  var merged = List<Journey>()
-  for journey in journeys {
-    if merged.last() is some(last) and last.from == journey.from and last.to == journey.to {
-      merged[merged.size - 1].trips += journey.trips
+fn merge_repeats(edit journeys: List<Journey>) {
+  var kept = 0
+  for at in 0..journeys.size {
+    journey = journeys[at]
+    if kept > 0
+        and journeys[kept - 1].from == journey.from
+        and journeys[kept - 1].to == journey.to {
+      journeys[kept - 1].trips += journey.trips
     } else {
-      merged.push(journey)
+      journeys[kept] = journey
+      kept += 1
     }
   }
 
-  merged
+  journeys.truncate(kept)
 }
 
 // Passes each row to `handle`, with the number of the line that it starts on.

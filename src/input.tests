@@ -1,3 +1,5 @@
+import random
+
 const road_header = "road,from,to,minutes,capacity,one_way\n"
 const trip_header = "from,to,trips\n"
 
@@ -70,4 +72,59 @@ test "a damaged file is read or refused, and never panics" (position: u8, new_by
   at = Int(position) % damaged.size
   if new_byte is some(byte) { damaged[at] = byte } else { damaged.truncate(at) }
   _ = problem(damaged.utf8_lossy(), trip_header + "a,c,5\n")
+}
+
+fn places_of(names: [Str]) -> Places {
+  var places = Places {}
+  for name in names { _ = places.number(name) }
+  places
+}
+
+const usual_names: List<Text> = ["a", "b", "7", "a b", "é"]
+
+const oddities: List<Text> = [
+  "\"a\"",
+  "a\rb",
+  " a",
+  "x",
+  "",
+  "a,b",
+  "007",
+  "+1",
+  "-0",
+  "1.0",
+  "1000000000",
+  "99999999999999999999",
+  "7\r",
+  "\n",
+  "\u{feff}a",
+]
+
+fn any_cell(edit rng: random.Rng, column: Str) -> Text {
+  if rng.below(12) == 0 { return oddities[rng.below(oddities.size)] }
+  if column == "Trips" { "{rng.below(3)}" } else { usual_names[rng.below(usual_names.size)] }
+}
+
+test "if the quick reader takes a trips file, it reads it as the full one does" (seed: u32) {
+  var rng = random.new(seed), places = places_of(["a", "b", "7", "a b", "é", "a,b"])
+  if rng.below(8) == 0 { _ = places.number(oddities[rng.below(2)]) }
+  var columns: List<Text> = ["from", "to", "Trips"]
+  rng.shuffle(edit columns)
+  var text = "{["", "\u{feff}"][rng.below(2)]}{columns.join(",")}"
+  for _ in 0..rng.below(5) {
+    text.add(["\n", "\r\n"][rng.below(2)])
+    text.add(columns.map(column => any_cell(edit rng, column)).join(","))
+  }
+
+  text.add(["", "\n", "\r\n", "\r", "\n\n"][rng.below(5)])
+  if bare_trips.read(text, places.numbers) is some(journeys) {
+    expect journeys == read_trip_rows(text, edit places)
+  }
+}
+
+test "the quick reader takes a long, ordinary file, and no more than a billion trips" {
+  var places = places_of(["north", "south"])
+  text = "to,from,trips\r\n" + "north,south,12\r\nsouth,south,3\r\n".repeat(5000)
+  expect bare_trips.read(text, places.numbers) == read_trip_rows(text, edit places)
+  expect bare_trips.read(text + "north,north,999925001", places.numbers) is none
 }
