@@ -19,7 +19,6 @@ const max_entries_per_arc = 32
 pub type Hierarchy {
   pub readonly ranks: List<Rank>,       // for each place
   pub readonly first_edges: List<Int>,  // Rank r's edges are first_edges[r]..first_edges[r + 1].
-  pub readonly lowers: List<Rank>,
   pub readonly uppers: List<Rank>,
 }
 
@@ -32,28 +31,22 @@ pub fn Hierarchy.build(graph: Graph, max_work: Int) -> Hierarchy? {
   var ranks = List.filled(order.size, Rank(0))
   for rank, place in order { ranks[place] = Rank(rank) }
 
-  var first_edges: List<Int> = [0], lowers = List<Rank>(), uppers = List<Rank>()
+  var first_edges: List<Int> = [0], uppers = List<Rank>()
+  uppers.reserve_exact(neighbors.sum(list => list.size))
   for rank, place in order {
-    uppers.extend(neighbors[place].map(neighbor => ranks[neighbor]).sorted())
-    lowers.grow_to(uppers.size, Rank(rank))
+    for neighbor in neighbors[place] { uppers.push(ranks[neighbor]) }
+    uppers[first_edges[rank]..].sort()
     first_edges.push(uppers.size)
   }
 
-  Hierarchy { ranks, first_edges, lowers, uppers }
+  Hierarchy { ranks, first_edges, uppers }
 }
 
 pub fn Hierarchy.uppers_of(self, rank: Int) -> [Rank] {
   @uppers[@first_edges[rank]..@first_edges[rank + 1]]
 }
 
-pub fn Hierarchy.edge_between(self, lower: Rank, upper: Rank) -> Int {
-  first = @first_edges[lower]
-  edge = first + @uppers[first..@first_edges[Int(lower) + 1]].partition_point(rank => rank < upper)
-  if @lowers[edge] != lower or @uppers[edge] != upper { panic("those ranks are joined") }
-  edge
-}
-
-// Each list is sorted, and ignores which way the roads run.
+// Each list ignores which way the roads run.
 fn neighbor_lists(graph: Graph) -> List<List<Place>> {
   var neighbors = List.filled(graph.place_count(), List<Place>())
   for arc, head in graph.heads {
@@ -74,39 +67,53 @@ fn neighbor_lists(graph: Graph) -> List<List<Place>> {
 // Returns the order of removal, and leaves each place with the neighbors that it had at its turn.
 fn remove_all(edit neighbors: [List<Place>], max_work: Int, max_entries: Int) -> List<Place>? {
   var queue =
-    Heap.of(List.filled_by(neighbors.size, at => (neighbors[at].size, Place(at))), is_less)
+    Heap.of(List.filled_by(neighbors.size, at => entry(neighbors[at].size, at)), (a, b) => a < b)
   var order = List<Place>(), is_removed = List.filled(neighbors.size, false)
-  var joined = List<Place>(), work = 0, entries = neighbors.sum(list => list.size)
-  while queue.pop(is_less) is some((count, place)) {
+  var work = 0, entries = neighbors.sum(list => list.size)
+
+  // These are all 0 between uses.
+  var is_around = List.filled(neighbors.size, u8(0)), is_joined = copy is_around
+  while queue.pop((a, b) => a < b) is some(next) {
+    (count, place) = (Int(next >> 32), Place(next % (1 << 32)))
+
     // The entry is out of date.
     if is_removed[place] or count != neighbors[place].size { continue }
     is_removed[place] = true
     order.push(place)
 
     around = copy neighbors[place]
+    for neighbor in around { is_around[neighbor] = 1 }
     for neighbor in around {
-      work += count + neighbors[neighbor].size
+      edit list = neighbors[neighbor]
+      size_before = list.size
+      work += count + size_before
       if work > max_work or entries > max_entries { return none }
-      union_without(neighbors[neighbor], around, place, neighbor, edit joined)
-      entries += joined.size - neighbors[neighbor].size
-      swap(edit neighbors[neighbor], edit joined)
-      queue.push((neighbors[neighbor].size, neighbor), is_less)
+      list.swap_remove(list.find(place) else panic("neighbors are in each other's lists"))
+
+      // High in the hierarchy, most of them are already joined.
+      if list.sum(other => is_around[other]) < count - 1 {
+        join(edit list, neighbor, around, edit is_joined)
+      }
+
+      entries += list.size - size_before
+      if list.size != size_before { queue.push(entry(list.size, neighbor), (a, b) => a < b) }
     }
+
+    for neighbor in around { is_around[neighbor] = 0 }
   }
 
   order
 }
 
-fn is_less(a: (Int, Place), b: (Int, Place)) -> Bool { a < b }
+// Sorts by the count of neighbors, and then by the place.
+fn entry(count: Int, place: Int) -> u64 { (u64(count) << 32) | u64(place) }
 
-// Replaces `out` with the places of two sorted lists, once each, apart from `x` and `y`.
-fn union_without(a: [Place], b: [Place], x: Place, y: Place, edit out: List<Place>) {
-  out.clear()
-  var i = 0, j = 0
-  while i < a.size or j < b.size {
-    next = if j == b.size or (i < a.size and a[i] < b[j]) { a[i] } else { b[j] }
-    if i < a.size and a[i] == next { i += 1 }
-    if j < b.size and b[j] == next { j += 1 }
-    if next != x and next != y { out.push(next) }
+// Adds to a place's list those of `others` that it lacks, apart from the place itself.
+fn join(edit list: List<Place>, place: Place, others: [Place], edit is_joined: [u8]) {
+  for known in list { is_joined[known] = 1 }
+  for other in others {
+    if is_joined[other] == 0 and other != place { list.push(other) }
   }
+
+  for known in list { is_joined[known] = 0 }
 }

@@ -1,5 +1,6 @@
 import random
 import ./input
+import ./plain/hierarchy as plain
 import ./samples { random_city, random_closure }
 
 fn graph_of(roads: [(Int, Int)]) -> Graph {
@@ -11,7 +12,9 @@ test "every road is an edge, and so is every pair of a place's upper neighbors" 
   city = random_city(seed, :even, max_places: 30)
   graph = Graph.new(city, random_closure(city, seed))
   built = Hierarchy.build(graph, Int.max_value()) else panic("a small city fits")
-  edges = List.filled_by(built.uppers.size, edge => (built.lowers[edge], built.uppers[edge]))
+  edges = List
+    .filled_by(built.ranks.size, rank => built.uppers_of(rank).map(upper => (Rank(rank), upper)))
+    .flatten()
   known = Set.of(edges)
   expect built.ranks.sorted() == List.filled_by(city.places.size, rank => Rank(rank))
   expect edges.is_sorted() and known.size == edges.size
@@ -22,11 +25,22 @@ test "every road is an edge, and so is every pair of a place's upper neighbors" 
   }
 
   for edge, (lower, upper) in edges {
-    expect lower < upper and built.edge_between(lower, upper) == edge
+    expect lower < upper and built.uppers[edge] == upper
     for other in built.uppers[edge + 1..built.first_edges[Int(lower) + 1]] {
       expect known.has((upper, other))
     }
   }
+}
+
+test "it's the plain version's hierarchy, and gives up just when that does" (
+  seed: u32,
+  max_work: u16,
+) {
+  city = random_city(seed, :even, max_places: 100)
+  graph = Graph.new(city, random_closure(city, seed))
+  (built, expected) = (Hierarchy.build(graph, max_work), plain.Hierarchy.build(graph, max_work))
+  expect built?.ranks == expected?.ranks and built?.first_edges == expected?.first_edges
+  expect built?.uppers == expected?.uppers
 }
 
 test "a tree needs no shortcuts, and a square needs one" {

@@ -2,6 +2,7 @@ import random
 import ./city { City }
 import ./hierarchy { Hierarchy }
 import ./input
+import ./plain/hierarchy as plain_hierarchy
 import ./plain/legs { Legs }
 import ./samples { Terrain, random_city }
 
@@ -17,8 +18,8 @@ test "a leg that's a quickest route is kept, and stands for the same arcs as a p
 ) {
   city = random_city(seed, if has_ties { Terrain.even } else { Terrain.varied }, max_places: 16)
   graph = Graph.new(city, [])
-  built = Hierarchy.build(graph, Int.max_value()) else panic("a small city fits")
-  layout = Layout.new(built)
+  built = plain_hierarchy.Hierarchy.build(graph, Int.max_value()) else panic("a small city fits")
+  layout = Layout.new(Hierarchy.build(graph, Int.max_value()) else panic("a small city fits"))
   var shortcuts = Shortcuts.new(graph, layout, city.places.map(_ => true))
   var plain = Legs.new(graph, built), rng = random.new(seed)
   var link_minutes = city.links.map(link => link.free_minutes)

@@ -3,7 +3,7 @@
 import ../city { City, Journey }
 import ./forest { Forest, lanes, needed_ranks }
 import ../graph { Graph }
-import ../hierarchy { Hierarchy, Rank }
+import ./hierarchy { Hierarchy, Rank }
 import ./legs { Legs }
 import ../routing { Loading, add_up }
 

@@ -3,7 +3,7 @@
 // On a hierarchy a tree needs no queue. One sweep up the ranks finds the routes that only climb,
 // and one sweep down extends them to every place.
 import ../city { Journey }
-import ../hierarchy { Hierarchy, Rank }
+import ./hierarchy { Hierarchy, Rank }
 import ./legs { Legs, down, edge_of, is_down, no_route, up }
 
 pub const lanes = 8

@@ -10,7 +10,7 @@
 import math
 import ../city { Place }
 import ../graph { Graph }
-import ../hierarchy { Hierarchy, Rank }
+import ./hierarchy { Hierarchy, Rank }
 import ../samples { Terrain, plain_minutes, random_city }
 
 // The keys of all the arcs add up to about 2^60, so no route's key comes near this one, and two
