@@ -2,7 +2,7 @@
 // measures how much those routes would save, and shifts some of the traffic onto them.
 import math
 import cpu/simd512
-import ./city { City }
+import ./city { City, Minutes }
 import ./delay { Curves }
 import ./fast_routing { FastRouter }
 import ./gap
@@ -24,9 +24,9 @@ pub data Verdict { ending: Ending, rounds: Int, gap: F64 }
 // Where the traffic goes in one scenario.
 pub data Assignment {
   verdict: Verdict,
-  volumes: List<Int>,           // for each of the city's links, where `mix.whole` is one vehicle
-  link_minutes: List<F64?>,     // none if the link is closed
-  journey_minutes: List<F64?>,  // for each of the city's journeys, and none if it's unreachable
+  volumes: List<Int>,  // for each of the city's links, where `mix.whole` is one vehicle
+  link_minutes: List<Minutes?>,  // none if the link is closed
+  journey_minutes: List<Minutes?>,  // for each of the city's journeys, and none if it's unreachable
 }
 
 // A loading to shift toward: how it differs from the traffic on each arc, and what it would save.
@@ -107,12 +107,16 @@ inline fn conclude(
   verdict: Verdict,
   traffic: Mix,
   arc_minutes: [F64],
-  take journey_minutes: List<F64?>,
+  take journey_minutes: List<Minutes?>,
 ) -> Assignment {
   Assignment {
     verdict,
     volumes: graph.by_link(city, traffic.volumes, 0),
-    link_minutes: graph.by_link<F64?>(city, arc_minutes.map(minutes => some(minutes)), none),
+    link_minutes: graph.by_link<Minutes?>(
+      city,
+      arc_minutes.map(minutes => some(Minutes(minutes))),
+      none,
+    ),
     journey_minutes,
   }
 }

@@ -6,6 +6,9 @@ pub const max_trips = 1_000_000_000
 
 pub type Trips = i32 where 0 <= it <= max_trips
 
+// How long a road or a journey takes. With a range, an optional one needs no more room.
+pub type Minutes = F64 where 0.0 <= it <= F64.max_value()
+
 // A junction or a district, as a position in `City.places`.
 pub type Place = u32
 

@@ -1,6 +1,6 @@
 import random
 import ./assignment { Assignment, Verdict }
-import ./city { Journey, Link, Place }
+import ./city { Journey, Link, Minutes, Place }
 import ./plain/export as plain
 import ./scenario { Scenario }
 
@@ -30,7 +30,7 @@ const scraps: List<Text> = [
   "true",
 ]
 
-const minutes: List<F64?> = [
+const minutes: List<Minutes?> = [
   none,
   0.0,
   5e-324,

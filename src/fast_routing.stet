@@ -54,5 +54,7 @@ pub fn FastRouter.load_quickest(edit self, arc_minutes: [F64]) -> Loading {
 
   by_way = add_up(totals.map(own => own[..]))
   ups = @shortcuts.ups.count()
-  @shortcuts.unpack(by_way[..ups], by_way[ups..])
+  loading = @shortcuts.unpack(by_way[..ups], by_way[ups..])
+  @shortcuts.drop_ways()
+  loading
 }

@@ -1,7 +1,7 @@
 // The gap is the room for improvement: the part of all driving time that the quickest routes would
 // save.
 import math
-import ./city { City }
+import ./city { City, Minutes }
 
 // With less driving than this, products could underflow, and `rounding` wouldn't cover that.
 const least_minutes_driven = 1e-100
@@ -14,7 +14,7 @@ pub fn relative(saving: F64, driven: F64) -> F64 {
 // Measures the gap from the journeys' quickest times, without their routes. That subtracts two
 // large sums, so it's less precise than comparing the routes arc by arc. It returns none if the two
 // could differ in what's shown, or be on different sides of the tolerance.
-pub fn from_journeys(city: City, journey_minutes: [F64?], driven: F64, tolerance: F64) -> F64? {
+pub fn from_journeys(city: City, journey_minutes: [Minutes?], driven: F64, tolerance: F64) -> F64? {
   if driven < least_minutes_driven { return none }
   var needed = math.ExactSum.new()
   for at, journey in city.journeys {

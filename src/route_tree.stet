@@ -1,5 +1,5 @@
 // The quickest routes from one origin to every place, and the traffic that they put on each arc.
-import ./city { Journey, Place }
+import ./city { Journey, Minutes, Place }
 import ./graph { Graph }
 
 // The last step of the quickest route that has been found to a place.
@@ -50,9 +50,7 @@ pub fn RouteTree.grow(edit self, graph: Graph, arc_minutes: [F64], origin: Place
 fn is_earlier(a: Arrival, b: Arrival) -> Bool { a.minutes < b.minutes }
 
 // Returns none if there's no route.
-pub fn RouteTree.minutes_to(self, place: Place) -> F64? {
-  if @minutes[place] < F64.infinity() { @minutes[place] } else { none }
-}
+pub fn RouteTree.minutes_to(self, place: Place) -> Minutes? { Minutes.of(@minutes[place]) }
 
 // Adds the trips of the origin's journeys to the arcs of their routes, apart from those that have
 // no route. It sweeps once from the leaves to the root, and doesn't walk each route.

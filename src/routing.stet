@@ -4,7 +4,7 @@
 // to the same sum in any order, and a tree depends only on its origin, so the merged totals don't
 // depend on how many workers there are.
 import parallel
-import ./city { City, Journey }
+import ./city { City, Journey, Minutes }
 import ./graph { Graph }
 import ./route_tree { RouteTree }
 
@@ -13,9 +13,9 @@ pub type Loading = List<i32>
 
 // `journey_minutes` has the quickest time for each of the city's journeys, or none if it has no
 // route.
-pub data Routes { loading: Loading, journey_minutes: List<F64?> }
+pub data Routes { loading: Loading, journey_minutes: List<Minutes?> }
 
-type Worker { totals: Loading, minutes_by_origin: List<List<F64?>> }
+type Worker { totals: Loading, minutes_by_origin: List<List<Minutes?>> }
 
 pub fn quickest_routes(city: City, graph: Graph, arc_minutes: [F64], worker_count: Int) -> Routes {
   require worker_count >= 1
@@ -36,7 +36,7 @@ pub fn quickest_routes(city: City, graph: Graph, arc_minutes: [F64], worker_coun
     worker
   })
 
-  var journey_minutes = List<F64?>()
+  var journey_minutes = List<Minutes?>()
   for origin in 0..by_origin.size {
     journey_minutes.extend(workers[origin % worker_count].minutes_by_origin[origin / worker_count])
   }

@@ -1,6 +1,6 @@
 // Generated cities, and slow and obvious answers about them, for other modules' tests.
 import random
-import ./city { City, Link, Place }
+import ./city { City, Link, Minutes, Place }
 import ./input
 
 // How much the roads of a generated city differ from each other.
@@ -42,8 +42,13 @@ pub fn random_closure(city: City, seed: u32) -> List<Int> {
 }
 
 // Returns the time from `origin` to each place, by trying every open link until nothing improves.
-pub fn plain_minutes(city: City, closed: [Int], link_minutes: [F64], origin: Place) -> List<F64?> {
-  var best = List<F64?>.filled(city.places.size, none), has_improved = true
+pub fn plain_minutes(
+  city: City,
+  closed: [Int],
+  link_minutes: [F64],
+  origin: Place,
+) -> List<Minutes?> {
+  var best = List<Minutes?>.filled(city.places.size, none), has_improved = true
   best[origin] = 0.0
   while has_improved {
     has_improved = false

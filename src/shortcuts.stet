@@ -37,6 +37,9 @@ pub data Ways { items: List<Way>, firsts: List<u32> }
 // direct's position after all the legs, and then `nothing`.
 data Parts { first: u32, second: u32 }
 
+// A node that shortcuts can pass through, and its legs, which are what their parts can be.
+data Via { node: Node, first_part: u32, part_count: u32 }
+
 // Two legs that were quicker than `leg` at the last review.
 data Detour { leg: u32, first: u32, second: u32 }
 
@@ -64,11 +67,10 @@ pub type Shortcuts {
   // Of equally quick ways, a leg stands for the one by way of the lowest rank, and an arc is last.
   // So the nodes that have edges are tagged in order of rank.
   tags: List<u32>,
-  tagged: List<Node>,
+  vias: List<Via>,  // for each tag, and last for the arcs
 
   kept: List<u32> = [],  // the legs that are kept in this round, by their lower ends
   parts: List<Parts>,
-  part_tags: List<u32>,  // the tag that each leg's parts were found from
   detours: List<Detour> = [],
   rounds: Int = 0,
 
@@ -98,13 +100,18 @@ pub fn Shortcuts.new(graph: Graph, take layout: Layout, is_end: [Bool]) -> Short
 
   (directs, rivals) = find_directs(graph, layout)
   legs = 2 * layout.uppers.size
+  var vias = tagged.map(node => {
+    (first, end) = (layout.first_edges[node], layout.first_edges[Int(node) + 1])
+    Via { node, first_part: u32(up(first)), part_count: u32(up(end - first)) }
+  })
+
+  vias.push(Via { node: 0, first_part: u32(legs), part_count: u32(directs.size) })
   no_ways = Ways { items: [], firsts: List.filled(layout.node_count() + 1, u32(0)) }
   Shortcuts {
     tag_bits: u32(legs).bit_width(),
     ups: no_ways,
     downs: no_ways,
-    parts: List.filled(legs, Parts { first: 0, second: 0 }),
-    part_tags: List.filled(legs, u32(tagged.size)),
+    parts: List.filled(legs, Parts { first: u32.max_value(), second: 0 }),
     table: List<Key>.filled(layout.slot_count * layout.slot_count, no_route),
     needed: List.filled_by(is_needed.size, node => Node(node)).filter(node => is_needed[node]),
     layout,
@@ -113,7 +120,7 @@ pub fn Shortcuts.new(graph: Graph, take layout: Layout, is_end: [Bool]) -> Short
     rivals,
     arc_count: graph.arc_count(),
     tags,
-    tagged,
+    vias,
   }
 }
 
@@ -158,8 +165,15 @@ pub fn Shortcuts.set_times(edit self, arc_minutes: [F64]) {
   // The times change less and less, so the detours are reviewed less and less often.
   @rounds += 1
   if @rounds.is_power_of_two() { @review_detours() }
-  if @rounds == 1 { @time_legs(direct_keys) }
+  if @rounds == 1 {
+    // With no detours yet, that kept twice as many legs as any later round will.
+    @time_legs(direct_keys)
+    @kept.shrink_to_fit()
+  }
 }
+
+// Frees the ways until the next `set_times`, so that the rest of a round can use their memory.
+pub fn Shortcuts.drop_ways(edit self) { (@ups.items, @downs.items, @climbers) = ([], [], []) }
 
 // Returns each direct's key. Of equally quick arcs, it takes the first.
 fn Shortcuts.time_directs(edit self, arc_minutes: [F64]) -> List<Key> {
@@ -209,10 +223,14 @@ fn Shortcuts.bounds(self, direct_keys: [Key]) -> List<Bound> {
 fn Shortcuts.time_legs(edit self, direct_keys: [Key]) {
   bounds = @bounds(direct_keys)
   (mask, stride) = (@mask(), Int(u32(@layout.slot_count)))
-  @climbers.clear()
   @kept.clear()
-  @ups.items.clear()
-  @downs.items.clear()
+  @drop_ways()
+
+  // There will be about as many as last time.
+  (up_room, down_room) = (@ups.count() * 17 / 16, @downs.count() * 17 / 16)
+  @ups.items.reserve_exact(up_room)
+  @climbers.reserve_exact(up_room)
+  @downs.items.reserve_exact(down_room)
 
   // A node has fewer edges than there are slots.
   var rising = List.filled(stride, Way { key: 0, slot: 0, leg: 0 }), falling = copy rising
@@ -291,8 +309,8 @@ inline fn Shortcuts.keep(edit self, lower: Node, edit way: Way, mask: Int) {
   tag = way.key & mask
   way.key &= ~mask
   @kept.push(way.leg)
-  if tag != @part_tags[way.leg] {
-    @part_tags[way.leg] = u32(tag)
+  via = @vias[min(tag, @vias.size - 1)]
+  if not (0 <= Int(@parts[way.leg].first) - via.first_part < via.part_count) {
     @parts[way.leg] = @find_parts(way.leg, lower, tag)
   }
 }
@@ -313,7 +331,7 @@ fn Shortcuts.find_parts(self, leg: Int, lower: Node, tag: Int) -> Parts {
     return Parts { first: u32(direct), second: u32(@nothing()) }
   }
 
-  (via, upper) = (@tagged[tag], @layout.uppers[leg / 2])
+  (via, upper) = (@vias[tag].node, @layout.uppers[leg / 2])
   (from, to) = if is_down(leg) { (upper, lower) } else { (lower, upper) }
   Parts {
     first: u32(down(@layout.edge_between(via, from))),

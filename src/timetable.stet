@@ -7,7 +7,7 @@
 // origin then reaches sooner, which is about once for each.
 import masks
 import parallel
-import ./city { City, Journey, Place }
+import ./city { City, Journey, Minutes, Place }
 import ./graph { Graph }
 import ./route_tree { RouteTree }
 
@@ -21,13 +21,13 @@ pub fn quickest_minutes(
   arc_minutes: [F64],
   by_origin: [[Journey]],
   worker_count: Int,
-) -> List<F64?> {
+) -> List<Minutes?> {
   require worker_count >= 1
 
   batches = by_origin.chunks(lanes).list()
   stride = min(worker_count, batches.size)
   by_worker = parallel.filled_by(stride, first => {
-    var search = Search.new(graph), found = List<List<F64?>>()
+    var search = Search.new(graph), found = List<List<Minutes?>>()
     for batch in first..batches.size by stride {
       found.append(
         search.time_batch(graph, arc_minutes, batches[batch], lanes * graph.place_count())
@@ -37,7 +37,7 @@ pub fn quickest_minutes(
     found
   })
 
-  var minutes = List<F64?>.filled(city.journeys.size, none)
+  var minutes = List<Minutes?>.filled(city.journeys.size, none)
   for at, journeys in by_origin {
     batch = at / lanes
     found = by_worker[batch % stride][batch / stride * lanes + at % lanes]
@@ -81,10 +81,10 @@ fn Search.time_batch(
   arc_minutes: [F64],
   by_origin: [[Journey]],
   max_visits: Int,
-) -> List<List<F64?>> {
+) -> List<List<Minutes?>> {
   if @run(graph, arc_minutes, by_origin.map(journeys => journeys[0].from), max_visits) {
     return List.filled_by(by_origin.size, lane => {
-      by_origin[lane].map(journey => if_finite(@minutes[journey.to][lane]))
+      by_origin[lane].map(journey => Minutes.of(@minutes[journey.to][lane]))
     })
   }
 
@@ -93,10 +93,6 @@ fn Search.time_batch(
     tree.grow(graph, arc_minutes, journeys[0].from)
     journeys.map(journey => tree.minutes_to(journey.to))
   })
-}
-
-fn if_finite(minutes: F64) -> F64? {
-  if minutes < F64.infinity() { minutes } else { none }
 }
 
 // Returns whether it finished.

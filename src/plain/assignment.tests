@@ -1,7 +1,7 @@
 // The plain version of src/assignment.stet, which has to give the very same answers.
 import math
 import ../assignment { Assignment, Ending, Goal, Verdict }
-import ../city { City }
+import ../city { City, Minutes }
 import ./delay { Curves }
 import ../graph { Graph }
 import ./mix { Mix, vehicles, whole }
@@ -57,7 +57,11 @@ pub fn plain_assign(city: City, closed: [Int], goal: Goal) -> Assignment {
     return Assignment {
       verdict: Verdict { ending, rounds, gap },
       volumes: graph.by_link(city, traffic.volumes, 0),
-      link_minutes: graph.by_link<F64?>(city, now.minutes.map(minutes => some(minutes)), none),
+      link_minutes: graph.by_link<Minutes?>(
+        city,
+        now.minutes.map(minutes => some(Minutes(minutes))),
+        none,
+      ),
       journey_minutes: routes.journey_minutes,
     }
   }
