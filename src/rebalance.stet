@@ -6,12 +6,16 @@
 // hundreds of rounds. So each direction is first made conjugate to the ones before it, which means
 // that moving along it keeps them balanced.
 import math
+import parallel
 import cpu/simd512
 import ./delay { Curves }
 import ./mix { Mix, whole }
 
 // More steps than this saved too few rounds to pay for themselves.
 const steps_per_round = 10
+
+// Fewer parts than this are quicker to add up on one core, which has the minutes in its cache.
+const parts_per_thread = 16
 
 // What a step of 1 adds to each part's fraction of the traffic, and so to each arc's vehicles.
 data Direction { by_part: List<F64>, by_arc: List<F64> }
@@ -47,7 +51,12 @@ pub fn rebalance(edit traffic: Mix, curves: Curves) {
 }
 
 fn slowest_to_quickest(traffic: Mix, minutes: [F64]) -> Direction {
-  costs = traffic.parts.map(part => part.loading.minutes_driven(minutes))
+  costs = parallel
+    .map(traffic.parts.chunks(parts_per_thread).list(), parts => {
+      parts.map(part => part.loading.minutes_driven(minutes))
+    })
+    .flatten()
+
   slowest = costs.find_max_by(cost => cost) else panic("a mix has a part")
   quickest = costs.find_min_by(cost => cost) else panic("a mix has a part")
   Direction {
