@@ -3,7 +3,7 @@
 import cpu/simd512
 import ./routing { Loading }
 
-const lanes = 8
+const lanes = 16
 
 pub type PackedLoading = narrow(List<u16>) | wide(Loading)
 
@@ -59,27 +59,24 @@ simd fn narrow_difference(more: [u16], fewer: [u16]) -> List<F64> {
 
 pub simd fn PackedLoading.minutes_driven(self, minutes: [F64]) -> F64 {
   match self {
-    :narrow(trips) => dot(trips, minutes, count => F64(count))
-    :wide(trips) => dot(trips, minutes, count => F64(count))
+    :narrow(trips) => dot(trips, minutes, count => i32(count))
+    :wide(trips) => dot(trips, minutes, count => i32(count))
   }
 }
 
 // The order of the additions is fixed, so the sum is the same on any machine.
-inline fn dot<T>(trips: [T], minutes: [F64], widen: fn(T) -> F64) -> F64 {
+inline fn dot<T>(trips: [T], minutes: [F64], widen: fn(T) -> i32) -> F64 {
   require trips.size == minutes.size
 
-  var low = [0.0; lanes], high = [0.0; lanes], at = 0
-  while at + 2 * lanes <= trips.size {
-    for k in 0..lanes { low[k] += widen(trips[at + k]) * minutes[at + k] }
-    for k in 0..lanes {
-      high[k] += widen(trips[at + lanes + k]) * minutes[at + lanes + k]
-    }
-
-    at += 2 * lanes
+  var sums = [0.0; lanes], at = 0
+  while at + lanes <= trips.size {
+    var counts = [i32(0); lanes]
+    for lane in 0..lanes { counts[lane] = widen(trips[at + lane]) }
+    for lane in 0..lanes { sums[lane] += F64(counts[lane]) * minutes[at + lane] }
+    at += lanes
   }
 
-  var total = low.sum()
-  for sum in high { total += sum }
-  for arc in at..trips.size { total += widen(trips[arc]) * minutes[arc] }
+  var total = sums.sum()
+  for arc in at..trips.size { total += F64(widen(trips[arc])) * minutes[arc] }
   total
 }
