@@ -1,8 +1,11 @@
 import ./input
 import ./plain/assignment { plain_assign }
-import ./samples { Terrain, is_close, plain_minutes, random_city, random_closure }
+import ./samples { Terrain, grid_city, is_close, plain_minutes, random_city, random_closure }
 
 const tight = Goal { tolerance: 1e-7, max_rounds: 1000 }
+
+const example_roads: [u8] = embed "../example/roads.csv"
+const example_trips: [u8] = embed "../example/trips.csv"
 
 type Rounds = Int where 1 <= it <= 30
 type WorkerCount = Int where 2 <= it <= 20
@@ -81,6 +84,19 @@ test "every answer is the plain version's" (seed: u32, terrain: Terrain, max_rou
   city = random_city(seed, terrain, max_places: 40)
   goal = Goal { tolerance: [1e-2, 1e-4, 1e-13][seed % 3], max_rounds }
   expect_same_as_plain(city, random_closure(city, seed), goal)
+}
+
+test "the example town's answers are the plain version's" {
+  city = input.read_city(example_roads.utf8_lossy(), example_trips.utf8_lossy())
+  for road in 0..city.roads.size { expect_same_as_plain(city, [road], tight) }
+}
+
+// It has several batches of origins, and its loadings are narrow or wide.
+test "a congested grid's answers are the plain version's" {
+  expect_same_as_plain(grid_city(12, 8, each(20, 100_000)), [7], Goal {
+    tolerance: 1e-3,
+    max_rounds: 12,
+  })
 }
 
 test "an ordinary city settles" (seed: u32) {

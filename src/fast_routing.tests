@@ -61,6 +61,25 @@ test "it chooses the very same routes as the plain router" (seed: u32, terrain: 
   }
 }
 
+// Every road is a quickest route, so the lowest places have more ways than a mask has bits.
+test "it chooses the plain router's routes where all places are joined" {
+  var roads = "road,from,to,minutes,capacity\n", trips = "from,to,trips\n"
+  for a in 0..68 {
+    for b in 0..68 {
+      if b < a { roads.add("{a}-{b},{a},{b},{2 + a * b % 3},1\n") }
+      trips.add("{a},{b},{1 + a + b}\n")
+    }
+  }
+
+  city = input.read_city(roads, trips)
+  graph = Graph.new(city, [])
+  var fast = FastRouter.build(city, graph, 2) else panic("it has many origins")
+  var plain = PlainRouter.build(city, graph, 1) else panic("it has many origins")
+  minutes = graph.links.map(link => city.links[link].free_minutes)
+  expect fast.load_quickest(minutes) == plain.load_quickest(minutes)
+  expect fast.shortcuts.downs.of(0).size > 64
+}
+
 test "no trip goes around a loop, even on roads that take no time" (seed: u32) {
   city = random_city(seed, :even, max_places: 20)
   graph = Graph.new(city, [])

@@ -34,6 +34,28 @@ pub fn random_city(seed: u32, terrain: Terrain, max_places: Int = 12) -> City {
   input.read_city(roads, trips) catch e { panic("a generated city is valid: {e.message}") }
 }
 
+// Returns a grid of streets with many ties, where every junction has trips to `destinations`
+// others.
+pub fn grid_city(side: Int, destinations: Int, most_trips: Int) -> City {
+  var rng = random.new(side)
+  var roads = "road,from,to,minutes,capacity\n", trips = "from,to,trips\n"
+  for at in 0..side * side {
+    if at % side > 0 {
+      roads.add("e{at},{at - 1},{at},{1 + rng.below(2)},{5 * most_trips}\n")
+    }
+
+    if at >= side {
+      roads.add("s{at},{at - side},{at},{1 + rng.below(2)},{5 * most_trips}\n")
+    }
+
+    for _ in 0..destinations {
+      trips.add("{at},{rng.below(side * side)},{rng.below(most_trips)}\n")
+    }
+  }
+
+  input.read_city(roads, trips) catch e { panic("a generated city is valid: {e.message}") }
+}
+
 // Returns up to two of the city's roads.
 pub fn random_closure(city: City, seed: u32) -> List<Int> {
   if city.roads.is_empty() { return [] }
