@@ -77,7 +77,7 @@ test "it chooses the plain router's routes where all places are joined" {
   var plain = PlainRouter.build(city, graph, 1) else panic("it has many origins")
   minutes = graph.links.map(link => city.links[link].free_minutes)
   expect fast.load_quickest(minutes) == plain.load_quickest(minutes)
-  expect fast.shortcuts.downs.of(0).size > 64
+  expect fast.shortcuts.downs.firsts[1] > 64
 }
 
 test "no trip goes around a loop, even on roads that take no time" (seed: u32) {
