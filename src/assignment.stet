@@ -35,13 +35,13 @@ data Target { loading: Loading, change: List<F64>, gap: F64 }
 // `closed` has positions in `City.roads`.
 pub fn assign(city: City, closed: [Int], goal: Goal, worker_count: Int) -> Assignment {
   // A closed road carries nothing, in either direction.
-  tested claim result.volumes.size == city.links.size
-  tested claim every at, link in city.links {
+  claim result.volumes.size == city.links.size
+  claim every at, link in city.links {
     if closed.has(link.road) { result.volumes[at] == 0 }
   }
 
   // The traffic is called settled exactly when its gap is below the tolerance.
-  tested claim (result.verdict.ending is :settled) == (result.verdict.gap < goal.tolerance)
+  claim (result.verdict.ending is :settled) == (result.verdict.gap < goal.tolerance)
 
   graph = Graph.new(city, closed)
   curves = Curves.new(graph.links.map(link => city.links[link]))

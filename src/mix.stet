@@ -14,11 +14,11 @@ pub data Part { share: Int, loading: PackedLoading }
 
 pub type Mix { pub readonly parts: List<Part>, pub readonly volumes: List<Int> }
   // Every trip is counted once, and each arc carries just what the parts put on it.
-  tested claim @parts.sum(part => part.share) == whole
-  tested claim every part in @parts {
+  claim @parts.sum(part => part.share) == whole
+  claim every part in @parts {
     part.share >= 0 and part.loading.arc_count() == @volumes.size
   }
-  tested claim every arc in 0..@volumes.size { @volumes[arc] == mixed_volume(@parts, arc) }
+  claim every arc in 0..@volumes.size { @volumes[arc] == mixed_volume(@parts, arc) }
 
 spec fn mixed_volume(parts: [Part], arc: Int) -> Int {
   parts.sum(part => part.share * part.loading.trips(arc))
@@ -45,6 +45,10 @@ pub fn Mix.set_shares(edit self, shares: [Int]) {
     shares.sum() == whole
 
   for at, share in shares {
+    invariant @parts.size == shares.size, every k in 0..at { @parts[k].share == shares[k] }
+    invariant every part in @parts { part.loading.arc_count() == @volumes.size }
+    invariant every arc in 0..@volumes.size { @volumes[arc] == mixed_volume(@parts, arc) }
+
     edit part = @parts[at]
     if share != part.share { part.loading.add_to(edit @volumes, share - part.share) }
     part.share = share

@@ -11,6 +11,10 @@ pub type PackedLoading = narrow(List<u16>) | wide(Loading)
 pub type Gain = Int where -(1 << 32) <= it <= 1 << 32
 
 pub fn PackedLoading.new(take loading: Loading) -> PackedLoading {
+  // Packing loses no trip.
+  claim result.arc_count() == loading.size
+  claim every arc, trips in loading { result.trips(arc) == trips }
+
   if loading.count(trips => u16.of(trips) is none) > 0 { return :wide(loading) }
   :narrow(loading.map(trips => u16(trips)))
 }
@@ -31,6 +35,9 @@ pub fn PackedLoading.trips(self, arc: Int) -> Int {
 
 // Adds `gain` times its trips to each arc's volume.
 pub simd fn PackedLoading.add_to(self, edit volumes: [Int], gain: Gain) {
+  require volumes.size == @arc_count()
+  claim every arc in 0..volumes.size { volumes[arc] == old volumes[arc] + gain * @trips(arc) }
+
   simd512.enable()
   match self {
     :narrow(trips) => add_multiple(edit volumes, gain, trips, count => count)
