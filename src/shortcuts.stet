@@ -11,7 +11,6 @@
 // About half of the legs are slower than some other route between their ends. No quickest route
 // has one, so leaving them out changes nothing, and saves most of the work. They're much the same
 // from round to round. So each leg remembers a route, and is left out if that one is quicker today.
-import hint
 import math
 import ./graph { Graph }
 import ./layout { Layout, Node }
@@ -202,7 +201,6 @@ fn to_keys(arc_minutes: [F64], tag_bits: Int) -> List<Key> {
 
 // Returns a bound for each leg, above today's time of a route between its ends.
 fn Shortcuts.bounds(self, direct_keys: [Key]) -> List<Bound> {
-  hint.no_inline()
   var bounds = List<Bound>.filled(@nothing() + 1, no_bound)
   bounds[@nothing()] = 0
   for at, key in direct_keys { bounds[@parts.size + at] = Bound((key >> bound_shift) + 1) }
@@ -316,7 +314,6 @@ inline fn Shortcuts.keep(edit self, lower: Node, edit way: Way, mask: Int) {
 }
 
 fn offer(edit table: [Key], stride: Int, falling: [Way], rising: [Way], tag: u32) {
-  hint.no_inline()
   for way_in in falling {
     edit row = table.chunk(way_in.slot, stride)
     key_in = way_in.key | tag
@@ -325,7 +322,6 @@ fn offer(edit table: [Key], stride: Int, falling: [Way], rising: [Way], tag: u32
 }
 
 fn Shortcuts.find_parts(self, leg: Int, lower: Node, tag: Int) -> Parts {
-  hint.no_inline()
   if tag == @mask() {
     direct = @parts.size + @directs.partition_point(direct => direct.leg < leg)
     return Parts { first: u32(direct), second: u32(@nothing()) }
@@ -381,7 +377,6 @@ inline fn quickest(ways: [Way], leg: Int, mask: Int, onward: fn(u32) -> Key) -> 
 // Turns the trips on each way into the trips on each arc. A leg's parts have lower numbers than it
 // has, so one sweep does it.
 pub fn Shortcuts.unpack(self, up_trips: [i32], down_trips: [i32]) -> List<i32> {
-  hint.no_inline()
   var by_leg = List.filled(@nothing() + 1, i32(0))
   for at, trips in up_trips { by_leg[@ups.items[at].leg] = trips }
   for at, trips in down_trips { by_leg[@downs.items[at].leg] = trips }
