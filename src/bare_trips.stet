@@ -45,7 +45,13 @@ fn cut_into_pieces(text: Str) -> List<Str> {
 
 fn read_piece(piece: Str, columns: Columns, places: Map<Text, Place>) -> List<Journey>? {
   var journeys = List<Journey>(), origin_name = "", from: Place = 0
-  for line in piece.lines() {
+  var rest = piece
+  while not rest.is_empty() {
+    // `lines` would drop a byte-order mark from the start of a piece, where it's part of a name.
+    (row, after) = rest.cut('\n')
+    line = if after is none { row } else { row.trim_suffix("\r") }
+    rest = after else ""
+
     (first, some(others)) = line.cut(',') else return none
     (second, some(third)) = others.cut(',') else return none
     if third.has(',') { return none }

@@ -128,3 +128,8 @@ test "the quick reader takes a long, ordinary file, and no more than a billion t
   expect bare_trips.read(text, places.numbers) == read_trip_rows(text, edit places)
   expect bare_trips.read(text + "north,north,999925001", places.numbers) is none
 }
+
+test "a byte-order mark after the header is part of a name" {
+  city = read_city(road_header + "r,a,b,1,9,\n", trip_header + "\u{feff}a,b,1\n")
+  expect city.places == ["a", "b", "\u{feff}a"]
+}
