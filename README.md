@@ -49,16 +49,29 @@ their own, which are then merged (src/routing.stet). Frank-Wolfe shifts a share 
 that loading (src/assignment.stet), and evens out the earlier loadings (src/rebalance.stet). The
 traffic is kept as integer shares of the loadings, so nothing is lost to rounding (src/mix.stet).
 
-Most rounds grow eight trees at a time on a contraction hierarchy (src/fast_routing.stet). The final
-gap and the journey times always come from plain Dijkstra trees, as does every round in a network
-that's too tangled for a hierarchy.
+The scenarios are settled side by side, and cores that run out of scenarios help with the rest.
 
-These are cities from test/make_city.awk, on four shared 2 GHz cores whose speed varied.
+Most rounds run on a contraction hierarchy (src/fast_routing.stet). They leave out the shortcuts that
+a detour beats (src/shortcuts.stet), and grow 64 neighboring origins' trees at a time, in vectors
+(src/forest.stet). The final gap and the journey times come from an exact search of the roads
+themselves (src/timetable.stet, src/gap.stet). Plain Dijkstra trees decide whenever rounding could
+change the verdict or the gap that's shown, and do every round in a network that's too tangled for a
+hierarchy.
 
-| Places | Roads | Districts | Trips | Tolerance | Rounds | Time | Memory |
-|-:|-:|-:|-:|-:|-:|-:|-:|
-| 15,000 | 26,000 | 1,000 | 1.2 million | 0.0001 | 85 | 7 to 9 s | 60 MB |
-| 163,000 | 279,000 | 3,000 | 4 million | 0.001 | 33 | 150 s | 560 MB |
+src/plain/ has the slower, simpler code that this replaced. Only the tests use it. The two break ties
+and add floats in the same order, since the least difference in one round leads to other volumes.
+
+These times are from four shared 2 GHz cores with AVX-512, whose speed varied by half. The first city
+is from test/make_bridge_study.awk, with both tables saved, and the others from test/make_city.awk.
+
+| Places | Roads | Districts | Trips | Scenarios | Tolerance | Rounds | Time | Memory |
+|-:|-:|-:|-:|-:|-:|-:|-:|-:|
+| 16,000 | 28,000 | 1,200 | 700,000 | 4 | 0.0001 | 66 to 109 | 2.5 to 4 s | 135 MB |
+| 15,000 | 26,000 | 1,000 | 1.2 million | 1 | 0.0001 | 85 | 2 s | 56 MB |
+| 163,000 | 279,000 | 3,000 | 4 million | 1 | 0.001 | 33 | 17 to 20 s | 395 MB |
+
+Each scenario that's being settled has memory of its own, so fewer threads need less. With
+`--threads 1`, the first study takes 10 s and 65 MB.
 
 ## What's proved
 - A scenario gives no traffic to a closed road, in either direction. Finding a road by its name, and
@@ -67,7 +80,8 @@ These are cities from test/make_city.awk, on four shared 2 GHz cores whose speed
   correctly, and on the reported flows, is only tested.
 - Merging the threads' totals gives their exact sum.
 - However traffic is shifted, the loadings' shares are never negative and add up to the whole, and
-  each road's volume is exactly what those shares put on it.
+  each road's volume is exactly what those shares put on it. Storing a loading in 16 bits loses
+  no trip.
 - The summary's routed and unreachable trips add up to all the trips that were read. Which of the two
   a trip belongs to is only tested.
 
@@ -79,6 +93,10 @@ On generated cities, against a slow search that shares no code with the routers:
   program's output on 1, 2 and 7 threads, and checks the balance and the gap from the saved tables.
 - Ordinary cities settle. Nothing guarantees that every city does.
 
-Reading the files, the report and the saved tables are tested by examples. Indexes and overflow are
-checked at run time where they aren't proved, apart from the two vector sums in src/forest.stet, which
-a comment there argues can't overflow.
+Against the code in src/plain/, on generated cities and the example town:
+- The routes, rounds, volumes, times and the gap that's shown are the same, and so are the saved
+  tables. test/bridge_study.sh checks a whole study against checksums of that code's output.
+- The quick reader for ordinary trips files is compared with the CSV reader in the same way.
+
+Reading the files and the report are otherwise tested by examples. Indexes and overflow are checked at
+run time where they aren't proved. The trip counts in src/forest.stet are checked once for each batch.
