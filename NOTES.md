@@ -9,6 +9,9 @@ The spec is a short brief. These are the choices that its owner is most likely t
   would be saved if every driver had the quickest route at today's delays.
 - **Is a trip to a place that no road touches a mistake?** It's reported as unreachable, and
   isn't refused, so a misspelled district shows up in the list of unreachable journeys.
+- **May a new version settle on slightly different volumes?** Many flows are within the tolerance,
+  and the spec allows any. So far every version gives the same output to the last digit. Giving that
+  up would allow coarser times and fewer rounds, and so more speed.
 
 ## Rules that must always hold
 1. Every trip is either routed, all the way from its origin to its destination, or reported as
