@@ -30,7 +30,8 @@ pub data Assignment {
 }
 
 // A loading to shift toward: how it differs from the traffic on each arc, and what it would save.
-data Target { loading: Loading, change: List<F64>, gap: F64 }
+// It has no gap if it's slower than the traffic.
+data Target { loading: Loading, change: List<F64>, gap: F64? }
 
 // `closed` has positions in `City.roads`.
 pub fn assign(city: City, closed: [Int], goal: Goal, worker_count: Int) -> Assignment {
@@ -64,8 +65,9 @@ pub fn assign(city: City, closed: [Int], goal: Goal, worker_count: Int) -> Assig
     // the gap look small, so a verdict always comes from the exact searches below.
     if edit fast is some(router) {
       if rounds < goal.max_rounds {
-        estimate = aim(traffic, arc_minutes, router.load_quickest(arc_minutes))
-        if estimate.gap >= goal.tolerance and shift(edit traffic, curves, estimate) { continue }
+        estimate = aim(city, traffic, arc_minutes, router.load_quickest(arc_minutes))
+        is_far = estimate.gap is some(room) and room >= goal.tolerance
+        if is_far and shift(edit traffic, curves, estimate) { continue }
       }
 
       // This is nearly always the last round, which needs no routes.
@@ -78,8 +80,8 @@ pub fn assign(city: City, closed: [Int], goal: Goal, worker_count: Int) -> Assig
     }
 
     routes = quickest_routes(city, graph, arc_minutes, worker_count)
-    target = aim(traffic, arc_minutes, routes.loading)
-    measured = target.gap
+    target = aim(city, traffic, arc_minutes, routes.loading)
+    measured = target.gap else panic("traffic that has every trip can't beat the quickest routes")
     if verdict_of(measured, rounds, goal) is some(verdict) {
       return conclude(city, graph, verdict, traffic, arc_minutes, routes.journey_minutes)
     }
@@ -130,11 +132,11 @@ fn driven(traffic: Mix, minutes: [F64]) -> F64 {
   )
 }
 
-fn aim(traffic: Mix, minutes: [F64], take loading: Loading) -> Target {
+fn aim(city: City, traffic: Mix, minutes: [F64], take loading: Loading) -> Target {
   change = added_vehicles(traffic.volumes, loading)
   Target {
     loading,
-    gap: gap.relative(-math.dot(change, minutes), driven(traffic, minutes)),
+    gap: gap.relative(city, -math.dot(change, minutes), driven(traffic, minutes)),
     change,
   }
 }

@@ -177,3 +177,9 @@ test "a city with no roads is settled at once, and only a trip that goes nowhere
   expect assignment.verdict == Verdict { ending: :settled, rounds: 1, gap: 0.0 }
   expect assignment.journey_minutes == [0.0, none]
 }
+
+test "traffic that has lost trips has no gap, and not a perfect one" {
+  city = city_of(["x,a,b,10,300"], "a,b,800")
+  expect aim(city, Mix.new([800]), [10.0], [800]).gap == 0.0
+  expect aim(city, Mix.new([each(i32(0), 799)]), [10.0], [800]).gap is none
+}

@@ -6,9 +6,37 @@ import ./city { City, Minutes }
 // With less driving than this, products could underflow, and `rounding` wouldn't cover that.
 const least_minutes_driven = 1e-100
 
-// A saving is only ever below zero by rounding.
-pub fn relative(saving: F64, driven: F64) -> F64 {
+// A product that underflows is off by under 1e-323, so all of a city's together are off by less.
+const most_underflow = 1e-300
+
+// How far rounding can set two measures of one gap apart. A route's time is rounded at most once
+// for each place, and each of the three dot products in the two measures about once for every 32
+// links. This is twice what they can add up to.
+pub fn rounding(city: City) -> F64 {
+  F64.epsilon() * F64(city.places.size + city.links.size / 10 + 64)
+}
+
+// The same in minutes, for a saving out of `driven`.
+pub fn rounding_minutes(city: City, driven: F64) -> F64 { rounding(city) * driven + most_underflow }
+
+// Returns none if the saving is further below zero than rounding can explain. Then either the
+// routes aren't the quickest, or the traffic has lost trips.
+pub fn relative(city: City, saving: F64, driven: F64) -> F64? {
+  claim (result is not none) == (saving >= -rounding_minutes(city, driven))
+  claim if saving > 0.0 and result is some(gap) { identical(gap, saving / driven) }
+
+  if not (saving >= -rounding_minutes(city, driven)) { return none }
   if saving <= 0.0 { 0.0 } else { saving / driven }
+}
+
+// Returns the minutes that all the trips would take by their quickest routes.
+pub fn minutes_needed(city: City, journey_minutes: [Minutes?]) -> F64 {
+  var needed = math.ExactSum.new()
+  for at, journey in city.journeys {
+    needed.add(F64(journey.trips) * (journey_minutes[at] else continue))
+  }
+
+  needed.value()
 }
 
 // Measures the gap from the journeys' quickest times, without their routes. That subtracts two
@@ -16,16 +44,8 @@ pub fn relative(saving: F64, driven: F64) -> F64 {
 // could differ in what's shown, or be on different sides of the tolerance.
 pub fn from_journeys(city: City, journey_minutes: [Minutes?], driven: F64, tolerance: F64) -> F64? {
   if driven < least_minutes_driven { return none }
-  var needed = math.ExactSum.new()
-  for at, journey in city.journeys {
-    needed.add(F64(journey.trips) * (journey_minutes[at] else continue))
-  }
-
-  // A route's time is rounded at most once for each place, and each of the three dot products in
-  // the two measures about once for every 32 links. This is twice what they can add up to.
-  rounding = F64.epsilon() * F64(city.places.size + city.links.size / 10 + 64)
-  gap = relative(driven - needed.value(), driven)
-  (low, high) = (gap - rounding, gap + rounding)
+  gap = try relative(city, driven - minutes_needed(city, journey_minutes), driven)
+  (low, high) = (gap - rounding(city), gap + rounding(city))
   is_clear = low > 0.0 and shown(low) == shown(high) and (low < tolerance) == (high < tolerance)
   if is_clear { gap } else { none }
 }
