@@ -2,6 +2,7 @@
 // measures how much those routes would save, and shifts some of the traffic onto them.
 import math
 import cpu/simd512
+import ./audit
 import ./city { City, Minutes }
 import ./delay { Curves }
 import ./fast_routing { FastRouter }
@@ -43,6 +44,11 @@ pub fn assign(city: City, closed: [Int], goal: Goal, worker_count: Int) -> Assig
 
   // The traffic is called settled exactly when its gap is below the tolerance.
   claim (result.verdict.ending is :settled) == (result.verdict.gap < goal.tolerance)
+
+  // The volumes carry just the trips that are reported as routed, and the gap is that of the
+  // reported volumes and times. These two are checked on every call.
+  claim audit.carries_routed_trips(city, result)
+  claim audit.has_true_gap(city, result)
 
   graph = Graph.new(city, closed)
   curves = Curves.new(graph.links.map(link => city.links[link]))
@@ -111,7 +117,7 @@ inline fn conclude(
   arc_minutes: [F64],
   take journey_minutes: List<Minutes?>,
 ) -> Assignment {
-  Assignment {
+  assignment = Assignment {
     verdict,
     volumes: graph.by_link(city, traffic.volumes, 0),
     link_minutes: graph.by_link<Minutes?>(
@@ -121,6 +127,10 @@ inline fn conclude(
     ),
     journey_minutes,
   }
+
+  if not audit.is_balanced(city, assignment) { panic("the volumes carry every routed trip") }
+  if not audit.has_true_gap(city, assignment) { panic("the gap is that of the reported volumes") }
+  assignment
 }
 
 // Returns the minutes that everyone spends driving.
