@@ -183,3 +183,55 @@ test "traffic that has lost trips has no gap, and not a perfect one" {
   expect aim(city, Mix.new([800]), [10.0], [800]).gap == 0.0
   expect aim(city, Mix.new([each(i32(0), 799)]), [10.0], [800]).gap is none
 }
+
+// Returns the gap between the traffic and a loading, with nothing rounded until the division.
+fn exact_gap(volumes: [Int], loading: Loading, minutes: [F64]) -> F64 {
+  var all = math.ExactSum.new(), saving = math.ExactSum.new()
+  for arc, volume in volumes {
+    for cars in [F64(volume / whole), F64(volume % whole) / F64(whole)] {
+      all.add_product(cars, minutes[arc])
+      saving.add_product(cars, minutes[arc])
+    }
+
+    saving.add_product(-F64(loading[arc]), minutes[arc])
+  }
+
+  if all.value() == 0.0 { 0.0 } else { saving.value() / all.value() }
+}
+
+// Mixes the routes at these times with those at the reverse, and measures that traffic's gap in
+// both ways. Returns the larger error, as a part of `gap.rounding`.
+fn rounding_used(city: City, graph: Graph, minutes: [F64], share: Int) -> F64 {
+  routes = quickest_routes(city, graph, minutes, 1)
+  var traffic = Mix.new(routes.loading)
+  traffic.add(quickest_routes(city, graph, minutes.reversed(), 1).loading)
+  traffic.set_shares([whole - share, share])
+
+  exact = exact_gap(traffic.volumes, routes.loading, minutes)
+  by_arcs = aim(city, traffic, minutes, routes.loading).gap else panic("no trip is lost")
+  by_journeys = gap.from_journeys(city, routes.journey_minutes, driven(traffic, minutes), 0.5)
+  max((by_arcs - exact).abs(), ((by_journeys else exact) - exact).abs()) / gap.rounding(city)
+}
+
+test "each measure of the gap is within half the bound of the exact one" (
+  seed: u32,
+  terrain: Terrain,
+  share: u32,
+) {
+  city = random_city(seed, terrain, max_places: 200)
+  graph = Graph.new(city, [])
+  minutes = graph.links.map(link => city.links[link].free_minutes)
+  expect rounding_used(city, graph, minutes, share) <= 0.5
+}
+
+// After the first minute, each road takes about half of the sum's last bit. With the times
+// reversed, the first two roads tie, and the slow one is taken.
+test "the bound holds on a long route whose time is rounded the same way at every place" {
+  short = F64.epsilon() * each(0.499, 0.501)
+  chain = List.filled_by(3000, at => "r{at},{at + 1},{at + 2},{short},1")
+  roads: List<Text> = ["slow,0,1,1.0123,1", "quick,0,1,1,1"] + chain
+  city = city_of(roads.map(road => road[..]), "0,3001,1000")
+  graph = Graph.new(city, [])
+  minutes = graph.links.map(link => city.links[link].free_minutes)
+  expect 0.05 < rounding_used(city, graph, minutes, whole / 3) <= 0.5
+}

@@ -9,11 +9,12 @@ const least_minutes_driven = 1e-100
 // A product that underflows is off by under 1e-323, so all of a city's together are off by less.
 const most_underflow = 1e-300
 
-// How far rounding can set two measures of one gap apart. A route's time is rounded at most once
-// for each place, and each of the three dot products in the two measures about once for every 32
-// links. This is twice what they can add up to.
+// How far rounding can set two measures of one gap apart, in whatever order their sums are added.
+// Each rounding loses at most half an epsilon of the driving time. A route's time has one for each
+// place, the driving time one for each link in either measure, and the saving arc by arc two for
+// each link, since its terms can add up to twice the driving. This is twice all of those.
 pub fn rounding(city: City) -> F64 {
-  F64.epsilon() * F64(city.places.size + city.links.size / 10 + 64)
+  F64.epsilon() * F64(city.places.size + 4 * city.links.size + 64)
 }
 
 // The same in minutes, for a saving out of `driven`.
@@ -43,6 +44,15 @@ pub fn minutes_needed(city: City, journey_minutes: [Minutes?]) -> F64 {
 // large sums, so it's less precise than comparing the routes arc by arc. It returns none if the two
 // could differ in what's shown, or be on different sides of the tolerance.
 pub fn from_journeys(city: City, journey_minutes: [Minutes?], driven: F64, tolerance: F64) -> F64? {
+  // Any measure that's within rounding of this one gives the same verdict.
+  claim if result is some(gap) {
+    every other: F64 {
+      if gap - rounding(city) <= other <= gap + rounding(city) {
+        (other < tolerance) == (gap < tolerance)
+      }
+    }
+  }
+
   if driven < least_minutes_driven { return none }
   gap = try relative(city, driven - minutes_needed(city, journey_minutes), driven)
   (low, high) = (gap - rounding(city), gap + rounding(city))
