@@ -1,6 +1,8 @@
 import ./input
 import ./plain/assignment { plain_assign }
-import ./samples { Terrain, grid_city, is_close, plain_minutes, random_city, random_closure }
+import ./samples {
+  Terrain, grid_city, is_close, large_city, plain_minutes, random_city, random_closure,
+}
 
 const tight = Goal { tolerance: 1e-7, max_rounds: 1000 }
 
@@ -42,9 +44,13 @@ fn expect_rules_hold(city: City, closed: [Int], goal: Goal, assignment: Assignme
     surplus[link.to] += volume
   }
 
-  var needed = 0.0
+  var needed = 0.0, from_origin = List<Minutes?>()
   for at, journey in city.journeys {
-    quickest = plain_minutes(city, closed, link_minutes, journey.from)[journey.to]
+    if at == 0 or journey.from != city.journeys[at - 1].from {
+      from_origin = plain_minutes(city, closed, link_minutes, journey.from)
+    }
+
+    quickest = from_origin[journey.to]
     expect assignment.journey_minutes[at] == quickest
     needed += F64(journey.trips) * (quickest else continue)
     surplus[journey.from] += Int(journey.trips) * 4_294_967_296
@@ -70,6 +76,23 @@ test "the rules hold, whether or not the traffic has time to settle" (
   closed = random_closure(city, seed)
   goal = Goal { tolerance: 1e-5, max_rounds }
   expect_rules_hold(city, closed, goal, assign(city, closed, goal, 3))
+}
+
+test "the rules hold with several batches of origins" (seed: u32, terrain: Terrain, rounds: u8) {
+  set_time_limit(120s)
+  city = large_city(seed, terrain)
+  closed = random_closure(city, seed)
+  goal = Goal { tolerance: [0.3, 1e-2, 1e-13][seed % 3], max_rounds: 1 + rounds % 5 }
+  expect_rules_hold(city, closed, goal, assign(city, closed, goal, 3))
+}
+
+// With one origin a hierarchy doesn't pay, so plain trees do every round.
+test "the rules hold in a large city that has no hierarchy" (seed: u32, terrain: Terrain) {
+  everyone = large_city(seed, terrain)
+  city = City { ..everyone, journeys: everyone.journeys.filter(journey => journey.from == 70) }
+  goal = Goal { tolerance: 1e-4, max_rounds: 5 }
+  if FastRouter.build(city, Graph.new(city, []), 1) is not none { return }
+  expect_rules_hold(city, [], goal, assign(city, [], goal, 3))
 }
 
 // The gap can differ in bits that nobody sees.
@@ -116,6 +139,18 @@ test "the number of workers changes nothing" (seed: u32, terrain: Terrain, worke
   closed = random_closure(city, seed)
   goal = Goal { tolerance: 1e-6, max_rounds: 8 }
   expect assign(city, closed, goal, workers) == assign(city, closed, goal, 1)
+}
+
+test "the number of workers changes nothing when they each have batches" (
+  seed: u32,
+  terrain: Terrain,
+  workers: WorkerCount,
+) {
+  set_time_limit(120s)
+  city = large_city(seed, terrain)
+  closed = random_closure(city, seed)
+  goal = Goal { tolerance: 1e-6, max_rounds: 4 }
+  expect assign(city, closed, goal, 2 + workers % 5) == assign(city, closed, goal, 1)
 }
 
 test "equally long roads share the traffic by their capacities, and a slow one gets none" {

@@ -2,7 +2,7 @@ import random
 import ./input
 import ./plain/fast_routing { PlainRouter }
 import ./routing { quickest_routes }
-import ./samples { Terrain, random_city, random_closure }
+import ./samples { Terrain, large_city, plain_minutes, random_city, random_closure }
 
 type WorkerCount = Int where 2 <= it <= 9
 
@@ -41,6 +41,67 @@ test "it routes the same trips as plain trees, as quickly, with any number of wo
     lost = total_minutes(found, minutes) - total_minutes(expected, minutes)
     trips_on_arcs = F64(expected.sum(trips => Int(trips)))
     expect lost.abs() <= trips_on_arcs * minutes.sum() * 1e-14
+  }
+}
+
+test "several batches give the same loading with any number of workers" (
+  seed: u32,
+  terrain: Terrain,
+  worker_count: WorkerCount,
+) {
+  city = large_city(seed, terrain)
+  graph = Graph.new(city, random_closure(city, seed))
+  var one = FastRouter.build(city, graph, 1) else panic("a large city gets a hierarchy")
+  var many = FastRouter.build(city, graph, worker_count) else panic("workers don't change that")
+  expect many.batches.size >= 3 and many.worker_count == min(worker_count, many.batches.size)
+
+  free_minutes = graph.links.map(link => city.links[link].free_minutes)
+  for minutes in [free_minutes, free_minutes.reversed()] {
+    expect many.load_quickest(minutes) == one.load_quickest(minutes)
+  }
+}
+
+// Places can balance though two trips have swapped destinations. So here 29 journeys get a bit of
+// the loading each, by which their routes can be told apart, and the rest get no trips.
+test "each journey is loaded once, on a quickest route from its own origin to its own destination" (
+  seed: u32,
+  terrain: Terrain,
+  worker_count: WorkerCount,
+) {
+  var city = large_city(seed, terrain), rng = random.new(seed)
+  var marked = List.filled_by(city.journeys.size, at => at)
+  rng.shuffle(edit marked)
+  marked.truncate(29)
+  for edit journey in city.journeys { journey.trips = 0 }
+  for bit, at in marked { city.journeys[at].trips = i32(1 << bit) }
+
+  closed = random_closure(city, seed)
+  graph = Graph.new(city, closed)
+  link_minutes = city.links.map(link => link.free_minutes)
+  var router = FastRouter.build(city, graph, worker_count) else panic("it has many origins")
+  loading = router.load_quickest(graph.links.map(link => link_minutes[link]))
+  expect loading.all(trips => 0 <= trips < 1 << 29)
+  for at in marked {
+    journey = city.journeys[at]
+    var left = List<Int>()
+    for arc, link in graph.links {
+      if loading[arc] & journey.trips != 0 { left.push(link) }
+    }
+
+    if plain_minutes(city, closed, link_minutes, journey.from)[journey.to] is some(quickest) {
+      var place = journey.from, minutes = 0.0
+      while place != journey.to {
+        next = left.find_where(link => city.links[link].from == place)
+          else panic("the route stops short")
+        link = left.swap_remove(next)
+        (place, minutes) = (city.links[link].to, minutes + link_minutes[link])
+      }
+
+      // A tick is less than 2^-45 of all the arcs' time, and a route can lose one on each arc.
+      expect minutes - quickest <= F64(city.places.size) * link_minutes.sum() * 3e-14
+    }
+
+    expect left.is_empty()
   }
 }
 

@@ -15,20 +15,47 @@ pub fn random_city(seed: u32, terrain: Terrain, max_places: Int = 12) -> City {
   places = 1 + rng.below(max_places)
   var roads = "road,from,to,minutes,capacity,one_way\n", trips = "from,to,trips\n"
   for road in 0..rng.below(3 * places + 1) {
-    (minutes, capacity) = match terrain {
-      :even => (F64(rng.below(3)), 100.0)
-      :varied => (0.5 + 10.0 * rng.float(), 50.0 + 400.0 * rng.float())
-      :extreme => (10.0.pow(12.0 * rng.float() - 6.0), 10.0.pow(9.0 * rng.float()))
-    }
-
-    one_way = if rng.below(3) == 0 { "yes" } else { "no" }
-    roads.add("r{road},p{rng.below(places)},p{rng.below(places)},{minutes},{capacity},{one_way}\n")
+    traits = road_traits(edit rng, terrain)
+    roads.add("r{road},p{rng.below(places)},p{rng.below(places)},{traits}\n")
   }
 
   rows = rng.below(3 * places + 1)
   for _ in 0..rows {
     most = if terrain is :extreme { 1_000_000_000 / rows } else { 200 }
     trips.add("p{rng.below(places)},p{rng.below(places)},{rng.below(most)}\n")
+  }
+
+  input.read_city(roads, trips) catch e { panic("a generated city is valid: {e.message}") }
+}
+
+// Returns a road's minutes, capacity and one_way cells.
+fn road_traits(edit rng: random.Rng, terrain: Terrain) -> Text {
+  (minutes, capacity) = match terrain {
+    :even => (F64(rng.below(3)), 100.0)
+    :varied => (0.5 + 10.0 * rng.float(), 50.0 + 400.0 * rng.float())
+    :extreme => (10.0.pow(12.0 * rng.float() - 6.0), 10.0.pow(9.0 * rng.float()))
+  }
+
+  "{minutes},{capacity},{if rng.below(3) == 0 { "yes" } else { "no" }}"
+}
+
+// Returns a city of 129 to 328 places that are all origins, so the fast router has three to six
+// batches. It's an uneven grid with some streets missing, and so always gets a hierarchy.
+pub fn large_city(seed: u32, terrain: Terrain) -> City {
+  var rng = random.new(seed)
+  (places, width) = (129 + rng.below(200), 4 + rng.below(12))
+  var roads = "road,from,to,minutes,capacity,one_way\n", trips = "from,to,trips\n"
+  most = if terrain is :extreme { 1_000_000_000 / (3 * places) } else { 100 }
+  for at in 0..places {
+    for road, other in [at - 1, at - width, at - rng.below(width)] {
+      if other < 0 or rng.below(5) == 0 { continue }
+      ends = if rng.below(2) == 0 { "p{at},p{other}" } else { "p{other},p{at}" }
+      roads.add("r{at}.{road},{ends},{road_traits(edit rng, terrain)}\n")
+    }
+
+    for _ in 0..=rng.below(3) {
+      trips.add("p{at},p{rng.below(places)},{1 + rng.below(most)}\n")
+    }
   }
 
   input.read_city(roads, trips) catch e { panic("a generated city is valid: {e.message}") }
