@@ -166,3 +166,13 @@ test "a ring gets a hierarchy, and a hub with one origin doesn't" {
     expect (FastRouter.build(city, Graph.new(city, []), 1) is not none) == pays
   }
 }
+
+test "a route that takes every arc, and so has the largest key, still gets its trips" {
+  chain = List.filled_by(200, at => "r{at},{at},{at + 1},1,1,yes\n").join("")
+  city =
+    input.read_city("road,from,to,minutes,capacity,one_way\n{chain}", "from,to,trips\n0,200,5\n")
+  var router = FastRouter.build(city, Graph.new(city, []), 1) else panic("a chain is simple")
+  (first, rest) = (each(0.0, 5e-324, 1.0, 1e41), each(0.0, 5e-324, 1.0, 1e41))
+  minutes = List.filled_by(200, arc => if arc == 0 { first } else { rest })
+  expect router.load_quickest(minutes) == List.filled(200, i32(5))
+}

@@ -34,8 +34,8 @@ pub type Forest {
   times: List<Keys>,  // for each slot, without tags
 
   // For each stop, the tag of the way that each lane descends to it by, or 0 if it doesn't descend.
-  // It fits, since a node's upper neighbors are all joined, and 2^16 would have too many legs to
-  // number.
+  // A node's upper neighbors are all joined, and 2^16 would have too many legs to number. So a tag
+  // fits, which `sweep_down` checks.
   choices: List<[u16; lanes]>,
   chosen: List<u64>,  // for each stop, bit n is set if a lane's choice is n, or n + 64 and so on
 
@@ -108,7 +108,7 @@ simd fn Forest.sweep_down(edit self, shortcuts: Shortcuts) {
   edit all_times = @times[..]
   edit all_choices = @choices[..stops.size]
   edit all_chosen = @chosen[..stops.size]
-  var end = shortcuts.downs.count()
+  var end = shortcuts.downs.count(), all_bits = [0; group_lanes]
   for at, stop in reverse stops {
     var best: Keys = [no_route; lanes]
     if @summit_numbers[stop.node] is some(number) {
@@ -129,7 +129,12 @@ simd fn Forest.sweep_down(edit self, shortcuts: Shortcuts) {
     for lane in 0..lanes { choices[lane] = u16.wrap(best[lane] & mask) }
     for lane in 0..lanes { chosen |= u64(1) << (best[lane] & (mask & 63)) }
     all_chosen[at] = chosen
+    for group in 0..groups {
+      for k in 0..group_lanes { all_bits[k] |= best[group * group_lanes + k] }
+    }
   }
+
+  if all_bits.any(bits => (bits & mask) > u16.max_value()) { panic("a choice fits in 16 bits") }
 }
 
 // Follows the routes backward from their destinations to their summits. A trip that has no route

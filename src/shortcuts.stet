@@ -15,7 +15,8 @@ import math
 import ./graph { Graph }
 import ./layout { Layout, Node }
 
-// The keys of all the arcs add up to about 2^60, so no route's key comes near this one.
+// The keys of all the arcs add up to less than this one, which `to_keys` checks. A quickest route
+// takes no arc twice, so its key does too.
 pub const no_route = 1 << 61
 
 // Any two keys can be added.
@@ -189,14 +190,18 @@ fn Shortcuts.time_directs(edit self, arc_minutes: [F64]) -> List<Key> {
 
 fn to_keys(arc_minutes: [F64], tag_bits: Int) -> List<Key> {
   require 0 <= tag_bits <= 32
+  claim result.sum() < no_route
 
   (total_minutes, total_ticks) = (math.sum(arc_minutes), F64(1 << (60 - tag_bits)))
   tick = 1 << tag_bits
-  arc_minutes.map(minutes => {
+  keys = arc_minutes.map(minutes => {
     share = if minutes > 0.0 { minutes / total_minutes } else { 0.0 }
     ticks = 1 + ((share * total_ticks).to_int() else panic("an arc's time is finite"))
     Key((ticks * tick) | (tick - 1))
   })
+
+  if keys.sum() >= no_route { panic("the arcs' keys add up to about 2^60") }
+  keys
 }
 
 // Returns a bound for each leg, above today's time of a route between its ends.
