@@ -9,9 +9,20 @@ pub type Graph {
   pub readonly heads: List<Place>,     // where each arc leads
   pub readonly links: List<Int>,       // each arc's position in `City.links`
 }
+  claim @first_arcs.size >= 1 and @tails.size == @links.size and @heads.size == @links.size
+  claim every tail in @tails { tail < @first_arcs.size - 1 }
+  claim every head in @heads { head < @first_arcs.size - 1 }
+
+  // A place's range has all the arcs that leave it, and no others.
+  claim every first in @first_arcs { first <= @tails.size }
+  claim every place, first in @first_arcs {
+    every arc, tail in @tails { (arc < first) == (tail < place) }
+  }
 
 // `closed` has positions in `City.roads`.
 pub fn Graph.new(city: City, closed: [Int]) -> Graph {
+  require city.links.all(link => link.from < city.places.size and link.to < city.places.size)
+
   // The arcs are the open links, and no others.
   claim every at, link in city.links { result.links.has(at) == not closed.has(link.road) }
 

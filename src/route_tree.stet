@@ -1,50 +1,184 @@
 // The quickest routes from one origin to every place, and the traffic that they put on each arc.
 import ./city { Journey, Minutes, Place }
 import ./graph { Graph }
+import ./route { Route, are_arc_times, is_quickest, max_route_minutes }
 
 // The last step of the quickest route that has been found to a place.
 data Step { from: Place = 0, arc: u32 = 0 }
 data Arrival { minutes: F64, place: Place }
 
-// One tree is used for origin after origin, so that a search allocates nothing.
+const no_turn = u32.max_value()
+type Turn = u32 where it < no_turn
+
 pub type RouteTree {
   minutes: List<F64>,  // infinite for a place that can't be reached
   steps: List<Step>,
   // the places that were reached, each after the one before it on its route
-  order: List<Place> = [],
-  passing: List<i32>,  // scratch space for `load`, which leaves it all zeros
-  queue: Heap<Arrival> = Heap(),
+  order: List<Place>,
+  turns: List<u32>,  // each place's position in `order`
 }
 
-pub fn RouteTree.new(graph: Graph) -> RouteTree {
+// Finds the tree of `origin`, by Dijkstra's method.
+pub fn RouteTree.grow(graph: Graph, arc_minutes: [F64], origin: Place) -> RouteTree {
+  proved require are_arc_times(graph, arc_minutes)
+  claim result.is_grown(graph, arc_minutes, origin)
+
   size = graph.place_count()
-  RouteTree {
+  var tree = RouteTree {
     minutes: List.filled(size, F64.infinity()),
     steps: List.filled(size, Step {}),
-    passing: List.filled(size, i32(0)),
+    order: [],
+    turns: List.filled(size, no_turn),
   }
-}
 
-// Replaces the tree with that of `origin`, by Dijkstra's method. No arc's time may be negative.
-pub fn RouteTree.grow(edit self, graph: Graph, arc_minutes: [F64], origin: Place) {
-  @minutes.fill(F64.infinity())
-  @order.clear()
-  @minutes[origin] = 0.0
-  @queue.push(Arrival { minutes: 0.0, place: origin }, is_earlier)
-  while @queue.pop(is_earlier) is some(arrival) {
+  tree.order.reserve_exact(size)
+  tree.minutes[origin] = 0.0
+  var queue = Heap<Arrival>()
+  queue.push(Arrival { minutes: 0.0, place: origin }, is_earlier)
+  spec var now = 0.0
+  while queue.pop(is_earlier) is some(arrival) {
+    invariant tree.is_in_order() and tree.follows_arcs(graph, arc_minutes, origin)
+    invariant tree.awaits(queue.items(), now) and is_heap(queue.items(), is_earlier)
+    invariant every arc, tail in graph.tails {
+      tree.turns[tail] == no_turn
+        or tree.minutes[graph.heads[arc]] <= tree.minutes[tail] + arc_minutes[arc]
+    }
+
     place = arrival.place
-    if arrival.minutes > @minutes[place] { continue }
-    @order.push(place)
-    for arc in Int(graph.first_arcs[place])..Int(graph.first_arcs[place + 1]) {
+    if tree.turns[place] != no_turn { continue }
+    tree.turns[place] = Turn(tree.order.size)
+    tree.order.push(place)
+    here = tree.minutes[place]
+    spec now = here
+    for arc in Int(graph.first_arcs[place])..Int(graph.first_arcs[Int(place) + 1]) {
+      invariant tree.is_in_order() and tree.follows_arcs(graph, arc_minutes, origin)
+      invariant tree.awaits(queue.items(), now) and is_heap(queue.items(), is_earlier)
+      invariant tree.turns[place] != no_turn and identical(tree.minutes[place], here)
+      invariant every other, tail in graph.tails {
+        tree.turns[tail] == no_turn
+          or (tail == place and other >= arc)
+          or tree.minutes[graph.heads[other]] <= tree.minutes[tail] + arc_minutes[other]
+      }
+
       head = graph.heads[arc]
-      minutes = arrival.minutes + arc_minutes[arc]
-      if minutes < @minutes[head] {
-        @minutes[head] = minutes
-        @steps[head] = Step { from: place, arc: u32(arc) }
-        @queue.push(Arrival { minutes, place: head }, is_earlier)
+      minutes = here + arc_minutes[arc]
+      prove graph.tails[arc] == place
+      prove here <= minutes <= max_route_minutes
+      if minutes < tree.minutes[head] {
+        prove tree.turns[head] == no_turn
+        tree.minutes[head] = minutes
+        tree.steps[head] = Step { from: place, arc: u32(arc) }
+        queue.push(Arrival { minutes, place: head }, is_earlier)
       }
     }
   }
+
+  tree
+}
+
+pub spec fn RouteTree.is_grown(self, graph: Graph, arc_minutes: [F64], origin: Int) -> Bool {
+  @is_in_order()
+    and @follows_arcs(graph, arc_minutes, origin)
+    and route.is_done(graph, arc_minutes, origin, @minutes)
+    and every place, turn in @turns { (turn == no_turn) == (@minutes[place] == F64.infinity()) }
+}
+
+// It has no arcs if the place can't be reached.
+pub spec fn RouteTree.route_to(self, place: Int) -> Route {
+  decreases @turns.get(place) else 0
+
+  (some(turn), some(step)) = (@turns.get(place), @steps.get(place)) else return Route { arcs: [] }
+  if turn == no_turn or (@turns.get(step.from) else no_turn) >= turn { return Route { arcs: [] } }
+  @route_to(step.from).then(step.arc)
+}
+
+// A tree has the quickest time to each place, and a route that takes that time.
+pub proof fn RouteTree.has_quickest_route(
+  self,
+  graph: Graph,
+  arc_minutes: [F64],
+  origin: Int,
+  place: Place,
+) {
+  require @is_grown(graph, arc_minutes, origin), place < graph.place_count()
+  claim is_quickest(graph, arc_minutes, origin, place, @minutes_to(place))
+  claim @route_to(place).matches(graph, arc_minutes, origin, place, @minutes_to(place))
+
+  if @turns[place] != no_turn { @steps_make_a_route(graph, arc_minutes, origin, place) }
+  route.done_is_quickest(graph, arc_minutes, origin, place, @minutes)
+}
+
+proof fn RouteTree.steps_make_a_route(
+  self,
+  graph: Graph,
+  arc_minutes: [F64],
+  origin: Int,
+  place: Int,
+) {
+  require @is_grown(graph, arc_minutes, origin), 0 <= place < @turns.size, @turns[place] != no_turn
+  decreases @turns[place]
+  claim @route_to(place).leads(graph, origin, place)
+  claim @route_to(place).minutes(arc_minutes) == @minutes[place]
+
+  if place != origin {
+    step = @steps[place]
+    @steps_make_a_route(graph, arc_minutes, origin, step.from)
+    route.one_more_arc(graph, arc_minutes, origin, @route_to(step.from), step.arc)
+  }
+}
+
+// Each place that has had its turn is in `order` once, after the place that its step is from.
+spec fn RouteTree.is_in_order(self) -> Bool {
+  @steps.size == @minutes.size
+    and @turns.size == @minutes.size
+    and @order.size <= no_turn
+    and (every turn, place in @order { place < @turns.size and @turns[place] == turn })
+    and every place, turn in @turns {
+      turn == no_turn or (turn < @order.size and @order[turn] == place)
+    }
+}
+
+// The origin comes first, and every other time is that of an earlier place and one more arc.
+spec fn RouteTree.follows_arcs(self, graph: Graph, arc_minutes: [F64], origin: Int) -> Bool {
+  require @is_in_order()
+
+  @minutes.size == graph.place_count()
+    and arc_minutes.size == graph.arc_count()
+    and 0 <= origin < @minutes.size
+    and @minutes[origin] == 0.0
+    and (@order.is_empty() or @order[0] == origin)
+    and (every minutes in @minutes {
+      minutes == F64.infinity() or 0.0 <= minutes <= max_route_minutes
+    })
+    and every place, step in @steps {
+      if place != origin and @minutes[place] != F64.infinity() {
+        step.arc < graph.arc_count()
+          and graph.tails[step.arc] == step.from
+          and graph.heads[step.arc] == place
+          and @turns[step.from] < @turns[place]
+          and @minutes[place] == @minutes[step.from] + arc_minutes[step.arc]
+      }
+    }
+}
+
+// The places that have had a turn were reached by `now`, and any other that has a time is queued.
+spec fn RouteTree.awaits(self, queue: [Arrival], now: F64) -> Bool {
+  require @is_in_order()
+
+  (every arrival in queue {
+    arrival.place < @minutes.size
+      and now <= arrival.minutes
+      and @minutes[arrival.place] <= arrival.minutes <= max_route_minutes
+  })
+    and 0.0 <= now <= max_route_minutes
+    and (every place, turn in @turns { turn == no_turn or @minutes[place] <= now })
+    and every place, turn in @turns {
+      if turn == no_turn and @minutes[place] != F64.infinity() {
+        any arrival in queue {
+          arrival.place == place and arrival.minutes == @minutes[place]
+        }
+      }
+    }
 }
 
 fn is_earlier(a: Arrival, b: Arrival) -> Bool { a.minutes < b.minutes }
@@ -54,17 +188,16 @@ pub fn RouteTree.minutes_to(self, place: Place) -> Minutes? { Minutes.of(@minute
 
 // Adds the trips of the origin's journeys to the arcs of their routes, apart from those that have
 // no route. It sweeps once from the leaves to the root, and doesn't walk each route.
-pub fn RouteTree.load(edit self, journeys: [Journey], edit totals: [i32]) {
+pub fn RouteTree.load(self, journeys: [Journey], edit totals: [i32]) {
+  var passing = List.filled(@minutes.size, i32(0))
   for journey in journeys {
-    if @minutes_to(journey.to) is not none { @passing[journey.to] += journey.trips }
+    if @minutes_to(journey.to) is not none { passing[journey.to] += journey.trips }
   }
 
   for place in reverse @order[1..] {
-    trips = replace(edit @passing[place], 0)
+    trips = replace(edit passing[place], 0)
     step = @steps[place]
     totals[step.arc] += trips
-    @passing[step.from] += trips
+    passing[step.from] += trips
   }
-
-  @passing[@order[0]] = 0
 }

@@ -5,9 +5,8 @@ test "a tree has the quickest time to every place" (seed: u32, terrain: Terrain)
   closed = random_closure(city, seed)
   graph = Graph.new(city, closed)
   link_minutes = city.links.map(link => link.free_minutes)
-  var tree = RouteTree.new(graph)
   for origin in 0..city.places.size {
-    tree.grow(graph, graph.links.map(link => link_minutes[link]), Place(origin))
+    tree = RouteTree.grow(graph, graph.links.map(link => link_minutes[link]), Place(origin))
     found = List.filled_by(city.places.size, place => tree.minutes_to(Place(place)))
     expect found == plain_minutes(city, closed, link_minutes, Place(origin))
   }
@@ -18,10 +17,9 @@ test "trips are loaded onto a quickest route, or onto nothing" (seed: u32, terra
   graph = Graph.new(city, random_closure(city, seed))
   arcs = graph.links.map(link => city.links[link])
   arc_numbers = List.filled_by(arcs.size, arc => arc)
-  var tree = RouteTree.new(graph)
   for journey in city.journeys {
     var totals = List.filled(arcs.size, i32(0))
-    tree.grow(graph, arcs.map(arc => arc.free_minutes), journey.from)
+    tree = RouteTree.grow(graph, arcs.map(arc => arc.free_minutes), journey.from)
     tree.load([journey], edit totals)
 
     // Drive along the loaded arcs and unload them, which has to leave nothing.

@@ -6,6 +6,7 @@
 import parallel
 import ./city { City, Journey, Minutes }
 import ./graph { Graph }
+import ./route { are_arc_times }
 import ./route_tree { RouteTree }
 
 // How many trips use each arc, when all the trips of a journey take one route.
@@ -18,17 +19,16 @@ pub data Routes { loading: Loading, journey_minutes: List<Minutes?> }
 type Worker { totals: Loading, minutes_by_origin: List<List<Minutes?>> }
 
 pub fn quickest_routes(city: City, graph: Graph, arc_minutes: [F64], worker_count: Int) -> Routes {
-  require worker_count >= 1
+  require worker_count >= 1, are_arc_times(graph, arc_minutes)
 
   by_origin = city.journeys.chunks_by(journey => journey.from).list()
   workers = parallel.filled_by(worker_count, first => {
     var worker = Worker { totals: List.filled(graph.arc_count(), i32(0)), minutes_by_origin: [] }
-    var tree = RouteTree.new(graph)
 
     // Neighboring origins tend to take about as long, so dealing them out in turn evens the work.
     for origin in first..by_origin.size by worker_count {
       journeys = by_origin[origin]
-      tree.grow(graph, arc_minutes, journeys[0].from)
+      tree = RouteTree.grow(graph, arc_minutes, journeys[0].from)
       tree.load(journeys, edit worker.totals)
       worker.minutes_by_origin.push(journeys.map(journey => tree.minutes_to(journey.to)))
     }

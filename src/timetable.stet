@@ -9,6 +9,7 @@ import masks
 import parallel
 import ./city { City, Journey, Minutes, Place }
 import ./graph { Graph }
+import ./route { are_arc_times }
 import ./route_tree { RouteTree }
 
 const lanes = 16
@@ -22,7 +23,7 @@ pub fn quickest_minutes(
   by_origin: [[Journey]],
   worker_count: Int,
 ) -> List<Minutes?> {
-  require worker_count >= 1
+  require worker_count >= 1, are_arc_times(graph, arc_minutes)
 
   batches = by_origin.chunks(lanes).list()
   stride = min(worker_count, batches.size)
@@ -82,15 +83,16 @@ fn Search.time_batch(
   by_origin: [[Journey]],
   max_visits: Int,
 ) -> List<List<Minutes?>> {
+  proved require are_arc_times(graph, arc_minutes)
+
   if @run(graph, arc_minutes, by_origin.map(journeys => journeys[0].from), max_visits) {
     return List.filled_by(by_origin.size, lane => {
       by_origin[lane].map(journey => Minutes.of(@minutes[journey.to][lane]))
     })
   }
 
-  var tree = RouteTree.new(graph)
   by_origin.map(journeys => {
-    tree.grow(graph, arc_minutes, journeys[0].from)
+    tree = RouteTree.grow(graph, arc_minutes, journeys[0].from)
     journeys.map(journey => tree.minutes_to(journey.to))
   })
 }
