@@ -77,7 +77,7 @@ pub fn RouteTree.grow(graph: Graph, arc_minutes: [F64], origin: Place) -> RouteT
 }
 
 pub spec fn RouteTree.is_grown(self, graph: Graph, arc_minutes: [F64], origin: Int) -> Bool {
-  @is_in_order()
+  @is_rooted()
     and @follows_arcs(graph, arc_minutes, origin)
     and route.is_done(graph, arc_minutes, origin, @minutes)
     and every place, turn in @turns { (turn == no_turn) == (@minutes[place] == F64.infinity()) }
@@ -138,6 +138,15 @@ spec fn RouteTree.is_in_order(self) -> Bool {
     }
 }
 
+// Every place's steps lead back to the first.
+pub spec fn RouteTree.is_rooted(self) -> Bool {
+  @is_in_order() and @order.size >= 1 and every place, step in @steps {
+    if 0 < @turns[place] < no_turn {
+      step.from < @turns.size and @turns[step.from] < @turns[place]
+    }
+  }
+}
+
 // The origin comes first, and every other time is that of an earlier place and one more arc.
 spec fn RouteTree.follows_arcs(self, graph: Graph, arc_minutes: [F64], origin: Int) -> Bool {
   require @is_in_order()
@@ -189,15 +198,97 @@ pub fn RouteTree.minutes_to(self, place: Place) -> Minutes? { Minutes.of(@minute
 // Adds the trips of the origin's journeys to the arcs of their routes, apart from those that have
 // no route. It sweeps once from the leaves to the root, and doesn't walk each route.
 pub fn RouteTree.load(self, journeys: [Journey], edit totals: [i32]) {
-  var passing = List.filled(@minutes.size, i32(0))
-  for journey in journeys {
-    if @minutes_to(journey.to) is not none { passing[journey.to] += journey.trips }
+  proved require @is_rooted()
+  claim every arc in 0..totals.size {
+    totals[arc]
+      == old totals[arc] + journeys.sum(journey => @trips_on(arc, journey.to, journey.trips))
   }
 
-  for place in reverse @order[1..] {
+  var passing = List.filled(@minutes.size, i32(0))
+  prove every arc in 0..totals.size { @still_to_load(passing, arc) == 0 } by {
+    @nothing_to_load(passing, arc)
+  }
+
+  for at, journey in journeys {
+    invariant passing.size == @turns.size
+    invariant every place, trips in passing { trips == 0 or @turns[place] != no_turn }
+    invariant every arc in 0..totals.size {
+      @still_to_load(passing, arc)
+        == journeys[..at].sum(done => @trips_on(arc, done.to, done.trips))
+    }
+
+    spec before = passing
+    if @turns[journey.to] == no_turn { continue }
+    passing[journey.to] += journey.trips
+    proof @one_place_changes(before, passing, journey.to)
+  }
+
+  for turn in reverse 1..@order.size {
+    invariant passing.size == @turns.size
+    invariant every place, trips in passing { trips == 0 or @turns[place] < turn }
+    invariant every arc in 0..totals.size {
+      totals[arc] + @still_to_load(passing, arc)
+        == old totals[arc] + journeys.sum(journey => @trips_on(arc, journey.to, journey.trips))
+    }
+
+    (place, step) = (@order[turn], @steps[@order[turn]])
+    spec before = passing
     trips = replace(edit passing[place], 0)
-    step = @steps[place]
+    spec between = passing
     totals[step.arc] += trips
     passing[step.from] += trips
+    proof @one_place_changes(before, between, place)
+    proof @one_place_changes(between, passing, step.from)
+    proof @one_step_back(place, trips)
+  }
+
+  prove every arc in 0..totals.size { @still_to_load(passing, arc) == 0 } by {
+    @nothing_to_load(passing, arc)
+  }
+}
+
+// What some trips to a place put on an arc.
+pub spec fn RouteTree.trips_on(self, arc: Int, place: Int, trips: Int) -> Int {
+  trips * @route_to(place).arcs.count_of(arc)
+}
+
+// What the trips that are waiting at each place would put on an arc.
+spec fn RouteTree.still_to_load(self, passing: [i32], arc: Int) -> Int {
+  range_list(0, passing.size).sum(place => @trips_on(arc, place, passing.get(place) else 0))
+}
+
+proof fn RouteTree.nothing_to_load(self, passing: [i32], arc: Int) {
+  require every place, trips in passing { trips == 0 or @turns.get(place) == 0 }
+  claim @still_to_load(passing, arc) == 0
+
+  sum_bounds(
+    range_list(0, passing.size),
+    place => @trips_on(arc, place, passing.get(place) else 0),
+    0,
+    0,
+  )
+}
+
+proof fn RouteTree.one_place_changes(self, before: [i32], after: [i32], place: Int) {
+  require before.size == after.size, 0 <= place < before.size
+  require every other, trips in before { other == place or after[other] == trips }
+  claim every arc: Int {
+    @still_to_load(after, arc)
+      == @still_to_load(before, arc) + @trips_on(arc, place, after[place] - before[place])
+  } by {
+    sum_differs_at(
+      range_list(0, before.size),
+      place,
+      at => @trips_on(arc, at, before.get(at) else 0),
+      at => @trips_on(arc, at, after.get(at) else 0),
+    )
+  }
+}
+
+proof fn RouteTree.one_step_back(self, place: Int, trips: Int) {
+  require @is_rooted(), 0 <= place < @turns.size, 0 < @turns[place] < no_turn
+  claim every arc: Int {
+    @trips_on(arc, @steps[place].from, trips) + @trips_on(arc, place, -trips)
+      == if arc == @steps[place].arc { -trips } else { 0 }
   }
 }
