@@ -24,6 +24,10 @@ pub data Link {
 // All the trips from one district to another.
 pub data Journey { from: Place, to: Place, trips: Trips }
 
+pub spec fn have_one_origin(journeys: [Journey]) -> Bool {
+  journeys.size >= 1 and every journey in journeys { journey.from == journeys[0].from }
+}
+
 pub data City {
   places: List<Text>,
   roads: List<Text>,
