@@ -77,7 +77,7 @@ pub fn assign(city: City, closed: [Int], goal: Goal, worker_count: Int) -> Assig
       }
 
       // This is nearly always the last round, which needs no routes.
-      quickest = quickest_minutes(city, graph, arc_minutes, router.by_origin(), worker_count)
+      quickest = quickest_minutes(city, graph, arc_minutes, router.ranks(), worker_count)
       if gap.from_journeys(city, quickest, driven(traffic, arc_minutes), goal.tolerance)
             is some(measured)
           and verdict_of(measured, rounds, goal) is some(verdict) {

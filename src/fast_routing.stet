@@ -4,7 +4,7 @@
 // As there, each worker has whole-number totals of its own, and a tree depends only on its origin.
 import parallel
 import ./batches { Batch }
-import ./city { City, Journey }
+import ./city { City }
 import ./forest { Forest }
 import ./graph { Graph }
 import ./hierarchy { Hierarchy }
@@ -37,8 +37,8 @@ pub fn FastRouter.build(city: City, graph: Graph, worker_count: Int) -> FastRout
   FastRouter { worker_count: min(worker_count, max(planned.size, 1)), shortcuts, batches: planned }
 }
 
-// Returns each origin's journeys, with neighboring origins side by side.
-pub fn FastRouter.by_origin(self) -> List<[Journey]> { @batches.flat_map(batch => batch.by_origin) }
+// Returns a number for each place, such that neighboring places have close ones.
+pub fn FastRouter.ranks(self) -> [u32] { @shortcuts.layout.nodes }
 
 pub fn FastRouter.load_quickest(edit self, arc_minutes: [F64]) -> Loading {
   @shortcuts.set_times(arc_minutes)

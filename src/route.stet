@@ -1,6 +1,6 @@
 // What a route is, and what it means for one to be the quickest. The searches are proved against
 // these definitions, and share no code with them.
-import ./city { Minutes }
+import ./city { Journey, Minutes }
 import ./graph { Graph }
 
 // No delay is longer than this. A billion trips on the slowest road that's allowed take 1.5e41.
@@ -66,6 +66,17 @@ pub spec fn is_quickest(
     }
 }
 
+pub spec fn are_quickest(
+  graph: Graph,
+  arc_minutes: [F64],
+  journeys: [Journey],
+  found: [Minutes?],
+) -> Bool {
+  found.size == journeys.size and every at, journey in journeys {
+    is_quickest(graph, arc_minutes, journey.from, journey.to, found[at])
+  }
+}
+
 pub fn are_arc_times(graph: Graph, arc_minutes: [F64]) -> Bool {
   arc_minutes.size == graph.arc_count()
     and arc_minutes.all(minutes => 0.0 <= minutes <= max_arc_minutes)
@@ -123,4 +134,24 @@ pub proof fn one_more_arc(graph: Graph, arc_minutes: [F64], from: Int, route: Ro
     route.then(arc).minutes(arc_minutes),
     route.minutes(arc_minutes) + arc_minutes[arc],
   )
+}
+
+pub proof fn staying_put(graph: Graph, arc_minutes: [F64], place: Int) {
+  claim takes(graph, arc_minutes, place, place, 0.0)
+
+  prove Route { arcs: [] }.matches(graph, arc_minutes, place, place, 0.0)
+}
+
+pub proof fn takes_one_more(graph: Graph, arc_minutes: [F64], from: Int, minutes: F64, arc: Int) {
+  require are_arc_times(graph, arc_minutes), 0 <= arc < graph.arc_count(), minutes >= 0.0
+  require takes(graph, arc_minutes, from, graph.tails[arc], minutes)
+  claim takes(graph, arc_minutes, from, graph.heads[arc], minutes + arc_minutes[arc])
+
+  prove every route: Route {
+    if route.leads(graph, from, graph.tails[arc]) and route.minutes(arc_minutes) == minutes {
+      takes(graph, arc_minutes, from, graph.heads[arc], minutes + arc_minutes[arc])
+    }
+  } by {
+    one_more_arc(graph, arc_minutes, from, route, arc)
+  }
 }

@@ -12,9 +12,9 @@ test "the times are those of plain trees, in any order of origins and with any w
   city = random_city(seed, terrain, max_places: 150)
   graph = Graph.new(city, random_closure(city, seed))
   minutes = graph.links.map(link => city.links[link].free_minutes)
-  var by_origin = city.journeys.chunks_by(journey => journey.from), rng = random.new(seed)
-  rng.shuffle(edit by_origin)
-  expect quickest_minutes(city, graph, minutes, by_origin, worker_count)
+  var ranks = List.filled_by(city.places.size, place => u32(place)), rng = random.new(seed)
+  rng.shuffle(edit ranks)
+  expect quickest_minutes(city, graph, minutes, ranks, worker_count)
     == quickest_routes(city, graph, minutes, 1).journey_minutes
 }
 
