@@ -5,11 +5,13 @@ import cpu/simd512
 import ./audit
 import ./city { City, Minutes }
 import ./delay { Curves }
+import ./drive
 import ./fast_routing { FastRouter }
 import ./gap
 import ./graph { Graph }
 import ./mix { Mix, vehicles, whole }
 import ./rebalance { rebalance }
+import ./route
 import ./routing { Loading, quickest_routes }
 import ./timetable { quickest_minutes }
 
@@ -41,6 +43,13 @@ pub fn assign(city: City, closed: [Int], goal: Goal, worker_count: Int) -> Assig
   claim every at, link in city.links {
     if closed.has(link.road) { result.volumes[at] == 0 }
   }
+
+  // An open road's time is that of its reported volume, and a closed one has none.
+  claim has_true_delays(city, closed, result)
+
+  // A journey's time is that of its quickest open route at the reported delays. It's unreachable
+  // exactly when it has no open route.
+  claim has_quickest_times(city, closed, result)
 
   // The traffic is called settled exactly when its gap is below the tolerance.
   claim (result.verdict.ending is :settled) == (result.verdict.gap < goal.tolerance)
@@ -81,7 +90,7 @@ pub fn assign(city: City, closed: [Int], goal: Goal, worker_count: Int) -> Assig
       if gap.from_journeys(city, quickest, driven(traffic, arc_minutes), goal.tolerance)
             is some(measured)
           and verdict_of(measured, rounds, goal) is some(verdict) {
-        return conclude(city, graph, verdict, traffic, arc_minutes, quickest)
+        return conclude(city, closed, graph, verdict, traffic, arc_minutes, quickest)
       }
     }
 
@@ -89,13 +98,38 @@ pub fn assign(city: City, closed: [Int], goal: Goal, worker_count: Int) -> Assig
     target = aim(city, traffic, arc_minutes, routes.loading)
     measured = target.gap else panic("traffic that has every trip can't beat the quickest routes")
     if verdict_of(measured, rounds, goal) is some(verdict) {
-      return conclude(city, graph, verdict, traffic, arc_minutes, routes.journey_minutes)
+      return conclude(city, closed, graph, verdict, traffic, arc_minutes, routes.journey_minutes)
     }
 
     if not shift(edit traffic, curves, target) {
       verdict = Verdict { ending: :stuck, rounds, gap: measured }
-      return conclude(city, graph, verdict, traffic, arc_minutes, routes.journey_minutes)
+      return conclude(city, closed, graph, verdict, traffic, arc_minutes, routes.journey_minutes)
     }
+  }
+}
+
+pub spec fn has_true_delays(city: City, closed: [Int], assignment: Assignment) -> Bool {
+  assignment.link_minutes.size == city.links.size
+    and assignment.volumes.size == city.links.size
+    and every at, link in city.links {
+      match assignment.link_minutes[at] {
+        none => closed.has(link.road)
+        some(minutes) =>
+          not closed.has(link.road) and minutes == delay.minutes_with(link, assignment.volumes[at])
+      }
+    }
+}
+
+pub spec fn has_quickest_times(city: City, closed: [Int], assignment: Assignment) -> Bool {
+  assignment.journey_minutes.size == city.journeys.size and every at, journey in city.journeys {
+    drive.is_quickest(
+      city,
+      closed,
+      assignment.link_minutes,
+      journey.from,
+      journey.to,
+      assignment.journey_minutes[at],
+    )
   }
 }
 
@@ -111,12 +145,20 @@ fn verdict_of(measured: F64, rounds: Int, goal: Goal) -> Verdict? {
 
 inline fn conclude(
   city: City,
+  closed: [Int],
   graph: Graph,
   verdict: Verdict,
   traffic: Mix,
   arc_minutes: [F64],
   take journey_minutes: List<Minutes?>,
 ) -> Assignment {
+  proved require graph.is_of(city, closed),
+    route.are_quickest(graph, arc_minutes, city.journeys, journey_minutes)
+  proved require are_delays(city, graph, traffic.volumes, arc_minutes)
+  claim identical(result.verdict, verdict)
+  claim has_true_delays(city, closed, result) and has_quickest_times(city, closed, result)
+  claim audit.carries_routed_trips(city, result) and audit.has_true_gap(city, result)
+
   assignment = Assignment {
     verdict,
     volumes: graph.by_link(city, traffic.volumes, 0),
@@ -128,9 +170,41 @@ inline fn conclude(
     journey_minutes,
   }
 
+  prove drive.are_same_times(graph, arc_minutes, assignment.link_minutes)
+  prove every at, journey in city.journeys {
+    drive.is_quickest(
+      city,
+      closed,
+      assignment.link_minutes,
+      journey.from,
+      journey.to,
+      assignment.journey_minutes[at],
+    )
+  } by {
+    drive.quickest_route_is_quickest_drive(
+      city,
+      closed,
+      assignment.link_minutes,
+      graph,
+      arc_minutes,
+      journey.from,
+      journey.to,
+      assignment.journey_minutes[at],
+    )
+  }
+
   if not audit.is_balanced(city, assignment) { panic("the volumes carry every routed trip") }
   if not audit.has_true_gap(city, assignment) { panic("the gap is that of the reported volumes") }
   assignment
+}
+
+spec fn are_delays(city: City, graph: Graph, volumes: [Int], arc_minutes: [F64]) -> Bool {
+  volumes.size == graph.arc_count()
+    and arc_minutes.size == graph.arc_count()
+    and every arc, at in graph.links {
+      city.links.get(at) is some(link)
+        and identical(arc_minutes[arc], delay.minutes_with(link, volumes[arc]))
+    }
 }
 
 // Returns the minutes that everyone spends driving.

@@ -16,6 +16,12 @@ const block = 64
 // The curve of each arc, a list to a column so that loops over them are vectorized.
 pub type Curves { free_minutes: List<F64>, inverse_capacities: List<F64> }
 
+// How long a link takes with this volume, rounded just as the code rounds it.
+pub spec fn minutes_with(link: Link, volume: Int) -> F64 {
+  load = F64(volume) / 4_294_967_296.0 * (1.0 / link.capacity)
+  link.free_minutes * (1.0 + 0.15 * (load * load) * (load * load))
+}
+
 pub fn Curves.new(arcs: [Link]) -> Curves {
   Curves {
     free_minutes: arcs.map(arc => arc.free_minutes),

@@ -12,6 +12,9 @@ pub type Graph {
   claim @first_arcs.size >= 1 and @tails.size == @links.size and @heads.size == @links.size
   claim every tail in @tails { tail < @first_arcs.size - 1 }
   claim every head in @heads { head < @first_arcs.size - 1 }
+  claim every arc, link in @links {
+    every other in 0..arc { @links[other] != link }
+  }
 
   // A place's range has all the arcs that leave it, and no others.
   claim every first in @first_arcs { first <= @tails.size }
@@ -25,6 +28,7 @@ pub fn Graph.new(city: City, closed: [Int]) -> Graph {
 
   // The arcs are the open links, and no others.
   claim every at, link in city.links { result.links.has(at) == not closed.has(link.road) }
+  claim result.is_of(city, closed)
 
   var links = List<Int>()
   for position, link in city.links {
@@ -41,6 +45,17 @@ pub fn Graph.new(city: City, closed: [Int]) -> Graph {
   Graph { first_arcs, tails, heads, links }
 }
 
+// Each open link has an arc, and each arc joins the ends of an open link.
+pub spec fn Graph.is_of(self, city: City, closed: [Int]) -> Bool {
+  (every at, link in city.links { closed.has(link.road) or @links.has(at) })
+    and every arc, at in @links {
+      city.links.get(at) is some(link)
+        and not closed.has(link.road)
+        and @tails[arc] == link.from
+        and @heads[arc] == link.to
+    }
+}
+
 pub fn Graph.place_count(self) -> Int { @first_arcs.size - 1 }
 pub fn Graph.arc_count(self) -> Int { @links.size }
 
@@ -48,6 +63,9 @@ pub fn Graph.arc_count(self) -> Int { @links.size }
 pub fn Graph.by_link<T: Copy>(self, city: City, by_arc: [T], if_closed: T) -> List<T> {
   claim result.size == city.links.size
   claim every at, value in result { @links.has(at) or identical(value, if_closed) }
+  claim every arc, link in @links {
+    0 <= link < result.size and arc < by_arc.size and identical(result[link], by_arc[arc])
+  }
 
   var values = List.filled(city.links.size, if_closed)
   for arc, link in @links { values[link] = by_arc[arc] }
