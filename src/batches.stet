@@ -23,12 +23,38 @@ pub data Demand { node: Node, shift: Shift, digits: [Digit; lanes] }
 // Each list is in node order. `by_origin` has the journeys of the origin in each lane.
 pub data Batch { by_origin: List<[Journey]>, summits: List<Summit>, demand: List<Demand> }
 
+// How many times a journey is among some origins' journeys.
+pub spec fn times_in(by_origin: [[Journey]], journey: Journey) -> Int {
+  by_origin.sum(journeys => journeys.count_of(journey))
+}
+
+pub proof fn times_in_all(by_origin: [[Journey]]) {
+  decreases by_origin.size
+  claim every journey: Journey {
+    by_origin.flat_map(journeys => journeys).count_of(journey) == times_in(by_origin, journey)
+  }
+
+  if by_origin.size > 0 { times_in_all(by_origin[1..]) }
+}
+
 pub fn plan(layout: Layout, take by_origin: List<[Journey]>) -> List<Batch> {
   from by_origin
 
+  // No journey is left out or planned twice.
+  claim every journey: Journey {
+    result.sum(batch => times_in(batch.by_origin, journey)) == times_in(old by_origin, journey)
+  }
+
   by_origin.sort_by_int(journeys => layout.nodes[journeys[0].from])
-  var batches = List<Batch>()
-  for origins in by_origin.chunks(lanes) {
+  var batches = List<Batch>(), done = 0
+  while done < by_origin.size {
+    invariant 0 <= done <= by_origin.size and every journey: Journey {
+      batches.sum(batch => times_in(batch.by_origin, journey))
+        == times_in(by_origin[..done], journey)
+    }
+
+    origins = by_origin[done..min(done + lanes, by_origin.size)]
+    done += origins.size
     summits = find_summits(layout, origins)
     batches.push(Batch { by_origin: copy origins, summits, demand: find_demand(layout, origins) })
   }

@@ -6,7 +6,8 @@
 // way.
 import masks
 import cpu/simd512
-import ./batches { Batch, Summit, group_lanes, lanes }
+import ./batches { Batch, Summit, group_lanes, lanes, times_in }
+import ./city { Journey }
 import ./layout { Node }
 import ./shortcuts { Key, Shortcuts, no_route }
 
@@ -58,8 +59,24 @@ pub fn Forest.new(shortcuts: Shortcuts) -> Forest {
   }
 }
 
-// Routes a batch's journeys, and adds their trips to the totals of the up ways and then the down.
-pub fn Forest.route(edit self, shortcuts: Shortcuts, batch: Batch, edit totals: [i32]) {
+// One worker's trips on the up ways and then the down, and the journeys that were routed to get
+// them. Only `Forest.route` adds to either.
+pub type Tally {
+  pub readonly totals: List<i32>,
+  pub readonly routed: ProofOnly<List<Journey>> = proof_only([]),
+}
+
+pub fn Tally.new(shortcuts: Shortcuts) -> Tally {
+  Tally { totals: List.filled(shortcuts.ups.count() + shortcuts.downs.count(), i32(0)) }
+}
+
+// Routes a batch's journeys, and adds their trips to the tally.
+pub fn Forest.route(edit self, shortcuts: Shortcuts, batch: Batch, edit tally: Tally) {
+  claim every journey: Journey {
+    tally.routed.count_of(journey)
+      == (old tally).routed.count_of(journey) + times_in(batch.by_origin, journey)
+  }
+
   for number, summit in batch.summits { @summit_numbers[summit.node] = u32(number) }
   @peaks.clear()
   @peaks.grow_to(batch.summits.size, [no_route; lanes])
@@ -71,8 +88,10 @@ pub fn Forest.route(edit self, shortcuts: Shortcuts, batch: Batch, edit totals: 
   ups = shortcuts.ups.count()
   for group in 0..groups { @sweep_up(shortcuts, batch.summits, group) }
   @sweep_down(shortcuts)
-  @load_descents(shortcuts, batch, edit totals[ups..])
-  @load_climbs(shortcuts, batch.summits, edit totals[..ups])
+  @load_descents(shortcuts, batch, edit tally.totals[ups..])
+  @load_climbs(shortcuts, batch.summits, edit tally.totals[..ups])
+  proof batches.times_in_all(batch.by_origin)
+  tally.routed = proof_only(tally.routed + batch.by_origin.flat_map(journeys => journeys))
   for summit in batch.summits { @summit_numbers[summit.node] = none }
 }
 
