@@ -101,8 +101,20 @@ fn read_trip_rows(text: Str, edit places: Places) -> List<Journey> {
 
 // Adds up neighbors that have the same origin and destination.
 fn merge_repeats(edit journeys: List<Journey>) {
+  // Every pair of districts keeps all its trips.
+  claim every pair: (Place, Place) {
+    trips_between(journeys, pair) == trips_between(old journeys, pair)
+  }
+
   var kept = 0
   for at in 0..journeys.size {
+    invariant journeys.size == old journeys.size
+      and 0 <= kept <= at
+      and every later in at..journeys.size { journeys[later] == (old journeys)[later] }
+    invariant every pair: (Place, Place) {
+      trips_between(journeys[..kept], pair) == trips_between((old journeys)[..at], pair)
+    }
+
     journey = journeys[at]
     if kept > 0
         and journeys[kept - 1].from == journey.from
@@ -115,6 +127,10 @@ fn merge_repeats(edit journeys: List<Journey>) {
   }
 
   journeys.truncate(kept)
+}
+
+spec fn trips_between(journeys: [Journey], pair: (Place, Place)) -> Int {
+  journeys.sum(journey => if (journey.from, journey.to) == pair { journey.trips } else { 0 })
 }
 
 // Passes each row to `handle`, with the number of the line that it starts on.

@@ -16,6 +16,15 @@ fn count_trips(city: City, assignment: Assignment) -> TripCounts {
   // Every trip is counted once, as routed or as unreachable.
   claim result.routed + result.unreachable == city.journeys.sum(journey => journey.trips)
 
+  // The unreachable trips are those of the journeys that have no time.
+  claim result.unreachable == range_list(0, city.journeys.size).sum(at => {
+    if assignment.journey_minutes.get(at) is some(none) {
+      city.journeys.get(at)?.trips else 0
+    } else {
+      0
+    }
+  })
+
   var counts = TripCounts { routed: 0, unreachable: 0 }
   for at, journey in city.journeys {
     if assignment.journey_minutes[at] is none {
