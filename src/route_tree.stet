@@ -231,7 +231,9 @@ pub fn RouteTree.load(self, journeys: [Journey], edit totals: [i32]) {
         == old totals[arc] + journeys.sum(journey => @trips_on(arc, journey.to, journey.trips))
     }
 
-    (place, step) = (@order[turn], @steps[@order[turn]])
+    place = @order[turn]
+    if passing[place] == 0 { continue }
+    step = @steps[place]
     spec before = passing
     trips = replace(edit passing[place], 0)
     spec between = passing
