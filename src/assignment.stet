@@ -170,7 +170,6 @@ inline fn conclude(
     journey_minutes,
   }
 
-  prove drive.are_same_times(graph, arc_minutes, assignment.link_minutes)
   prove every at, journey in city.journeys {
     drive.is_quickest(
       city,

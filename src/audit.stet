@@ -38,7 +38,6 @@ pub fn is_balanced(city: City, assignment: Assignment) -> Bool {
 
   var surplus = List.filled(city.places.size, i128(0))
   for at, link in city.links {
-    invariant surplus.size == city.places.size
     invariant every place, left in surplus {
       left == range_list(0, at).sum(k => volume_brought(city, assignment, k, place))
     }
@@ -48,7 +47,6 @@ pub fn is_balanced(city: City, assignment: Assignment) -> Bool {
   }
 
   for at, journey in city.journeys {
-    invariant surplus.size == city.places.size
     invariant every place, left in surplus {
       left
         == range_list(0, city.links.size).sum(k => volume_brought(city, assignment, k, place))

@@ -130,8 +130,6 @@ pub fn RouteTree.load(self, journeys: [Journey], edit totals: [i32]) {
   }
 
   for at, journey in journeys {
-    invariant passing.size == @turns.size
-    invariant every place, trips in passing { trips == 0 or @turns[place] != no_turn }
     invariant every arc in 0..totals.size {
       @still_to_load(passing, arc)
         == journeys[..at].sum(done => @trips_on(arc, done.to, done.trips))
@@ -144,7 +142,6 @@ pub fn RouteTree.load(self, journeys: [Journey], edit totals: [i32]) {
   }
 
   for turn in reverse 1..@order.size {
-    invariant passing.size == @turns.size
     invariant every place, trips in passing { trips == 0 or @turns[place] < turn }
     invariant every arc in 0..totals.size {
       totals[arc] + @still_to_load(passing, arc)
@@ -164,6 +161,7 @@ pub fn RouteTree.load(self, journeys: [Journey], edit totals: [i32]) {
     proof @one_step_back(place, trips)
   }
 
+  // Every trip is back at the origin, whose route has no arcs.
   prove every arc in 0..totals.size { @still_to_load(passing, arc) == 0 } by {
     @nothing_to_load(passing, arc)
   }

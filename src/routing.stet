@@ -157,7 +157,6 @@ fn work(
 
   var totals = List.filled(graph.arc_count(), i32(0)), minutes_by_origin = List<List<Minutes?>>()
   for origin, journeys in by_origin {
-    invariant totals.size == graph.arc_count() and minutes_by_origin.size == origin
     invariant every arc, trips in totals {
       trips == own_total(
         origin,
@@ -165,10 +164,6 @@ fn work(
         worker,
         done => origin_trips(graph, arc_minutes, by_origin, done, arc),
       )
-    }
-
-    invariant every done, found in minutes_by_origin {
-      if done % worker_count == worker { are_routed(graph, arc_minutes, by_origin[done], found) }
     }
 
     is_own = worker_for(origin, worker_count) == worker
@@ -196,9 +191,6 @@ fn route_origin(
   tree = RouteTree.grow(graph, arc_minutes, journeys[0].from)
   tree.load(journeys, edit totals)
   found = journeys.map(journey => tree.minutes_to(journey.to))
-  prove every journey in journeys {
-    route_of(graph, arc_minutes, journey) == tree.route_to(journey.to)
-  }
 
   prove every at, journey in journeys {
     is_quickest(graph, arc_minutes, journey.from, journey.to, found[at])

@@ -54,11 +54,8 @@ fn sort_positions(ranks: [u32]) -> (List<Size>, List<Size>) {
   claim every at, turn in result.1 { turn < ranks.size and result.0[turn] == at }
 
   var order = List<Size>.filled_by(ranks.size, at => at), turns = List<Size>.filled(ranks.size, 0)
-  spec unsorted = order
   order.sort_by_int(at => ranks[at])
-  prove every at in 0..ranks.size { order.has(at) } by { prove unsorted[at] == at }
   for turn, at in order {
-    invariant turns.size == ranks.size
     invariant every done in order[..turn] {
       done < turns.size and turns[done] < turn and order[turns[done]] == done
     }
@@ -90,14 +87,8 @@ fn work(
   var search = Search.new(graph), by_turn = List<List<Minutes?>>()
   for batch in 0..by_origin.size.ceil_div(lanes) {
     invariant search.fits(graph) and by_turn.size == min(batch * lanes, by_origin.size)
-    invariant every at, found in by_turn {
-      if at / lanes % worker_count == worker {
-        are_quickest(graph, arc_minutes, by_origin[at], found)
-      }
-    }
 
     end = min((batch + 1) * lanes, by_origin.size)
-    prove every at in batch * lanes..end { at / lanes == batch }
     if worker_for(batch, worker_count) == worker {
       by_turn.append(
         search.time_batch(
@@ -270,7 +261,6 @@ inline fn Search.start(edit self, graph: Graph, arc_minutes: [F64], origins: [Pl
   @queue.clear()
   @first_word = 0
   for lane, origin in origins {
-    invariant @fits(graph) and @tracks_places() and @order.is_empty()
     invariant every done in 0..lane {
       origins[done] < @minutes.size and @minutes[origins[done]][done] == 0.0
     }
@@ -351,6 +341,7 @@ inline fn Search.next_place(edit self) -> Place? {
     return @order[64 * @first_word + masks.first_set_bit(word)]
   }
 
+  // No place awaits another visit, so any that's left is in the queue.
   prove every turn in 0..@order.size { not @is_outdated(turn) }
   while @queue.pop((a, b) => a < b) is some(entry) {
     invariant @tracks_places()

@@ -77,7 +77,6 @@ proof fn route_is_a_drive(
       graph.tails[last],
       before,
     )
-    prove drive_of(graph, route).links == drive_of(graph, before).links + [graph.links[last]]
   }
 }
 
@@ -110,8 +109,5 @@ proof fn drive_is_a_route(
       city.links[last].from,
       before,
     )
-    arc = graph.links.find_where(other => other == last) else -1
-    prove graph.links.get(arc) == last
-    prove route_of(graph, drive).arcs == route_of(graph, before).arcs + [arc]
   }
 }

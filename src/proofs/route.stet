@@ -45,8 +45,6 @@ pub proof fn one_more_arc(graph: Graph, arc_minutes: [F64], from: Int, route: Ro
 
 pub proof fn staying_put(graph: Graph, arc_minutes: [F64], place: Int) {
   claim takes(graph, arc_minutes, place, place, 0.0)
-
-  prove Route { arcs: [] }.matches(graph, arc_minutes, place, place, 0.0)
 }
 
 pub proof fn takes_one_more(graph: Graph, arc_minutes: [F64], from: Int, minutes: F64, arc: Int) {

@@ -91,13 +91,6 @@ spec fn RouteTree.still_to_load(self, passing: [i32], arc: Int) -> Int {
 proof fn RouteTree.nothing_to_load(self, passing: [i32], arc: Int) {
   require every place, trips in passing { trips == 0 or @turns.get(place) == 0 }
   claim @still_to_load(passing, arc) == 0
-
-  sum_bounds(
-    range_list(0, passing.size),
-    place => @trips_on(arc, place, passing.get(place) else 0),
-    0,
-    0,
-  )
 }
 
 proof fn RouteTree.one_place_changes(self, before: [i32], after: [i32], place: Int) {
