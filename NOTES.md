@@ -12,6 +12,9 @@ The spec is a short brief. These are the choices that its owner is most likely t
 - **May a new version settle on slightly different volumes?** Many flows are within the tolerance,
   and the spec allows any. So far every version gives the same output to the last digit. Giving that
   up would allow coarser times and fewer rounds, and so more speed.
+- **Should a tolerance that's finer than rounding be refused?** Any above 0 is accepted, and is
+  compared with the gap as it's measured in floats, which can be off by up to about 1e-10 in a large
+  city.
 
 ## Rules that must always hold
 1. Every trip is either routed, all the way from its origin to its destination, or reported as
@@ -33,6 +36,7 @@ The spec is a short brief. These are the choices that its owner is most likely t
 - A scenario that doesn't settle is still reported and saved, and is marked in both. It's "out of
   precision" if the shift that would help is under 2^-32 of a loading, which takes a tolerance near
   1e-10 or roads that are absurdly overloaded.
+- If one scenario's result fails its check, the whole run stops, and no scenario is reported or saved.
 - The average that compares two scenarios only covers trips that can be made in both. "Hours driven"
   covers each scenario's own routed trips, so it can fall when trips are cut off.
 - The report rounds volumes to whole vehicles and rounds the gap down. It leaves out a road whose

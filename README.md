@@ -29,6 +29,8 @@ driver had the quickest route at the current delays.
 | `--threads N` | Uses at most this many threads. The default is one for each core. |
 
 It exits with 0 if every scenario settled, 1 if one didn't, 2 for bad input, and 3 if output was lost.
+If a result fails one of the checks below, which would be a bug, it reports nothing and exits with
+101.
 
 ## Input
 Both files are CSV with a header. A place is any name, and a district is a place that has trips.
@@ -74,29 +76,66 @@ Each scenario that's being settled has memory of its own, so fewer threads need 
 `--threads 1`, the first study takes 10 s and 65 MB.
 
 ## What's proved
-- A scenario gives no traffic to a closed road, in either direction. Finding a road by its name, and
-  printing the result, are only tested.
-- A scenario is called settled exactly when its gap is below the tolerance. That the gap is measured
-  correctly, and on the reported flows, is only tested.
+These hold for any result that `assign` (src/assignment.stet) returns, whichever router did the work:
+- A journey is unreachable exactly when it has no route on open roads. Otherwise its time is that of
+  such a route at the reported delays, and no route is quicker. A route's time is its roads' times
+  added in order, as floats (src/drive.stet).
+- An open road's reported time is the curve's value at its reported volume.
+- A closed road carries nothing, in either direction.
+- A scenario is called settled exactly when its gap is below the tolerance. That the gap is the
+  right one is checked at run time.
+
+These are about the parts:
+- Plain trees load each journey's trips exactly once, on a quickest route from its own origin to its
+  own destination, and give the same loading and times with any number of workers.
+- The fast router's batches have each journey once, and each batch is routed once, with any number of
+  workers. The proof stops there: what it does with a batch is tested, and checked at run time.
 - Merging the threads' totals gives their exact sum.
 - However traffic is shifted, the loadings' shares are never negative and add up to the whole, and
   each road's volume is exactly what those shares put on it. Storing a loading in 16 bits loses
   no trip.
-- The summary's routed and unreachable trips add up to all the trips that were read. Which of the two
-  a trip belongs to is only tested.
+- A gap from the journeys' times only decides the verdict if every value within `gap.rounding` of it
+  would give the same one. That rounding stays within this bound is only tested.
+- Adding up rows for the same two districts loses no trip. The summary counts as unreachable the
+  trips of the journeys that have no time, and all the others as routed.
+
+No proof says that a run finishes, or that it doesn't panic.
+
+## What's checked at run time
+The volumes mostly come from the fast router, so every result is checked before anything is printed
+or saved (src/audit.stet). It's proved that no result skips these two checks:
+- No volume is negative, and at every place the vehicles balance exactly with the trips that are
+  reported as routed. The check is proved to accept just such results.
+- The reported volumes, delays and journey times give the reported gap, to within `gap.rounding`.
+  That's under 1e-10 for the first city above, so a tolerance that's as fine means little. The
+  check's own arithmetic is only tested.
+
+Lost trips upset the balance, unless they form a circuit, such as both halves of a round trip. Those
+are caught if they'd take more time than the gap allows. A smaller such loss could pass both checks,
+as could two trips that swapped destinations, and for the fast router only tests rule those out.
+
+Each round checks that the arcs' keys add up to less than `no_route`, which keeps any quickest
+route's below it. Each batch in src/forest.stet checks that its choices fit in 16 bits and its trip
+counts in 30. Indexes and overflow are checked where they aren't proved.
 
 ## What's only tested
-On generated cities, against a slow search that shares no code with the routers:
-- A journey is unreachable only if it has no open route, and otherwise has the quickest time.
-- Vehicles balance exactly at every junction, and the gap agrees with one worked out afresh.
-- The results are identical with any number of workers. test/large_city.sh also compares the built
-  program's output on 1, 2 and 7 threads, and checks the balance and the gap from the saved tables.
-- Ordinary cities settle. Nothing guarantees that every city does.
+On generated cities of up to 328 places and six batches of origins, against a slow search that shares
+no code with the routers:
+- The fast router puts each journey on a route from its own origin to its own destination, which is
+  the quickest to within its rounding.
+- Results pass the checks above, and also a second version of those checks.
+- The fast router's loadings, and whole results, are identical with any number of workers.
+  test/large_city.sh also compares the built program's output on 1, 2 and 7 threads, and checks the
+  balance and the gap from the saved tables.
+- Ordinary small cities settle. Nothing guarantees that every city does.
+
+Both measures of the gap are compared with one in exact arithmetic, on generated cities and on a
+route of 3,000 roads whose time is rounded the same way at each.
 
 Against the code in src/plain/, on generated cities and the example town:
 - The routes, rounds, volumes, times and the gap that's shown are the same, and so are the saved
   tables. test/bridge_study.sh checks a whole study against checksums of that code's output.
 - The quick reader for ordinary trips files is compared with the CSV reader in the same way.
 
-Reading the files and the report are otherwise tested by examples. Indexes and overflow are checked at
-run time where they aren't proved. The trip counts in src/forest.stet are checked once for each batch.
+Reading the files, finding a road by its name, and writing the report are otherwise tested by
+examples.

@@ -22,6 +22,8 @@ pub type FastRouter { shortcuts: Shortcuts, batches: List<Batch>, worker_count: 
 // Returns none if a hierarchy wouldn't pay. That never depends on the number of workers.
 pub fn FastRouter.build(city: City, graph: Graph, worker_count: Int) -> FastRouter? {
   require worker_count >= 1
+
+  // The batches have each of the city's journeys once.
   claim if result is some(router) {
     every journey: Journey {
       router.times_planned(journey) == city.journeys.count_of(journey)
