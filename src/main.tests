@@ -103,6 +103,16 @@ test "an output never replaces an input or the other output" with scenarios {
   })
 }
 
+test "two outputs with one name are refused before either is saved" with scenarios {
+  with_town(() => {
+    before = each<Str?>(none, "last week's study")
+    if before is some(text) { write_file("x", text) }
+    expect run_command("roads trips --volumes x --journeys {each("x", "./x")}")
+      == refusal("--volumes and --journeys each need a file of their own")
+    expect read_file("x") == before
+  })
+}
+
 test "a table that can't be saved exits with 3" with scenarios {
   with_town(() => {
     expect run_command("roads trips --journeys missing/j").exit_code == 3
