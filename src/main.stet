@@ -115,6 +115,9 @@ fn run(options: Options) -> Bool {
 }
 
 fn main() -> u8 {
+  // A run that's refused as bad input has saved nothing.
+  claim if result == exit_bad_input { io.save_or_print never called }
+
   options = cli.read<Options>("rush-hour") catch e { return cli.report(e) }
   is_settled = run(options) catch e {
     return io.report(e.exit_code, "rush-hour: {system.unquoted_line(e.message)}")
