@@ -17,6 +17,8 @@ const exit_not_settled: u8 = 1
 const exit_bad_input: u8 = 2
 const exit_output_lost: u8 = 3
 
+const need_own_files = "--volumes and --journeys each need a file of their own"
+
 type Tolerance = F64 where 0.0 < it < 1.0, "must be above 0 and below 1"
 type Positive = Int where it >= 1, "must be at least 1"
 
@@ -61,28 +63,43 @@ fn read_closure(city: City, list: Str) -> Scenario {
   }
 }
 
-// An output that named an input would replace it.
-fn refuse_same_file(output: Path?, other: Path?) {
-  (some(first), some(second)) = (output, other) else return
-  is_same = io.is_same_file(first, second) catch e { fail bad_input("{e}") }
-  if is_same {
-    fail bad_input("--volumes and --journeys each need a file of their own")
+// A file that doesn't exist yet is the same as no other.
+fn is_same_file(first: Path?, second: Path?) -> Bool {
+  (first, second) is (some(one), some(other)) and io.is_same_file(one, other)
+}
+
+// If a path can't be followed, saving to it will say why.
+fn is_same_new_file(first: Path?, second: Path?) -> Bool {
+  (some(one), some(other)) = (first, second) else return false
+  (not io.exists(one) and io.is_within(one, other) and io.is_within(other, one)) catch _ { false }
+}
+
+// An output that named an input or the other output would replace it.
+fn refuse_shared_files(roads: Path, trips: Path, volumes: Path?, journeys: Path?) {
+  is_shared = {
+    [volumes, journeys].any(output => is_same_file(output, roads) or is_same_file(output, trips))
+      or is_same_file(volumes, journeys)
+      or is_same_new_file(volumes, journeys)
+  } catch e {
+    fail bad_input("{e}")
   }
+
+  if is_shared { fail bad_input(need_own_files) }
 }
 
 fn save_tables(volumes: Path?, journeys: Path?, city: City, outcomes: [Outcome]) {
-  if volumes is some(file) {
-    io.save_or_print(file, add => export.write_volumes(city, outcomes, add)) catch e {
-      fail output_lost("{e}")
+  {
+    if volumes is some(file) {
+      io.save_or_print(file, add => export.write_volumes(city, outcomes, add))
     }
-  }
 
-  // Two names for a new file can only be told to be the same once it exists.
-  refuse_same_file(journeys, volumes)
-  if journeys is some(file) {
-    io.save_or_print(file, add => export.write_journeys(city, outcomes, add)) catch e {
-      fail output_lost("{e}")
+    // A link to a new file can only be told to be the same once that file exists.
+    if is_same_file(journeys, volumes) { fail output_lost(need_own_files) }
+    if journeys is some(file) {
+      io.save_or_print(file, add => export.write_journeys(city, outcomes, add))
     }
+  } catch io.Error(problem) {
+    fail output_lost("{problem}")
   }
 }
 
@@ -91,10 +108,7 @@ fn run(options: Options) -> Bool {
   if options.threads is some(threads) { cores.at_most(threads) }
   (roads, trips) = (options.roads.path(), options.trips.path())
   (volumes, journeys) = (options.volumes?.path(), options.journeys?.path())
-  for output in [volumes, journeys] {
-    refuse_same_file(output, roads)
-    refuse_same_file(output, trips)
-  }
+  refuse_shared_files(roads, trips, volumes, journeys)
 
   city = read_city(roads, trips)
   scenarios = [Scenario.all_open()] + options.close.map(list => read_closure(city, list))

@@ -12,4 +12,19 @@ code=0
 test "$code" = 1
 grep -q 'NOT SETTLED' report
 
+# An input and both outputs can be pipes.
+cat "$example/trips.csv" | {
+  { "$PROGRAM" "$example/roads.csv" /dev/fd/5 --volumes /dev/fd/3 --journeys /dev/fd/4 3>&1 > report |
+    cat > volumes; } 4>&1 | cat > journeys
+} 5<&0
+grep -q '^all open,yes,Causeway,Docks,Island,open,60,' volumes
+grep -q '^all open,yes,Island,Market,routed,150,' journeys
+
+# A link to a table that's about to be made doesn't let the other table replace it.
+ln -s new link
+code=0
+"$PROGRAM" "$example/roads.csv" "$example/trips.csv" --volumes new --journeys link 2> error || code=$?
+test "$code" = 3
+grep -q '^scenario,settled,road,' new
+
 "$PROGRAM" --help | grep -q usage
