@@ -200,6 +200,17 @@ test "a verdict doesn't rest on the fast router's rounded times" {
   expect rounded_vehicles(assignment) == [0.0, 10.0, 0.0]
 }
 
+test "traffic isn't called settled because its times are too short to multiply" {
+  city = city_of(["x,a,b,1e-323,1", "y,a,b,2e-323,1e9"], "a,b,2")
+  assignment = assign(city, [], tight, 1)
+  is_anyone_slower = [0, 1].any(link => {
+    assignment.volumes[link] > whole / 100
+      and assignment.link_minutes[link] != assignment.journey_minutes[0]
+  })
+
+  expect not (is_anyone_slower and assignment.verdict.ending is :settled)
+}
+
 test "a billion trips can take the slowest, narrowest road" {
   city = city_of(["x,a,b,1000000,1", "y,a,b,1000000,1"], "a,b,1000000000")
   assignment = assign(city, [], tight, 1)
