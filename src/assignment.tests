@@ -86,6 +86,31 @@ test "the rules hold with several batches of origins" (seed: u32, terrain: Terra
   expect_rules_hold(city, closed, goal, assign(city, closed, goal, 3))
 }
 
+// The shortest floats have the fewest digits, so half of the cities are down there.
+test "the gap is that of the reported volumes and times, however short the roads are" (
+  seed: u32,
+  terrain: Terrain,
+  max_rounds: Rounds,
+  halvings: u16,
+) {
+  shrink = 0.5.powi(if seed % 2 == 0 { 1074 - Int(halvings) % 64 } else { Int(halvings) % 1075 })
+  var city = random_city(seed, terrain)
+  for edit link in city.links { link.free_minutes *= shrink }
+  found = assign(city, [], Goal { tolerance: 1e-5, max_rounds }, 2)
+
+  // Dividing by a power of two is exact, and brings the times back to an ordinary size.
+  var driven = 0.0, needed = 0.0
+  for at, volume in found.volumes {
+    driven += vehicles(volume) * ((found.link_minutes[at] else panic("it's open")) / shrink)
+  }
+
+  for at, journey in city.journeys {
+    needed += F64(journey.trips) * ((found.journey_minutes[at] else continue) / shrink)
+  }
+
+  expect (driven - needed - found.verdict.gap * driven).abs() <= 1e-12 * driven
+}
+
 // With one origin a hierarchy doesn't pay, so plain trees do every round.
 test "the rules hold in a large city that has no hierarchy" (seed: u32, terrain: Terrain) {
   everyone = large_city(seed, terrain)
