@@ -206,22 +206,19 @@ spec fn are_delays(city: City, graph: Graph, volumes: [Int], arc_minutes: [F64])
     }
 }
 
-// Returns the minutes that everyone spends driving.
+// Returns the time that everyone spends driving, in the gap's units.
 fn driven(traffic: Mix, minutes: [F64]) -> F64 {
   math.sum_of_pairs(
     traffic.volumes,
     minutes,
-    (volume, each_vehicle) => vehicles(volume) * each_vehicle,
+    (volume, each_vehicle) => vehicles(volume) * gap.in_units(each_vehicle),
   )
 }
 
 fn aim(city: City, traffic: Mix, minutes: [F64], take loading: Loading) -> Target {
   change = added_vehicles(traffic.volumes, loading)
-  Target {
-    loading,
-    gap: gap.relative(city, -math.dot(change, minutes), driven(traffic, minutes)),
-    change,
-  }
+  saving = -math.dot(change, minutes.map(gap.in_units))
+  Target { loading, change, gap: gap.relative(city, saving, driven(traffic, minutes)) }
 }
 
 // Subtracting the exact volumes first keeps a small gap from being lost in rounding.

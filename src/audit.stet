@@ -65,9 +65,9 @@ pub fn is_balanced(city: City, assignment: Assignment) -> Bool {
 // catches lost trips that leave every place in balance, such as both halves of a round trip.
 pub fn has_true_gap(city: City, assignment: Assignment) -> Bool {
   driven = math.sum_of_pairs(assignment.volumes, assignment.link_minutes, (volume, minutes) => {
-    vehicles(volume) * (minutes else 0.0)
+    vehicles(volume) * gap.in_units(minutes else 0.0)
   })
 
-  saving = driven - gap.minutes_needed(city, assignment.journey_minutes)
-  (saving - assignment.verdict.gap * driven).abs() <= gap.rounding_minutes(city, driven)
+  saving = driven - gap.time_needed(city, assignment.journey_minutes)
+  (saving - assignment.verdict.gap * driven).abs() <= gap.rounding(city) * driven
 }

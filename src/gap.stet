@@ -3,11 +3,11 @@
 import math
 import ./city { City, Minutes }
 
-// With less driving than this, products could underflow, and `rounding` wouldn't cover that.
-const least_minutes_driven = 1e-100
+// Driving time is added up in units so small that the least volume on the shortest road doesn't
+// underflow. A power of two changes no digit, and the most driving is still far from overflow.
+const units_per_minute = 2.0.powi(200)
 
-// A product that underflows is off by under 1e-323, so all of a city's together are off by less.
-const most_underflow = 1e-300
+pub inline fn in_units(minutes: F64) -> F64 { minutes * units_per_minute }
 
 // How far rounding can set two measures of one gap apart, in whatever order their sums are added.
 // Each rounding loses at most half an epsilon of the driving time. A route's time has one for each
@@ -17,24 +17,21 @@ pub fn rounding(city: City) -> F64 {
   F64.epsilon() * F64(city.places.size + 4 * city.links.size + 64)
 }
 
-// The same in minutes, for a saving out of `driven`.
-pub fn rounding_minutes(city: City, driven: F64) -> F64 { rounding(city) * driven + most_underflow }
-
 // Returns none if the saving is further below zero than rounding can explain. Then either the
 // routes aren't the quickest, or the traffic has lost trips.
 pub fn relative(city: City, saving: F64, driven: F64) -> F64? {
-  claim (result is not none) == (saving >= -rounding_minutes(city, driven))
+  claim (result is not none) == (saving >= -rounding(city) * driven)
   claim if saving > 0.0 and result is some(gap) { identical(gap, saving / driven) }
 
-  if not (saving >= -rounding_minutes(city, driven)) { return none }
+  if not (saving >= -rounding(city) * driven) { return none }
   if saving <= 0.0 { 0.0 } else { saving / driven }
 }
 
-// Returns the minutes that all the trips would take by their quickest routes.
-pub fn minutes_needed(city: City, journey_minutes: [Minutes?]) -> F64 {
+// Returns the time that all the trips would take by their quickest routes, in units.
+pub fn time_needed(city: City, journey_minutes: [Minutes?]) -> F64 {
   var needed = math.ExactSum.new()
   for at, journey in city.journeys {
-    needed.add(F64(journey.trips) * (journey_minutes[at] else continue))
+    needed.add(F64(journey.trips) * in_units(journey_minutes[at] else continue))
   }
 
   needed.value()
@@ -42,7 +39,7 @@ pub fn minutes_needed(city: City, journey_minutes: [Minutes?]) -> F64 {
 
 // Measures the gap from the journeys' quickest times, without their routes. That subtracts two
 // large sums, so it's less precise than comparing the routes arc by arc. It returns none if the two
-// could differ in what's shown, or be on different sides of the tolerance.
+// could differ in what's shown, or be on different sides of the tolerance. `driven` is in units.
 pub fn from_journeys(city: City, journey_minutes: [Minutes?], driven: F64, tolerance: F64) -> F64? {
   // Any measure that's within rounding of this one gives the same verdict.
   claim if result is some(gap) {
@@ -53,8 +50,7 @@ pub fn from_journeys(city: City, journey_minutes: [Minutes?], driven: F64, toler
     }
   }
 
-  if driven < least_minutes_driven { return none }
-  gap = try relative(city, driven - minutes_needed(city, journey_minutes), driven)
+  gap = try relative(city, driven - time_needed(city, journey_minutes), driven)
   (low, high) = (gap - rounding(city), gap + rounding(city))
   is_clear = low > 0.0 and shown(low) == shown(high) and (low < tolerance) == (high < tolerance)
   if is_clear { gap } else { none }

@@ -15,7 +15,7 @@ test "a saving is only taken for zero if rounding can explain it" {
 // Ten trips have a route, and five don't.
 fn gap_of(quickest: F64, driven: F64, tolerance: F64) -> F64? {
   city = input.read_city("road,from,to,minutes,capacity\n", "from,to,trips\na,b,10\na,c,5\n")
-  from_journeys(city, [quickest, none], driven, tolerance)
+  from_journeys(city, [quickest, none], in_units(driven), tolerance)
 }
 
 test "the journeys' times give the gap, unless rounding could matter" {
@@ -24,5 +24,5 @@ test "the journeys' times give the gap, unless rounding could matter" {
   expect gap_of(2.0, 30.0, 1.0 / 3.0) is none
   expect gap_of(2.0, 20.0, 0.1) is none
   expect gap_of(2.0, 3.0, 0.1) is none  // The traffic has lost trips.
-  expect gap_of(2e-320, 3e-319, 0.1) is none
+  expect gap_of(2e-320, 3e-319, 0.1)?.round_to(3) == 0.333
 }
