@@ -21,3 +21,32 @@ test "a road can be closed though a line break follows its name in the file" {
 
   expect Scenario.closing(city, each("Old Bridge", "\"Old Bridge\n\"")).closed == [0]
 }
+
+table Blank       | text: Str {
+  space           | " "
+  tab             | "\t"
+  line_feed       | "\n"
+  carriage_return | "\r"
+  form_feed       | "\u{c}"
+}
+
+data Padding { before: List<Blank>, after: List<Blank> }
+
+// Returns a quoted cell.
+fn Padding.around(self, name: Str) -> Text {
+  (before, after) = (@before.map(blank => blank.text), @after.map(blank => blank.text))
+  "\"{before.join("")}{name}{after.join("")}\""
+}
+
+test "a name means the same in both files and in a closure, whatever blanks are around it" (
+  pads: [Padding; 6],
+) {
+  header = "road,from,to,minutes,capacity\n"
+  city = input.read_city(
+    "{header}{pads[0].around("Old Bridge")},{pads[1].around("a")},{pads[2].around("b")},1,9\n",
+    "from,to,trips\n{pads[3].around("b")},{pads[4].around("a")},5\n",
+  )
+
+  expect city == input.read_city("{header}Old Bridge,a,b,1,9\n", "from,to,trips\nb,a,5\n")
+  expect Scenario.closing(city, pads[5].around("Old Bridge")).closed == [0]
+}
