@@ -9,7 +9,8 @@ const optional_column = "one_way"
 type Minutes = F64 where 0.0 <= it <= 1_000_000.0, "must be from 0 to 1000000"
 type Capacity = F64 where 1.0 <= it <= F64.max_value(), "must be a finite number, and at least 1"
 
-type Name = Text where not it.is_empty(), "can't be blank"
+// The CSV reader leaves line breaks around a name, so it has to be trimmed again.
+type Name = Text where not it.trim().is_empty(), "can't be blank"
 type Count = Int where it >= 0, "can't be negative"
 type Answer = yes | no
 
@@ -33,7 +34,8 @@ pub data InvalidInput { source: Source, message: Text }
 // Numbers the places in the order that they first appear.
 type Places { numbers: Map<Text, Place> = Map() }
 
-fn Places.number(edit self, name: Str) -> Place {
+fn Places.number(edit self, cell: Str) -> Place {
+  name = cell.trim()
   if @numbers.get(name) is some(known) { return known }
   place = Place(@numbers.size)
   @numbers[name] = place
@@ -50,8 +52,9 @@ pub fn read_city(roads_csv: Str, trips_csv: Str) -> City {
 fn read_roads(text: Str, edit places: Places) -> (List<Text>, List<Link>) {
   var names = Set<Text>(), links = List<Link>()
   each_row<RoadRow>(:roads, text, (line, row) => {
-    if names.has(row.road) {
-      fail invalid(:roads, line, "there's already a road called {row.road}")
+    name = row.road.trim()
+    if names.has(name) {
+      fail invalid(:roads, line, "there's already a road called {name}")
     }
 
     link = Link {
@@ -62,7 +65,7 @@ fn read_roads(text: Str, edit places: Places) -> (List<Text>, List<Link>) {
       capacity: row.capacity,
     }
 
-    names.add(row.road)
+    names.add(name)
     links.push(link)
     if row.one_way != :yes { links.push(Link { ..link, from: link.to, to: link.from }) }
   })

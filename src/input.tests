@@ -60,7 +60,10 @@ test "trips are whole, and a billion at most" {
 test "names and headers are checked" {
   expect road_problem("r,a,b,1,9,\nr,b,c,1,9,\n")
     == "roads: line 3: there's already a road called r"
+  expect road_problem("r,a,b,1,9,\n\"r\n\",b,c,1,9,\n")
+    == "roads: line 3: there's already a road called r"
   expect road_problem("r,,b,1,9,\n").starts_with("roads: line 2: from: ")
+  expect road_problem("r,\"\n\",b,1,9,\n").starts_with("roads: line 2: from: ")
   expect road_problem("r,a,b,1,9,maybe\n").starts_with("roads: line 2: one_way: ")
   expect problem(road_header, "") == "trips: the header has no column called from"
   expect problem("road,from,to,minutes,capacity,oneway\n", trip_header)
