@@ -216,6 +216,16 @@ test "a gap that equals the tolerance isn't below it" {
     is :out_of_rounds
 }
 
+// The gap from the journeys' times can be a few bits to either side of the one from plain trees.
+test "a tolerance that's within rounding of the gap gets the plain trees' verdict" (seed: u32) {
+  city = random_city(seed, :varied, max_places: 40)
+  first = plain_assign(city, [], Goal { ..tight, max_rounds: 1 }).verdict.gap
+  if first == 0.0 { return }
+  for tolerance in [first, F64.from_bits(first.bits() + 1)] {
+    expect_same_as_plain(city, [], Goal { tolerance, max_rounds: 1 })
+  }
+}
+
 // Beside the endless road, the other two take one tick each, so the fast router can't tell them
 // apart.
 test "a verdict doesn't rest on the fast router's rounded times" {

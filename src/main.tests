@@ -49,6 +49,28 @@ test "traffic that hasn't settled says so, and exits with 1" with scenarios {
   })
 }
 
+// With the highway open, nobody wants a bridge. With the wide one closed too, there's no choice.
+test "one scenario that hasn't settled is marked everywhere, wherever it comes" with scenarios {
+  with_town(() => {
+    write_file("roads", roads.replace("10,100", "11,100") + "\nhighway,west,east,1,9000\n")
+    (limit, reason) = each(("--max-rounds 1", "rounds"), ("--tolerance 1e-30", "precision"))
+    closures = each("-c highway -c highway,wide", "-c highway,wide -c highway")
+    ran = run_command("roads trips {limit} {closures} --volumes v --journeys j")
+    expect ran.exit_code == 1
+
+    marked = ran.stdout.lines().filter(line => line.contains("NOT SETTLED"))
+    expect marked.size == 1 and marked[0].starts_with("without highway  ")
+    expect marked[0].contains("NOT SETTLED: out of {reason}")
+    for file in ["v", "j"] {
+      rows = read_file(file) else panic("it's saved")
+      expect rows.contains("\nwithout highway,no,")
+      for row in rows.lines() {
+        expect row.contains(",no,") == row.starts_with("without highway,")
+      }
+    }
+  })
+}
+
 test "bad input is refused before anything is printed" with scenarios {
   with_town(() => {
     expect run_command("roads x") == refusal("\"x\": no such file or folder")

@@ -88,6 +88,11 @@ table describe(ending: Ending) -> Str {
   :stuck         => "NOT SETTLED: out of precision"
 }
 
+// Traffic that hasn't settled is always marked so, for whatever reason.
+claim every ending: Ending {
+  describe(ending).starts_with("NOT SETTLED") == (ending is not :settled)
+}
+
 fn hours_driven(assignment: Assignment) -> F64 {
   var minutes = 0.0
   for link, volume in assignment.volumes {
