@@ -3,18 +3,27 @@
 ## Open questions
 The spec is a short brief. These are the choices that its owner is most likely to want a say in.
 
+- **Should one hopeless jam be able to settle the whole city?** "Room for improvement" is the
+  relative gap: the share of all driving time that would be saved if every driver had the quickest
+  route at today's delays. A jam with no way around it adds driving time and no saving, and so hides
+  everyone else's. Add to the bridge study an island with 2,000 trips and one 20-minute ferry of
+  capacity 10, and it's settled in round 1, with 16,945 vehicles on a ramp that should have 5,618.
+  The spec also says "until few drivers could do better". Averaging each driver's own share of time
+  saved would be nearer to that, but it needs each journey's routes, and would change every result.
 - **How does traffic slow a road?** The spec gives no formula. Every road follows the standard
   curve of the US Bureau of Public Roads, with its usual constants of 0.15 and 4.
-- **What is "room for improvement"?** It's the relative gap: the share of all driving time that
-  would be saved if every driver had the quickest route at today's delays.
 - **Is a trip to a place that no road touches a mistake?** It's reported as unreachable, and
   isn't refused, so a misspelled district shows up in the list of unreachable journeys.
 - **May a new version settle on slightly different volumes?** Many flows are within the tolerance,
   and the spec allows any. So far every version gives the same output to the last digit. Giving that
   up would allow coarser times and fewer rounds, and so more speed.
 - **Should a tolerance that's finer than rounding be refused?** Any above 0 is accepted, and is
-  compared with the gap as it's measured in floats, which can be off by up to about 1e-10 in a large
-  city.
+  compared with the gap as it's measured in floats, which can be off by up to 5e-10 in a city of
+  280,000 roads. So at 1e-20, traffic whose exact gap is 5e-18 can be called settled.
+- **Should scenarios have names of their own?** A scenario is named by all the roads that it closes,
+  in every row of the saved tables, which makes them large if those are many. The same `--close`
+  twice gives two scenarios with one name, and so do `--close A,B` and a road called "A + B".
+  Numbering the scenarios would mend both, but would change the tables' columns.
 
 ## Rules that must always hold
 1. Every trip is either routed, all the way from its origin to its destination, or reported as
@@ -30,16 +39,20 @@ The spec is a short brief. These are the choices that its owner is most likely t
 - Rows for the same two districts are added up, and a row with no trips is ignored.
 - A trip from a district to itself is routed, takes no time and uses no road.
 - Routes may pass through districts, and turning costs nothing.
-- Names are trimmed, and their case matters. Columns may be in any order and case, and an unknown
-  one is refused.
+- Names are trimmed of spaces, tabs and line breaks, and their case matters. Columns may be in any
+  order and case, and an unknown one is refused.
 - Each scenario is worked out from empty roads, so its result doesn't depend on the others.
 - A scenario that doesn't settle is still reported and saved, and is marked in both. It's "out of
-  precision" if the shift that would help is under 2^-32 of a loading, which takes a tolerance near
-  1e-10 or roads that are absurdly overloaded.
+  precision" if the shift that would help is under 2^-32 of a loading, which can happen in an
+  ordinary city at a tolerance of 1e-8, and at a coarser one if the trips are a million times a
+  road's capacity.
 - If one scenario's result fails its check, the whole run stops, and no scenario is reported or saved.
 - The average that compares two scenarios only covers trips that can be made in both. "Hours driven"
   covers each scenario's own routed trips, so it can fall when trips are cut off.
 - The report rounds volumes to whole vehicles and rounds the gap down. It leaves out a road whose
   rounded volume is unchanged, and a journey that changes by under 0.05 minutes.
-- An output file is replaced all at once, and can't be an input or the other output. A name that a
-  spreadsheet would run as a formula is saved with a ' before it.
+- An output file is replaced all at once, and can't be an input or the other output. A run that's
+  refused saves nothing. If one output is a link to the other's new file, only the volumes are
+  saved, and it exits with 3. Sending the report to an output's file, as in `--volumes x > x`, loses
+  the report.
+- A name that a spreadsheet would run as a formula is saved with a ' before it.

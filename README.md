@@ -17,7 +17,9 @@ changes most, and the journeys that are cut off.
     Old Bridge     Market     Station     1,866  closed  -1,866
 
 The *gap* is the room for improvement: the share of all driving time that would be saved if every
-driver had the quickest route at the current delays.
+driver had the quickest route at the current delays. A road that's far over its capacity, with no
+way around it, can make up nearly all of that time and hide the rest of the city's gap. If the
+busiest roads show one, use a finer `--tolerance`.
 
 | Option | Meaning |
 |-|-|
@@ -94,10 +96,14 @@ These are about the parts:
 - However traffic is shifted, the loadings' shares are never negative and add up to the whole, and
   each road's volume is exactly what those shares put on it. Storing a loading in 16 bits loses
   no trip.
-- A gap from the journeys' times only decides the verdict if every value within `gap.rounding` of it
-  would give the same one. That rounding stays within this bound is only tested.
+- The journeys' times only give a gap if every value within `gap.rounding` of it is on the same side
+  of the tolerance. That `assign` asks with the planner's tolerance, and that rounding stays within
+  this bound, are only tested.
 - Adding up rows for the same two districts loses no trip. The summary counts as unreachable the
   trips of the journeys that have no time, and all the others as routed.
+- The summary's words for a scenario's ending begin with NOT SETTLED exactly when it isn't settled.
+  That each scenario gets its own ending there, in the tables and in the exit code is only tested.
+- A run that exits with 2 hasn't begun to save either table.
 
 No proof says that a run finishes, or that it doesn't panic.
 
@@ -112,7 +118,7 @@ or saved (src/audit.stet). It's proved that no result skips these two checks:
 
 Lost trips upset the balance, unless they form a circuit, such as both halves of a round trip. Those
 are caught if they'd take more time than the gap allows. A smaller such loss could pass both checks,
-as could two trips that swapped destinations, and for the fast router only tests rule those out.
+as could two trips that swapped destinations, and for the fast router only tests look for those.
 
 Each round checks that the arcs' keys add up to less than `no_route`, which keeps any quickest
 route's below it. Each batch in src/forest.stet checks that its choices fit in 16 bits and its trip
@@ -130,7 +136,8 @@ no code with the routers:
 - Ordinary small cities settle. Nothing guarantees that every city does.
 
 Both measures of the gap are compared with one in exact arithmetic, on generated cities and on a
-route of 3,000 roads whose time is rounded the same way at each.
+route of 3,000 roads whose time is rounded the same way at each. The reported gap is also tested on
+cities whose times are as short as a float can be.
 
 Against the code in src/plain/, on generated cities and the example town:
 - The routes, rounds, volumes, times and the gap that's shown are the same, and so are the saved
