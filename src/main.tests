@@ -17,6 +17,22 @@ fn with_town(scene: fn()) {
   scenarios.run(main, autostart: false, files: [("roads", roads), ("trips", trips)], scene)
 }
 
+// Without the Causeway, the island's trips have only the Ferry, and no other road is touched.
+fn write_island(ferry_capacity: Int) {
+  write_file("trips", "from,to,trips\nWest,East,200\nNorth,East,100\nIsland,West,2000\n")
+  write_file(
+    "roads",
+    """
+      road,from,to,minutes,capacity,one_way
+      Main Street,West,East,10,150,yes
+      Link,North,West,1,10000,yes
+      Bypass,North,East,15,10000,yes
+      Causeway,Island,West,4,2000,yes
+      Ferry,Island,West,20,{ferry_capacity},yes
+      """,
+  )
+}
+
 // Returns the words of the first line that starts with `start`, with one space between them.
 fn line_of(output: Str, start: Str) -> Text {
   line = output.lines().first_where(line => line.starts_with(start)) else return "no such line"
@@ -68,6 +84,41 @@ test "one scenario that hasn't settled is marked everywhere, wherever it comes" 
         expect row.contains(",no,") == row.starts_with("without highway,")
       }
     }
+  })
+}
+
+test "a closure that jams a ferry changes no other road" with scenarios {
+  with_town(() => {
+    write_island(ferry_capacity: 100)
+    ran = run_command("roads trips --close Causeway")
+    expect ran.exit_code == 0
+    expect ran.stdout == """
+      scenario          traffic  rounds  gap  routed  unreachable  hours driven
+      all open          settled       2    0   2,300            0         227.5
+      without Causeway  settled       2    0   2,300            0    16000740.8
+
+      == all open ==
+
+      Busiest roads
+      road         from    to    vehicles  of capacity  minutes
+      Main Street  West    East       200         133%     14.7
+      Causeway     Island  West     2,000         100%      4.6
+      Bypass       North   East       100           1%     15.0
+
+      == without Causeway ==
+
+      The average trip that can still be made goes from 5.9 to 417410.6 minutes.
+
+      Roads that change most, in vehicles
+      road      from    to    before   after  change
+      Causeway  Island  West   2,000  closed  -2,000
+      Ferry     Island  West       0   2,000  +2,000
+
+      Journeys that change most, in minutes
+      from    to    trips  before     after     change
+      Island  West  2,000     4.6  480020.0  +480015.4
+
+      """
   })
 }
 
