@@ -1,7 +1,7 @@
 import ./input
 import ./plain/assignment { plain_assign }
 import ./samples {
-  Terrain, grid_city, is_close, large_city, plain_minutes, random_city, random_closure,
+  Terrain, grid_city, is_close, large_city, plain_minutes, random_city, random_closure, with_island,
 }
 
 const tight = Goal { tolerance: 1e-7, max_rounds: 1000 }
@@ -84,6 +84,32 @@ test "the rules hold with several batches of origins" (seed: u32, terrain: Terra
   closed = random_closure(city, seed)
   goal = Goal { tolerance: [0.3, 1e-2, 1e-13][seed % 3], max_rounds: 1 + rounds % 5 }
   expect_rules_hold(city, closed, goal, assign(city, closed, goal, 3))
+}
+
+// Works out the gap from the numbers that are saved, with nothing rounded until the division.
+fn saved_gap(city: City, assignment: Assignment) -> F64 {
+  var saving = math.ExactSum.new(), counted = math.ExactSum.new()
+  for at, volume in assignment.volumes {
+    minutes = assignment.link_minutes[at] else continue
+    saving.add_product(vehicles(volume), minutes)
+    counted.add_product(vehicles(volume), min(minutes, 60.0))
+  }
+
+  for at, journey in city.journeys {
+    saving.add_product(-F64(journey.trips), assignment.journey_minutes[at] else continue)
+  }
+
+  if counted.value() == 0.0 { 0.0 } else { saving.value() / counted.value() }
+}
+
+test "no road, however slow, hides the time that other drivers could save" (
+  seed: u32,
+  terrain: Terrain,
+) {
+  city = with_island(random_city(seed, terrain), seed)
+  goal = Goal { tolerance: 1e-4, max_rounds: 30 }
+  found = assign(city, [], goal, 2)
+  if found.verdict.ending is :settled { expect saved_gap(city, found) < goal.tolerance }
 }
 
 // The shortest floats have the fewest digits, so half of the cities are down there.

@@ -1,6 +1,6 @@
 // Generated cities, and slow and obvious answers about them, for other modules' tests.
 import random
-import ./city { City, Link, Minutes, Place }
+import ./city { City, Journey, Link, Minutes, Place }
 import ./input
 
 // How much the roads of a generated city differ from each other.
@@ -81,6 +81,19 @@ pub fn grid_city(side: Int, destinations: Int, most_trips: Int) -> City {
   }
 
   input.read_city(roads, trips) catch e { panic("a generated city is valid: {e.message}") }
+}
+
+// Adds an island whose trips all take one ferry, to a harbor that no other road touches. The ferry
+// can be quick, long or hopelessly jammed.
+pub fn with_island(take city: City, seed: u32) -> City {
+  var rng = random.new(Int(seed) + 2)
+  (from, to) = (Place(city.places.size), Place(city.places.size + 1))
+  (free_minutes, capacity) = (10.0.pow(6.0 * rng.float()), 10.0.pow(4.0 * rng.float()))
+  city.links.push(Link { road: city.roads.size, from, to, free_minutes, capacity })
+  city.journeys.push(Journey { from, to, trips: i32(1 + rng.below(3000)) })
+  city.roads.push("ferry")
+  city.places.append(["island", "harbor"])
+  city
 }
 
 // Returns up to two of the city's roads.
