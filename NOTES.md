@@ -3,13 +3,6 @@
 ## Open questions
 The spec is a short brief. These are the choices that its owner is most likely to want a say in.
 
-- **Should one hopeless jam be able to settle the whole city?** "Room for improvement" is the
-  relative gap: the share of all driving time that would be saved if every driver had the quickest
-  route at today's delays. A jam with no way around it adds driving time and no saving, and so hides
-  everyone else's. Add to the bridge study an island with 2,000 trips and one 20-minute ferry of
-  capacity 10, and it's settled in round 1, with 16,945 vehicles on a ramp that should have 5,618.
-  The spec also says "until few drivers could do better". Averaging each driver's own share of time
-  saved would be nearer to that, but it needs each journey's routes, and would change every result.
 - **How does traffic slow a road?** The spec gives no formula. Every road follows the standard
   curve of the US Bureau of Public Roads, with its usual constants of 0.15 and 4.
 - **Is a trip to a place that no road touches a mistake?** It's reported as unreachable, and
@@ -36,6 +29,8 @@ The spec is a short brief. These are the choices that its owner is most likely t
 6. A reported journey time is that of the quickest open route, at the reported delays.
 
 ## Other rules
+- The 60 minutes that a road can count for in the gap are for each vehicle on each road, and not for
+  a whole trip. Nothing else is capped: not routes, road times, journey times or hours driven.
 - Rows for the same two districts are added up, and a row with no trips is ignored.
 - A trip from a district to itself is routed, takes no time and uses no road.
 - Routes may pass through districts, and turning costs nothing.

@@ -16,10 +16,10 @@ changes most, and the journeys that are cut off.
     road           from       to         before   after  change
     Old Bridge     Market     Station     1,866  closed  -1,866
 
-The *gap* is the room for improvement: the share of all driving time that would be saved if every
-driver had the quickest route at the current delays. A road that's far over its capacity, with no
-way around it, can make up nearly all of that time and hide the rest of the city's gap. If the
-busiest roads show one, use a finer `--tolerance`.
+The *gap* is the room for improvement: the time that would be saved if every driver had the quickest
+route at the current delays, as a share of the driving time. In that driving time, no road counts
+for more than 60 minutes a vehicle, so one hopeless jam can't hide the rest of the city's gap. A gap
+above 1 is given as 1.
 
 | Option | Meaning |
 |-|-|

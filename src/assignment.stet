@@ -7,7 +7,7 @@ import ./city { City, Minutes }
 import ./delay { Curves }
 import ./drive
 import ./fast_routing { FastRouter }
-import ./gap
+import ./gap { Driving }
 import ./graph { Graph }
 import ./mix { Mix, vehicles, whole }
 import ./rebalance { rebalance }
@@ -75,34 +75,34 @@ pub fn assign(city: City, closed: [Int], goal: Goal, worker_count: Int) -> Assig
   loop {
     rounds += 1
     arc_minutes = curves.minutes(traffic.volumes)
+    driving = Driving.new(traffic.volumes, arc_minutes)
 
     // The fast router only keeps the work going. Its routes may be a little slow, which would make
     // the gap look small, so a verdict always comes from the exact searches below.
     if edit fast is some(router) {
       if rounds < goal.max_rounds {
-        estimate = aim(city, traffic, arc_minutes, router.load_quickest(arc_minutes))
+        estimate = aim(city, traffic, arc_minutes, driving, router.load_quickest(arc_minutes))
         is_far = estimate.gap is some(room) and room >= goal.tolerance
         if is_far and shift(edit traffic, curves, estimate) { continue }
       }
 
       // This is nearly always the last round, which needs no routes.
       quickest = quickest_minutes(city, graph, arc_minutes, router.ranks(), worker_count)
-      if gap.from_journeys(city, quickest, driven(traffic, arc_minutes), goal.tolerance)
-            is some(measured)
+      if gap.from_journeys(city, quickest, driving, goal.tolerance) is some(measured)
           and verdict_of(measured, rounds, goal) is some(verdict) {
         return conclude(city, closed, graph, verdict, traffic, arc_minutes, quickest)
       }
     }
 
     routes = quickest_routes(city, graph, arc_minutes, worker_count)
-    target = aim(city, traffic, arc_minutes, routes.loading)
+    target = aim(city, traffic, arc_minutes, driving, routes.loading)
     measured = target.gap else panic("traffic that has every trip can't beat the quickest routes")
     if verdict_of(measured, rounds, goal) is some(verdict) {
       return conclude(city, closed, graph, verdict, traffic, arc_minutes, routes.journey_minutes)
     }
 
     if not shift(edit traffic, curves, target) {
-      verdict = Verdict { ending: :stuck, rounds, gap: measured }
+      verdict = Verdict { ending: :stuck, rounds, gap: gap.given(measured) }
       return conclude(city, closed, graph, verdict, traffic, arc_minutes, routes.journey_minutes)
     }
   }
@@ -135,11 +135,9 @@ pub spec fn has_quickest_times(city: City, closed: [Int], assignment: Assignment
 
 // Returns none if the traffic should be shifted again.
 fn verdict_of(measured: F64, rounds: Int, goal: Goal) -> Verdict? {
-  if measured < goal.tolerance { return Verdict { ending: :settled, rounds, gap: measured } }
-  if rounds >= goal.max_rounds {
-    return Verdict { ending: :out_of_rounds, rounds, gap: measured }
-  }
-
+  room = gap.given(measured)
+  if room < goal.tolerance { return Verdict { ending: :settled, rounds, gap: room } }
+  if rounds >= goal.max_rounds { return Verdict { ending: :out_of_rounds, rounds, gap: room } }
   none
 }
 
@@ -206,19 +204,16 @@ spec fn are_delays(city: City, graph: Graph, volumes: [Int], arc_minutes: [F64])
     }
 }
 
-// Returns the time that everyone spends driving, in the gap's units.
-fn driven(traffic: Mix, minutes: [F64]) -> F64 {
-  math.sum_of_pairs(
-    traffic.volumes,
-    minutes,
-    (volume, each_vehicle) => vehicles(volume) * gap.in_units(each_vehicle),
-  )
-}
-
-fn aim(city: City, traffic: Mix, minutes: [F64], take loading: Loading) -> Target {
+fn aim(
+  city: City,
+  traffic: Mix,
+  minutes: [F64],
+  driving: Driving,
+  take loading: Loading,
+) -> Target {
   change = added_vehicles(traffic.volumes, loading)
   saving = -math.dot(change, minutes.map(gap.in_units))
-  Target { loading, change, gap: gap.relative(city, saving, driven(traffic, minutes)) }
+  Target { loading, change, gap: gap.relative(city, saving, driving) }
 }
 
 // Subtracting the exact volumes first keeps a small gap from being lost in rounding.

@@ -24,7 +24,7 @@ fn rounded_vehicles(assignment: Assignment) -> List<F64> {
 
 // Checks an assignment against the rules in NOTES.md, with none of the code that made it.
 fn expect_rules_hold(city: City, closed: [Int], goal: Goal, assignment: Assignment) {
-  var link_minutes = List<F64>(), driven = 0.0
+  var link_minutes = List<F64>(), driven = 0.0, counted = 0.0
   var surplus = List.filled(city.places.size, i128(0))
   for at, link in city.links {
     volume = assignment.volumes[at]
@@ -40,6 +40,7 @@ fn expect_rules_hold(city: City, closed: [Int], goal: Goal, assignment: Assignme
     expect is_close(minutes, link.free_minutes * (1.0 + 0.15 * (cars / link.capacity).powi(4)))
     link_minutes.push(minutes)
     driven += cars * minutes
+    counted += cars * min(minutes, 60.0)
     surplus[link.from] -= volume
     surplus[link.to] += volume
   }
@@ -60,9 +61,14 @@ fn expect_rules_hold(city: City, closed: [Int], goal: Goal, assignment: Assignme
   // What drives into a place or starts there is exactly what drives out or ends there.
   expect surplus.all(left => left == 0)
 
-  gap = if driven == 0.0 { 0.0 } else { (driven - needed) / driven }
+  (gap, growth) = if driven == 0.0 {
+    (0.0, 1.0)
+  } else {
+    ((driven - needed) / counted, driven / counted)
+  }
+
   verdict = assignment.verdict
-  expect (verdict.gap - gap).abs() < 1e-12
+  expect 0.0 <= verdict.gap <= 1.0 and (verdict.gap - min(gap, 1.0)).abs() < 1e-12 * growth
   expect (verdict.ending is :settled) == (verdict.gap < goal.tolerance)
   expect 1 <= verdict.rounds <= goal.max_rounds
 }
@@ -125,16 +131,18 @@ test "the gap is that of the reported volumes and times, however short the roads
   found = assign(city, [], Goal { tolerance: 1e-5, max_rounds }, 2)
 
   // Dividing by a power of two is exact, and brings the times back to an ordinary size.
-  var driven = 0.0, needed = 0.0
+  var driven = 0.0, counted = 0.0, needed = 0.0
   for at, volume in found.volumes {
-    driven += vehicles(volume) * ((found.link_minutes[at] else panic("it's open")) / shrink)
+    minutes = found.link_minutes[at] else panic("it's open")
+    driven += vehicles(volume) * (minutes / shrink)
+    counted += vehicles(volume) * (min(minutes, 60.0) / shrink)
   }
 
   for at, journey in city.journeys {
     needed += F64(journey.trips) * ((found.journey_minutes[at] else continue) / shrink)
   }
 
-  expect (driven - needed - found.verdict.gap * driven).abs() <= 1e-12 * driven
+  expect (min(driven - needed, counted) - found.verdict.gap * counted).abs() <= 1e-12 * driven
 }
 
 // With one origin a hierarchy doesn't pay, so plain trees do every round.
@@ -287,27 +295,29 @@ test "a city with no roads is settled at once, and only a trip that goes nowhere
 
 test "traffic that has lost trips has no gap, and not a perfect one" {
   city = city_of(["x,a,b,10,300"], "a,b,800")
-  expect aim(city, Mix.new([800]), [10.0], [800]).gap == 0.0
-  expect aim(city, Mix.new([each(i32(0), 799)]), [10.0], [800]).gap is none
+  for (trips, expected) in [(800, some(0.0)), (799, none), (0, none)] {
+    traffic = Mix.new([i32(trips)])
+    expect aim(city, traffic, [10.0], Driving.new(traffic.volumes, [10.0]), [800]).gap == expected
+  }
 }
 
 // Returns the gap between the traffic and a loading, with nothing rounded until the division.
 fn exact_gap(volumes: [Int], loading: Loading, minutes: [F64]) -> F64 {
-  var all = math.ExactSum.new(), saving = math.ExactSum.new()
+  var counted = math.ExactSum.new(), saving = math.ExactSum.new()
   for arc, volume in volumes {
     for cars in [F64(volume / whole), F64(volume % whole) / F64(whole)] {
-      all.add_product(cars, minutes[arc])
+      counted.add_product(cars, min(minutes[arc], 60.0))
       saving.add_product(cars, minutes[arc])
     }
 
     saving.add_product(-F64(loading[arc]), minutes[arc])
   }
 
-  if all.value() == 0.0 { 0.0 } else { saving.value() / all.value() }
+  if counted.value() == 0.0 { 0.0 } else { saving.value() / counted.value() }
 }
 
 // Mixes the routes at these times with those at the reverse, and measures that traffic's gap in
-// both ways. Returns the larger error, as a part of `gap.rounding`.
+// both ways. Returns the larger error, as a part of the margin.
 fn rounding_used(city: City, graph: Graph, minutes: [F64], share: Int) -> F64 {
   routes = quickest_routes(city, graph, minutes, 1)
   var traffic = Mix.new(routes.loading)
@@ -315,9 +325,11 @@ fn rounding_used(city: City, graph: Graph, minutes: [F64], share: Int) -> F64 {
   traffic.set_shares([whole - share, share])
 
   exact = exact_gap(traffic.volumes, routes.loading, minutes)
-  by_arcs = aim(city, traffic, minutes, routes.loading).gap else panic("no trip is lost")
-  by_journeys = gap.from_journeys(city, routes.journey_minutes, driven(traffic, minutes), 0.5)
-  max((by_arcs - exact).abs(), ((by_journeys else exact) - exact).abs()) / gap.rounding(city)
+  driving = Driving.new(traffic.volumes, minutes)
+  by_arcs = aim(city, traffic, minutes, driving, routes.loading).gap else panic("no trip is lost")
+  by_journeys = gap.from_journeys(city, routes.journey_minutes, driving, 0.5)
+  error = max((by_arcs - exact).abs(), ((by_journeys else exact) - exact).abs())
+  if error == 0.0 { 0.0 } else { error / gap.margin(city, driving) }
 }
 
 test "each measure of the gap is within half the bound of the exact one" (

@@ -68,6 +68,11 @@ pub fn has_true_gap(city: City, assignment: Assignment) -> Bool {
     vehicles(volume) * gap.in_units(minutes else 0.0)
   })
 
-  saving = driven - gap.time_needed(city, assignment.journey_minutes)
-  (saving - assignment.verdict.gap * driven).abs() <= gap.rounding(city) * driven
+  counted = math.sum_of_pairs(assignment.volumes, assignment.link_minutes, (volume, minutes) => {
+    vehicles(volume) * gap.in_units(min(minutes else 0.0, gap.most_minutes_counted))
+  })
+
+  // A gap above 1 is given as 1.
+  saving = min(driven - gap.time_needed(city, assignment.journey_minutes), counted)
+  (saving - assignment.verdict.gap * counted).abs() <= gap.rounding(city) * driven
 }

@@ -55,6 +55,21 @@ test "a gap that isn't that of the reported volumes and times is caught" {
   expect not has_true_gap(city, Assignment { ..right, journey_minutes: [20.0, none, 20.0] })
 }
 
+// The road that's taken needs 394 minutes, of which 60 count, and the other needs 364 or 11.
+test "the gap must be a share of the time that's counted, and at most 1" {
+  (other, right, wrong) = each((364, 0.5, 30.0 / 394.0), (11, 1.0, 383.0 / 60.0))
+  city = input.read_city(
+    "road,from,to,minutes,capacity\nx,a,b,10,300\ny,a,b,{other},100\n",
+    "from,to,trips\na,b,1200\n",
+  )
+
+  found = assign(city, [], Goal { tolerance: 1e-4, max_rounds: 1 }, 1)
+  for claimed in [right, wrong, right - 1e-9] {
+    verdict = Verdict { ..found.verdict, gap: claimed }
+    expect has_true_gap(city, Assignment { ..found, verdict }) == (claimed == right)
+  }
+}
+
 test "times so short that their products underflow pass" {
   minutes = each("5e-324", "1e-320", "1e-308", "1e-200")
   city = input.read_city(

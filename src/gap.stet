@@ -1,7 +1,11 @@
-// The gap is the room for improvement: the part of all driving time that the quickest routes would
-// save.
+// The gap is the room for improvement: the time that the quickest routes would save, as a part of
+// the driving time that's counted.
 import math
 import ./city { City, Minutes }
+import ./mix { vehicles }
+
+// No road counts for more than this a vehicle, or one hopeless jam would hide every other saving.
+pub const most_minutes_counted = 60.0
 
 // Driving time is added up in units so small that the least volume on the shortest road doesn't
 // underflow. A power of two changes no digit, and the most driving is still far from overflow.
@@ -9,22 +13,42 @@ const units_per_minute = 2.0.powi(200)
 
 pub inline fn in_units(minutes: F64) -> F64 { minutes * units_per_minute }
 
-// How far rounding can set two measures of one gap apart, in whatever order their sums are added.
-// Each rounding loses at most half an epsilon of the driving time. A route's time has one for each
-// place, the driving time one for each link in either measure, and the saving arc by arc two for
-// each link, since its terms can add up to twice the driving. This is twice all of those.
+// The time that everyone spends driving, in units.
+pub data Driving { full: F64, counted: F64 }
+
+pub fn Driving.new(volumes: [Int], minutes: [F64]) -> Driving {
+  Driving {
+    full: math.sum_of_pairs(volumes, minutes, (volume, each_vehicle) => {
+      vehicles(volume) * in_units(each_vehicle)
+    }),
+    counted: math.sum_of_pairs(volumes, minutes, (volume, each_vehicle) => {
+      vehicles(volume) * in_units(min(each_vehicle, most_minutes_counted))
+    }),
+  }
+}
+
+// How far rounding can set two measures of one saving apart, as a part of the full driving time, in
+// whatever order their sums are added. Each rounding loses at most half an epsilon of that time. A
+// route's time has one for each place, the driving time one for each link in either measure, and
+// the saving arc by arc two for each link, since its terms can add up to twice the driving. This is
+// twice all of those.
 pub fn rounding(city: City) -> F64 {
   F64.epsilon() * F64(city.places.size + 4 * city.links.size + 64)
 }
 
-// Returns none if the saving is further below zero than rounding can explain. Then either the
-// routes aren't the quickest, or the traffic has lost trips.
-pub fn relative(city: City, saving: F64, driven: F64) -> F64? {
-  claim (result is not none) == (saving >= -rounding(city) * driven)
-  claim if saving > 0.0 and result is some(gap) { identical(gap, saving / driven) }
+// The most that rounding could hide in the gap.
+pub fn margin(city: City, driving: Driving) -> F64 {
+  if driving.full == 0.0 { 0.0 } else { rounding(city) * (driving.full / driving.counted) }
+}
 
-  if not (saving >= -rounding(city) * driven) { return none }
-  if saving <= 0.0 { 0.0 } else { saving / driven }
+// Returns the gap, which can be above 1. It's none if the saving is further below zero than
+// rounding can explain. Then either the routes aren't the quickest, or the traffic has lost trips.
+pub fn relative(city: City, saving: F64, driving: Driving) -> F64? {
+  claim (result is not none) == (saving >= -rounding(city) * driving.full)
+  claim if saving > 0.0 and result is some(gap) { identical(gap, saving / driving.counted) }
+
+  if not (saving >= -rounding(city) * driving.full) { return none }
+  if saving <= 0.0 { 0.0 } else { saving / driving.counted }
 }
 
 // Returns the time that all the trips would take by their quickest routes, in units.
@@ -39,22 +63,32 @@ pub fn time_needed(city: City, journey_minutes: [Minutes?]) -> F64 {
 
 // Measures the gap from the journeys' quickest times, without their routes. That subtracts two
 // large sums, so it's less precise than comparing the routes arc by arc. It returns none if the two
-// could differ in what's shown, or be on different sides of the tolerance. `driven` is in units.
-pub fn from_journeys(city: City, journey_minutes: [Minutes?], driven: F64, tolerance: F64) -> F64? {
-  // Any measure that's within rounding of this one gives the same verdict.
+// could differ in what's shown, or be on different sides of the tolerance.
+pub fn from_journeys(
+  city: City,
+  journey_minutes: [Minutes?],
+  driving: Driving,
+  tolerance: F64,
+) -> F64? {
+  // Any measure that's within the margin of this one gives the same verdict.
   claim if result is some(gap) {
     every other: F64 {
-      if gap - rounding(city) <= other <= gap + rounding(city) {
+      if gap - margin(city, driving) <= other <= gap + margin(city, driving) {
         (other < tolerance) == (gap < tolerance)
       }
     }
   }
 
-  gap = try relative(city, driven - time_needed(city, journey_minutes), driven)
-  (low, high) = (gap - rounding(city), gap + rounding(city))
-  is_clear = low > 0.0 and shown(low) == shown(high) and (low < tolerance) == (high < tolerance)
+  gap = try relative(city, driving.full - time_needed(city, journey_minutes), driving)
+  (low, high) = (gap - margin(city, driving), gap + margin(city, driving))
+  is_clear = low > 0.0
+    and shown(given(low)) == shown(given(high))
+    and (low < tolerance) == (high < tolerance)
   if is_clear { gap } else { none }
 }
+
+// A gap above 1 is given as 1.
+pub fn given(gap: F64) -> F64 { min(gap, 1.0) }
 
 // Shows three significant digits of a number from 0 to 1, with no exponent. It rounds down, so that
 // a gap just below the tolerance doesn't look equal to it.

@@ -33,6 +33,15 @@ fn write_island(ferry_capacity: Int) {
   )
 }
 
+fn write_one_way(road_rows: [Str], trip_rows: [Str]) {
+  rows = road_rows.map(row => "{row},yes\n").join("")
+  write_file("roads", "road,from,to,minutes,capacity,one_way\n{rows}")
+  write_file("trips", "from,to,trips\n{trip_rows.join("\n")}\n")
+}
+
+const wide = "Wide,West,East,10,300"
+const narrow = "Narrow,West,East,11,100"
+
 // Returns the words of the first line that starts with `start`, with one space between them.
 fn line_of(output: Str, start: Str) -> Text {
   line = output.lines().first_where(line => line.starts_with(start)) else return "no such line"
@@ -119,6 +128,41 @@ test "a closure that jams a ferry changes no other road" with scenarios {
       Island  West  2,000     4.6  480020.0  +480015.4
 
       """
+  })
+}
+
+test "the gap counts a jammed ferry for an hour a vehicle" with scenarios {
+  with_town(() => {
+    write_island(ferry_capacity: 100)
+    ran = run_command("roads trips --close Causeway --max-rounds 1")
+    expect ran.exit_code == 1
+    expect line_of(ran.stdout, "all open")
+      == "all open NOT SETTLED: out of rounds 1 0.102 2,300 0 325.0"
+    expect line_of(ran.stdout, "without")
+      == "without Causeway NOT SETTLED: out of rounds 1 0.0153 2,300 0 16000838.3"
+  })
+}
+
+test "the gap counts a road that's just long for an hour a vehicle" with scenarios {
+  with_town(() => {
+    write_one_way(
+      [wide, narrow, "Long Road,Far,West,600,100000"],
+      ["West,East,400", "Far,West,100"],
+    )
+    ran = run_command("roads trips --tolerance 0.13")
+    expect ran.exit_code == 0
+    expect line_of(ran.stdout, "all open") == "all open settled 1 0.125 500 0 1098.3"
+    expect line_of(ran.stdout, "Long Road") == "Long Road Far West 100 0% 600.0"
+  })
+}
+
+test "a gap above 1 is given as 1" with scenarios {
+  with_town(() => {
+    write_one_way([wide, narrow], ["West,East,1200"])
+    ran = run_command("roads trips --max-rounds 1")
+    expect ran.exit_code == 1
+    expect line_of(ran.stdout, "all open")
+      == "all open NOT SETTLED: out of rounds 1 1.00 1,200 0 7880.0"
   })
 }
 

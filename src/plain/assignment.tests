@@ -78,13 +78,18 @@ fn aim(traffic: Mix, now: Conditions, take loading: Loading) -> Target {
     vehicles(whole * Int(loading[arc]) - traffic.volumes[arc])
   })
 
-  gap = relative_gap(-math.dot(change, now.minutes), math.dot(now.vehicles, now.minutes))
+  gap = relative_gap(-math.dot(change, now.minutes), counted_minutes(now))
   Target { loading, change, gap }
 }
 
+// No road counts for more than an hour a vehicle.
+fn counted_minutes(now: Conditions) -> F64 {
+  math.dot(now.vehicles, now.minutes.map(minutes => min(minutes, 60.0)))
+}
+
 // A saving is only ever below zero by rounding.
-fn relative_gap(saving: F64, driven: F64) -> F64 {
-  if saving <= 0.0 { 0.0 } else { saving / driven }
+fn relative_gap(saving: F64, counted: F64) -> F64 {
+  if saving <= 0.0 { 0.0 } else { min(saving / counted, 1.0) }
 }
 
 // Moves the best fraction of every part's share to the target, and then evens out the parts. It

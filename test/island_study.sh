@@ -1,0 +1,33 @@
+#!/bin/sh
+# Adds an island to the bridge study's city. Its 2,000 trips jam the one ferry, and use no other road.
+set -eu
+awk -f "$(dirname "$0")/make_bridge_study.awk"
+times > start
+"$PROGRAM" roads.csv trips.csv --volumes alone > report
+times > middle
+
+echo "Ferry,Island,J100,20,100," >> roads.csv
+echo "Island,J100,2000" >> trips.csv
+"$PROGRAM" roads.csv trips.csv --volumes with_island > report
+times > end
+grep -Eq '^all open +settled .* 702,278 +0 ' report
+
+# The mainland settles as it does without the island. The tolerance leaves some play, so a few of
+# its 51,000 volumes may differ by over 100 vehicles.
+awk -F, '
+  { gsub(/"/, "") }
+  FILENAME == "alone" { was[FNR] = $7; next }
+  FNR in was && ($7 - was[FNR]) ^ 2 > 100 ^ 2 { moved++ }
+  END { if (moved > 5) { print moved " mainland volumes changed"; exit 1 } }
+' alone with_island
+
+# The fast router still does the work. This compares processor time, which a busy machine changes
+# least. One round of plain trees, as a verdict may need, takes nearly as much as all the others.
+awk -F '[ms ]' '
+  FNR == 2 { used[FILENAME] = 60 * $1 + $2 }
+  END {
+    alone = used["middle"] - used["start"]
+    with_island = used["end"] - used["middle"]
+    if (with_island > 4 * alone) { print with_island " s with the island, " alone " s alone"; exit 1 }
+  }
+' start middle end
