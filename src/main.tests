@@ -166,6 +166,30 @@ test "a gap above 1 is given as 1" with scenarios {
   })
 }
 
+test "traffic isn't called settled at a tolerance that's finer than rounding" with scenarios {
+  with_town(() => {
+    write_one_way([wide], ["West,East,400"])
+    ran = run_command("roads trips --tolerance 1e-20 --close Wide")
+    expect ran.exit_code == 1
+    expect line_of(ran.stdout, "all open")
+      == "all open NOT SETTLED: out of precision 1 0 400 0 98.3"
+
+    // With no driving there's nothing to round.
+    expect line_of(ran.stdout, "without") == "without Wide settled 1 0 0 400 0.0"
+  })
+}
+
+test "traffic isn't called settled beside a jam whose rounding could hide the gap" with scenarios {
+  with_town(() => {
+    write_island(ferry_capacity: 1)
+    ran = run_command("roads trips --close Causeway")
+    expect ran.exit_code == 1
+    expect line_of(ran.stdout, "all open") == "all open settled 2 0 2,300 0 227.5"
+    expect line_of(ran.stdout, "without")
+      == "without Causeway NOT SETTLED: out of precision 2 0 2,300 0 1600000000000740.8"
+  })
+}
+
 test "bad input is refused before anything is printed" with scenarios {
   with_town(() => {
     expect run_command("roads x") == refusal("\"x\": no such file or folder")
