@@ -118,6 +118,25 @@ test "no road, however slow, hides the time that other drivers could save" (
   if found.verdict.ending is :settled { expect saved_gap(city, found) < goal.tolerance }
 }
 
+// The hardest tolerance is a gap that the traffic really has in some round, which isn't below it.
+test "settled traffic's exact gap is below the tolerance, whatever that is" (
+  seed: u32,
+  terrain: Terrain,
+  max_rounds: Rounds,
+  digits: u8,
+) {
+  mainland = random_city(seed, terrain)
+  city = if seed % 2 == 0 { mainland } else { with_island(mainland, seed) }
+  closed = random_closure(city, seed)
+  fine = 0.1.powi(1 + Int(digits) % 24)
+  reached = saved_gap(city, assign(city, closed, Goal { tolerance: fine, max_rounds }, 2))
+  for tolerance in [fine, reached] {
+    if not (0.0 < tolerance < 1.0) { continue }
+    found = assign(city, closed, Goal { tolerance, max_rounds }, 2)
+    if found.verdict.ending is :settled { expect saved_gap(city, found) < tolerance }
+  }
+}
+
 // The shortest floats have the fewest digits, so half of the cities are down there.
 test "the gap is that of the reported volumes and times, however short the roads are" (
   seed: u32,
