@@ -10,9 +10,6 @@ The spec is a short brief. These are the choices that its owner is most likely t
 - **May a new version settle on slightly different volumes?** Many flows are within the tolerance,
   and the spec allows any. So far every version gives the same output to the last digit. Giving that
   up would allow coarser times and fewer rounds, and so more speed.
-- **Should a tolerance that's finer than rounding be refused?** Any above 0 is accepted, and is
-  compared with the gap as it's measured in floats, which can be off by up to 5e-10 in a city of
-  280,000 roads. So at 1e-20, traffic whose exact gap is 5e-18 can be called settled.
 - **Should scenarios have names of their own?** A scenario is named by all the roads that it closes,
   in every row of the saved tables, which makes them large if those are many. The same `--close`
   twice gives two scenarios with one name, and so do `--close A,B` and a road called "A + B".
@@ -22,9 +19,9 @@ The spec is a short brief. These are the choices that its owner is most likely t
 1. Every trip is either routed, all the way from its origin to its destination, or reported as
    unreachable. A trip is only called unreachable if no open route exists.
 2. A closed road carries nothing, in either direction.
-3. The flows are identical at any thread count.
-4. The traffic is called settled only when the room for improvement, measured on the very flows
-   that are reported, is below the planner's tolerance.
+3. The flows and the verdicts are identical at any thread count.
+4. If a scenario is called settled, the gap that's worked out exactly from its saved tables is below
+   the planner's tolerance, however bad its worst jam is.
 5. Shifting traffic between routes never makes or loses a vehicle, or any fraction of one.
 6. A reported journey time is that of the quickest open route, at the reported delays.
 
@@ -37,10 +34,11 @@ The spec is a short brief. These are the choices that its owner is most likely t
 - Names are trimmed of spaces, tabs and line breaks, and their case matters. Columns may be in any
   order and case, and an unknown one is refused.
 - Each scenario is worked out from empty roads, so its result doesn't depend on the others.
-- A scenario that doesn't settle is still reported and saved, and is marked in both. It's "out of
-  precision" if the shift that would help is under 2^-32 of a loading, which can happen in an
-  ordinary city at a tolerance of 1e-8, and at a coarser one if the trips are a million times a
-  road's capacity.
+- A scenario that doesn't settle is still reported and saved, and is marked in both. Besides the case
+  in README.md, it's "out of precision" if the shift that would help is under 2^-32 of a loading,
+  which can happen in an ordinary city at a tolerance of 1e-8, and at a coarser one beside a bad jam.
+- A scenario whose gap is below the tolerance, and whose margin reaches it, is "out of precision"
+  even in the last round that's allowed. No tolerance between 0 and 1 is refused for being too fine.
 - If one scenario's result fails its check, the whole run stops, and no scenario is reported or saved.
 - The average that compares two scenarios only covers trips that can be made in both. "Hours driven"
   covers each scenario's own routed trips, so it can fall when trips are cut off.

@@ -21,10 +21,17 @@ route at the current delays, as a share of the driving time. In that driving tim
 for more than 60 minutes a vehicle, so one hopeless jam can't hide the rest of the city's gap. A gap
 above 1 is given as 1.
 
+The *margin* is the most that rounding could hide in the gap. It's 2⁻⁵² × (places + 4 × road
+directions + 64), times the ratio of the full driving time to the time that's counted. That's about
+5e-11 in a city of 28,000 roads where none in use takes over an hour. A scenario is settled once its
+gap plus its margin is below the tolerance. If the gap is below the tolerance but the margin alone
+reaches it, the scenario stops as `NOT SETTLED: out of precision`. The gap that's shown doesn't
+include the margin, and a scenario with no driving time has neither.
+
 | Option | Meaning |
 |-|-|
 | `--close NAMES` | Adds a scenario that closes these roads. It's a CSV row, so quote a name that has a comma. |
-| `--tolerance N` | The traffic is settled once the gap is below this. The default is 0.0001. |
+| `--tolerance N` | The traffic is settled once the gap plus its margin is below this. The default is 0.0001. |
 | `--max-rounds N` | Gives up on a scenario after this many rounds. The default is 1000. |
 | `--rows N` | How many rows each list shows. The default is 10. |
 | `--volumes FILE`, `--journeys FILE` | Save every road and every journey of every scenario as CSV, unrounded. |

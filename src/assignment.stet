@@ -20,9 +20,12 @@ pub data Goal { tolerance: F64, max_rounds: Int }
 pub type Ending =
   | settled
   | out_of_rounds
-  | stuck  // The shift that would help is too small for a share to hold.
+  // The shift that would help is too small for a share to hold, or rounding could hide a gap as
+  // large as the tolerance.
+  | stuck
 
-pub data Verdict { ending: Ending, rounds: Int, gap: F64 }
+// The margin is the most that rounding could hide in the gap.
+pub data Verdict { ending: Ending, rounds: Int, gap: F64, margin: F64 }
 
 // Where the traffic goes in one scenario.
 pub data Assignment {
@@ -51,11 +54,12 @@ pub fn assign(city: City, closed: [Int], goal: Goal, worker_count: Int) -> Assig
   // exactly when it has no open route.
   claim has_quickest_times(city, closed, result)
 
-  // The traffic is called settled exactly when its gap is below the tolerance.
-  claim (result.verdict.ending is :settled) == (result.verdict.gap < goal.tolerance)
+  // The traffic is called settled exactly when its gap plus its margin is below the tolerance.
+  claim (result.verdict.ending is :settled)
+    == (result.verdict.gap + result.verdict.margin < goal.tolerance)
 
-  // The volumes carry just the trips that are reported as routed, and the gap is that of the
-  // reported volumes and times. These two are checked on every call.
+  // The volumes carry just the trips that are reported as routed, and the gap and the margin are
+  // those of the reported volumes and times. These two are checked on every call.
   claim audit.carries_routed_trips(city, result)
   claim audit.has_true_gap(city, result)
 
@@ -76,20 +80,21 @@ pub fn assign(city: City, closed: [Int], goal: Goal, worker_count: Int) -> Assig
     rounds += 1
     arc_minutes = curves.minutes(traffic.volumes)
     driving = Driving.new(traffic.volumes, arc_minutes)
+    margin = gap.margin(city, driving)
 
     // The fast router only keeps the work going. Its routes may be a little slow, which would make
     // the gap look small, so a verdict always comes from the exact searches below.
     if edit fast is some(router) {
       if rounds < goal.max_rounds {
         estimate = aim(city, traffic, arc_minutes, driving, router.load_quickest(arc_minutes))
-        is_far = estimate.gap is some(room) and room >= goal.tolerance
+        is_far = estimate.gap is some(room) and verdict_of(room, margin, rounds, goal) is none
         if is_far and shift(edit traffic, curves, estimate) { continue }
       }
 
       // This is nearly always the last round, which needs no routes.
       quickest = quickest_minutes(city, graph, arc_minutes, router.ranks(), worker_count)
       if gap.from_journeys(city, quickest, driving, goal.tolerance) is some(measured)
-          and verdict_of(measured, rounds, goal) is some(verdict) {
+          and verdict_of(measured, margin, rounds, goal) is some(verdict) {
         return conclude(city, closed, graph, verdict, traffic, arc_minutes, quickest)
       }
     }
@@ -97,12 +102,12 @@ pub fn assign(city: City, closed: [Int], goal: Goal, worker_count: Int) -> Assig
     routes = quickest_routes(city, graph, arc_minutes, worker_count)
     target = aim(city, traffic, arc_minutes, driving, routes.loading)
     measured = target.gap else panic("traffic that has every trip can't beat the quickest routes")
-    if verdict_of(measured, rounds, goal) is some(verdict) {
+    if verdict_of(measured, margin, rounds, goal) is some(verdict) {
       return conclude(city, closed, graph, verdict, traffic, arc_minutes, routes.journey_minutes)
     }
 
     if not shift(edit traffic, curves, target) {
-      verdict = Verdict { ending: :stuck, rounds, gap: gap.given(measured) }
+      verdict = Verdict { ending: :stuck, rounds, gap: gap.given(measured), margin }
       return conclude(city, closed, graph, verdict, traffic, arc_minutes, routes.journey_minutes)
     }
   }
@@ -134,11 +139,19 @@ pub spec fn has_quickest_times(city: City, closed: [Int], assignment: Assignment
 }
 
 // Returns none if the traffic should be shifted again.
-fn verdict_of(measured: F64, rounds: Int, goal: Goal) -> Verdict? {
+fn verdict_of(measured: F64, margin: F64, rounds: Int, goal: Goal) -> Verdict? {
   room = gap.given(measured)
-  if room < goal.tolerance { return Verdict { ending: :settled, rounds, gap: room } }
-  if rounds >= goal.max_rounds { return Verdict { ending: :out_of_rounds, rounds, gap: room } }
-  none
+  ending: Ending = if room + margin < goal.tolerance {
+    :settled
+  } else if room < goal.tolerance <= margin {
+    :stuck
+  } else if rounds >= goal.max_rounds {
+    :out_of_rounds
+  } else {
+    return none
+  }
+
+  Verdict { ending, rounds, gap: room, margin }
 }
 
 inline fn conclude(

@@ -62,14 +62,18 @@ fn expect_rules_hold(city: City, closed: [Int], goal: Goal, assignment: Assignme
   expect surplus.all(left => left == 0)
 
   (gap, growth) = if driven == 0.0 {
-    (0.0, 1.0)
+    (0.0, 0.0)
   } else {
     ((driven - needed) / counted, driven / counted)
   }
 
   verdict = assignment.verdict
-  expect 0.0 <= verdict.gap <= 1.0 and (verdict.gap - min(gap, 1.0)).abs() < 1e-12 * growth
-  expect (verdict.ending is :settled) == (verdict.gap < goal.tolerance)
+  expect 0.0 <= verdict.gap <= 1.0 and (verdict.gap - min(gap, 1.0)).abs() <= 1e-12 * growth
+  rounding = F64.epsilon() * F64(city.places.size + 4 * city.links.size + 64)
+  expect is_close(verdict.margin, rounding * growth)
+  expect (verdict.ending is :settled) == (verdict.gap + verdict.margin < goal.tolerance)
+  if verdict.gap < goal.tolerance <= verdict.margin { expect verdict.ending is :stuck }
+  if verdict.ending is :out_of_rounds { expect verdict.rounds == goal.max_rounds }
   expect 1 <= verdict.rounds <= goal.max_rounds
 }
 
@@ -269,13 +273,35 @@ test "a gap that equals the tolerance isn't below it" {
     is :out_of_rounds
 }
 
+test "the rounds go on while the gap is below the tolerance by no more than the margin" {
+  city = city_of(["x,a,b,10,300", "y,a,b,11,100"], "a,b,400")
+  first = assign(city, [], Goal { ..tight, max_rounds: 1 }, 1).verdict
+  tolerance = first.gap + first.margin
+  expect assign(city, [], Goal { tolerance, max_rounds: 1 }, 1).verdict.ending is :out_of_rounds
+
+  later = assign(city, [], Goal { tolerance, max_rounds: 9 }, 1).verdict
+  expect later.ending is :settled and later.rounds == 2
+}
+
+test "a margin that just reaches the tolerance ends the rounds, even in the last one" {
+  city = city_of(["x,a,b,10,300"], "a,b,400")
+  (margin, max_rounds) = (gap.rounding(city), each(1, 9))
+  expect assign(city, [], Goal { tolerance: margin, max_rounds }, 1).verdict
+    == Verdict { ending: :stuck, rounds: 1, gap: 0.0, margin }
+
+  tolerance = F64.from_bits(margin.bits() + 1)
+  expect assign(city, [], Goal { tolerance, max_rounds }, 1).verdict.ending is :settled
+}
+
 // The gap from the journeys' times can be a few bits to either side of the one from plain trees.
 test "a tolerance that's within rounding of the gap gets the plain trees' verdict" (seed: u32) {
   city = random_city(seed, :varied, max_places: 40)
-  first = plain_assign(city, [], Goal { ..tight, max_rounds: 1 }).verdict.gap
-  if first == 0.0 { return }
-  for tolerance in [first, F64.from_bits(first.bits() + 1)] {
-    expect_same_as_plain(city, [], Goal { tolerance, max_rounds: 1 })
+  first = plain_assign(city, [], Goal { ..tight, max_rounds: 1 }).verdict
+  if first.gap == 0.0 { return }
+  for edge in [first.gap, first.gap + first.margin] {
+    for tolerance in [edge, F64.from_bits(edge.bits() + 1)] {
+      expect_same_as_plain(city, [], Goal { tolerance, max_rounds: 1 })
+    }
   }
 }
 
@@ -284,7 +310,8 @@ test "a tolerance that's within rounding of the gap gets the plain trees' verdic
 test "a verdict doesn't rest on the fast router's rounded times" {
   city = city_of(["slow,a,b,2e-15,1e9", "quick,a,b,1e-15,1e9", "endless,b,a,1000000,1"], "a,b,10")
   assignment = assign(city, [], tight, 1)
-  expect assignment.verdict == Verdict { ending: :settled, rounds: 2, gap: 0.0 }
+  expect assignment.verdict
+    == Verdict { ending: :settled, rounds: 2, gap: 0.0, margin: gap.rounding(city) }
   expect rounded_vehicles(assignment) == [0.0, 10.0, 0.0]
 }
 
@@ -302,13 +329,14 @@ test "traffic isn't called settled because its times are too short to multiply" 
 test "a billion trips can take the slowest, narrowest road" {
   city = city_of(["x,a,b,1000000,1", "y,a,b,1000000,1"], "a,b,1000000000")
   assignment = assign(city, [], tight, 1)
-  expect assignment.verdict.ending is :settled
+  expect assignment.verdict.ending is :stuck and assignment.verdict.gap < tight.tolerance
+  expect rounded_vehicles(assignment) == [5e8, 5e8]
   expect_rules_hold(city, [], tight, assignment)
 }
 
 test "a city with no roads is settled at once, and only a trip that goes nowhere is routed" {
   assignment = assign(city_of([], "a,b,5\na,a,2"), [], tight, 4)
-  expect assignment.verdict == Verdict { ending: :settled, rounds: 1, gap: 0.0 }
+  expect assignment.verdict == Verdict { ending: :settled, rounds: 1, gap: 0.0, margin: 0.0 }
   expect assignment.journey_minutes == [0.0, none]
 }
 

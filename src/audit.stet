@@ -61,8 +61,8 @@ pub fn is_balanced(city: City, assignment: Assignment) -> Bool {
   assignment.volumes.all(volume => volume >= 0) and surplus.all(left => left == 0)
 }
 
-// Whether the reported volumes and times give the reported gap, to within rounding. This also
-// catches lost trips that leave every place in balance, such as both halves of a round trip.
+// Whether the reported volumes and times give the reported gap and margin, to within rounding. This
+// also catches lost trips that leave every place in balance, such as both halves of a round trip.
 pub fn has_true_gap(city: City, assignment: Assignment) -> Bool {
   driven = math.sum_of_pairs(assignment.volumes, assignment.link_minutes, (volume, minutes) => {
     vehicles(volume) * gap.in_units(minutes else 0.0)
@@ -74,5 +74,7 @@ pub fn has_true_gap(city: City, assignment: Assignment) -> Bool {
 
   // A gap above 1 is given as 1.
   saving = min(driven - gap.time_needed(city, assignment.journey_minutes), counted)
-  (saving - assignment.verdict.gap * counted).abs() <= gap.rounding(city) * driven
+  hidden = gap.rounding(city) * driven
+  (saving - assignment.verdict.gap * counted).abs() <= hidden
+    and (hidden - assignment.verdict.margin * counted).abs() <= gap.rounding(city) * hidden
 }

@@ -70,6 +70,16 @@ test "the gap must be a share of the time that's counted, and at most 1" {
   }
 }
 
+test "a margin that isn't that of the reported volumes and times is caught" {
+  (city, right) = town()
+  verdict = Verdict {
+    ..right.verdict,
+    margin: right.verdict.margin * each(0.0, 0.999, 1.001, 0.0 / 0.0),
+  }
+
+  expect not has_true_gap(city, Assignment { ..right, verdict })
+}
+
 test "times so short that their products underflow pass" {
   minutes = each("5e-324", "1e-320", "1e-308", "1e-200")
   city = input.read_city(

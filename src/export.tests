@@ -75,6 +75,7 @@ fn expect_same_tables(seed: Int, rows: Int) {
         ending: if rng.below(2) == 0 { :settled } else { :stuck },
         rounds: 1,
         gap: 0.0,
+        margin: 0.0,
       },
       volumes: city.links.map(_ => rng.below(1 << rng.below(62))),
       link_minutes: city.links.map(_ => minutes[rng.below(minutes.size)]),

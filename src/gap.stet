@@ -63,28 +63,45 @@ pub fn time_needed(city: City, journey_minutes: [Minutes?]) -> F64 {
 
 // Measures the gap from the journeys' quickest times, without their routes. That subtracts two
 // large sums, so it's less precise than comparing the routes arc by arc. It returns none if the two
-// could differ in what's shown, or be on different sides of the tolerance.
+// could differ in what's shown, or in the verdict.
 pub fn from_journeys(
   city: City,
   journey_minutes: [Minutes?],
   driving: Driving,
   tolerance: F64,
 ) -> F64? {
-  // Any measure that's within the margin of this one gives the same verdict.
-  claim if result is some(gap) {
-    every other: F64 {
-      if gap - margin(city, driving) <= other <= gap + margin(city, driving) {
-        (other < tolerance) == (gap < tolerance)
-      }
-    }
-  }
+  claim if result is some(gap) { decides_verdict(gap, margin(city, driving), tolerance) }
 
   gap = try relative(city, driving.full - time_needed(city, journey_minutes), driving)
-  (low, high) = (gap - margin(city, driving), gap + margin(city, driving))
+  error = margin(city, driving)
+  (low, high) = (gap - error, gap + error)
   is_clear = low > 0.0
     and shown(given(low)) == shown(given(high))
     and (low < tolerance) == (high < tolerance)
-  if is_clear { gap } else { none }
+    and (low + error < tolerance) == (high + error < tolerance)
+  if not is_clear { return none }
+  prove every other: F64 {
+    if low <= other <= high { (other + error < tolerance) == (high + error < tolerance) }
+  } by {
+    adding_keeps_order(low, other, error, tolerance)
+    adding_keeps_order(other, high, error, tolerance)
+  }
+
+  gap
+}
+
+// Any measure that's within the margin of this gap gives the same verdict.
+spec fn decides_verdict(gap: F64, error: F64, tolerance: F64) -> Bool {
+  every other: F64 {
+    if gap - error <= other <= gap + error {
+      (other < tolerance) == (gap < tolerance)
+        and (other + error < tolerance) == (gap + error < tolerance)
+    }
+  }
+}
+
+proof fn adding_keeps_order(less: F64, more: F64, added: F64, limit: F64) {
+  claim if 0.0 < less <= more and more + added < limit { less + added < limit }
 }
 
 // A gap above 1 is given as 1.

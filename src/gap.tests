@@ -41,6 +41,18 @@ test "the journeys' times give the gap, unless rounding could matter" {
   expect gap_of(2e-320, 3e-319, 0.1)?.round_to(3) == 0.333
 }
 
+test "the margin grows by the ratio of the full driving to what's counted" {
+  expect margin(nowhere, all_counted(7.0)) == rounding(nowhere)
+  expect margin(nowhere, Driving { full: 800.0, counted: 100.0 }) == 8.0 * rounding(nowhere)
+  expect margin(nowhere, all_counted(0.0)) == 0.0
+}
+
+// The margin is 67 epsilons.
+test "the journeys' times give no gap if rounding could decide whether it settles" {
+  expect gap_of(2.0, 30.0, 1.0 / 3.0 + 100.0 * F64.epsilon()) is none
+  expect gap_of(2.0, 30.0, 1.0 / 3.0 + 140.0 * F64.epsilon()) is not none
+}
+
 test "beside a jam, rounding matters sooner" {
   expect gap_of(1e6, 1e7 + 200.0, 0.1, counted: 600.0)?.round_to(3) == 0.333
   expect gap_of(1e13, 1e14 + 200.0, 0.1, counted: 600.0) is none

@@ -27,7 +27,7 @@ data Options {
   roads: cli.File,  // CSV of road,from,to,minutes,capacity and optionally one_way
   trips: cli.File,  // CSV of from,to,trips
   close: List<Text>,  // add a scenario that closes these roads, with commas between them
-  tolerance: Tolerance = 0.0001,  // the traffic is settled once the relative gap is below this
+  tolerance: Tolerance = 0.0001,  // settled means that the gap plus its margin is below this
   max_rounds: Positive = 1000,  // give up on a scenario after this many rounds
   rows: Positive = 10,  // how many rows each list in the report shows
   volumes: cli.File?,  // save every road's traffic as CSV

@@ -78,7 +78,7 @@ test "traffic that hasn't settled says so, and exits with 1" with scenarios {
 test "one scenario that hasn't settled is marked everywhere, wherever it comes" with scenarios {
   with_town(() => {
     write_file("roads", roads.replace("10,100", "11,100") + "\nhighway,west,east,1,9000\n")
-    (limit, reason) = each(("--max-rounds 1", "rounds"), ("--tolerance 1e-30", "precision"))
+    (limit, reason) = each(("--max-rounds 1", "rounds"), ("--tolerance 1e-12", "precision"))
     closures = each("-c highway -c highway,wide", "-c highway,wide -c highway")
     ran = run_command("roads trips {limit} {closures} --volumes v --journeys j")
     expect ran.exit_code == 1

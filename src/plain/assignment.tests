@@ -3,6 +3,7 @@ import math
 import ../assignment { Assignment, Ending, Goal, Verdict }
 import ../city { City, Minutes }
 import ./delay { Curves }
+import ../gap { rounding }
 import ../graph { Graph }
 import ./mix { Mix, vehicles, whole }
 import ./rebalance { rebalance }
@@ -33,19 +34,24 @@ pub fn plain_assign(city: City, closed: [Int], goal: Goal) -> Assignment {
   loop {
     rounds += 1
     now = conditions(traffic, curves)
+    driven = math.dot(now.vehicles, now.minutes)
+    margin = if driven == 0.0 { 0.0 } else { rounding(city) * (driven / counted_minutes(now)) }
 
     // The fast router only keeps the work going. Its routes may be a little slow, which would make
     // the gap look small, so a verdict always comes from the plain trees below.
     if rounds < goal.max_rounds and edit fast is some(router) {
       estimate = aim(traffic, now, router.load_quickest(now.minutes))
-      if estimate.gap >= goal.tolerance and shift(edit traffic, curves, now, estimate) { continue }
+      is_far = estimate.gap >= goal.tolerance or margin < goal.tolerance <= estimate.gap + margin
+      if is_far and shift(edit traffic, curves, now, estimate) { continue }
     }
 
     routes = quickest_routes(city, graph, now.minutes, 1)
     target = aim(traffic, now, routes.loading)
     gap = target.gap
-    ending: Ending = if gap < goal.tolerance {
+    ending: Ending = if gap + margin < goal.tolerance {
       :settled
+    } else if gap < goal.tolerance and margin >= goal.tolerance {
+      :stuck
     } else if rounds >= goal.max_rounds {
       :out_of_rounds
     } else if shift(edit traffic, curves, now, target) {
@@ -55,7 +61,7 @@ pub fn plain_assign(city: City, closed: [Int], goal: Goal) -> Assignment {
     }
 
     return Assignment {
-      verdict: Verdict { ending, rounds, gap },
+      verdict: Verdict { ending, rounds, gap, margin },
       volumes: graph.by_link(city, traffic.volumes, 0),
       link_minutes: graph.by_link<Minutes?>(
         city,
