@@ -204,6 +204,31 @@ test "bad input is refused before anything is printed" with scenarios {
   })
 }
 
+test "two scenarios with one name are refused before anything is saved" with scenarios {
+  with_town(() => {
+    write_one_way([wide, narrow, "Wide + Narrow,West,East,12,100"], ["West,East,400"])
+    (closures, name) = each(
+      ("-c Wide -c Wide", "Wide"),
+      ("-c Wide -c Narrow -c ' Wide'", "Wide"),
+      ("-c Wide,Wide -c Wide", "Wide"),
+      ("-c Wide,Narrow -c 'Wide + Narrow'", "Wide + Narrow"),
+    )
+
+    expect run_command("roads trips {closures} --volumes v --journeys j")
+      == refusal("--close: two scenarios would be called \"without {name}\"")
+    expect read_file("v") is none and read_file("j") is none
+  })
+}
+
+test "the same roads in another order have another name" with scenarios {
+  with_town(() => {
+    ran = run_command("roads trips -c wide,narrow -c narrow,wide")
+    expect ran.exit_code == 0
+    expect ran.stdout.contains("== without wide + narrow ==")
+    expect ran.stdout.contains("== without narrow + wide ==")
+  })
+}
+
 test "the saved tables have every link and journey of every scenario" with scenarios {
   with_town(() => {
     write_file("roads", "road,from,to,minutes,capacity\n\"=a, b\",west,east,10,400\n")
