@@ -11,7 +11,7 @@ import ./city { City }
 import ./export
 import ./input { InvalidInput }
 import ./report
-import ./scenario { InvalidClosure, Outcome, Scenario }
+import ./scenario { InvalidClosure, Outcome, Scenario, have_own_names }
 
 const exit_not_settled: u8 = 1
 const exit_bad_input: u8 = 2
@@ -103,6 +103,16 @@ fn save_tables(volumes: Path?, journeys: Path?, city: City, outcomes: [Outcome])
   }
 }
 
+fn assign_all(city: City, scenarios: [Scenario], goal: Goal) -> List<Outcome> {
+  // No work is done for a run in which two scenarios have the same name.
+  proved require have_own_names(scenarios)
+
+  workers = cores.count()
+  parallel.map(scenarios, scenario => {
+    Outcome { scenario, assignment: assign(city, scenario.closed, goal, workers) }
+  })
+}
+
 // Returns whether every scenario settled.
 fn run(options: Options) -> Bool {
   if options.threads is some(threads) { cores.at_most(threads) }
@@ -114,10 +124,7 @@ fn run(options: Options) -> Bool {
   scenarios = [Scenario.all_open()] + options.close.map(list => read_closure(city, list))
 
   goal = Goal { tolerance: options.tolerance, max_rounds: options.max_rounds }
-  workers = cores.count()
-  outcomes = parallel.map(scenarios, scenario => {
-    Outcome { scenario, assignment: assign(city, scenario.closed, goal, workers) }
-  })
+  outcomes = assign_all(city, scenarios, goal)
 
   // The files come first, because a reader that closes the pipe early ends the program.
   save_tables(volumes, journeys, city, outcomes)

@@ -23,3 +23,10 @@ pub fn Scenario.closing(city: City, list: Str) -> Scenario {
 
   Scenario { name: "without {closed.map(road => city.roads[road]).join(" + ")}", closed }
 }
+
+// A name is all that tells one scenario's rows from another's in the saved tables.
+pub spec fn have_own_names(scenarios: [Scenario]) -> Bool {
+  every at, scenario in scenarios {
+    every earlier in 0..at { scenarios[earlier].name != scenario.name }
+  }
+}
