@@ -10,10 +10,6 @@ The spec is a short brief. These are the choices that its owner is most likely t
 - **May a new version settle on slightly different volumes?** Many flows are within the tolerance,
   and the spec allows any. So far every version gives the same output to the last digit. Giving that
   up would allow coarser times and fewer rounds, and so more speed.
-- **Should scenarios have names of their own?** A scenario is named by all the roads that it closes,
-  in every row of the saved tables, which makes them large if those are many. The same `--close`
-  twice gives two scenarios with one name, and so do `--close A,B` and a road called "A + B".
-  Numbering the scenarios would mend both, but would change the tables' columns.
 
 ## Rules that must always hold
 1. Every trip is either routed, all the way from its origin to its destination, or reported as
@@ -24,6 +20,7 @@ The spec is a short brief. These are the choices that its owner is most likely t
    the planner's tolerance, however bad its worst jam is.
 5. Shifting traffic between routes never makes or loses a vehicle, or any fraction of one.
 6. A reported journey time is that of the quickest open route, at the reported delays.
+7. No two scenarios of a run have the same name.
 
 ## Other rules
 - The 60 minutes that a road can count for in the gap are for each vehicle on each road, and not for
@@ -33,6 +30,9 @@ The spec is a short brief. These are the choices that its owner is most likely t
 - Routes may pass through districts, and turning costs nothing.
 - Names are trimmed of spaces, tabs and line breaks, and their case matters. Columns may be in any
   order and case, and an unknown one is refused.
+- A scenario is named by the roads that it closes, each once, in the order given. So `--close A,A`
+  has the name of `--close A`, and `--close B,A` may stand beside `--close A,B`. The whole name is
+  in every row of the saved tables, however long it is.
 - Each scenario is worked out from empty roads, so its result doesn't depend on the others.
 - A scenario that doesn't settle is still reported and saved, and is marked in both. Besides the case
   in README.md, it's "out of precision" if the shift that would help is under 2^-32 of a loading,

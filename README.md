@@ -30,7 +30,7 @@ include the margin, and a scenario with no driving time has neither.
 
 | Option | Meaning |
 |-|-|
-| `--close NAMES` | Adds a scenario that closes these roads. It's a CSV row, so quote a name that has a comma. |
+| `--close NAMES` | Adds a scenario that closes these roads. It's a CSV row, so quote a name that has a comma. Two scenarios with the same name are refused. |
 | `--tolerance N` | The traffic is settled once the gap plus its margin is below this. The default is 0.0001. |
 | `--max-rounds N` | Gives up on a scenario after this many rounds. The default is 1000. |
 | `--rows N` | How many rows each list shows. The default is 10. |

@@ -11,7 +11,7 @@ import ./city { City }
 import ./export
 import ./input { InvalidInput }
 import ./report
-import ./scenario { InvalidClosure, Outcome, Scenario, have_own_names }
+import ./scenario { InvalidClosure, Outcome, Scenario, have_own_names, repeated_name }
 
 const exit_not_settled: u8 = 1
 const exit_bad_input: u8 = 2
@@ -122,6 +122,9 @@ fn run(options: Options) -> Bool {
 
   city = read_city(roads, trips)
   scenarios = [Scenario.all_open()] + options.close.map(list => read_closure(city, list))
+  if repeated_name(scenarios) is some(name) {
+    fail bad_input("--close: two scenarios would be called \"{name}\"")
+  }
 
   goal = Goal { tolerance: options.tolerance, max_rounds: options.max_rounds }
   outcomes = assign_all(city, scenarios, goal)

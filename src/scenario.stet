@@ -30,3 +30,22 @@ pub spec fn have_own_names(scenarios: [Scenario]) -> Bool {
     every earlier in 0..at { scenarios[earlier].name != scenario.name }
   }
 }
+
+// Returns a name that two of the scenarios have.
+pub fn repeated_name(scenarios: [Scenario]) -> Text? {
+  claim (result is none) == have_own_names(scenarios)
+  claim if result is some(name) { scenarios.count(scenario => scenario.name == name) >= 2 }
+
+  var seen = Set<Text>()
+  for at, scenario in scenarios {
+    invariant have_own_names(scenarios[..at])
+    invariant every name: Text {
+      seen.has(name) == scenarios[..at].any(done => done.name == name)
+    }
+
+    if seen.has(scenario.name) { return scenario.name }
+    seen.add(scenario.name)
+  }
+
+  none
+}
