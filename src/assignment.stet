@@ -58,6 +58,12 @@ pub fn assign(city: City, closed: [Int], goal: Goal, worker_count: Int) -> Assig
   claim (result.verdict.ending is :settled)
     == (result.verdict.gap + result.verdict.margin < goal.tolerance)
 
+  // It only runs out of rounds in the last one, and not if the margin alone is in the way.
+  claim if result.verdict.ending is :out_of_rounds {
+    result.verdict.rounds >= goal.max_rounds
+      and not (result.verdict.gap < goal.tolerance <= result.verdict.margin)
+  }
+
   // The volumes carry just the trips that are reported as routed, and the gap and the margin are
   // those of the reported volumes and times. These two are checked on every call.
   claim audit.carries_routed_trips(city, result)
