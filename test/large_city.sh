@@ -21,7 +21,8 @@ awk -F, '
   FILENAME == "trips.csv" { wanted += $3; next }
   FILENAME == "volumes1" {
     if ($6 == "closed") { closed++; if ($7 != 0) fail("traffic on a closed road: " $0) }
-    driven[$1] += $7 * $8; surplus[$1, $4] -= $7; surplus[$1, $5] += $7
+    driven[$1] += $7 * $8; counted[$1] += $7 * ($8 < 60 ? $8 : 60)
+    surplus[$1, $4] -= $7; surplus[$1, $5] += $7
     next
   }
   { listed[$1] += $6 }
@@ -31,7 +32,7 @@ awk -F, '
     for (place in surplus) if (surplus[place] != 0) fail("unbalanced: " place)
     for (name in driven) {
       scenarios++
-      gap = 1 - needed[name] / driven[name]
+      gap = (driven[name] - needed[name]) / counted[name]
       if (gap < 0 || gap >= 0.001) fail(name ": the gap is " gap)
       if (listed[name] != wanted) fail(name ": trips are missing")
       if (name ~ /Bridge 7/ && unreachable[name] < wanted / 10) fail("trips cross with no bridge")
