@@ -1,15 +1,7 @@
 # Notes
 
 ## Open questions
-The spec is a short brief. These are the choices that its owner is most likely to want a say in.
-
-- **How does traffic slow a road?** The spec gives no formula. Every road follows the standard
-  curve of the US Bureau of Public Roads, with its usual constants of 0.15 and 4.
-- **Is a trip to a place that no road touches a mistake?** It's reported as unreachable, and
-  isn't refused, so a misspelled district shows up in the list of unreachable journeys.
-- **May a new version settle on slightly different volumes?** Many flows are within the tolerance,
-  and the spec allows any. So far every version gives the same output to the last digit. Giving that
-  up would allow coarser times and fewer rounds, and so more speed.
+None.
 
 ## Rules that must always hold
 1. Every trip is either routed, all the way from its origin to its destination, or reported as
@@ -23,6 +15,11 @@ The spec is a short brief. These are the choices that its owner is most likely t
 7. No two scenarios of a run have the same name.
 
 ## Other rules
+- Every road follows the delay curve of the US Bureau of Public Roads, with its usual constants of
+  0.15 and 4.
+- A trip to a place that no road touches is reported as unreachable, and isn't refused.
+- A new version may settle on other volumes within the tolerance, unless its ticket says otherwise.
+- Tests are enough to show that the fast router swaps no destinations. It needs no proof or check.
 - The 60 minutes that a road can count for in the gap are for each vehicle on each road, and not for
   a whole trip. Nothing else is capped: not routes, road times, journey times or hours driven.
 - Rows for the same two districts are added up, and a row with no trips is ignored.
@@ -47,5 +44,7 @@ The spec is a short brief. These are the choices that its owner is most likely t
 - An output file is replaced all at once, and can't be an input or the other output. A run that's
   refused saves nothing. If one output is a link to the other's new file, only the volumes are
   saved, and it exits with 3. Sending the report to an output's file, as in `--volumes x > x`, loses
-  the report.
+  the report, which is an accepted limit.
+- A saved number is the shortest decimal that reads back as the program's 64-bit float. Under 2e-308
+  minutes those digits are too few to work out the gap from, unless they're read as floats.
 - A name that a spreadsheet would run as a formula is saved with a ' before it.

@@ -84,6 +84,10 @@ is from test/make_bridge_study.awk, with both tables saved, and the others from 
 Each scenario that's being settled has memory of its own, so fewer threads need less. With
 `--threads 1`, the first study takes 10 s and 65 MB.
 
+An island with 2,000 trips and a 20-minute ferry of capacity 100 hardly slows that study. A far worse
+jam makes the fast router's times too coarse, so plain trees do more of the rounds. With a capacity
+of 10 it takes eight times as long, and with 1 each scenario takes a minute to run out of precision.
+
 ## What's proved
 These hold for any result that `assign` (src/assignment.stet) returns, whichever router did the work:
 - A journey is unreachable exactly when it has no route on open roads. Otherwise its time is that of
@@ -91,8 +95,11 @@ These hold for any result that `assign` (src/assignment.stet) returns, whichever
   added in order, as floats (src/drive.stet).
 - An open road's reported time is the curve's value at its reported volume.
 - A closed road carries nothing, in either direction.
-- A scenario is called settled exactly when its gap is below the tolerance. That the gap is the
-  right one is checked at run time.
+- A scenario is called settled exactly when its gap plus its margin is below the tolerance. That
+  those two are the right ones is checked at run time, and that the exact gap is then below the
+  tolerance too is only tested.
+- It's never called out of rounds before the last round, or when its gap is below the tolerance and
+  its margin isn't.
 
 These are about the parts:
 - Plain trees load each journey's trips exactly once, on a quickest route from its own origin to its
@@ -103,13 +110,15 @@ These are about the parts:
 - However traffic is shifted, the loadings' shares are never negative and add up to the whole, and
   each road's volume is exactly what those shares put on it. Storing a loading in 16 bits loses
   no trip.
-- The journeys' times only give a gap if every value within `gap.rounding` of it is on the same side
-  of the tolerance. That `assign` asks with the planner's tolerance, and that rounding stays within
-  this bound, are only tested.
+- The journeys' times only give a gap if every value within the margin of it is on the same side of
+  the tolerance, both with the margin added and without. That `assign` asks with the planner's
+  tolerance, and that rounding stays within the margin, are only tested.
 - Adding up rows for the same two districts loses no trip. The summary counts as unreachable the
   trips of the journeys that have no time, and all the others as routed.
 - The summary's words for a scenario's ending begin with NOT SETTLED exactly when it isn't settled.
   That each scenario gets its own ending there, in the tables and in the exit code is only tested.
+- The scenarios that the command works out have different names, and the check for that only refuses
+  a name that two of them have. Writing the names to the report and the tables is only tested.
 - A run that exits with 2 hasn't begun to save either table.
 
 No proof says that a run finishes, or that it doesn't panic.
@@ -119,9 +128,8 @@ The volumes mostly come from the fast router, so every result is checked before 
 or saved (src/audit.stet). It's proved that no result skips these two checks:
 - No volume is negative, and at every place the vehicles balance exactly with the trips that are
   reported as routed. The check is proved to accept just such results.
-- The reported volumes, delays and journey times give the reported gap, to within `gap.rounding`.
-  That's under 1e-10 for the first city above, so a tolerance that's as fine means little. The
-  check's own arithmetic is only tested.
+- The reported volumes, delays and journey times give the reported gap, to within the margin, and
+  give that margin too. The check's own arithmetic is only tested.
 
 Lost trips upset the balance, unless they form a circuit, such as both halves of a round trip. Those
 are caught if they'd take more time than the gap allows. A smaller such loss could pass both checks,
@@ -141,6 +149,11 @@ no code with the routers:
   test/large_city.sh also compares the built program's output on 1, 2 and 7 threads, and checks the
   balance and the gap from the saved tables.
 - Ordinary small cities settle. Nothing guarantees that every city does.
+
+Traffic that's called settled has a gap below the tolerance, when that's worked out in exact
+arithmetic from the numbers that are saved. This is tested on generated cities, with and without a
+jammed ferry, at tolerances down to 1e-24. test/island_study.sh adds such a ferry to the bridge
+study's city, and checks that the mainland settles as it does without one.
 
 Both measures of the gap are compared with one in exact arithmetic, on generated cities and on a
 route of 3,000 roads whose time is rounded the same way at each. The reported gap is also tested on
