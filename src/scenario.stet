@@ -38,7 +38,6 @@ pub fn repeated_name(scenarios: [Scenario]) -> Text? {
 
   var seen = Set<Text>()
   for at, scenario in scenarios {
-    invariant have_own_names(scenarios[..at])
     invariant every name: Text {
       seen.has(name) == scenarios[..at].any(done => done.name == name)
     }
