@@ -39,12 +39,12 @@ pub data Assignment {
 // It has no gap if it's slower than the traffic.
 data Target { loading: Loading, change: List<F64>, gap: F64? }
 
-// `closed` has positions in `City.roads`.
+// `closed` has positions in `City.links`.
 pub fn assign(city: City, closed: [Int], goal: Goal, worker_count: Int) -> Assignment {
-  // A closed road carries nothing, in either direction.
+  // A closed direction carries nothing.
   claim result.volumes.size == city.links.size
-  claim every at, link in city.links {
-    if closed.has(link.road) { result.volumes[at] == 0 }
+  claim every at in 0..city.links.size {
+    if closed.has(at) { result.volumes[at] == 0 }
   }
 
   // An open road's time is that of its reported volume, and a closed one has none.
@@ -124,9 +124,9 @@ pub spec fn has_true_delays(city: City, closed: [Int], assignment: Assignment) -
     and assignment.volumes.size == city.links.size
     and every at, link in city.links {
       match assignment.link_minutes[at] {
-        none => closed.has(link.road)
+        none => closed.has(at)
         some(minutes) =>
-          not closed.has(link.road) and minutes == delay.minutes_with(link, assignment.volumes[at])
+          not closed.has(at) and minutes == delay.minutes_with(link, assignment.volumes[at])
       }
     }
 }

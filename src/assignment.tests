@@ -30,7 +30,7 @@ fn expect_rules_hold(city: City, closed: [Int], goal: Goal, assignment: Assignme
     volume = assignment.volumes[at]
     cars = F64(volume) / 4_294_967_296.0
     expect volume >= 0
-    if closed.has(link.road) {
+    if closed.has(at) {
       expect volume == 0 and assignment.link_minutes[at] is none
       link_minutes.push(0.0)
       continue
@@ -193,15 +193,13 @@ test "every answer is the plain version's" (seed: u32, terrain: Terrain, max_rou
 
 test "the example town's answers are the plain version's" {
   city = input.read_city(example_roads.utf8_lossy(), example_trips.utf8_lossy())
-  for road in 0..city.roads.size { expect_same_as_plain(city, [road], tight) }
+  for road in 0..city.roads.size { expect_same_as_plain(city, city.links_of([road]), tight) }
 }
 
 // It has several batches of origins, and its loadings are narrow or wide.
 test "a congested grid's answers are the plain version's" {
-  expect_same_as_plain(grid_city(12, 8, each(20, 100_000)), [7], Goal {
-    tolerance: 1e-3,
-    max_rounds: 12,
-  })
+  city = grid_city(12, 8, each(20, 100_000))
+  expect_same_as_plain(city, city.links_of([7]), Goal { tolerance: 1e-3, max_rounds: 12 })
 }
 
 test "an ordinary city settles" (seed: u32) {
@@ -256,6 +254,16 @@ test "closing a shortcut can speed everyone up, as Braess showed" {
   closed = assign(city, [4], tight, 2)
   expect rounded_vehicles(closed) == [200.0, 200.0, 200.0, 200.0, 0.0]
   expect closed.journey_minutes[0]?.round() == 48.0
+}
+
+test "closing one direction leaves the other open" {
+  city = input.read_city(
+    "road,from,to,minutes,capacity\nbridge,a,b,1,900\nring,a,b,9,900\n",
+    "from,to,trips\na,b,30\nb,a,20\n",
+  )
+
+  expect rounded_vehicles(assign(city, [0], tight, 1)) == [0.0, 20.0, 30.0, 0.0]
+  expect rounded_vehicles(assign(city, [1], tight, 1)) == [30.0, 0.0, 0.0, 20.0]
 }
 
 test "a tolerance that's too fine to reach isn't called settled" {

@@ -34,3 +34,15 @@ pub data City {
   links: List<Link>,
   journeys: List<Journey>,  // sorted by origin and then destination, with no pair twice
 }
+
+// Returns the positions in `links` of every direction of these roads.
+pub fn City.links_of(self, roads: [Int]) -> List<Int> {
+  claim every at, link in @links { result.has(at) == roads.has(link.road) }
+
+  var found = List<Int>()
+  for at, link in @links {
+    if roads.has(link.road) { found.push(at) }
+  }
+
+  found
+}

@@ -9,13 +9,13 @@ import ./route { Route }
 // Positions in `City.links`, in the order that they're driven.
 pub spec data Drive { links: List<Int> }
 
-// Whether it goes from one place to the other, by roads that are open.
+// Whether it goes from one place to the other, by links that are open.
 pub spec fn Drive.leads(self, city: City, closed: [Int], from: Int, to: Int) -> Bool {
   decreases @links.size
 
   last = @links.last() else return from == to
   link = city.links.get(last) else return false
-  not closed.has(link.road)
+  not closed.has(last)
     and link.to == to
     and Drive { links: @links[..@links.size - 1] }.leads(city, closed, from, link.from)
 }

@@ -1,4 +1,4 @@
-// The roads that are open in one scenario, laid out for searching. A closed road has no arc, so the
+// The roads that are open in one scenario, laid out for searching. A closed link has no arc, so the
 // code that routes and shifts traffic can't put any on it.
 import ./city { City, Place }
 
@@ -22,17 +22,18 @@ pub type Graph {
     every arc, tail in @tails { (arc < first) == (tail < place) }
   }
 
-// `closed` has positions in `City.roads`.
+// `closed` has positions in `City.links`.
 pub fn Graph.new(city: City, closed: [Int]) -> Graph {
   require city.links.all(link => link.from < city.places.size and link.to < city.places.size)
 
   // The arcs are the open links, and no others.
-  claim every at, link in city.links { result.links.has(at) == not closed.has(link.road) }
+  claim every at in 0..city.links.size { result.links.has(at) == not closed.has(at) }
   claim result.is_of(city, closed)
 
+  closed_set = Set.of(closed)
   var links = List<Int>()
-  for position, link in city.links {
-    if not closed.has(link.road) { links.push(position) }
+  for position in 0..city.links.size {
+    if not closed_set.has(position) { links.push(position) }
   }
 
   links.sort_by_int(link => city.links[link].from)
@@ -47,10 +48,10 @@ pub fn Graph.new(city: City, closed: [Int]) -> Graph {
 
 // Each open link has an arc, and each arc joins the ends of an open link.
 pub spec fn Graph.is_of(self, city: City, closed: [Int]) -> Bool {
-  (every at, link in city.links { closed.has(link.road) or @links.has(at) })
+  (every at in 0..city.links.size { closed.has(at) or @links.has(at) })
     and every arc, at in @links {
       city.links.get(at) is some(link)
-        and not closed.has(link.road)
+        and not closed.has(at)
         and @tails[arc] == link.from
         and @heads[arc] == link.to
     }

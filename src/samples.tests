@@ -96,11 +96,13 @@ pub fn with_island(take city: City, seed: u32) -> City {
   city
 }
 
-// Returns up to two of the city's roads.
+// Returns the links of up to two of the city's roads, and for half the seeds up to two more links.
 pub fn random_closure(city: City, seed: u32) -> List<Int> {
   if city.roads.is_empty() { return [] }
   var rng = random.new(Int(seed) + 1)
-  List.filled_by(rng.below(3), _ => rng.below(city.roads.size))
+  roads = List.filled_by(rng.below(3), _ => rng.below(city.roads.size))
+  directions = List.filled_by(rng.below(2) * (1 + rng.below(2)), _ => rng.below(city.links.size))
+  city.links_of(roads) + directions
 }
 
 // Returns the time from `origin` to each place, by trying every open link until nothing improves.
@@ -115,7 +117,7 @@ pub fn plain_minutes(
   while has_improved {
     has_improved = false
     for position, link in city.links {
-      if closed.has(link.road) { continue }
+      if closed.has(position) { continue }
       minutes = (best[link.from] else continue) + link_minutes[position]
       if minutes < (best[link.to] else F64.infinity()) {
         best[link.to] = minutes

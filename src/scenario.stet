@@ -3,7 +3,7 @@ import csv
 import ./assignment { Assignment }
 import ./city { City }
 
-// `closed` has positions in `City.roads`.
+// `closed` has positions in `City.links`.
 pub data Scenario { name: Text, closed: List<Int> }
 pub data Outcome { scenario: Scenario, assignment: Assignment }
 
@@ -15,13 +15,22 @@ pub fn Scenario.all_open() -> Scenario { Scenario { name: "all open", closed: []
 pub fn Scenario.closing(city: City, list: Str) -> Scenario {
   rows = csv.rows(list, ',') catch _ { fail InvalidClosure.not_a_list(list) }
   [cells] = rows else fail InvalidClosure.not_a_list(list)
-  var closed = List<Int>()
+  var roads = List<Int>()
   for cell in cells {
     road = city.roads.find(cell.trim()) else fail InvalidClosure.unknown_road(cell.trim())
-    closed.push_unique(road)
+    roads.push_unique(road)
   }
 
-  Scenario { name: "without {closed.map(road => city.roads[road]).join(" + ")}", closed }
+  Scenario.without(city, roads)
+}
+
+// `roads` has positions in `City.roads`.
+fn Scenario.without(city: City, roads: [Int]) -> Scenario {
+  // These roads are closed in both directions, and no others in either.
+  claim every at, link in city.links { result.closed.has(at) == roads.has(link.road) }
+
+  name = "without {roads.map(road => city.roads[road]).join(" + ")}"
+  Scenario { name, closed: city.links_of(roads) }
 }
 
 // A name is all that tells one scenario's rows from another's in the saved tables.

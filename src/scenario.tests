@@ -1,17 +1,23 @@
 import ./input
 
-const town = City { places: [], roads: ["Old Bridge", "A1, north"], links: [], journeys: [] }
+// The bridge has links 0 and 1, and the A1 has link 2.
+fn town() -> City {
+  input.read_city(
+    "road,from,to,minutes,capacity,one_way\nOld Bridge,a,b,1,9,\n\"A1, north\",b,c,1,9,yes\n",
+    "from,to,trips\n",
+  )
+}
 
 test "a closure names one road or several" {
-  expect Scenario.closing(town, "Old Bridge")
-    == Scenario { name: "without Old Bridge", closed: [0] }
-  expect Scenario.closing(town, `"A1, north", Old Bridge,Old Bridge`)
-    == Scenario { name: "without A1, north + Old Bridge", closed: [1, 0] }
+  expect Scenario.closing(town(), "Old Bridge")
+    == Scenario { name: "without Old Bridge", closed: [0, 1] }
+  expect Scenario.closing(town(), `"A1, north", Old Bridge,Old Bridge`)
+    == Scenario { name: "without A1, north + Old Bridge", closed: [0, 1, 2] }
 }
 
 test "a closure that would close nothing is refused" {
-  expect Scenario.closing(town, "Old Bridge,New Bridge") fails :unknown_road("New Bridge")
-  expect Scenario.closing(town, each("", "\"Old", "Old Bridge\nOld Bridge")) fails :not_a_list(_)
+  expect Scenario.closing(town(), "Old Bridge,New Bridge") fails :unknown_road("New Bridge")
+  expect Scenario.closing(town(), each("", "\"Old", "Old Bridge\nOld Bridge")) fails :not_a_list(_)
 }
 
 // A spreadsheet saves such a name if Alt+Enter was pressed at its end.
@@ -19,7 +25,7 @@ test "a road can be closed though a line break follows its name in the file" {
   city =
     input.read_city("road,from,to,minutes,capacity\n\"Old Bridge\n\",a,b,1,9\n", "from,to,trips\n")
 
-  expect Scenario.closing(city, each("Old Bridge", "\"Old Bridge\n\"")).closed == [0]
+  expect Scenario.closing(city, each("Old Bridge", "\"Old Bridge\n\"")).closed == [0, 1]
 }
 
 table Blank       | text: Str {
@@ -48,5 +54,5 @@ test "a name means the same in both files and in a closure, whatever blanks are 
   )
 
   expect city == input.read_city("{header}Old Bridge,a,b,1,9\n", "from,to,trips\nb,a,5\n")
-  expect Scenario.closing(city, pads[5].around("Old Bridge")).closed == [0]
+  expect Scenario.closing(city, pads[5].around("Old Bridge")).closed == [0, 1]
 }

@@ -16,7 +16,7 @@ data Conditions { vehicles: List<F64>, minutes: List<F64> }
 // A loading to shift toward: how it differs from the traffic on each arc, and what it would save.
 data Target { loading: Loading, change: List<F64>, gap: F64 }
 
-// `closed` has positions in `City.roads`.
+// `closed` has positions in `City.links`.
 pub fn plain_assign(city: City, closed: [Int], goal: Goal) -> Assignment {
   graph = Graph.new(city, closed)
   curves = Curves.new(graph.links.map(link => city.links[link]))

@@ -165,7 +165,7 @@ test "a leg stands for the quickest way between its ends that only passes lower 
       )
       .map(link => link.road)
 
-    quickest = plain_minutes(city, too_high, link_minutes, from)[to]
+    quickest = plain_minutes(city, city.links_of(too_high), link_minutes, from)[to]
     expect (key >= no_route) == (quickest is none)
     expected = quickest else continue
 
