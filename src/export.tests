@@ -69,7 +69,7 @@ fn expect_same_tables(seed: Int, rows: Int) {
   }
 
   outcomes = List.filled_by(2, _ => Outcome {
-    scenario: Scenario { name: "without {any_name(edit rng)}", closed: [] },
+    scenario: Scenario { name: any_name(edit rng) },
     assignment: Assignment {
       verdict: Verdict {
         ending: if rng.below(2) == 0 { :settled } else { :stuck },

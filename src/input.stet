@@ -3,16 +3,16 @@ import csv
 import ./bare_trips
 import ./city { City, Journey, Link, Place, Trips, max_trips }
 
-const optional_column = "one_way"
-
 // With these two bounds, a delay stays finite however many trips crowd onto a road.
-type Minutes = F64 where 0.0 <= it <= 1_000_000.0, "must be from 0 to 1000000"
-type Capacity = F64 where 1.0 <= it <= F64.max_value(), "must be a finite number, and at least 1"
+pub type Minutes = F64 where 0.0 <= it <= 1_000_000.0, "must be from 0 to 1000000"
+
+pub type Capacity = F64
+  where 1.0 <= it <= F64.max_value(), "must be a finite number, and at least 1"
 
 // The CSV reader leaves line breaks around a name, so it has to be trimmed again.
-type Name = Text where not it.trim().is_empty(), "can't be blank"
+pub type Name = Text where not it.trim().is_empty(), "can't be blank"
 type Count = Int where it >= 0, "can't be negative"
-type Answer = yes | no
+pub type Answer = yes | no
 
 data RoadRow {
   road: Name,
@@ -28,7 +28,12 @@ data TripRow { from: Name, to: Name, trips: Count }
 RoadRow is csv.Csv
 TripRow is csv.Csv
 
-pub type Source = roads | trips
+pub table Source | optional_columns: [Str] {
+  roads          | ["one_way"]
+  trips          | []
+  plans          | ["from", "to", "minutes", "capacity", "one_way"]
+}
+
 pub data InvalidInput { source: Source, message: Text }
 
 // Numbers the places in the order that they first appear.
@@ -137,12 +142,12 @@ spec fn trips_between(journeys: [Journey], pair: (Place, Place)) -> Int {
 }
 
 // Passes each row to `handle`, with the number of the line that it starts on.
-fn each_row<Row: csv.Csv + Owned>(
+pub fn each_row<Row: csv.Csv + Owned>(
   source: Source,
   text: Str,
   handle: fn(Int, Row) fails InvalidInput,
 ) {
-  options = csv.RecordOptions { allow_missing: [optional_column], trim_cells: true }
+  options = csv.RecordOptions { allow_missing: source.optional_columns, trim_cells: true }
   {
     var reader = csv.named_reader(text, ',')
     reader.rename_columns(name => name.trim().lower_ascii())
@@ -159,7 +164,8 @@ fn each_row<Row: csv.Csv + Owned>(
 
 // An unknown column is refused, or a misspelled `one_way` would open every road in both directions.
 fn check_header(source: Source, found: [Text], expected: [Text]) {
-  if expected.first_where(name => name != optional_column and not found.has(name)) is some(name) {
+  required = expected.filter(name => not source.optional_columns.has(name))
+  if required.first_where(name => not found.has(name)) is some(name) {
     fail InvalidInput { source, message: "the header has no column called {name}" }
   }
 
@@ -168,6 +174,6 @@ fn check_header(source: Source, found: [Text], expected: [Text]) {
   }
 }
 
-fn invalid(source: Source, line: Int, problem: Str) -> InvalidInput {
+pub fn invalid(source: Source, line: Int, problem: Str) -> InvalidInput {
   InvalidInput { source, message: "line {line}: {problem}" }
 }

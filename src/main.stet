@@ -1,6 +1,7 @@
-// rush-hour ROADS TRIPS [--close ROAD]...
+// rush-hour ROADS TRIPS [--close ROAD]... [--plans FILE]
 //
-// Assigns a city's trips to its roads, first with every road open and then with each closure.
+// Assigns a city's trips to its roads, first with every road open and then with each closure
+// and each plan.
 import cli
 import cores
 import io
@@ -10,6 +11,7 @@ import ./assignment { Goal, assign }
 import ./city { City }
 import ./export
 import ./input { InvalidInput }
+import ./plans
 import ./report
 import ./scenario { InvalidClosure, Outcome, Scenario, have_own_names, repeated_name }
 
@@ -27,6 +29,7 @@ data Options {
   roads: cli.File,  // CSV of road,from,to,minutes,capacity and optionally one_way
   trips: cli.File,  // CSV of from,to,trips
   close: List<Text>,  // add a scenario that closes these roads, with commas between them
+  plans: cli.File?,  // add a scenario for each plan in this CSV of plan,action,road and more
   tolerance: Tolerance = 0.0001,  // settled means that the gap plus its margin is below this
   max_rounds: Positive = 1000,  // give up on a scenario after this many rounds
   rows: Positive = 10,  // how many rows each list in the report shows
@@ -45,8 +48,8 @@ fn bad_input(take message: Text) -> Failure { Failure { exit_code: exit_bad_inpu
 
 fn output_lost(take message: Text) -> Failure { Failure { exit_code: exit_output_lost, message } }
 
-fn read_city(roads: Path, trips: Path) -> City {
-  input.read_city(io.read_text(roads), io.read_text(trips)) catch e {
+fn read_input<T>(read: fn() -> T fails io.Error | InvalidInput) -> T {
+  read() catch e {
     fail bad_input(match e {
       io.Error(problem) => "{problem}"
       InvalidInput(problem) => "in the {problem.source.name} file, {problem.message}"
@@ -63,6 +66,26 @@ fn read_closure(city: City, list: Str) -> Scenario {
   }
 }
 
+// Returns all open, then the closures, and then the plans.
+fn read_scenarios(city: City, closures: [Text], plans_file: Path?) -> List<Scenario> {
+  claim if succeeds { have_own_names(result) }
+
+  var scenarios = [Scenario.all_open()] + closures.map(list => read_closure(city, list))
+  refuse_repeated_name("--close", scenarios)
+  if plans_file is some(file) {
+    scenarios.append(read_input(() => plans.read(city, io.read_text(file))))
+    refuse_repeated_name("--plans", scenarios)
+  }
+
+  scenarios
+}
+
+fn refuse_repeated_name(option: Str, scenarios: [Scenario]) {
+  if repeated_name(scenarios) is some(name) {
+    fail bad_input("{option}: two scenarios would be called \"{name}\"")
+  }
+}
+
 // A file that doesn't exist yet is the same as no other.
 fn is_same_file(first: Path?, second: Path?) -> Bool {
   (first, second) is (some(one), some(other)) and io.is_same_file(one, other)
@@ -75,9 +98,9 @@ fn is_same_new_file(first: Path?, second: Path?) -> Bool {
 }
 
 // An output that named an input or the other output would replace it.
-fn refuse_shared_files(roads: Path, trips: Path, volumes: Path?, journeys: Path?) {
+fn refuse_shared_files(inputs: [Path?], volumes: Path?, journeys: Path?) {
   is_shared = {
-    [volumes, journeys].any(output => is_same_file(output, roads) or is_same_file(output, trips))
+    [volumes, journeys].any(output => inputs.any(file => is_same_file(output, file)))
       or is_same_file(volumes, journeys)
       or is_same_new_file(volumes, journeys)
   } catch e {
@@ -116,16 +139,12 @@ fn assign_all(city: City, scenarios: [Scenario], goal: Goal) -> List<Outcome> {
 // Returns whether every scenario settled.
 fn run(options: Options) -> Bool {
   if options.threads is some(threads) { cores.at_most(threads) }
-  (roads, trips) = (options.roads.path(), options.trips.path())
+  (roads, trips, plans_file) = (options.roads.path(), options.trips.path(), options.plans?.path())
   (volumes, journeys) = (options.volumes?.path(), options.journeys?.path())
-  refuse_shared_files(roads, trips, volumes, journeys)
+  refuse_shared_files([roads, trips, plans_file], volumes, journeys)
 
-  city = read_city(roads, trips)
-  scenarios = [Scenario.all_open()] + options.close.map(list => read_closure(city, list))
-  if repeated_name(scenarios) is some(name) {
-    fail bad_input("--close: two scenarios would be called \"{name}\"")
-  }
-
+  city = read_input(() => input.read_city(io.read_text(roads), io.read_text(trips)))
+  scenarios = read_scenarios(city, options.close, plans_file)
   goal = Goal { tolerance: options.tolerance, max_rounds: options.max_rounds }
   outcomes = assign_all(city, scenarios, goal)
 

@@ -299,3 +299,127 @@ test "a reader that goes away ends the tool with 141" with scenarios {
     expect process.wait_for_exit(1m) == 141
   })
 }
+
+const mill_trips = "West,East,1000\nEast,West,600\nEast,Mill,200\n"
+const plan_header = "plan,action,road,from,to,minutes,capacity,one_way\n"
+
+fn with_mill_town(trip_rows: Str, scene: fn()) {
+  mill_roads = """
+    road,from,to,minutes,capacity,one_way
+    Bridge,West,East,4,1000,
+    Ring,West,East,12,2000,
+    Lane,East,Mill,3,500,yes
+    """
+
+  with_town(() => {
+    write_file("roads", mill_roads)
+    write_file("trips", "from,to,trips\n{trip_rows}")
+    scene()
+  })
+}
+
+fn write_plans(rows: [Str]) { write_file("plans", plan_header + rows.join("\n")) }
+
+test "a plan closes one direction or both, and follows the closures" with scenarios {
+  with_mill_town(mill_trips, () => {
+    write_file(
+      "plans",
+      """
+        Road,Plan,Action,To,From
+        Bridge,Eastbound shut,close,East,West
+        Bridge,Both shut,close,,
+        """,
+    )
+    ran = run_command("roads trips --plans plans --close Bridge")
+    expect ran.exit_code == 0
+    expect ran.stdout == """
+      scenario        traffic  rounds  gap  routed  unreachable  hours driven
+      all open        settled       1    0   1,800            0         127.5
+      without Bridge  settled       1    0   1,800            0         332.1
+      Eastbound shut  settled       1    0   1,800            0         252.7
+      Both shut       settled       1    0   1,800            0         332.1
+
+      == all open ==
+
+      Busiest roads
+      road    from  to    vehicles  of capacity  minutes
+      Bridge  West  East     1,000         100%      4.6
+      Bridge  East  West       600          60%      4.1
+      Lane    East  Mill       200          40%      3.0
+
+      == without Bridge ==
+
+      The average trip that can still be made goes from 4.2 to 11.1 minutes.
+
+      Roads that change most, in vehicles
+      road    from  to    before   after  change
+      Bridge  West  East   1,000  closed  -1,000
+      Ring    West  East       0   1,000  +1,000
+      Bridge  East  West     600  closed    -600
+      Ring    East  West       0     600    +600
+
+      Journeys that change most, in minutes
+      from  to    trips  before  after  change
+      East  West    600     4.1   12.0    +7.9
+      West  East  1,000     4.6   12.1    +7.5
+
+      == Eastbound shut ==
+
+      The average trip that can still be made goes from 4.2 to 8.4 minutes.
+
+      Roads that change most, in vehicles
+      road    from  to    before   after  change
+      Bridge  West  East   1,000  closed  -1,000
+      Ring    West  East       0   1,000  +1,000
+
+      Journeys that change most, in minutes
+      from  to    trips  before  after  change
+      West  East  1,000     4.6   12.1    +7.5
+
+      == Both shut ==
+
+      The average trip that can still be made goes from 4.2 to 11.1 minutes.
+
+      Roads that change most, in vehicles
+      road    from  to    before   after  change
+      Bridge  West  East   1,000  closed  -1,000
+      Ring    West  East       0   1,000  +1,000
+      Bridge  East  West     600  closed    -600
+      Ring    East  West       0     600    +600
+
+      Journeys that change most, in minutes
+      from  to    trips  before  after  change
+      East  West    600     4.1   12.0    +7.9
+      West  East  1,000     4.6   12.1    +7.5
+
+      """
+  })
+}
+
+test "a bad plans file is refused before anything is saved" with scenarios {
+  with_mill_town(mill_trips, () => {
+    expect run_command("roads trips --plans x") == refusal("\"x\": no such file or folder")
+    write_plans(["Works,close,Ring,East,West,,,", "Works,close,Lane,Mill,East,,,"])
+    expect run_command("roads trips --plans plans --volumes v --journeys j")
+      == refusal("in the plans file, line 3: Lane doesn't run from Mill to East")
+    expect read_file("v") is none and read_file("j") is none
+  })
+}
+
+test "a plan with another scenario's name is refused" with scenarios {
+  with_mill_town(mill_trips, () => {
+    name = each("without Ring", "all open")
+    write_file("plans", "plan,action,road\n{name},close,Bridge\n")
+    expect run_command("roads trips --plans plans --close Ring")
+      == refusal("--plans: two scenarios would be called \"{name}\"")
+  })
+}
+
+test "an output never replaces the plans file" with scenarios {
+  with_mill_town(mill_trips, () => {
+    write_file("plans", plan_header)
+    expect run_command("roads trips --plans plans {each("--volumes plans", "--journeys ./plans")}")
+      == refusal("--volumes and --journeys each need a file of their own")
+    expect read_file("plans") == plan_header
+  })
+}

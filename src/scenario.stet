@@ -4,12 +4,12 @@ import ./assignment { Assignment }
 import ./city { City }
 
 // `closed` has positions in `City.links`.
-pub data Scenario { name: Text, closed: List<Int> }
+pub data Scenario { name: Text, closed: List<Int> = [] }
 pub data Outcome { scenario: Scenario, assignment: Assignment }
 
 pub type InvalidClosure = not_a_list(Text) | unknown_road(Text)
 
-pub fn Scenario.all_open() -> Scenario { Scenario { name: "all open", closed: [] } }
+pub fn Scenario.all_open() -> Scenario { Scenario { name: "all open" } }
 
 // `list` is one CSV row of road names, so a name that has a comma is written in quotes.
 pub fn Scenario.closing(city: City, list: Str) -> Scenario {

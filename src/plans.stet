@@ -1,0 +1,110 @@
+// Reads the plans file. The rows with one plan's name make one scenario, and each row sees only the
+// city and the earlier rows of its own plan.
+import csv
+import ./city { City }
+import ./input { Answer, Capacity, Minutes, Name }
+import ./scenario { Scenario }
+
+type Action = close
+
+data PlanRow {
+  plan: Name,
+  action: Action,
+  road: Name,
+  from: Text?,
+  to: Text?,
+  minutes: Minutes?,
+  capacity: Capacity?,
+  one_way: Answer?,
+}
+
+PlanRow is csv.Csv
+
+data InvalidRow { problem: Text }
+
+// Returns the plans in the order that they first appear.
+pub fn read(city: City, text: Str) -> List<Scenario> {
+  index = Index.new(city)
+  var drafts = Map<Text, Draft>()
+  input.each_row<PlanRow>(:plans, text, (line, row) => {
+    name = row.plan.trim()
+    edit draft = drafts.get_or_insert_by(name, () => Draft { scenario: Scenario { name } })
+    draft.apply(city, index, row) catch e { fail input.invalid(:plans, line, e.problem) }
+  })
+
+  drafts.map((_, draft) => draft.scenario)
+}
+
+// Finds things in a city by their names. `links` has the positions of each road's directions.
+type Index { links: Map<Text, List<Int>> }
+
+fn Index.new(city: City) -> Index {
+  var links = Map<Text, List<Int>>()
+  for at, link in city.links { links.get_or_insert(city.roads[link.road], []).push(at) }
+  Index { links }
+}
+
+// A plan as far as it's been read. `touched` has the links that its rows have named.
+type Draft { scenario: Scenario, touched: Set<Int> = Set() }
+
+fn Draft.apply(edit self, city: City, index: Index, row: PlanRow) {
+  if unused_column(row) is some(column) {
+    fail InvalidRow { problem: "{column}: must be blank to {row.action.name} a road" }
+  }
+
+  match row.action {
+    :close => @scenario.closed.append(@touch(city, index, row))
+  }
+}
+
+// Returns a column that the row fills, but that its action doesn't use.
+fn unused_column(row: PlanRow) -> Str? {
+  if row.minutes is not none { return "minutes" }
+  if row.capacity is not none { return "capacity" }
+  if row.one_way is not none { return "one_way" }
+  none
+}
+
+// Returns the links that the row names, which no later row of this plan may name again.
+fn Draft.touch(edit self, city: City, index: Index, row: PlanRow) -> List<Int> {
+  links = named_links(city, index, row)
+  for at in links {
+    if @touched.has(at) {
+      (from, to) = (city.places[city.links[at].from], city.places[city.links[at].to])
+      direction = "{row.road.trim()} from {from} to {to}"
+      fail InvalidRow { problem: "this plan has already touched {direction}" }
+    }
+
+    @touched.add(at)
+  }
+
+  links
+}
+
+fn named_links(city: City, index: Index, row: PlanRow) -> List<Int> {
+  road = row.road.trim()
+  links = index.links.get(road)
+    else fail InvalidRow { problem: "the roads file has no road called {road}" }
+
+  match (place_name(row.from), place_name(row.to)) {
+    (none, none) => links
+    (some(from), some(to)) => {
+      found = links.filter(at => {
+        city.places[city.links[at].from] == from and city.places[city.links[at].to] == to
+      })
+
+      if found.is_empty() {
+        fail InvalidRow { problem: "{road} doesn't run from {from} to {to}" }
+      }
+
+      found
+    }
+    else => fail InvalidRow { problem: "give both from and to, or neither" }
+  }
+}
+
+// A cell with nothing but line breaks is blank too.
+fn place_name(cell: Text?) -> Str? {
+  name = try cell?.trim()
+  if name.is_empty() { none } else { name }
+}

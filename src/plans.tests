@@ -1,0 +1,82 @@
+const header = "plan,action,road,from,to,minutes,capacity,one_way\n"
+
+// The Bridge has links 0 and 1, the Ring 2 and 3, the Lane 4, and the Loop 5 and 6. The places are
+// West, East, Mill and Island, which only the trips name.
+fn town() -> City {
+  input.read_city(
+    """
+      road,from,to,minutes,capacity,one_way
+      Bridge,West,East,4,1000,
+      Ring,West,East,12,2000,
+      Lane,East,Mill,3,500,yes
+      Loop,Mill,Mill,1,100,
+      """,
+    "from,to,trips\nWest,East,1000\nIsland,West,50\n",
+  )
+}
+
+fn plan_of(rows: Str) -> Scenario {
+  [plan] = read(town(), header + rows) else panic("the rows are of one plan")
+  plan
+}
+
+fn file_problem(text: Str) -> Text {
+  _ = read(town(), text) catch e { return e.message }
+  "accepted"
+}
+
+fn problem(rows: Str) -> Text { file_problem(header + rows) }
+
+test "a row closes a whole road, or the direction that it gives" {
+  expect plan_of("p,close,Ring,,,,,") == Scenario { name: "p", closed: [2, 3] }
+  expect plan_of("p,close,Ring,West,East,,,").closed == [2]
+  expect plan_of("p,close,Ring,East,West,,,").closed == [3]
+  expect plan_of("p,close,Lane,{each(",", "East,Mill")},,,").closed == [4]
+  expect plan_of("p,close,Loop,Mill,Mill,,,").closed == [5, 6]
+}
+
+test "a plan's rows needn't be adjacent, and plans come in order of first appearance" {
+  expect read(town(), "plan,action,road\nz,close,Lane\na,close,Lane\nz,close,Bridge\n")
+    == [Scenario { name: "z", closed: [4, 0, 1] }, Scenario { name: "a", closed: [4] }]
+  expect read(town(), header) == []
+}
+
+test "the file is read like the others, and only three columns are required" {
+  expected = [Scenario { name: "p", closed: [1, 4] }]
+  expect read(
+    town(),
+    "\u{feff}To, Road,ACTION,plan,From\r\n\"West\n\", Bridge , close ,\"p\n\",East\r\n"
+      + "\"\n\",\"Lane\n\",close, p, \r\n",
+  ) == expected
+  expect file_problem("plan,road\n") == "the header has no column called action"
+  expect file_problem("plan,action,road,lanes\n") == "the header has an unknown column, \"lanes\""
+  expect problem(",close,Ring,,,,,").starts_with("line 2: plan: ")
+  expect problem("p,close,,,,,,").starts_with("line 2: road: ")
+  expect problem("p,{each("shut", "")},Ring,,,,,").starts_with("line 2: action: ")
+}
+
+test "a road or a direction that the roads file lacks is refused" {
+  expect problem("p,close,ring,,,,,") == "line 2: the roads file has no road called ring"
+  expect problem("p,close,Ring,{each("West,", ",East")},,,")
+    == "line 2: give both from and to, or neither"
+  (from, to) = each(("Mill", "East"), ("East", "West"), ("East", "East"), ("Nowhere", "Mill"))
+  expect problem("p,close,Lane,{from},{to},,,") == "line 2: Lane doesn't run from {from} to {to}"
+}
+
+test "a cell that the action doesn't use is refused" {
+  (cells, column) = each(("0,,", "minutes"), (",9,", "capacity"), (",,no", "one_way"))
+  expect problem("p,close,Ring,,,{cells}") == "line 2: {column}: must be blank to close a road"
+}
+
+test "a plan touches each direction once, whatever other plans do" {
+  (first, second) = (each(",", "East,West"), each(",", "East,West"))
+  rows = "p,close,Ring,{first},,,\nq,close,Ring,,,,,\np,close,Ring,{second},,,"
+  ends = if first == "," and second == "," { "West to East" } else { "East to West" }
+  expect problem(rows) == "line 4: this plan has already touched Ring from {ends}"
+  expect plan_of("p,close,Ring,East,West,,,\np,close,Ring,West,East,,,").closed == [3, 2]
+}
+
+test "the first bad row is refused, by the line that it starts on" {
+  expect problem("\"p\nq\",close,Ring,,,,,\n\nz,close,Ford,,,,,\nz,shut,Ring,,,,,")
+    == "line 5: the roads file has no road called Ford"
+}
