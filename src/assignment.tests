@@ -150,7 +150,10 @@ test "the gap is that of the reported volumes and times, however short the roads
 ) {
   shrink = 0.5.powi(if seed % 2 == 0 { 1074 - Int(halvings) % 64 } else { Int(halvings) % 1075 })
   var city = random_city(seed, terrain)
-  for edit link in city.links { link.free_minutes *= shrink }
+  city.links.edit_value(links => {
+    for edit link in links { link.free_minutes *= shrink }
+  })
+
   found = assign(city, [], Goal { tolerance: 1e-5, max_rounds }, 2)
 
   // Dividing by a power of two is exact, and brings the times back to an ordinary size.
@@ -171,7 +174,8 @@ test "the gap is that of the reported volumes and times, however short the roads
 // With one origin a hierarchy doesn't pay, so plain trees do every round.
 test "the rules hold in a large city that has no hierarchy" (seed: u32, terrain: Terrain) {
   everyone = large_city(seed, terrain)
-  city = City { ..everyone, journeys: everyone.journeys.filter(journey => journey.from == 70) }
+  journeys = Frozen.of(everyone.journeys.filter(journey => journey.from == 70))
+  city = City { ..everyone, journeys }
   goal = Goal { tolerance: 1e-4, max_rounds: 5 }
   if FastRouter.build(city, Graph.new(city, []), 1) is not none { return }
   expect_rules_hold(city, [], goal, assign(city, [], goal, 3))

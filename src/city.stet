@@ -28,11 +28,26 @@ pub spec fn have_one_origin(journeys: [Journey]) -> Bool {
   journeys.size >= 1 and every journey in journeys { journey.from == journeys[0].from }
 }
 
+// The lists are frozen so that a plan's city can share those that it leaves alone.
 pub data City {
-  places: List<Text>,
-  roads: List<Text>,
-  links: List<Link>,
-  journeys: List<Journey>,  // sorted by origin and then destination, with no pair twice
+  places: Frozen<List<Text>>,
+  roads: Frozen<List<Text>>,
+  links: Frozen<List<Link>>,
+  journeys: Frozen<List<Journey>>,  // sorted by origin and then destination, with no pair twice
+}
+
+pub fn City.new(
+  take places: List<Text>,
+  take roads: List<Text>,
+  take links: List<Link>,
+  take journeys: List<Journey>,
+) -> City {
+  City {
+    places: Frozen.of(places),
+    roads: Frozen.of(roads),
+    links: Frozen.of(links),
+    journeys: Frozen.of(journeys),
+  }
 }
 
 // Returns the positions in `links` of every direction of these roads.

@@ -52,7 +52,7 @@ fn any_name(edit rng: random.Rng) -> Text {
 
 fn expect_same_tables(seed: Int, rows: Int) {
   var rng = random.new(seed)
-  city = City {
+  city = City(
     places: List.filled_by(8, _ => any_name(edit rng)),
     roads: List.filled_by(8, _ => any_name(edit rng)),
     links: List.filled_by(min(rows, 50), _ => {
@@ -66,7 +66,7 @@ fn expect_same_tables(seed: Int, rows: Int) {
         trips: i32(10.pow(rng.below(10))),
       }
     }),
-  }
+  )
 
   outcomes = List.filled_by(2, _ => Outcome {
     scenario: Scenario { name: any_name(edit rng) },

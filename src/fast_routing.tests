@@ -72,8 +72,10 @@ test "each journey is loaded once, on a quickest route from its own origin to it
   var marked = List.filled_by(city.journeys.size, at => at)
   rng.shuffle(edit marked)
   marked.truncate(29)
-  for edit journey in city.journeys { journey.trips = 0 }
-  for bit, at in marked { city.journeys[at].trips = i32(1 << bit) }
+  city.journeys.edit_value(journeys => {
+    for edit journey in journeys { journey.trips = 0 }
+    for bit, at in marked { journeys[at].trips = i32(1 << bit) }
+  })
 
   closed = random_closure(city, seed)
   graph = Graph.new(city, closed)
@@ -146,7 +148,7 @@ test "no trip goes around a loop, even on roads that take no time" (seed: u32) {
   graph = Graph.new(city, [])
   minutes = graph.links.map(link => city.links[link].free_minutes / 3.0)
   for journey in city.journeys {
-    alone = City { ..city, journeys: [journey] }
+    alone = City { ..city, journeys: Frozen.of([journey]) }
     var router = FastRouter.build(alone, graph, 1) else continue
     var visited = Set.of([journey.from])
     for arc, trips in router.load_quickest(minutes) {

@@ -4,7 +4,7 @@ import ./mix { whole }
 expect shown(0.000012345) == "0.0000123" and shown(1.0) == "1.00"
 expect shown(0.00009999) == "0.0000999"
 
-const nowhere = City { places: [], roads: [], links: [], journeys: [] }
+fn nowhere() -> City { City(places: [], roads: [], links: [], journeys: []) }
 
 // Driving that has no road of over an hour.
 fn all_counted(time: F64) -> Driving { Driving { full: time, counted: time } }
@@ -15,14 +15,14 @@ test "a road counts for at most an hour a vehicle" {
 }
 
 test "a saving is only taken for zero if rounding can explain it" {
-  expect relative(nowhere, 25.0, all_counted(100.0)) == 0.25
-  expect relative(nowhere, each(0.0, -1e-14), all_counted(100.0)) == 0.0
-  expect relative(nowhere, each(-1e-9, -700.0, 0.0 / 0.0), all_counted(100.0)) is none
-  expect relative(nowhere, 0.0, all_counted(0.0)) == 0.0
-  expect relative(nowhere, -1e-200, all_counted(0.0)) is none
+  expect relative(nowhere(), 25.0, all_counted(100.0)) == 0.25
+  expect relative(nowhere(), each(0.0, -1e-14), all_counted(100.0)) == 0.0
+  expect relative(nowhere(), each(-1e-9, -700.0, 0.0 / 0.0), all_counted(100.0)) is none
+  expect relative(nowhere(), 0.0, all_counted(0.0)) == 0.0
+  expect relative(nowhere(), -1e-200, all_counted(0.0)) is none
 
   // What's rounded is the full time.
-  expect relative(nowhere, -1e-9, Driving { full: 1e6, counted: 100.0 }) == 0.0
+  expect relative(nowhere(), -1e-9, Driving { full: 1e6, counted: 100.0 }) == 0.0
 }
 
 // Ten trips have a route, and five don't.
@@ -42,9 +42,9 @@ test "the journeys' times give the gap, unless rounding could matter" {
 }
 
 test "the margin grows by the ratio of the full driving to what's counted" {
-  expect margin(nowhere, all_counted(7.0)) == rounding(nowhere)
-  expect margin(nowhere, Driving { full: 800.0, counted: 100.0 }) == 8.0 * rounding(nowhere)
-  expect margin(nowhere, all_counted(0.0)) == 0.0
+  expect margin(nowhere(), all_counted(7.0)) == rounding(nowhere())
+  expect margin(nowhere(), Driving { full: 800.0, counted: 100.0 }) == 8.0 * rounding(nowhere())
+  expect margin(nowhere(), all_counted(0.0)) == 0.0
 }
 
 // The margin is 67 epsilons.

@@ -51,7 +51,7 @@ pub fn read_city(roads_csv: Str, trips_csv: Str) -> City {
   var places = Places {}
   (roads, links) = read_roads(roads_csv, edit places)
   journeys = read_journeys(trips_csv, edit places)
-  City { places: places.numbers.keys(), roads, links, journeys }
+  City(places.numbers.keys(), roads, links, journeys)
 }
 
 fn read_roads(text: Str, edit places: Places) -> (List<Text>, List<Link>) {

@@ -13,8 +13,8 @@ fn trip_problem(rows: Str) -> Text { problem(road_header, trip_header + rows) }
 
 test "a road has a link each way, unless it's one-way" {
   city = read_city(road_header + "High St,a,b,2.5,900,\nRamp,b,c,1,400,yes\n", trip_header)
-  expect city.places == ["a", "b", "c"] and city.roads == ["High St", "Ramp"]
-  expect city.links == [
+  expect city.places.value == ["a", "b", "c"] and city.roads.value == ["High St", "Ramp"]
+  expect city.links.value == [
     Link { road: 0, from: 0, to: 1, free_minutes: 2.5, capacity: 900.0 },
     Link { road: 0, from: 1, to: 0, free_minutes: 2.5, capacity: 900.0 },
     Link { road: 1, from: 1, to: 2, free_minutes: 1.0, capacity: 400.0 },
@@ -28,8 +28,8 @@ test "columns can be in any order and case, and one_way can be left out" {
 
 test "trips are sorted and added up by pair, and may name a place that has no road" {
   city = read_city(road_header + "r,a,b,1,9,\n", trip_header + "b,a,1\na,x,2\na,b,0\nb,a,4\n")
-  expect city.places == ["a", "b", "x"]
-  expect city.journeys
+  expect city.places.value == ["a", "b", "x"]
+  expect city.journeys.value
     == [Journey { from: 0, to: 2, trips: 2 }, Journey { from: 1, to: 0, trips: 5 }]
 }
 
@@ -134,5 +134,5 @@ test "the quick reader takes a long, ordinary file, and no more than a billion t
 
 test "a byte-order mark after the header is part of a name" {
   city = read_city(road_header + "r,a,b,1,9,\n", trip_header + "\u{feff}a,b,1\n")
-  expect city.places == ["a", "b", "\u{feff}a"]
+  expect city.places.value == ["a", "b", "\u{feff}a"]
 }

@@ -7,7 +7,7 @@ import cores
 import io
 import parallel
 import system
-import ./assignment { Goal, assign }
+import ./assignment { Goal }
 import ./city { City }
 import ./export
 import ./input { InvalidInput }
@@ -131,9 +131,7 @@ fn assign_all(city: City, scenarios: [Scenario], goal: Goal) -> List<Outcome> {
   proved require have_own_names(scenarios)
 
   workers = cores.count()
-  parallel.map(scenarios, scenario => {
-    Outcome { scenario, assignment: assign(city, scenario.closed, goal, workers) }
-  })
+  parallel.map(scenarios, scenario => scenario.work_out(city, goal, workers))
 }
 
 // Returns whether every scenario settled.

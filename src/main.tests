@@ -423,3 +423,77 @@ test "an output never replaces the plans file" with scenarios {
     expect read_file("plans") == plan_header
   })
 }
+
+test "a plan's changed directions are listed at its values, even when empty" with scenarios {
+  with_mill_town(mill_trips, () => {
+    write_plans([
+      "One lane,change,Bridge,,,,625,",
+      "Crawl,change,Bridge,West,East,20,,",
+      "One lane,change,Lane,,,2,400,",
+      "Crawl,change,Bridge,East,West,,500,",
+    ])
+    ran = run_command("roads trips --plans plans")
+    expect ran.exit_code == 0
+    expect ran.stdout == """
+      scenario  traffic  rounds  gap  routed  unreachable  hours driven
+      all open  settled       1    0   1,800            0         127.5
+      One lane  settled       1    0   1,800            0         184.0
+      Crawl     settled       1    0   1,800            0         264.4
+
+      == all open ==
+
+      Busiest roads
+      road    from  to    vehicles  of capacity  minutes
+      Bridge  West  East     1,000         100%      4.6
+      Bridge  East  West       600          60%      4.1
+      Lane    East  Mill       200          40%      3.0
+
+      == One lane ==
+
+      The average trip that can still be made goes from 4.2 to 6.1 minutes.
+
+      Changed and new roads
+      road    from  to    vehicles  of capacity  minutes
+      Bridge  West  East     1,000         160%      7.9
+      Bridge  East  West       600          96%      4.5
+      Lane    East  Mill       200          50%      2.0
+
+      Journeys that change most, in minutes
+      from  to    trips  before  after  change
+      West  East  1,000     4.6    7.9    +3.3
+      East  Mill    200     3.0    2.0    -1.0
+      East  West    600     4.1    4.5    +0.4
+
+      == Crawl ==
+
+      The average trip that can still be made goes from 4.2 to 8.8 minutes.
+
+      Changed and new roads
+      road    from  to    vehicles  of capacity  minutes
+      Bridge  East  West       600         120%      5.2
+      Bridge  West  East         0           0%     20.0
+
+      Roads that change most, in vehicles
+      road    from  to    before  after  change
+      Bridge  West  East   1,000      0  -1,000
+      Ring    West  East       0  1,000  +1,000
+
+      Journeys that change most, in minutes
+      from  to    trips  before  after  change
+      West  East  1,000     4.6   12.1    +7.5
+      East  West    600     4.1    5.2    +1.2
+
+      """
+  })
+}
+
+test "a row that touches a direction again is refused by its own line" with scenarios {
+  with_mill_town(mill_trips, () => {
+    write_plans([
+      "Works,change,Bridge,,,,500,", "Other,close,Bridge,,,,,", "Works,close,Bridge,East,West,,,",
+    ])
+    expect run_command("roads trips --plans plans") == refusal(
+      "in the plans file, line 4: this plan has already touched Bridge from East to West"
+    )
+  })
+}

@@ -3,9 +3,9 @@
 import csv
 import ./city { City }
 import ./input { Answer, Capacity, Minutes, Name }
-import ./scenario { Scenario }
+import ./scenario { Change, Scenario }
 
-type Action = close
+type Action = close | change
 
 data PlanRow {
   plan: Name,
@@ -54,15 +54,25 @@ fn Draft.apply(edit self, city: City, index: Index, row: PlanRow) {
 
   match row.action {
     :close => @scenario.closed.append(@touch(city, index, row))
+    :change => {
+      if row.minutes is none and row.capacity is none {
+        fail InvalidRow { problem: "a change needs minutes, capacity or both" }
+      }
+
+      // "-0" is in range, and would print with its sign.
+      change = Change { free_minutes: row.minutes?.abs(), capacity: row.capacity }
+      for link in @touch(city, index, row) { @scenario.changed[link] = change }
+    }
   }
 }
 
 // Returns a column that the row fills, but that its action doesn't use.
 fn unused_column(row: PlanRow) -> Str? {
-  if row.minutes is not none { return "minutes" }
-  if row.capacity is not none { return "capacity" }
-  if row.one_way is not none { return "one_way" }
-  none
+  match row.action {
+    :close if row.minutes is not none => "minutes"
+    :close if row.capacity is not none => "capacity"
+    :close | :change => if row.one_way is not none { "one_way" } else { none }
+  }
 }
 
 // Returns the links that the row names, which no later row of this plan may name again.

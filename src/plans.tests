@@ -56,21 +56,29 @@ test "the file is read like the others, and only three columns are required" {
 }
 
 test "a road or a direction that the roads file lacks is refused" {
-  expect problem("p,close,ring,,,,,") == "line 2: the roads file has no road called ring"
-  expect problem("p,close,Ring,{each("West,", ",East")},,,")
+  (action, values) = each(("close", ",,"), ("change", "1,,"))
+  expect problem("p,{action},ring,,,{values}") == "line 2: the roads file has no road called ring"
+  expect problem("p,{action},Ring,{each("West,", ",East")},{values}")
     == "line 2: give both from and to, or neither"
   (from, to) = each(("Mill", "East"), ("East", "West"), ("East", "East"), ("Nowhere", "Mill"))
-  expect problem("p,close,Lane,{from},{to},,,") == "line 2: Lane doesn't run from {from} to {to}"
+  expect problem("p,{action},Lane,{from},{to},{values}")
+    == "line 2: Lane doesn't run from {from} to {to}"
 }
 
 test "a cell that the action doesn't use is refused" {
   (cells, column) = each(("0,,", "minutes"), (",9,", "capacity"), (",,no", "one_way"))
   expect problem("p,close,Ring,,,{cells}") == "line 2: {column}: must be blank to close a road"
+  expect problem("p,change,Ring,,,1,9,{each("yes", "no")}")
+    == "line 2: one_way: must be blank to change a road"
+}
+
+fn any_touch(ends: Str) -> Text {
+  each("p,close,Ring,{ends},,,", "p,change,Ring,{ends},1,,", "p,change,Ring,{ends},,9,")
 }
 
 test "a plan touches each direction once, whatever other plans do" {
   (first, second) = (each(",", "East,West"), each(",", "East,West"))
-  rows = "p,close,Ring,{first},,,\nq,close,Ring,,,,,\np,close,Ring,{second},,,"
+  rows = "{any_touch(first)}\nq,close,Ring,,,,,\n{any_touch(second)}"
   ends = if first == "," and second == "," { "West to East" } else { "East to West" }
   expect problem(rows) == "line 4: this plan has already touched Ring from {ends}"
   expect plan_of("p,close,Ring,East,West,,,\np,close,Ring,West,East,,,").closed == [3, 2]
@@ -79,4 +87,27 @@ test "a plan touches each direction once, whatever other plans do" {
 test "the first bad row is refused, by the line that it starts on" {
   expect problem("\"p\nq\",close,Ring,,,,,\n\nz,close,Ford,,,,,\nz,shut,Ring,,,,,")
     == "line 5: the roads file has no road called Ford"
+}
+
+fn minutes_and_capacities(rows: Str) -> List<(F64, F64)> {
+  plan_of(rows).applied_to(town()).links[..3].map(link => (link.free_minutes, link.capacity))
+}
+
+test "a change sets the values that it gives, in the directions that it names" {
+  ring = (12.0, 2000.0)
+  expect minutes_and_capacities("p,change,Bridge,,,5,700,") == [(5.0, 700.0), (5.0, 700.0), ring]
+  expect minutes_and_capacities("p,change,Bridge,East,West,0,,")
+    == [(4.0, 1000.0), (0.0, 1000.0), ring]
+  expect minutes_and_capacities("p,change,Bridge,West,East,,1,\np,close,Bridge,East,West,,,")
+    == [(4.0, 1.0), (4.0, 1000.0), ring]
+  expect minutes_and_capacities("p,change,Bridge,,,-0,,")[0].0.bits() == 0
+}
+
+test "a change has to set something, within the roads file's ranges" {
+  expect problem("p,change,Ring,{each(",", "West,East")},,,")
+    == "line 2: a change needs minutes, capacity or both"
+  expect problem("p,change,Ring,,,{each("-1", "1000001", "NaN", "x")},9,")
+    .starts_with("line 2: minutes: ")
+  expect problem("p,change,Ring,,,1,{each("0.5", "inf", "NaN", "x")},")
+    .starts_with("line 2: capacity: ")
 }

@@ -48,8 +48,10 @@ pub fn write(city: City, outcomes: [Outcome], rows: Int) -> Text {
     if at == 0 {
       text.add(busiest_roads(city, base, rows))
     } else {
+      planned = outcome.scenario.applied_to(city)
       text.add(average_journey(city, base, outcome.assignment))
-      text.add(changed_roads(city, base, outcome.assignment, rows))
+      text.add(planned_roads(planned, outcome, rows))
+      text.add(changed_roads(planned, base, outcome.assignment, rows))
       text.add(changed_journeys(city, base, outcome.assignment, rows))
     }
 
@@ -105,16 +107,32 @@ fn hours_driven(assignment: Assignment) -> F64 {
 }
 
 fn busiest_roads(city: City, assignment: Assignment, rows: Int) -> Text {
+  roads_by_load("Busiest roads", city, assignment, rows, link => assignment.volumes[link] > 0)
+}
+
+fn planned_roads(planned: City, outcome: Outcome, rows: Int) -> Text {
+  roads_by_load("Changed and new roads", planned, outcome.assignment, rows, link => {
+    outcome.scenario.changed.has(link)
+  })
+}
+
+fn roads_by_load(
+  title: Str,
+  city: City,
+  assignment: Assignment,
+  rows: Int,
+  is_listed: fn(Int) -> Bool,
+) -> Text {
   ranking = rank(city.links.size, rows, link => {
-    if assignment.volumes[link] > 0 { load(city, assignment, link) } else { none }
+    if is_listed(link) { load(city, assignment, link) } else { none }
   })
 
   header: List<Text> = ["road", "from", "to", "vehicles", "of capacity", "minutes"]
-  section("Busiest roads", header, 3, ranking, link => {
+  section(title, header, 3, ranking, link => {
     link_cells(city, city.links[link]) + [
       vehicle_count(assignment, link).with_commas(),
       "{(100.0 * load(city, assignment, link)).to_fixed(0)}%",
-      (assignment.link_minutes[link] else panic("a road with traffic is open")).to_fixed(1),
+      (assignment.link_minutes[link] else panic("a listed road is open")).to_fixed(1),
     ]
   })
 }

@@ -1,4 +1,4 @@
-import ./assignment { Goal, assign }
+import ./assignment { Goal }
 import ./input
 import ./scenario { Scenario }
 
@@ -20,7 +20,7 @@ test "the report compares volumes and times, and lists who is cut off" {
 
   goal = Goal { tolerance: 0.001, max_rounds: 9 }
   outcomes = [Scenario.all_open(), Scenario.closing(city, "bridge,ferry")].map(scenario => {
-    Outcome { scenario, assignment: assign(city, scenario.closed, goal, 1) }
+    scenario.work_out(city, goal, 1)
   })
 
   expect write(city, outcomes, 2) == """

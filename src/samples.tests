@@ -85,15 +85,16 @@ pub fn grid_city(side: Int, destinations: Int, most_trips: Int) -> City {
 
 // Adds an island whose trips all take one ferry, to a harbor that no other road touches. The ferry
 // can be quick, long or hopelessly jammed.
-pub fn with_island(take city: City, seed: u32) -> City {
+pub fn with_island(city: City, seed: u32) -> City {
   var rng = random.new(Int(seed) + 2)
   (from, to) = (Place(city.places.size), Place(city.places.size + 1))
   (free_minutes, capacity) = (10.0.pow(6.0 * rng.float()), 10.0.pow(4.0 * rng.float()))
-  city.links.push(Link { road: city.roads.size, from, to, free_minutes, capacity })
-  city.journeys.push(Journey { from, to, trips: i32(1 + rng.below(3000)) })
-  city.roads.push("ferry")
-  city.places.append(["island", "harbor"])
-  city
+  City(
+    places: city.places.value + ["island", "harbor"],
+    roads: city.roads.value + ["ferry"],
+    links: city.links.value + [Link { road: city.roads.size, from, to, free_minutes, capacity }],
+    journeys: city.journeys.value + [Journey { from, to, trips: i32(1 + rng.below(3000)) }],
+  )
 }
 
 // Returns the links of up to two of the city's roads, and for half the seeds up to two more links.

@@ -1,10 +1,16 @@
 // The scenarios that the planner compares, and what came of each.
 import csv
-import ./assignment { Assignment }
-import ./city { City }
+import ./assignment { Assignment, Goal, assign }
+import ./city { City, Link }
 
-// `closed` has positions in `City.links`.
-pub data Scenario { name: Text, closed: List<Int> = [] }
+// How a scenario's roads differ from the roads file's. A link is given by its position in
+// `City.links`.
+pub data Scenario { name: Text, closed: List<Int> = [], changed: Map<Int, Change> = Map() }
+
+// A link keeps the value that it has where this has none.
+pub data Change { free_minutes: F64?, capacity: F64? }
+
+// The assignment is for the city that the scenario was applied to.
 pub data Outcome { scenario: Scenario, assignment: Assignment }
 
 pub type InvalidClosure = not_a_list(Text) | unknown_road(Text)
@@ -31,6 +37,26 @@ fn Scenario.without(city: City, roads: [Int]) -> Scenario {
 
   name = "without {roads.map(road => city.roads[road]).join(" + ")}"
   Scenario { name, closed: city.links_of(roads) }
+}
+
+// Returns the city as the scenario leaves it. Every link keeps its position, even a closed one.
+pub fn Scenario.applied_to(self, city: City) -> City {
+  if @changed.is_empty() { return city }
+  links = List.filled_by(city.links.size, at => {
+    link = city.links[at]
+    change = @changed.get(at) else return link
+    Link {
+      ..link,
+      free_minutes: change.free_minutes else link.free_minutes,
+      capacity: change.capacity else link.capacity,
+    }
+  })
+
+  City { ..city, links: Frozen.of(links) }
+}
+
+pub fn Scenario.work_out(self, city: City, goal: Goal, worker_count: Int) -> Outcome {
+  Outcome { scenario: self, assignment: assign(@applied_to(city), @closed, goal, worker_count) }
 }
 
 // A name is all that tells one scenario's rows from another's in the saved tables.
