@@ -11,15 +11,18 @@ const rows_per_piece = 1024
 const pieces_per_batch = 16
 
 pub fn write_volumes<E>(city: City, outcomes: [Outcome], add: fn([u8]) fails E) {
-  (roads, places) =
+  var (roads, places) =
     parallel.both_complete(() => Names.new(city.roads), () => Names.new(city.places))
   add("scenario,settled,road,from,to,status,vehicles,minutes\n")
   for outcome in outcomes {
     (start, assignment) = (start_row(outcome), outcome.assignment)
-    write_in_pieces(city.links.size, add, (first, end) => {
+    roads.replace_from(city.roads.size, outcome.scenario.new_roads)
+    places.replace_from(city.places.size, outcome.scenario.new_places)
+    links = outcome.scenario.applied_to(city).links
+    write_in_pieces(links.size, add, (first, end) => {
       var rows = Rows {}
       for at in first..end {
-        (link, minutes) = (city.links[at], assignment.link_minutes[at])
+        (link, minutes) = (links[at], assignment.link_minutes[at])
         rows.start_with(start)
         rows.add_name(roads, link.road)
         rows.add_name(places, link.from)
@@ -134,18 +137,27 @@ inline fn Rows.add_cell(edit self, ending: Ascii, add_plain_text: fn(edit Text))
 type Names { spellings: Text = "", ends: List<Int> = [0], starts_quoting: List<Bool> = [] }
 
 fn Names.new(all_names: [Text]) -> Names {
-  var names = Names {}, writer = new_writer()
-  for name in all_names {
+  var names = Names {}
+  names.replace_from(0, all_names)
+  names
+}
+
+// Keeps the first `count` names, and has these follow them.
+fn Names.replace_from(edit self, count: Int, new_names: [Text]) {
+  @spellings.truncate(@ends[2 * count])
+  @ends.truncate(2 * count + 1)
+  @starts_quoting.truncate(count)
+
+  var writer = new_writer()
+  for name in new_names {
     for before in ["a", "="] {
       for cell in [before, name, "z"] { writer.write_cell(cell) }
       writer.end_row()
       row = writer.take_text()
       (up_to_name, last_cell) = row.cut_last(',')
-      names.spellings.add(up_to_name[up_to_name.find_or_end(',') + 1..])
-      names.ends.push(names.spellings.size)
-      if before == "a" { names.starts_quoting.push(last_cell != "z\n") }
+      @spellings.add(up_to_name[up_to_name.find_or_end(',') + 1..])
+      @ends.push(@spellings.size)
+      if before == "a" { @starts_quoting.push(last_cell != "z\n") }
     }
   }
-
-  names
 }

@@ -50,6 +50,18 @@ fn any_name(edit rng: random.Rng) -> Text {
   List.filled_by(1 + rng.below(4), _ => scraps[rng.below(scraps.size)]).join("")
 }
 
+// It's for a city of eight places and eight roads.
+fn any_scenario(edit rng: random.Rng) -> Scenario {
+  new_places = List.filled_by(rng.below(3), _ => any_name(edit rng))
+  new_roads = List.filled_by(rng.below(3), _ => any_name(edit rng))
+  new_links = List.filled_by(new_roads.size, at => {
+    (from, to) = (Place(rng.below(8 + new_places.size)), Place(7 + new_places.size))
+    Link { road: 8 + at, from, to, free_minutes: 1.0, capacity: 1.0 }
+  })
+
+  Scenario { name: any_name(edit rng), new_places, new_roads, new_links }
+}
+
 fn expect_same_tables(seed: Int, rows: Int) {
   var rng = random.new(seed)
   city = City(
@@ -68,19 +80,22 @@ fn expect_same_tables(seed: Int, rows: Int) {
     }),
   )
 
-  outcomes = List.filled_by(2, _ => Outcome {
-    scenario: Scenario { name: any_name(edit rng) },
-    assignment: Assignment {
+  outcomes = List.filled_by(3, _ => {
+    scenario = any_scenario(edit rng)
+    links = scenario.applied_to(city).links
+    assignment = Assignment {
       verdict: Verdict {
         ending: if rng.below(2) == 0 { :settled } else { :stuck },
         rounds: 1,
         gap: 0.0,
         margin: 0.0,
       },
-      volumes: city.links.map(_ => rng.below(1 << rng.below(62))),
-      link_minutes: city.links.map(_ => minutes[rng.below(minutes.size)]),
+      volumes: links.map(_ => rng.below(1 << rng.below(62))),
+      link_minutes: links.map(_ => minutes[rng.below(minutes.size)]),
       journey_minutes: city.journeys.map(_ => minutes[rng.below(minutes.size)]),
-    },
+    }
+
+    Outcome { scenario, assignment }
   })
 
   var found = List<u8>(), expected = List<u8>()

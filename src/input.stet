@@ -14,7 +14,7 @@ pub type Name = Text where not it.trim().is_empty(), "can't be blank"
 type Count = Int where it >= 0, "can't be negative"
 pub type Answer = yes | no
 
-data RoadRow {
+pub data RoadRow {
   road: Name,
   from: Name,
   to: Name,
@@ -62,20 +62,25 @@ fn read_roads(text: Str, edit places: Places) -> (List<Text>, List<Link>) {
       fail invalid(:roads, line, "there's already a road called {name}")
     }
 
-    link = Link {
-      road: names.size,
-      from: places.number(row.from),
-      to: places.number(row.to),
-      free_minutes: row.minutes.abs(),  // "-0" is in range, and would print with its sign.
-      capacity: row.capacity,
-    }
-
+    row.add_links(names.size, edit links, place => places.number(place))
     names.add(name)
-    links.push(link)
-    if row.one_way != :yes { links.push(Link { ..link, from: link.to, to: link.from }) }
   })
 
   (names.keys(), links)
+}
+
+// Adds a link for each direction of the road. `number` finds a place by its name.
+pub fn RoadRow.add_links(self, road: Int, edit links: List<Link>, number: fn(Str) -> Place) {
+  link = Link {
+    road,
+    from: number(@from.trim()),
+    to: number(@to.trim()),
+    free_minutes: @minutes.abs(),  // "-0" is in range, and would print with its sign.
+    capacity: @capacity,
+  }
+
+  links.push(link)
+  if @one_way != :yes { links.push(Link { ..link, from: link.to, to: link.from }) }
 }
 
 fn read_journeys(text: Str, edit places: Places) -> List<Journey> {

@@ -497,3 +497,111 @@ test "a row that touches a direction again is refused by its own line" with scen
     )
   })
 }
+
+test "a new road exists only in its plan, and is marked as new" with scenarios {
+  with_mill_town(mill_trips, () => {
+    write_plans([
+      "Works,close,Bridge,,,,,", "Works,add,Pontoon,West,Pier,6,1000,",
+      "Works,add,Ramp,Pier,East,2,1250,yes", "Shortcut,add,Pontoon,East,Mill,2,200,yes",
+    ])
+    ran = run_command("roads trips --plans plans")
+    expect ran.exit_code == 0
+    expect ran.stdout == """
+      scenario  traffic  rounds  gap  routed  unreachable  hours driven
+      all open  settled       1    0   1,800            0         127.5
+      Works     settled       1    0   1,800            0         280.6
+      Shortcut  settled       1    0   1,800            0         125.1
+
+      == all open ==
+
+      Busiest roads
+      road    from  to    vehicles  of capacity  minutes
+      Bridge  West  East     1,000         100%      4.6
+      Bridge  East  West       600          60%      4.1
+      Lane    East  Mill       200          40%      3.0
+
+      == Works ==
+
+      The average trip that can still be made goes from 4.2 to 9.4 minutes.
+
+      Changed and new roads
+      road     from  to    vehicles  of capacity  minutes
+      Pontoon  West  Pier     1,000         100%      6.9
+      Ramp     Pier  East     1,000          80%      2.1
+      Pontoon  Pier  West         0           0%      6.0
+
+      Roads that change most, in vehicles
+      road     from  to    before   after  change
+      Bridge   West  East   1,000  closed  -1,000
+      Pontoon  West  Pier     new   1,000  +1,000
+      Ramp     Pier  East     new   1,000  +1,000
+      Bridge   East  West     600  closed    -600
+      Ring     East  West       0     600    +600
+
+      Journeys that change most, in minutes
+      from  to    trips  before  after  change
+      East  West    600     4.1   12.0    +7.9
+      West  East  1,000     4.6    9.0    +4.4
+
+      == Shortcut ==
+
+      The average trip that can still be made goes from 4.2 to 4.2 minutes.
+
+      Changed and new roads
+      road     from  to    vehicles  of capacity  minutes
+      Pontoon  East  Mill       200         100%      2.3
+
+      Roads that change most, in vehicles
+      road     from  to    before  after  change
+      Lane     East  Mill     200      0    -200
+      Pontoon  East  Mill     new    200    +200
+
+      Journeys that change most, in minutes
+      from  to    trips  before  after  change
+      East  Mill    200     3.0    2.3    -0.7
+
+      """
+  })
+}
+
+// Only Cape gets a road, and it still follows Island.
+test "a plan's saved volumes end with its new roads, and its journeys keep their order"
+    with scenarios {
+  with_mill_town("Island,West,100\nCape,West,200\n", () => {
+    write_plans([
+      "Boats,add,Ferry,Cape,Pier,20,200,yes",
+      "Walk,add,Ferry,Mill,Hut,1,10,yes",
+      "Boats,close,Ring,East,West,,,",
+      "Boats,add,Dock,Pier,West,0,100,",
+      "Boats,change,Lane,,,2,,",
+    ])
+
+    expect run_command("roads trips --plans plans --volumes v --journeys j").exit_code == 0
+    expect (read_file("v") else "").lines()[6..].join("\n") == """
+      Boats,yes,Bridge,West,East,open,0,4
+      Boats,yes,Bridge,East,West,open,0,4
+      Boats,yes,Ring,West,East,open,0,12
+      Boats,yes,Ring,East,West,closed,0,
+      Boats,yes,Lane,East,Mill,open,0,2
+      Boats,yes,Ferry,Cape,Pier,open,200,23
+      Boats,yes,Dock,Pier,West,open,200,0
+      Boats,yes,Dock,West,Pier,open,0,0
+      Walk,yes,Bridge,West,East,open,0,4
+      Walk,yes,Bridge,East,West,open,0,4
+      Walk,yes,Ring,West,East,open,0,12
+      Walk,yes,Ring,East,West,open,0,12
+      Walk,yes,Lane,East,Mill,open,0,3
+      Walk,yes,Ferry,Mill,Hut,open,0,1
+      """
+    expect read_file("j") == """
+      scenario,settled,from,to,status,trips,minutes
+      all open,yes,Island,West,unreachable,100,
+      all open,yes,Cape,West,unreachable,200,
+      Boats,yes,Island,West,unreachable,100,
+      Boats,yes,Cape,West,routed,200,23
+      Walk,yes,Island,West,unreachable,100,
+      Walk,yes,Cape,West,unreachable,200,
+
+      """
+  })
+}

@@ -1,11 +1,11 @@
 // Reads the plans file. The rows with one plan's name make one scenario, and each row sees only the
 // city and the earlier rows of its own plan.
 import csv
-import ./city { City }
-import ./input { Answer, Capacity, Minutes, Name }
+import ./city { City, Place }
+import ./input { Answer, Capacity, Minutes, Name, RoadRow }
 import ./scenario { Change, Scenario }
 
-type Action = close | change
+type Action = close | change | add
 
 data PlanRow {
   plan: Name,
@@ -32,20 +32,31 @@ pub fn read(city: City, text: Str) -> List<Scenario> {
     draft.apply(city, index, row) catch e { fail input.invalid(:plans, line, e.problem) }
   })
 
-  drafts.map((_, draft) => draft.scenario)
+  drafts.map((_, draft) => draft.finish())
 }
 
 // Finds things in a city by their names. `links` has the positions of each road's directions.
-type Index { links: Map<Text, List<Int>> }
+type Index { links: Map<Text, List<Int>>, places: Map<Text, Place> }
 
 fn Index.new(city: City) -> Index {
   var links = Map<Text, List<Int>>()
   for at, link in city.links { links.get_or_insert(city.roads[link.road], []).push(at) }
-  Index { links }
+  var places = Map<Text, Place>()
+  for at, name in city.places { places[name] = Place(at) }
+  Index { links, places }
 }
 
-// A plan as far as it's been read. `touched` has the links that its rows have named.
-type Draft { scenario: Scenario, touched: Set<Int> = Set() }
+// A plan as far as it's been read.
+type Draft {
+  scenario: Scenario,
+  touched: Set<Int> = Set(),  // the links that it closes or changes
+  new_roads: Set<Text> = Set(),
+  new_places: Map<Text, Place> = Map(),
+}
+
+fn Draft.finish(self) -> Scenario {
+  Scenario { ..@scenario, new_places: @new_places.keys(), new_roads: @new_roads.keys() }
+}
 
 fn Draft.apply(edit self, city: City, index: Index, row: PlanRow) {
   if unused_column(row) is some(column) {
@@ -63,7 +74,34 @@ fn Draft.apply(edit self, city: City, index: Index, row: PlanRow) {
       change = Change { free_minutes: row.minutes?.abs(), capacity: row.capacity }
       for link in @touch(city, index, row) { @scenario.changed[link] = change }
     }
+    :add => @add(city, index, road_row(row))
   }
+}
+
+fn road_row(row: PlanRow) -> RoadRow {
+  (some(from), some(to), some(minutes), some(capacity)) = (
+    place_name(row.from),
+    place_name(row.to),
+    row.minutes,
+    row.capacity,
+  ) else fail InvalidRow { problem: "a new road needs from, to, minutes and capacity" }
+
+  RoadRow { road: row.road, from, to, minutes, capacity, one_way: row.one_way }
+}
+
+fn Draft.add(edit self, city: City, index: Index, row: RoadRow) {
+  name = row.road.trim()
+  if index.links.has(name) or @new_roads.has(name) {
+    fail InvalidRow { problem: "there's already a road called {name}" }
+  }
+
+  row.add_links(city.roads.size + @new_roads.size, edit @scenario.new_links, place => {
+    if index.places.get(place) is some(known) { return known }
+    next = Place(city.places.size + @new_places.size)
+    @new_places.get_or_insert(place, next)
+  })
+
+  @new_roads.add(name)
 }
 
 // Returns a column that the row fills, but that its action doesn't use.
@@ -72,6 +110,7 @@ fn unused_column(row: PlanRow) -> Str? {
     :close if row.minutes is not none => "minutes"
     :close if row.capacity is not none => "capacity"
     :close | :change => if row.one_way is not none { "one_way" } else { none }
+    :add => none
   }
 }
 

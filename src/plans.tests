@@ -1,3 +1,5 @@
+import ./city { Link }
+
 const header = "plan,action,road,from,to,minutes,capacity,one_way\n"
 
 // The Bridge has links 0 and 1, the Ring 2 and 3, the Lane 4, and the Loop 5 and 6. The places are
@@ -110,4 +112,33 @@ test "a change has to set something, within the roads file's ranges" {
     .starts_with("line 2: minutes: ")
   expect problem("p,change,Ring,,,1,{each("0.5", "inf", "NaN", "x")},")
     .starts_with("line 2: capacity: ")
+}
+
+test "a new road can reach new places, and those that only trips name" {
+  plan = plan_of("p,add,Ferry,Island,Pier,20,300,\np,add,\"Ramp\n\",\"Pier\n\",East,-0,9,yes")
+  expect plan.new_roads == ["Ferry", "Ramp"] and plan.new_places == ["Pier"]
+  expect plan.new_links == [
+    Link { road: 4, from: 3, to: 4, free_minutes: 20.0, capacity: 300.0 },
+    Link { road: 4, from: 4, to: 3, free_minutes: 20.0, capacity: 300.0 },
+    Link { road: 5, from: 4, to: 1, free_minutes: 0.0, capacity: 9.0 },
+  ]
+  expect plan.new_links[2].free_minutes.bits() == 0
+}
+
+test "an incomplete new road is refused" {
+  cells = each(",b,1,9", "a,,1,9", "a,b,,9", "a,b,1,", ",,1,9", "\"\n\",b,1,9")
+  expect problem("p,add,Ford,{cells},") == "line 2: a new road needs from, to, minutes and capacity"
+  expect problem("p,add,Ford,a,b,1,9,maybe").starts_with("line 2: one_way: ")
+}
+
+test "a new road needs a name that the roads file and its own plan don't have" {
+  expect problem("p,close,Lane,,,,,\np,add,Lane,a,b,1,9,")
+    == "line 3: there's already a road called Lane"
+  expect problem("p,add,Ford,a,b,1,9,\nq,add,Ford,c,d,2,9,\np,add,Ford,b,a,1,9,")
+    == "line 4: there's already a road called Ford"
+}
+
+test "no plan can close or change a new road" {
+  row = "{each("p", "q")},{each("close,Ford,,,,,", "change,Ford,,,2,,")}"
+  expect problem("p,add,Ford,a,b,1,9,\n{row}") == "line 3: the roads file has no road called Ford"
 }

@@ -50,7 +50,7 @@ pub fn write(city: City, outcomes: [Outcome], rows: Int) -> Text {
     } else {
       planned = outcome.scenario.applied_to(city)
       text.add(average_journey(city, base, outcome.assignment))
-      text.add(planned_roads(planned, outcome, rows))
+      text.add(planned_roads(planned, base, outcome, rows))
       text.add(changed_roads(planned, base, outcome.assignment, rows))
       text.add(changed_journeys(city, base, outcome.assignment, rows))
     }
@@ -110,9 +110,9 @@ fn busiest_roads(city: City, assignment: Assignment, rows: Int) -> Text {
   roads_by_load("Busiest roads", city, assignment, rows, link => assignment.volumes[link] > 0)
 }
 
-fn planned_roads(planned: City, outcome: Outcome, rows: Int) -> Text {
+fn planned_roads(planned: City, before: Assignment, outcome: Outcome, rows: Int) -> Text {
   roads_by_load("Changed and new roads", planned, outcome.assignment, rows, link => {
-    outcome.scenario.changed.has(link)
+    outcome.scenario.changed.has(link) or is_new(before, link)
   })
 }
 
@@ -152,17 +152,17 @@ fn average_journey(city: City, before: Assignment, after: Assignment) -> Text {
   "\nThe average trip that can still be made goes from {was} to {now} minutes.\n"
 }
 
-fn changed_roads(city: City, before: Assignment, after: Assignment, rows: Int) -> Text {
-  ranking = rank(city.links.size, rows, link => {
-    change = vehicle_count(after, link) - vehicle_count(before, link)
+fn changed_roads(planned: City, before: Assignment, after: Assignment, rows: Int) -> Text {
+  ranking = rank(planned.links.size, rows, link => {
+    change = vehicle_count(after, link) - count_before(before, link)
     if change != 0 { F64(change.abs()) } else { none }
   })
 
   header: List<Text> = ["road", "from", "to", "before", "after", "change"]
   section("Roads that change most, in vehicles", header, 3, ranking, link => {
-    (was, now) = (vehicle_count(before, link), vehicle_count(after, link))
-    link_cells(city, city.links[link]) + [
-      was.with_commas(),
+    (was, now) = (count_before(before, link), vehicle_count(after, link))
+    link_cells(planned, planned.links[link]) + [
+      if is_new(before, link) { "new" } else { was.with_commas() },
       if after.link_minutes[link] is none { "closed" } else { now.with_commas() },
       "{if now > was { "+" } else { "" }}{(now - was).with_commas()}",
     ]
@@ -202,6 +202,13 @@ fn load(city: City, assignment: Assignment, link: Int) -> F64 {
 
 fn vehicle_count(assignment: Assignment, link: Int) -> Int {
   (assignment.volumes[link] + whole / 2) / whole
+}
+
+// A plan's new links follow those of the roads file.
+fn is_new(before: Assignment, link: Int) -> Bool { link >= before.volumes.size }
+
+fn count_before(before: Assignment, link: Int) -> Int {
+  if is_new(before, link) { 0 } else { vehicle_count(before, link) }
 }
 
 fn link_cells(city: City, link: Link) -> List<Text> {

@@ -5,7 +5,16 @@ import ./city { City, Link }
 
 // How a scenario's roads differ from the roads file's. A link is given by its position in
 // `City.links`.
-pub data Scenario { name: Text, closed: List<Int> = [], changed: Map<Int, Change> = Map() }
+pub data Scenario {
+  name: Text,
+  closed: List<Int> = [],
+  changed: Map<Int, Change> = Map(),
+
+  // These are numbered on from the city's own.
+  new_places: List<Text> = [],
+  new_roads: List<Text> = [],
+  new_links: List<Link> = [],
+}
 
 // A link keeps the value that it has where this has none.
 pub data Change { free_minutes: F64?, capacity: F64? }
@@ -39,20 +48,33 @@ fn Scenario.without(city: City, roads: [Int]) -> Scenario {
   Scenario { name, closed: city.links_of(roads) }
 }
 
-// Returns the city as the scenario leaves it. Every link keeps its position, even a closed one.
+// Returns the city as the scenario leaves it. Every place and link keeps its position, even a
+// closed one, so any two scenarios' results line up.
 pub fn Scenario.applied_to(self, city: City) -> City {
-  if @changed.is_empty() { return city }
-  links = List.filled_by(city.links.size, at => {
-    link = city.links[at]
-    change = @changed.get(at) else return link
-    Link {
-      ..link,
-      free_minutes: change.free_minutes else link.free_minutes,
-      capacity: change.capacity else link.capacity,
-    }
-  })
+  links = if @changed.is_empty() {
+    city.links
+  } else {
+    Frozen.of(List.filled_by(city.links.size, at => changed(city.links[at], @changed.get(at))))
+  }
 
-  City { ..city, links: Frozen.of(links) }
+  City {
+    places: extended(city.places, @new_places),
+    roads: extended(city.roads, @new_roads),
+    links: extended(links, @new_links),
+    journeys: city.journeys,
+  }
+}
+
+fn changed(link: Link, change: Change?) -> Link {
+  Link {
+    ..link,
+    free_minutes: change?.free_minutes else link.free_minutes,
+    capacity: change?.capacity else link.capacity,
+  }
+}
+
+fn extended<T: Copy + Owned>(items: Frozen<List<T>>, more: List<T>) -> Frozen<List<T>> {
+  if more.is_empty() { items } else { Frozen.of(items.value + more) }
 }
 
 pub fn Scenario.work_out(self, city: City, goal: Goal, worker_count: Int) -> Outcome {

@@ -9,12 +9,14 @@ const piece_bytes = 1 << 16
 pub fn write_volumes<E>(city: City, outcomes: [Outcome], add: fn([u8]) fails E) {
   var out = start(["road", "from", "to", "status", "vehicles", "minutes"])
   for outcome in outcomes {
-    for at, link in city.links {
+    roads = city.roads.value + outcome.scenario.new_roads
+    places = city.places.value + outcome.scenario.new_places
+    for at, link in city.links.value + outcome.scenario.new_links {
       minutes = outcome.assignment.link_minutes[at]
       write_row(edit out, outcome, [
-        city.roads[link.road],
-        city.places[link.from],
-        city.places[link.to],
+        roads[link.road],
+        places[link.from],
+        places[link.to],
         if minutes is none { "closed" } else { "open" },
         "{vehicles(outcome.assignment.volumes[at])}",
         number_or_blank(minutes),
