@@ -605,3 +605,190 @@ test "a plan's saved volumes end with its new roads, and its journeys keep their
       """
   })
 }
+
+test "journeys that become possible are listed, and every list obeys --rows" with scenarios {
+  island_trips = "West,East,800\nIsland,West,150\nEast,Island,300\nMill,West,40\nIsland,Mill,60\n"
+  with_mill_town(island_trips, () => {
+    write_plans([
+      "Ferry,add,Ferry,Island,East,20,300,",
+      "Ferry,close,Lane,East,Mill,,,",
+      "Way out,add,Track,Island,West,8,210,yes",
+    ])
+    ran = run_command("roads trips --plans plans --rows 1")
+    expect ran.exit_code == 0
+    expect ran.stdout == """
+      scenario  traffic  rounds  gap  routed  unreachable  hours driven
+      all open  settled       1    0     800          550          56.6
+      Ferry     settled       1    0   1,250          100         232.1
+      Way out   settled       1    0   1,010          340          97.2
+
+      == all open ==
+
+      Busiest roads
+      road    from  to    vehicles  of capacity  minutes
+      Bridge  West  East       800          80%      4.2
+
+      Unreachable journeys
+      from  to      trips
+      East  Island    300
+      and 3 more
+
+      == Ferry ==
+
+      The average trip that can still be made goes from 4.2 to 4.2 minutes.
+
+      Changed and new roads
+      road   from  to      vehicles  of capacity  minutes
+      Ferry  East  Island       300         100%     23.0
+      and 1 more
+
+      Roads that change most, in vehicles
+      road   from  to      before  after  change
+      Ferry  East  Island     new    300    +300
+      and 2 more
+
+      Journeys that become possible
+      from  to      trips  minutes
+      East  Island    300     23.0
+      and 1 more
+
+      Unreachable journeys
+      from    to    trips
+      Island  Mill     60
+      and 1 more
+
+      == Way out ==
+
+      The average trip that can still be made goes from 4.2 to 4.3 minutes.
+
+      Changed and new roads
+      road   from    to    vehicles  of capacity  minutes
+      Track  Island  West       210         100%      9.2
+
+      Roads that change most, in vehicles
+      road   from    to    before  after  change
+      Track  Island  West     new    210    +210
+      and 2 more
+
+      Journeys that change most, in minutes
+      from  to    trips  before  after  change
+      West  East    800     4.2    4.3    +0.1
+
+      Journeys that become possible
+      from    to    trips  minutes
+      Island  West    150      9.2
+      and 1 more
+
+      Unreachable journeys
+      from  to      trips
+      East  Island    300
+      and 1 more
+
+      """
+  })
+}
+
+test "a plan can fail to settle, or route only trips that all open can't" with scenarios {
+  with_mill_town("West,East,1000\nMill,West,100\n", () => {
+    write_plans([
+      "Narrow,change,Bridge,,,,500,",
+      "Swap,close,Bridge,West,East,,,",
+      "Swap,close,Ring,,,,,",
+      "Swap,add,Lane back,Mill,East,3,500,yes",
+    ])
+    ran = run_command("roads trips --plans plans --max-rounds 1")
+    expect ran.exit_code == 1
+    expect ran.stdout == """
+      scenario  traffic                     rounds    gap  routed  unreachable  hours driven
+      all open  settled                          1      0   1,000          100          76.7
+      Narrow    NOT SETTLED: out of rounds       1  0.117   1,000          100         226.7
+      Swap      settled                          1      0     100        1,000          11.7
+
+      == all open ==
+
+      Busiest roads
+      road    from  to    vehicles  of capacity  minutes
+      Bridge  West  East     1,000         100%      4.6
+
+      Unreachable journeys
+      from  to    trips
+      Mill  West    100
+
+      == Narrow ==
+
+      The average trip that can still be made goes from 4.6 to 12.0 minutes.
+
+      Changed and new roads
+      road    from  to    vehicles  of capacity  minutes
+      Bridge  West  East     1,000         200%     13.6
+      Bridge  East  West         0           0%      4.0
+
+      Journeys that change most, in minutes
+      from  to    trips  before  after  change
+      West  East  1,000     4.6   12.0    +7.4
+
+      Unreachable journeys
+      from  to    trips
+      Mill  West    100
+
+      == Swap ==
+
+      No trip can be made in both.
+
+      Changed and new roads
+      road       from  to    vehicles  of capacity  minutes
+      Lane back  Mill  East       100          20%      3.0
+
+      Roads that change most, in vehicles
+      road       from  to    before   after  change
+      Bridge     West  East   1,000  closed  -1,000
+      Bridge     East  West       0     100    +100
+      Lane back  Mill  East     new     100    +100
+
+      Journeys that become possible
+      from  to    trips  minutes
+      Mill  West    100      7.0
+
+      Unreachable journeys
+      from  to    trips
+      West  East  1,000
+
+      """
+  })
+}
+
+test "a plan that routes nothing says so, and ties follow the saved tables" with scenarios {
+  with_mill_town("Mill,West,100\nMill,East,100\n", () => {
+    write_plans([
+      "Back,add,Track,Mill,West,3,100,yes",
+      "Idle,add,Spur,West,Hut,1,100,",
+      "Idle,change,Lane,,,3,,",
+      "Idle,change,Ring,East,West,,50,",
+    ])
+
+    (_, sections) = run_command("roads trips --plans plans").stdout.cut_text("+100\n\n")
+    expect sections == """
+      Journeys that become possible
+      from  to    trips  minutes
+      Mill  West    100     10.2
+      Mill  East    100     14.2
+
+      == Idle ==
+
+      No trip can be made.
+
+      Changed and new roads
+      road  from  to    vehicles  of capacity  minutes
+      Ring  East  West         0           0%     12.0
+      Lane  East  Mill         0           0%      3.0
+      Spur  West  Hut          0           0%      1.0
+      Spur  Hut   West         0           0%      1.0
+
+      Unreachable journeys
+      from  to    trips
+      Mill  West    100
+      Mill  East    100
+
+      """
+  })
+}

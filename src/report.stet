@@ -53,6 +53,7 @@ pub fn write(city: City, outcomes: [Outcome], rows: Int) -> Text {
       text.add(planned_roads(planned, base, outcome, rows))
       text.add(changed_roads(planned, base, outcome.assignment, rows))
       text.add(changed_journeys(city, base, outcome.assignment, rows))
+      text.add(new_journeys(city, base, outcome.assignment, rows))
     }
 
     text.add(unreachable_journeys(city, outcome.assignment, rows))
@@ -137,7 +138,8 @@ fn roads_by_load(
   })
 }
 
-// A trip that's cut off is left out on both sides, or losing a long one would look like a gain.
+// A trip that only one side can make is left out of both, or losing a long one would look like a
+// gain.
 fn average_journey(city: City, before: Assignment, after: Assignment) -> Text {
   var trips = 0, total_before = 0.0, total_after = 0.0
   for at, journey in city.journeys {
@@ -147,7 +149,15 @@ fn average_journey(city: City, before: Assignment, after: Assignment) -> Text {
     total_after += F64(journey.trips) * now
   }
 
-  if trips == 0 { return "\nNo trip can be made.\n" }
+  if trips == 0 {
+    is_any_routed = count_trips(city, after).routed > 0
+    return if is_any_routed {
+      "\nNo trip can be made in both.\n"
+    } else {
+      "\nNo trip can be made.\n"
+    }
+  }
+
   (was, now) = ((total_before / F64(trips)).to_fixed(1), (total_after / F64(trips)).to_fixed(1))
   "\nThe average trip that can still be made goes from {was} to {now} minutes.\n"
 }
@@ -180,6 +190,19 @@ fn changed_journeys(city: City, before: Assignment, after: Assignment, rows: Int
     (was, now) = minutes_in_both(before, after, at) else panic("a ranked journey has both times")
     change = "{if now > was { "+" } else { "" }}{(now - was).to_fixed(1)}"
     journey_cells(city, city.journeys[at]) + [was.to_fixed(1), now.to_fixed(1), change]
+  })
+}
+
+fn new_journeys(city: City, before: Assignment, after: Assignment, rows: Int) -> Text {
+  ranking = rank(city.journeys.size, rows, at => {
+    is_gained = before.journey_minutes[at] is none and after.journey_minutes[at] is not none
+    if is_gained { F64(city.journeys[at].trips) } else { none }
+  })
+
+  header: List<Text> = ["from", "to", "trips", "minutes"]
+  section("Journeys that become possible", header, 2, ranking, at => {
+    minutes = after.journey_minutes[at] else panic("a ranked journey is routed")
+    journey_cells(city, city.journeys[at]) + [minutes.to_fixed(1)]
   })
 }
 
