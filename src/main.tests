@@ -1,7 +1,9 @@
 // These tests run the real main on a simulated machine.
+import random
 import server/scenarios {
   CommandResult, check_all_or_nothing, read_file, run_command, start_command, write_file,
 }
+import ./plain/plans as plain
 
 // The two bridges are equally long, so they share the traffic by their capacities, 3 to 1.
 const roads = """
@@ -790,5 +792,46 @@ test "a plan that routes nothing says so, and ties follow the saved tables" with
       Mill  East    100
 
       """
+  })
+}
+
+// Returns each scenario's section of the report and its rows of both tables, and its summary.
+fn results_by_scenario(options: Str) -> Map<Text, List<Text>> {
+  ran = run_command("roads trips --close Ring --max-rounds 6 --volumes v --journeys j {options}")
+  expect ran.stderr == ""
+  var results = Map<Text, List<Text>>()
+  for section in ran.stdout.split_text("\n== ").list()[1..] {
+    (name, _) = section.cut_text(" ==")
+    results[name] = [line_of(ran.stdout, name), section]
+  }
+
+  for file in ["v", "j"] {
+    for row in (read_file(file) else panic("it's saved")).lines()[1..] {
+      edit found = results.get(row.cut(',').0) else panic("the scenario is in the report")
+      found.push(row)
+    }
+  }
+
+  results
+}
+
+test "adding, removing or reordering plans changes no other scenario" (seed: u32) with scenarios {
+  with_mill_town("p0,p1,700\nWest,p1,900\nWest,East,3000\np2,Mill,400\n", () => {
+    write_file("roads", "{read_file("roads") else ""}\nr0,p0,West,2,300,\nr1,p1,East,3,400,\n")
+    city = input.read_city(read_file("roads") else "", read_file("trips") else "")
+    var rng = random.new(seed)
+    rows = plain.random_rows(city, edit rng, 15)
+    write_file("plans", plain.file_of(rows))
+    together = results_by_scenario("--plans plans")
+
+    var kept = Set.of(rows.map(row => row.plan)).keys()
+    rng.shuffle(edit kept)
+    kept.truncate(1 + rng.below(3))
+    write_file("plans", plain.file_of(kept.flat_map(name => rows.filter(row => row.plan == name))))
+    fewer = results_by_scenario("--plans plans")
+    expect fewer.size == 2 + kept.size
+    for results in [fewer, results_by_scenario("")] {
+      for name, found in results { expect together.get(name) == found }
+    }
   })
 }

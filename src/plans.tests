@@ -1,4 +1,8 @@
+import random
+import ./assignment { Goal }
 import ./city { Link }
+import ./plain/plans as plain
+import ./samples { Terrain, is_close, plain_minutes, random_city }
 
 const header = "plan,action,road,from,to,minutes,capacity,one_way\n"
 
@@ -141,4 +145,79 @@ test "a new road needs a name that the roads file and its own plan don't have" {
 test "no plan can close or change a new road" {
   row = "{each("p", "q")},{each("close,Ford,,,,,", "change,Ford,,,2,,")}"
   expect problem("p,add,Ford,a,b,1,9,\n{row}") == "line 3: the roads file has no road called Ford"
+}
+
+test "a file is refused at just the row that the plain version refuses" (seed: u32) {
+  city = random_city(seed, :varied)
+  var rng = random.new(seed), rows = List<plain.Row>()
+  for _ in 0..25 {
+    row = plain.random_row(city, edit rng)
+    rows.push(row)
+    if plain.edited(city, rows, row.plan) is none {
+      _ = read(city, plain.file_of(rows)) catch e {
+        expect e.message.starts_with("line {rows.size + 1}: ")
+        rows.pop()
+        continue
+      }
+
+      panic("the row should have been refused")
+    }
+
+    _ = read(city, plain.file_of(rows))
+  }
+}
+
+test "a plan is worked out on the roads that editing them by hand gives" (
+  seed: u32,
+  terrain: Terrain,
+) {
+  city = random_city(seed, terrain)
+  var rng = random.new(seed)
+  rows = plain.random_rows(city, edit rng, 20)
+  found = read(city, plain.file_of(rows))
+  expect found.map(plan => plan.name) == Set.of(rows.map(row => row.plan)).keys()
+  for plan in found {
+    by_hand = plain.edited(city, rows, plan.name) else panic("the rows are valid")
+    planned = plan.applied_to(city)
+    directions = plain.directions_of(planned)
+    result = plan.work_out(city, Goal { tolerance: 1e-4, max_rounds: 4 }, 2).assignment
+    expect directions.size == by_hand.size and planned.journeys == city.journeys
+    for at, direction in by_hand {
+      expect direction == plain.Direction {
+        ..directions[at],
+        is_open: result.link_minutes[at] is not none,
+        is_new: at >= city.links.size,
+        is_touched: plan.closed.has(at) or plan.changed.has(at),
+      }
+
+      cars = F64(result.volumes[at]) / 4_294_967_296.0
+      curve = direction.minutes * (1.0 + 0.15 * (cars / direction.capacity).powi(4))
+      expect if result.link_minutes[at] is some(minutes) {
+        is_close(minutes, curve)
+      } else {
+        cars == 0.0
+      }
+    }
+
+    // No place has two numbers, so a new road joins the others wherever it shares a name.
+    ends = by_hand.flat_map(direction => [direction.from, direction.to])
+    expect planned.places.value == Set.of(city.places.value + ends).keys()
+
+    link_minutes = result.link_minutes.map(minutes => F64(minutes else 0.0))
+    for at, journey in city.journeys {
+      expect result.journey_minutes[at]
+        == plain_minutes(planned, plan.closed, link_minutes, journey.from)[journey.to]
+    }
+  }
+}
+
+test "a plan's margin counts its own places and directions, and no other plan's" {
+  rows = "a,add,Ferry,Island,Pier,20,300,\nb,close,Ring,,,,,\nc,add,Ramp,Cape,Bay,2,9,yes\n"
+  margins = read(town(), header + rows).map(plan => {
+    plan.work_out(town(), Goal { tolerance: 1e-4, max_rounds: 9 }, 1).assignment.verdict.margin
+  })
+
+  expect margins == [(5, 9), (4, 7), (6, 8)].map(
+    ((places, links)) => F64.epsilon() * F64(places + 4 * links + 64)
+  )
 }
