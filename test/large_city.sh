@@ -3,11 +3,18 @@
 set -eu
 awk -v side=64 -v districts=250 -v trips=300000 -f "$(dirname "$0")/make_city.awk"
 river="Bridge 0,Bridge 1,Bridge 2,Bridge 3,Bridge 4,Bridge 5,Bridge 6,Bridge 7"
+cat > plans.csv << END
+plan,action,road,from,to,minutes,capacity,one_way
+Works,close,Bridge 3,28:32,28:33,,,
+One lane,change,Bridge 4,,,1,900,
+Works,add,Pontoon,29:32,Pier,1,900,yes
+Works,add,Ramp,Pier,29:33,1,900,
+END
 
 # STET_CORES lets the program use more threads than this machine has cores.
 for threads in 1 2 7; do
   STET_CORES=8 "$PROGRAM" roads.csv trips.csv --threads "$threads" --tolerance 0.001 \
-    --close "Bridge 3" --close "$river" \
+    --close "Bridge 3" --close "$river" --plans plans.csv \
     --volumes "volumes$threads" --journeys "journeys$threads" > "report$threads"
   for output in report volumes journeys; do cmp "${output}1" "$output$threads"; done
 done
@@ -37,7 +44,10 @@ awk -F, '
       if (listed[name] != wanted) fail(name ": trips are missing")
       if (name ~ /Bridge 7/ && unreachable[name] < wanted / 10) fail("trips cross with no bridge")
     }
-    if (scenarios != 3 || closed != 18) fail("the scenarios are wrong")
+    if (scenarios != 5 || closed != 19) fail("the scenarios are wrong")
     exit failed
   }
 ' trips.csv volumes1 journeys1
+
+# The new road has traffic.
+grep -Eq '^Pontoon +29:32 +Pier +[1-9][0-9,]* +[0-9]+% ' report1
