@@ -126,11 +126,16 @@ fn save_tables(volumes: Path?, journeys: Path?, city: City, outcomes: [Outcome])
   }
 }
 
-fn assign_all(city: City, scenarios: [Scenario], goal: Goal) -> List<Outcome> {
+fn assign_all(city: City, scenarios: [Scenario], goal: Goal, workers: Int) -> List<Outcome> {
   // No work is done for a run in which two scenarios have the same name.
   proved require have_own_names(scenarios)
 
-  workers = cores.count()
+  // Each outcome is the one that its scenario has alone, whatever the others are.
+  claim result.size == scenarios.size
+  claim every at, scenario in scenarios {
+    identical(result[at], scenario.work_out(city, goal, workers))
+  }
+
   parallel.map(scenarios, scenario => scenario.work_out(city, goal, workers))
 }
 
@@ -144,7 +149,7 @@ fn run(options: Options) -> Bool {
   city = read_input(() => input.read_city(io.read_text(roads), io.read_text(trips)))
   scenarios = read_scenarios(city, options.close, plans_file)
   goal = Goal { tolerance: options.tolerance, max_rounds: options.max_rounds }
-  outcomes = assign_all(city, scenarios, goal)
+  outcomes = assign_all(city, scenarios, goal, cores.count())
 
   // The files come first, because a reader that closes the pipe early ends the program.
   save_tables(volumes, journeys, city, outcomes)

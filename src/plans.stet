@@ -27,23 +27,62 @@ pub fn read(city: City, text: Str) -> List<Scenario> {
   index = Index.new(city)
   var drafts = Map<Text, Draft>()
   input.each_row<PlanRow>(:plans, text, (line, row) => {
-    name = row.plan.trim()
-    edit draft = drafts.get_or_insert_by(name, () => Draft { scenario: Scenario { name } })
-    draft.apply(city, index, row) catch e { fail input.invalid(:plans, line, e.problem) }
+    add_row(edit drafts, city, index, row) catch e { fail input.invalid(:plans, line, e.problem) }
   })
 
   drafts.map((_, draft) => draft.finish())
+}
+
+fn add_row(edit drafts: Map<Text, Draft>, city: City, index: Index, row: PlanRow) {
+  proved require index.is_of(city)
+
+  // A row leaves every other plan as it was.
+  claim every other: Text {
+    if other != row.plan.trim() { identical(drafts.get(other), (old drafts).get(other)) }
+  }
+
+  name = row.plan.trim()
+  edit draft = drafts.get_or_insert_by(name, () => Draft { scenario: Scenario { name } })
+  draft.apply(city, index, row)
 }
 
 // Finds things in a city by their names. `links` has the positions of each road's directions.
 type Index { links: Map<Text, List<Int>>, places: Map<Text, Place> }
 
 fn Index.new(city: City) -> Index {
+  claim result.is_of(city)
+
   var links = Map<Text, List<Int>>()
-  for at, link in city.links { links.get_or_insert(city.roads[link.road], []).push(at) }
+  for done, link in city.links {
+    invariant every name: Text, at: Int {
+      (links.get(name) is some(found) and found.has(at)) == (at < done and is_on(city, at, name))
+    }
+
+    links.get_or_insert(city.roads[link.road], []).push(done)
+  }
+
   var places = Map<Text, Place>()
   for at, name in city.places { places[name] = Place(at) }
   Index { links, places }
+}
+
+spec fn Index.is_of(self, city: City) -> Bool {
+  every name: Text, at: Int {
+    (@links.get(name) is some(found) and found.has(at)) == is_on(city, at, name)
+  }
+}
+
+// Whether a link is a direction of the road with this name.
+spec fn is_on(city: City, at: Int, road: Str) -> Bool {
+  city.links.get(at) is some(link) and city.roads.get(link.road) is some(name) and name == road
+}
+
+// A row with neither `from` nor `to` names the whole road, and one with both just that direction.
+spec fn names_link(row: PlanRow, city: City, at: Int) -> Bool {
+  link = city.links.get(at) else return false
+  is_on(city, at, row.road.trim())
+    and (if place_name(row.from) is some(from) { city.places.get(link.from) == from })
+    and (if place_name(row.to) is some(to) { city.places.get(link.to) == to })
 }
 
 // A plan as far as it's been read.
@@ -53,12 +92,46 @@ type Draft {
   new_roads: Set<Text> = Set(),
   new_places: Map<Text, Place> = Map(),
 }
+  claim every at: Int {
+    if @scenario.closed.has(at) or @scenario.changed.has(at) { @touched.has(at) }
+  }
 
 fn Draft.finish(self) -> Scenario {
   Scenario { ..@scenario, new_places: @new_places.keys(), new_roads: @new_roads.keys() }
 }
 
 fn Draft.apply(edit self, city: City, index: Index, row: PlanRow) {
+  proved require index.is_of(city)
+
+  // A row closes or changes just the directions that it names.
+  claim if succeeds {
+    every at: Int {
+      @scenario.closed.has(at)
+        == ((old @scenario).closed.has(at) or (row.action is :close and names_link(row, city, at)))
+    }
+  }
+
+  claim if succeeds {
+    every at: Int {
+      if row.action is :change and names_link(row, city, at) {
+        @scenario.changed.get(at) is some(change)
+          and identical(change.free_minutes, row.minutes?.abs())
+          and change.capacity == row.capacity
+      } else {
+        identical(@scenario.changed.get(at), (old @scenario).changed.get(at))
+      }
+    }
+  }
+
+  // No row overrules an earlier one of its plan.
+  claim if succeeds and row.action is not :add {
+    every at: Int {
+      if names_link(row, city, at) {
+        not (old @scenario).closed.has(at) and not (old @scenario).changed.has(at)
+      }
+    }
+  }
+
   if unused_column(row) is some(column) {
     fail InvalidRow { problem: "{column}: must be blank to {row.action.name} a road" }
   }
@@ -72,7 +145,17 @@ fn Draft.apply(edit self, city: City, index: Index, row: PlanRow) {
 
       // "-0" is in range, and would print with its sign.
       change = Change { free_minutes: row.minutes?.abs(), capacity: row.capacity }
-      for link in @touch(city, index, row) { @scenario.changed[link] = change }
+      links = @touch(city, index, row)
+      for done, link in links {
+        invariant every at: Int {
+          identical(
+            @scenario.changed.get(at),
+            if links[..done].has(at) { change } else { (old @scenario).changed.get(at) },
+          )
+        }
+
+        @scenario.changed[link] = change
+      }
     }
     :add => @add(city, index, road_row(row))
   }
@@ -116,21 +199,32 @@ fn unused_column(row: PlanRow) -> Str? {
 
 // Returns the links that the row names, which no later row of this plan may name again.
 fn Draft.touch(edit self, city: City, index: Index, row: PlanRow) -> List<Int> {
-  links = named_links(city, index, row)
-  for at in links {
-    if @touched.has(at) {
-      (from, to) = (city.places[city.links[at].from], city.places[city.links[at].to])
-      direction = "{row.road.trim()} from {from} to {to}"
-      fail InvalidRow { problem: "this plan has already touched {direction}" }
-    }
-
-    @touched.add(at)
+  proved require index.is_of(city)
+  claim if succeeds {
+    every at: Int { result.has(at) == names_link(row, city, at) }
   }
 
+  claim if succeeds {
+    every at in result { @touched.has(at) and not (old @touched).has(at) }
+  }
+
+  links = named_links(city, index, row)
+  if links.first_where(at => @touched.has(at)) is some(again) {
+    (from, to) = (city.places[city.links[again].from], city.places[city.links[again].to])
+    direction = "{row.road.trim()} from {from} to {to}"
+    fail InvalidRow { problem: "this plan has already touched {direction}" }
+  }
+
+  @touched.extend(links)
   links
 }
 
 fn named_links(city: City, index: Index, row: PlanRow) -> List<Int> {
+  proved require index.is_of(city)
+  claim if succeeds {
+    every at: Int { result.has(at) == names_link(row, city, at) }
+  }
+
   road = row.road.trim()
   links = index.links.get(road)
     else fail InvalidRow { problem: "the roads file has no road called {road}" }

@@ -1,6 +1,7 @@
 // The scenarios that the planner compares, and what came of each.
 import csv
 import ./assignment { Assignment, Goal, assign }
+import ./audit
 import ./city { City, Link }
 
 // How a scenario's roads differ from the roads file's. A link is given by its position in
@@ -51,6 +52,8 @@ fn Scenario.without(city: City, roads: [Int]) -> Scenario {
 // Returns the city as the scenario leaves it. Every place and link keeps its position, even a
 // closed one, so any two scenarios' results line up.
 pub fn Scenario.applied_to(self, city: City) -> City {
+  claim @leaves(city, result)
+
   links = if @changed.is_empty() {
     city.links
   } else {
@@ -63,6 +66,23 @@ pub fn Scenario.applied_to(self, city: City) -> City {
     links: extended(links, @new_links),
     journeys: city.journeys,
   }
+}
+
+// Whether `planned` has the scenario's changes and new roads, and is otherwise the same city.
+pub spec fn Scenario.leaves(self, city: City, planned: City) -> Bool {
+  identical(planned.journeys, city.journeys)
+    and planned.places.value == city.places.value + @new_places
+    and planned.roads.value == city.roads.value + @new_roads
+    and planned.links.size == city.links.size + @new_links.size
+    and (every at, link in @new_links { identical(planned.links[city.links.size + at], link) })
+    and every at, was in city.links { is_changed_by(@changed.get(at), was, planned.links[at]) }
+}
+
+spec fn is_changed_by(change: Change?, was: Link, now: Link) -> Bool {
+  some(set) = change else return identical(now, was)
+  (now.road, now.from, now.to) == (was.road, was.from, was.to)
+    and identical(now.free_minutes, set.free_minutes else was.free_minutes)
+    and identical(now.capacity, set.capacity else was.capacity)
 }
 
 fn changed(link: Link, change: Change?) -> Link {
@@ -78,6 +98,19 @@ fn extended<T: Copy + Owned>(items: Frozen<List<T>>, more: List<T>) -> Frozen<Li
 }
 
 pub fn Scenario.work_out(self, city: City, goal: Goal, worker_count: Int) -> Outcome {
+  claim identical(result.scenario, self)
+
+  // A closed direction carries nothing.
+  claim every at, volume in result.assignment.volumes {
+    if @closed.has(at) { volume == 0 }
+  }
+
+  // The times are those of the roads as the scenario leaves them, and every trip is routed on those
+  // roads or has no route there.
+  claim assignment.has_true_delays(@applied_to(city), @closed, result.assignment)
+  claim assignment.has_quickest_times(@applied_to(city), @closed, result.assignment)
+  claim audit.carries_routed_trips(@applied_to(city), result.assignment)
+
   Outcome { scenario: self, assignment: assign(@applied_to(city), @closed, goal, worker_count) }
 }
 
