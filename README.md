@@ -1,13 +1,14 @@
 # rush-hour
 
-Spreads a city's trips over its congested roads, and shows where the traffic goes when roads close.
+Spreads a city's trips over its congested roads, and shows where the traffic goes when roads close,
+change or are added.
 
     stet build -o tmp/rush-hour
     tmp/rush-hour example/roads.csv example/trips.csv --close "Old Bridge" --close "Old Bridge,Causeway"
 
-It settles the traffic with every road open, and again for each `--close`. The report begins with a
-line for each scenario. Then it lists the busiest roads, the roads and journeys that each closure
-changes most, and the journeys that are cut off.
+It settles the traffic with every road open, and again for each `--close` and each plan. The report
+begins with a line for each scenario. Then it lists the busiest roads, the roads and journeys that
+each scenario changes most, and the journeys that are cut off.
 
     scenario                       traffic  rounds                 gap  routed  unreachable  hours driven
     all open                       settled       5          0.00000209   7,410            0        1307.8
@@ -31,6 +32,7 @@ include the margin, and a scenario with no driving time has neither.
 | Option | Meaning |
 |-|-|
 | `--close NAMES` | Adds a scenario that closes these roads. It's a CSV row, so quote a name that has a comma. Two scenarios with the same name are refused. |
+| `--plans FILE` | Adds a scenario for each plan in this file, after those of `--close`. See [Plans](#plans). |
 | `--tolerance N` | The traffic is settled once the gap plus its margin is below this. The default is 0.0001. |
 | `--max-rounds N` | Gives up on a scenario after this many rounds. The default is 1000. |
 | `--rows N` | How many rows each list shows. The default is 10. |
@@ -42,7 +44,8 @@ If a result fails one of the checks below, which would be a bug, it reports noth
 101.
 
 ## Input
-Both files are CSV with a header. A place is any name, and a district is a place that has trips.
+The roads and trips files are CSV with a header. A place is any name, and a district is a place that
+has trips.
 
     road,from,to,minutes,capacity,one_way        from,to,trips
     Old Bridge,Market,Station,3,1500,            Westfield,Station,1100
@@ -54,13 +57,62 @@ Both files are CSV with a header. A place is any name, and a district is a place
 - With traffic, a road takes minutes × (1 + 0.15 × (vehicles / capacity)⁴).
 - Trips are whole numbers, and can add up to a billion.
 
+## Plans
+A plan can shut one direction, take away a lane or add a temporary bridge. These two are in
+example/plans.csv:
+
+    plan,action,road,from,to,minutes,capacity,one_way
+    One lane,change,Old Bridge,,,4,700,
+    Works,close,Old Bridge,Market,Station,,,
+    Works,add,Pontoon,Market,Station,6,500,yes
+
+The file is read like the others, with the same ranges, and only its first three columns are
+required. All the rows with one plan's name make one scenario, which is compared with "all open".
+Plans come in the order that they first appear.
+
+- `close` closes a road of the roads file.
+- `change` sets such a road's `minutes`, `capacity` or both. A blank keeps the old value.
+- With `from` and `to`, those two touch only that direction. With neither, they touch the whole road.
+- `add` builds a road, given as in the roads file. It may reach new places, or ones that only trips
+  name. It exists only in its plan.
+
+A row is refused, by its line, if it has an unknown action, road or direction, lacks a cell that its
+action needs, or fills one that it doesn't use. So is one that adds a name which the roads file or
+its plan has, or touches a direction that its plan already touched. A plan can't have another
+scenario's name.
+
+    tmp/rush-hour example/roads.csv example/trips.csv --plans example/plans.csv --rows 3
+
+    ...
+    == Works ==
+
+    The average trip that can still be made goes from 10.6 to 11.6 minutes.
+
+    Changed and new roads
+    road     from    to       vehicles  of capacity  minutes
+    Pontoon  Market  Station       706         141%      9.6
+
+    Roads that change most, in vehicles
+    road          from       to       before   after  change
+    Old Bridge    Market     Station   1,866  closed  -1,866
+    North Bridge  Northgate  Docks     1,434   2,294    +860
+    Pontoon       Market     Station     new     706    +706
+    and 9 more
+    ...
+
+"Changed and new roads" has each direction that the plan changes or adds, even an empty one. A plan
+that routes trips which "all open" can't also lists "Journeys that become possible". In the saved
+volumes, a plan's new roads follow those of the roads file. Its journeys are in the usual order.
+
 ## How it works
 Each round, threads grow a route tree from every origin and load its trips onto integer totals of
 their own, which are then merged (src/routing.stet). Frank-Wolfe shifts a share of the traffic onto
 that loading (src/assignment.stet), and evens out the earlier loadings (src/rebalance.stet). The
 traffic is kept as integer shares of the loadings, so nothing is lost to rounding (src/mix.stet).
 
-The scenarios are settled side by side, and cores that run out of scenarios help with the rest.
+The scenarios are settled side by side, and cores that run out of scenarios help with the rest. A plan
+is kept as its differences from the roads file (src/plans.stet), and is worked out on a city of its
+own, which shares the lists that the plan leaves alone (src/scenario.stet).
 
 Most rounds run on a contraction hierarchy (src/fast_routing.stet). They leave out the shortcuts that
 a detour beats (src/shortcuts.stet), and grow 64 neighboring origins' trees at a time, in vectors
@@ -82,19 +134,21 @@ is from test/make_bridge_study.awk, with both tables saved, and the others from 
 | 163,000 | 279,000 | 3,000 | 4 million | 1 | 0.001 | 33 | 17 to 20 s | 395 MB |
 
 Each scenario that's being settled has memory of its own, so fewer threads need less. With
-`--threads 1`, the first study takes 10 s and 65 MB.
+`--threads 1`, the first study takes 10 s and 65 MB. A plan takes as long as a closure there, and up
+to 4 MB more while it's being settled.
 
 An island with 2,000 trips and a 20-minute ferry of capacity 100 hardly slows that study. A far worse
 jam makes the fast router's times too coarse, so plain trees do more of the rounds. With a capacity
 of 10 it takes eight times as long, and with 1 each scenario takes a minute to run out of precision.
 
 ## What's proved
-These hold for any result that `assign` (src/assignment.stet) returns, whichever router did the work:
+These hold for any result that `assign` (src/assignment.stet) returns, whichever router did the work.
+For a plan, the roads are those of the roads file with the plan's changes and new roads:
 - A journey is unreachable exactly when it has no route on open roads. Otherwise its time is that of
   such a route at the reported delays, and no route is quicker. A route's time is its roads' times
   added in order, as floats (src/drive.stet).
 - An open road's reported time is the curve's value at its reported volume.
-- A closed road carries nothing, in either direction.
+- A closed direction carries nothing.
 - A scenario is called settled exactly when its gap plus its margin is below the tolerance. That
   those two are the right ones is checked at run time, and that the exact gap is then below the
   tolerance too is only tested.
@@ -102,6 +156,12 @@ These hold for any result that `assign` (src/assignment.stet) returns, whichever
   its margin isn't.
 
 These are about the parts:
+- `--close` closes both directions of the roads that it found, and no others.
+- A plan's row that's accepted closes or changes just the directions that it names, and never one
+  that an earlier row of its plan closed or changed. A change keeps the values that it leaves blank.
+  Which rows are accepted, and what an `add` builds, are only tested.
+- A row leaves every other plan as it was, and each scenario's result is the one that it has alone.
+  That this carries through to the report and the tables is only tested.
 - Plain trees load each journey's trips exactly once, on a quickest route from its own origin to its
   own destination, and give the same loading and times with any number of workers.
 - The fast router's batches have each journey once, and each batch is routed once, with any number of
@@ -146,8 +206,8 @@ no code with the routers:
   the quickest to within its rounding.
 - Results pass the checks above, and also a second version of those checks.
 - The fast router's loadings, and whole results, are identical with any number of workers.
-  test/large_city.sh also compares the built program's output on 1, 2 and 7 threads, and checks the
-  balance and the gap from the saved tables.
+  test/large_city.sh also compares the built program's output on 1, 2 and 7 threads, with closures
+  and plans, and checks the balance and the gap from the saved tables.
 - Ordinary small cities settle. Nothing guarantees that every city does.
 
 Traffic that's called settled has a gap below the tolerance, when that's worked out in exact
@@ -163,6 +223,11 @@ Against the code in src/plain/, on generated cities and the example town:
 - The routes, rounds, volumes, times and the gap that's shown are the same, and so are the saved
   tables. test/bridge_study.sh checks a whole study against checksums of that code's output.
 - The quick reader for ordinary trips files is compared with the CSV reader in the same way.
+
+Generated plans are compared with editing a list of directions by hand (src/plain/plans.tests): the
+same rows are refused, and the same roads are left. Adding, removing or reordering them changes
+nothing in another scenario's report or saved rows. test/plan_study.sh checks that in the bridge
+study's city, a plan gives the very numbers that editing the roads file does.
 
 Reading the files, finding a road by its name, and writing the report are otherwise tested by
 examples.

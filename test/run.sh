@@ -7,6 +7,10 @@ example=$(dirname "$0")/../example
 grep -Eq '^all open +settled .* 7,410 +0 ' report
 grep -Eq '^without Causeway +settled .* 7,200 +210 ' report
 
+# README.md shows this plan.
+"$PROGRAM" "$example/roads.csv" "$example/trips.csv" --plans "$example/plans.csv" > report
+grep -Eq '^Pontoon +Market +Station +new +706 +[+]706$' report
+
 code=0
 "$PROGRAM" "$example/roads.csv" "$example/trips.csv" --max-rounds 1 > report || code=$?
 test "$code" = 1
