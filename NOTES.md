@@ -1,12 +1,15 @@
 # Notes
 
 ## Open questions
-None.
+- What becomes of the fixed vehicles on a direction that's closed? They can't stay (rule 2) or move
+  (rule 11), so they're left out of that scenario, and aren't counted as unreachable. Real buses
+  would be diverted, so the roads around a closure may look too quick.
 
 ## Rules that must always hold
 1. Every trip is either routed, all the way from its origin to its destination, or reported as
    unreachable. A trip is only called unreachable if no open route exists.
-2. A closed direction carries nothing, and closing a whole road closes both of its directions.
+2. A closed direction carries nothing, not even fixed vehicles, and closing a whole road closes both
+   of its directions.
 3. The flows and the verdicts are identical at any thread count.
 4. If a scenario is called settled, the gap that's worked out exactly from its saved tables is below
    the planner's tolerance, however bad its worst jam is.
@@ -16,6 +19,8 @@ None.
 8. A plan is worked out on the roads just as it leaves them. Every trip is routed on those roads, or
    has no route there.
 9. Adding, removing or reordering plans changes no digit of any other scenario's results.
+10. A road's time is the delay curve's value for all of its vehicles, fixed or not.
+11. Fixed vehicles never move to another road, and are never counted as trips.
 
 ## Other rules
 - Every road follows the delay curve of the US Bureau of Public Roads, with its usual constants of
@@ -40,7 +45,11 @@ None.
 - A `change` to the values that a road already has is accepted, and is listed as a change.
 - A plan's margin counts the places and directions of the roads file, closed or not, the places that
   only trips name, and those that the plan adds.
-- Each scenario is worked out from empty roads, so its result doesn't depend on the others.
+- Each scenario starts with just the fixed vehicles on its open roads, so its result doesn't depend
+  on the others.
+- `fixed` is read like a count of trips, so `300.0` is 300. Fixed vehicles don't count toward the
+  billion trips.
+- A plan that closes a road and adds another in its place leaves out the old road's fixed vehicles.
 - A scenario that doesn't settle is still reported and saved, and is marked in both. Besides the case
   in README.md, it's "out of precision" if the shift that would help is under 2^-32 of a loading,
   which can happen in an ordinary city at a tolerance of 1e-8, and at a coarser one beside a bad jam.
