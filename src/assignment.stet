@@ -30,7 +30,7 @@ pub data Verdict { ending: Ending, rounds: Int, gap: F64, margin: F64 }
 // Where the traffic goes in one scenario.
 pub data Assignment {
   verdict: Verdict,
-  volumes: List<Int>,  // for each of the city's links, where `mix.whole` is one vehicle
+  volumes: List<Int>,  // the trips on each of the city's links, where `mix.whole` is one vehicle
   link_minutes: List<Minutes?>,  // none if the link is closed
   journey_minutes: List<Minutes?>,  // for each of the city's journeys, and none if it's unreachable
 }
@@ -47,7 +47,7 @@ pub fn assign(city: City, closed: [Int], goal: Goal, worker_count: Int) -> Assig
     if closed.has(at) { result.volumes[at] == 0 }
   }
 
-  // An open road's time is that of its reported volume, and a closed one has none.
+  // An open road's time is that of its trips and its fixed vehicles, and a closed one has none.
   claim has_true_delays(city, closed, result)
 
   // A journey's time is that of its quickest open route at the reported delays. It's unreachable
@@ -72,12 +72,14 @@ pub fn assign(city: City, closed: [Int], goal: Goal, worker_count: Int) -> Assig
   graph = Graph.new(city, closed)
   curves = Curves.new(graph.links.map(link => city.links[link]))
   var fast = FastRouter.build(city, graph, worker_count)
-  free_minutes = curves.minutes(List.filled(graph.arc_count(), 0))
+
+  // The first routes allow for the fixed vehicles, which are in the curves and never in the mix.
+  first_minutes = curves.minutes(List.filled(graph.arc_count(), 0))
   var traffic = Mix.new(
     if edit fast is some(router) {
-      router.load_quickest(free_minutes)
+      router.load_quickest(first_minutes)
     } else {
-      quickest_routes(city, graph, free_minutes, worker_count).loading
+      quickest_routes(city, graph, first_minutes, worker_count).loading
     }
   )
 

@@ -1,7 +1,8 @@
 import ./input
 import ./plain/assignment { plain_assign }
 import ./samples {
-  Terrain, grid_city, is_close, large_city, plain_minutes, random_city, random_closure, with_island,
+  Terrain, grid_city, is_close, large_city, plain_minutes, random_city, random_closure, with_fixed,
+  with_island,
 }
 
 const tight = Goal { tolerance: 1e-7, max_rounds: 1000 }
@@ -37,7 +38,8 @@ fn expect_rules_hold(city: City, closed: [Int], goal: Goal, assignment: Assignme
     }
 
     minutes = assignment.link_minutes[at] else panic("an open link has a time")
-    expect is_close(minutes, link.free_minutes * (1.0 + 0.15 * (cars / link.capacity).powi(4)))
+    load = (cars + F64(link.fixed)) / link.capacity
+    expect is_close(minutes, link.free_minutes * (1.0 + 0.15 * load.powi(4)))
     link_minutes.push(minutes)
     driven += cars * minutes
     counted += cars * min(minutes, 60.0)
@@ -412,4 +414,44 @@ test "the bound holds on a long route whose time is rounded the same way at ever
   graph = Graph.new(city, [])
   minutes = graph.links.map(link => city.links[link].free_minutes)
   expect 0.05 < rounding_used(city, graph, minutes, whole / 3) <= 0.5
+}
+
+test "the rules hold among fixed vehicles" (seed: u32, terrain: Terrain, max_rounds: Rounds) {
+  city = with_fixed(random_city(seed, terrain, max_places: 40), seed, terrain)
+  closed = random_closure(city, seed)
+  goal = Goal { tolerance: [1e-2, 1e-4, 1e-13][seed % 3], max_rounds }
+  found = assign(city, closed, goal, 3)
+  expect_rules_hold(city, closed, goal, found)
+  if found.verdict.ending is :settled { expect saved_gap(city, found) < goal.tolerance }
+  expect found == assign(city, closed, goal, 1)
+  expect_same_as_plain(city, closed, goal)
+}
+
+test "an ordinary city with fixed vehicles settles" (seed: u32) {
+  city = with_fixed(random_city(seed, :varied, max_places: 8), seed, :varied)
+  expect assign(city, [], Goal { tolerance: 1e-4, max_rounds: 1000 }, 1).verdict.ending is :settled
+}
+
+// As `city_of`, where each road ends with its fixed vehicles.
+fn city_with_fixed(roads: [Str], trips: Str) -> City {
+  rows = roads.map(road => "{road},yes\n").join("")
+  input.read_city("road,from,to,minutes,capacity,fixed,one_way\n{rows}", "from,to,trips\n{trips}")
+}
+
+test "trips make room for fixed vehicles, which stay however slow their road is" {
+  city = city_with_fixed(["x,a,b,10,300,200", "y,a,b,10,300,0", "z,a,b,10,300,900"], "a,b,800")
+  assignment = assign(city, [], tight, 1)
+  expect assignment.verdict.ending is :settled
+  expect rounded_vehicles(assignment) == [300.0, 500.0, 0.0]
+  expect assignment.link_minutes.map(minutes => minutes?.round_to(1)) == [21.6, 21.6, 131.5]
+}
+
+test "the first routes allow for fixed vehicles" {
+  city = city_with_fixed(["x,a,b,4,500,1000", "y,a,b,8,2000,0"], "a,b,100")
+  expect rounded_vehicles(assign(city, [], Goal { ..tight, max_rounds: 1 }, 1)) == [0.0, 100.0]
+}
+
+test "a billion trips can share the slowest, narrowest road with a million fixed vehicles" {
+  city = city_with_fixed(["x,a,b,1000000,1,1000000"], "a,b,1000000000")
+  expect_rules_hold(city, [], tight, assign(city, [], tight, 1))
 }

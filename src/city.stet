@@ -6,6 +6,9 @@ pub const max_trips = 1_000_000_000
 
 pub type Trips = i32 where 0 <= it <= max_trips
 
+// The buses and lorries that keep to one direction of a road, however slow. They aren't trips.
+pub type Fixed = Int where 0 <= it <= 1_000_000, "must be from 0 to 1000000"
+
 // How long a road or a journey takes. With a range, an optional one needs no more room.
 pub type Minutes = F64 where 0.0 <= it <= F64.max_value()
 
@@ -19,6 +22,7 @@ pub data Link {
   to: Place,
   free_minutes: F64,  // the time that it takes when it's empty
   capacity: F64,
+  fixed: Fixed = 0,
 }
 
 // All the trips from one district to another.

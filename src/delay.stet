@@ -1,6 +1,8 @@
 // How traffic slows a road, by the curve of the US Bureau of Public Roads:
 //
 //   minutes = free minutes * (1 + 0.15 * (vehicles / capacity)^4)
+//
+// The volumes that are passed in are those of the trips. Each curve adds its road's fixed vehicles.
 import masks
 import cpu/simd512
 import ./city { Link }
@@ -14,11 +16,12 @@ const halvings = 40
 const block = 64
 
 // The curve of each arc, a list to a column so that loops over them are vectorized.
-pub type Curves { free_minutes: List<F64>, inverse_capacities: List<F64> }
+pub type Curves { free_minutes: List<F64>, inverse_capacities: List<F64>, fixed: List<i32> }
 
-// How long a link takes with this volume, rounded just as the code rounds it.
+// How long a link takes with this volume of trips and its fixed vehicles, rounded just as the code
+// rounds it.
 pub spec fn minutes_with(link: Link, volume: Int) -> F64 {
-  load = F64(volume) / 4_294_967_296.0 * (1.0 / link.capacity)
+  load = (F64(volume) / 4_294_967_296.0 + F64(link.fixed)) * (1.0 / link.capacity)
   link.free_minutes * (1.0 + 0.15 * (load * load) * (load * load))
 }
 
@@ -26,14 +29,18 @@ pub fn Curves.new(arcs: [Link]) -> Curves {
   Curves {
     free_minutes: arcs.map(arc => arc.free_minutes),
     inverse_capacities: arcs.map(arc => 1.0 / arc.capacity),
+    fixed: arcs.map(arc => i32(arc.fixed)),
   }
 }
+
+inline fn all_vehicles(volume: Int, fixed: i32) -> F64 { vehicles(volume) + F64(fixed) }
 
 pub simd fn Curves.minutes(self, volumes: [Int]) -> List<F64> {
   simd512.enable()
   (free_minutes, inverses) = (@free_minutes[..volumes.size], @inverse_capacities[..volumes.size])
+  fixed = @fixed[..volumes.size]
   List.filled_by(volumes.size, arc => {
-    load = vehicles(volumes[arc]) * inverses[arc]
+    load = all_vehicles(volumes[arc], fixed[arc]) * inverses[arc]
     free_minutes[arc] * (1.0 + slowdown_at_capacity * (load * load) * (load * load))
   })
 }
@@ -44,8 +51,9 @@ pub simd fn Curves.added_minutes(self, volumes: [Int], change: [F64]) -> List<F6
 
   simd512.enable()
   (free_minutes, inverses) = (@free_minutes[..volumes.size], @inverse_capacities[..volumes.size])
+  fixed = @fixed[..volumes.size]
   List.filled_by(volumes.size, arc => {
-    load = vehicles(volumes[arc]) * inverses[arc]
+    load = all_vehicles(volumes[arc], fixed[arc]) * inverses[arc]
     added_load = change[arc] * inverses[arc]
     4.0 * slowdown_at_capacity * free_minutes[arc] * (load * load) * (load * added_load)
   })
@@ -74,11 +82,16 @@ simd fn Curves.loss_terms(self, volumes: [Int], change: [F64]) -> [F64; 5] {
 
   simd512.enable()
   (free_minutes, inverses) = (@free_minutes[..volumes.size], @inverse_capacities[..volumes.size])
+  fixed = @fixed[..volumes.size]
   var terms = [0.0; 5], by_arc = [[0.0; block]; 5], at = 0
   while at + block <= volumes.size {
     for k in 0..block {
-      (by_arc[0][k], by_arc[1][k], by_arc[2][k], by_arc[3][k], by_arc[4][k]) =
-        arc_terms(volumes[at + k], change[at + k], free_minutes[at + k], inverses[at + k])
+      (by_arc[0][k], by_arc[1][k], by_arc[2][k], by_arc[3][k], by_arc[4][k]) = arc_terms(
+        all_vehicles(volumes[at + k], fixed[at + k]),
+        change[at + k],
+        free_minutes[at + k],
+        inverses[at + k],
+      )
     }
 
     var changing = masks.bitmask_x64(k => change[at + k] != 0.0)
@@ -92,7 +105,12 @@ simd fn Curves.loss_terms(self, volumes: [Int], change: [F64]) -> [F64; 5] {
   }
 
   for arc in at..volumes.size {
-    (a, b, c, d, e) = arc_terms(volumes[arc], change[arc], free_minutes[arc], inverses[arc])
+    (a, b, c, d, e) = arc_terms(
+      all_vehicles(volumes[arc], fixed[arc]),
+      change[arc],
+      free_minutes[arc],
+      inverses[arc],
+    )
     for term, value in [a, b, c, d, e] { terms[term] += value }
   }
 
@@ -101,12 +119,12 @@ simd fn Curves.loss_terms(self, volumes: [Int], change: [F64]) -> [F64; 5] {
 
 // Returns the terms of free + slow * (a + step * b)^4.
 inline fn arc_terms(
-  volume: Int,
+  on_arc: F64,
   change: F64,
   free_minutes: F64,
   inverse_capacity: F64,
 ) -> (F64, F64, F64, F64, F64) {
-  a = vehicles(volume) * inverse_capacity
+  a = on_arc * inverse_capacity
   b = change * inverse_capacity
   free = change * free_minutes
   slow = slowdown_at_capacity * free

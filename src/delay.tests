@@ -17,6 +17,14 @@ test "a road is 15% slower at its capacity, and 240% at twice that" {
   expect curves.minutes(volumes_of([0.0, 512.0, 1024.0])) == [10.0, 11.5, 34.0]
 }
 
+test "fixed vehicles slow a road as trips do" {
+  curves = Curves.new([0, 200, 512].map(fixed => {
+    Link { road: 0, from: 0, to: 1, free_minutes: 10.0, capacity: 512.0, fixed }
+  }))
+
+  expect curves.minutes(volumes_of([512.0, 312.0, 0.0])) == [11.5, 11.5, 11.5]
+}
+
 test "the added minutes are the curve's slope" {
   curves = curves_of([(10.0, 100.0)])
   rise = curves.minutes(volumes_of([150.0 + 1.0 / 1024.0]))[0]
@@ -41,7 +49,8 @@ test "the best step stops at its limit, and is zero if the change doesn't help" 
 test "every float is the plain version's" (seed: u32, count: u8) {
   var rng = random.new(seed)
   links = List.filled_by(count, _ => {
-    Link { road: 0, from: 0, to: 1, free_minutes: rng.float(), capacity: 1.0 + 99.0 * rng.float() }
+    (free_minutes, capacity) = (rng.float(), 1.0 + 99.0 * rng.float())
+    Link { road: 0, from: 0, to: 1, free_minutes, capacity, fixed: rng.below(2) * rng.below(200) }
   })
 
   volumes = links.map(_ => rng.below(200 * whole))

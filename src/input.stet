@@ -1,7 +1,7 @@
 // Reads a city from the planner's two CSV files. Every number's range is checked here.
 import csv
 import ./bare_trips
-import ./city { City, Journey, Link, Place, Trips, max_trips }
+import ./city { City, Fixed, Journey, Link, Place, Trips, max_trips }
 
 // With these two bounds, a delay stays finite however many trips crowd onto a road.
 pub type Minutes = F64 where 0.0 <= it <= 1_000_000.0, "must be from 0 to 1000000"
@@ -21,6 +21,7 @@ pub data RoadRow {
   minutes: Minutes,
   capacity: Capacity,
   one_way: Answer?,
+  fixed: Fixed?,
 }
 
 data TripRow { from: Name, to: Name, trips: Count }
@@ -29,7 +30,7 @@ RoadRow is csv.Csv
 TripRow is csv.Csv
 
 pub table Source | optional_columns: [Str] {
-  roads          | ["one_way"]
+  roads          | ["one_way", "fixed"]
   trips          | []
   plans          | ["from", "to", "minutes", "capacity", "one_way"]
 }
@@ -77,6 +78,7 @@ pub fn RoadRow.add_links(self, road: Int, edit links: List<Link>, number: fn(Str
     to: number(@to.trim()),
     free_minutes: @minutes.abs(),  // "-0" is in range, and would print with its sign.
     capacity: @capacity,
+    fixed: @fixed else 0,
   }
 
   links.push(link)

@@ -49,6 +49,20 @@ test "a capacity is a finite number, and at least 1" {
     .starts_with("roads: line 2: capacity: ")
 }
 
+const fixed_header = "road,from,to,minutes,capacity,one_way,Fixed\n"
+
+test "fixed vehicles are on each direction, and a blank is none" {
+  rows = "r,a,b,1,9,,300\ns,a,b,1,9,yes,1000000\nt,a,b,1,9,yes,{each("", " ", "0")}\n"
+  expect read_city(fixed_header + rows, trip_header).links.map(link => link.fixed)
+    == [300, 300, 1_000_000, 0]
+}
+
+test "fixed vehicles are a whole number from 0 to a million" {
+  cell = each("-1", "1000001", "99999999999999999999", "2.5", "NaN", "x", "\"1,000\"")
+  expect problem(fixed_header + "r,a,b,1,9,,0\ns,a,b,1,9,,{cell}\n", trip_header)
+    .starts_with("roads: line 3: fixed: ")
+}
+
 test "trips are whole, and a billion at most" {
   expect trip_problem("a,b,-1\n").starts_with("trips: line 2: trips: ")
   expect trip_problem("a,b,1.5\n").starts_with("trips: line 2: trips: ")

@@ -26,7 +26,7 @@ type Positive = Int where it >= 1, "must be at least 1"
 
 // Spreads a city's trips over its congested roads, and shows what changes when roads close.
 data Options {
-  roads: cli.File,  // CSV of road,from,to,minutes,capacity and optionally one_way
+  roads: cli.File,  // CSV of road,from,to,minutes,capacity and optionally one_way,fixed
   trips: cli.File,  // CSV of from,to,trips
   close: List<Text>,  // add a scenario that closes these roads, with commas between them
   plans: cli.File?,  // add a scenario for each plan in this CSV of plan,action,road and more

@@ -169,7 +169,7 @@ fn road_row(row: PlanRow) -> RoadRow {
     row.capacity,
   ) else fail InvalidRow { problem: "a new road needs from, to, minutes and capacity" }
 
-  RoadRow { road: row.road, from, to, minutes, capacity, one_way: row.one_way }
+  RoadRow { road: row.road, from, to, minutes, capacity, one_way: row.one_way, fixed: none }
 }
 
 fn Draft.add(edit self, city: City, index: Index, row: RoadRow) {

@@ -2,7 +2,7 @@ import random
 import ./assignment { Goal }
 import ./city { Link }
 import ./plain/plans as plain
-import ./samples { Terrain, is_close, plain_minutes, random_city }
+import ./samples { Terrain, is_close, plain_minutes, random_city, with_fixed }
 
 const header = "plan,action,road,from,to,minutes,capacity,one_way\n"
 
@@ -56,6 +56,7 @@ test "the file is read like the others, and only three columns are required" {
   ) == expected
   expect file_problem("plan,road\n") == "the header has no column called action"
   expect file_problem("plan,action,road,lanes\n") == "the header has an unknown column, \"lanes\""
+  expect file_problem("plan,action,road,fixed\n") == "the header has an unknown column, \"fixed\""
   expect problem(",close,Ring,,,,,").starts_with("line 2: plan: ")
   expect problem("p,close,,,,,,").starts_with("line 2: road: ")
   expect problem("p,{each("shut", "")},Ring,,,,,").starts_with("line 2: action: ")
@@ -171,7 +172,8 @@ test "a plan is worked out on the roads that editing them by hand gives" (
   seed: u32,
   terrain: Terrain,
 ) {
-  city = random_city(seed, terrain)
+  bare = random_city(seed, terrain)
+  city = each(bare, with_fixed(bare, seed, terrain))
   var rng = random.new(seed)
   rows = plain.random_rows(city, edit rng, 20)
   found = read(city, plain.file_of(rows))
@@ -191,7 +193,8 @@ test "a plan is worked out on the roads that editing them by hand gives" (
       }
 
       cars = F64(result.volumes[at]) / 4_294_967_296.0
-      curve = direction.minutes * (1.0 + 0.15 * (cars / direction.capacity).powi(4))
+      load = (cars + F64(direction.fixed)) / direction.capacity
+      curve = direction.minutes * (1.0 + 0.15 * load.powi(4))
       expect if result.link_minutes[at] is some(minutes) {
         is_close(minutes, curve)
       } else {

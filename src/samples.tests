@@ -97,6 +97,20 @@ pub fn with_island(city: City, seed: u32) -> City {
   )
 }
 
+// Puts fixed vehicles on about half of the directions. On extreme terrain, they can jam a road
+// hopelessly by themselves.
+pub fn with_fixed(take city: City, seed: u32, terrain: Terrain) -> City {
+  var rng = random.new(Int(seed) + 3)
+  city.links.edit_value(links => {
+    for edit link in links {
+      most = if terrain is :extreme { 10.pow(rng.below(7)) } else { 300 }
+      if rng.below(2) == 0 { link.fixed = 1 + rng.below(most) }
+    }
+  })
+
+  city
+}
+
 // Returns the links of up to two of the city's roads, and for half the seeds up to two more links.
 pub fn random_closure(city: City, seed: u32) -> List<Int> {
   if city.roads.is_empty() { return [] }

@@ -7,18 +7,19 @@ const slowdown_at_capacity = 0.15
 const halvings = 40
 
 // The curve of each arc, a list to a column so that loops over them are vectorized.
-pub type Curves { free_minutes: List<F64>, inverse_capacities: List<F64> }
+pub type Curves { free_minutes: List<F64>, inverse_capacities: List<F64>, fixed: List<F64> }
 
 pub fn Curves.new(arcs: [Link]) -> Curves {
   Curves {
     free_minutes: arcs.map(arc => arc.free_minutes),
     inverse_capacities: arcs.map(arc => 1.0 / arc.capacity),
+    fixed: arcs.map(arc => F64(arc.fixed)),
   }
 }
 
 pub fn Curves.minutes(self, vehicles: [F64]) -> List<F64> {
   List.filled_by(vehicles.size, arc => {
-    load = vehicles[arc] * @inverse_capacities[arc]
+    load = (vehicles[arc] + @fixed[arc]) * @inverse_capacities[arc]
     @free_minutes[arc] * (1.0 + slowdown_at_capacity * (load * load) * (load * load))
   })
 }
@@ -26,7 +27,7 @@ pub fn Curves.minutes(self, vehicles: [F64]) -> List<F64> {
 // Returns how fast each arc's minutes rise as its vehicles move along `change`.
 pub fn Curves.added_minutes(self, vehicles: [F64], change: [F64]) -> List<F64> {
   List.filled_by(vehicles.size, arc => {
-    load = vehicles[arc] * @inverse_capacities[arc]
+    load = (vehicles[arc] + @fixed[arc]) * @inverse_capacities[arc]
     added_load = change[arc] * @inverse_capacities[arc]
     4.0 * slowdown_at_capacity * @free_minutes[arc] * (load * load) * (load * added_load)
   })
@@ -40,7 +41,7 @@ pub fn Curves.added_minutes(self, vehicles: [F64], change: [F64]) -> List<F64> {
 pub fn Curves.best_step(self, vehicles: [F64], change: [F64], limit: F64) -> F64 {
   var terms = [0.0; 5]
   for arc in 0..vehicles.size {
-    a = vehicles[arc] * @inverse_capacities[arc]
+    a = (vehicles[arc] + @fixed[arc]) * @inverse_capacities[arc]
     b = change[arc] * @inverse_capacities[arc]
     free = change[arc] * @free_minutes[arc]
     slow = slowdown_at_capacity * free

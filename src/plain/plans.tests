@@ -9,6 +9,7 @@ pub data Direction {
   to: Text,
   minutes: F64,
   capacity: F64,
+  fixed: Int,
   is_open: Bool = true,
   is_new: Bool = false,
   is_touched: Bool = false,
@@ -33,6 +34,7 @@ pub fn directions_of(city: City) -> List<Direction> {
     to: city.places[link.to],
     minutes: link.free_minutes,
     capacity: link.capacity,
+    fixed: link.fixed,
   })
 }
 
@@ -54,7 +56,7 @@ pub fn edited(city: City, rows: [Row], plan: Str) -> List<Direction>? {
 fn added(take directions: List<Direction>, row: Row) -> List<Direction>? {
   if directions.any(known => known.road == row.road) { return none }
   (from, to, minutes, capacity) = (try row.from, try row.to, try row.minutes, try row.capacity)
-  there = Direction { road: row.road, from, to, minutes, capacity, is_new: true }
+  there = Direction { road: row.road, from, to, minutes, capacity, fixed: 0, is_new: true }
   directions.push(there)
   if row.one_way != "yes" { directions.push(Direction { ..there, from: to, to: from }) }
   directions
