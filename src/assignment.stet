@@ -35,6 +35,15 @@ pub data Assignment {
   journey_minutes: List<Minutes?>,  // for each of the city's journeys, and none if it's unreachable
 }
 
+// `at` is a position in `City.links`. A closed link's fixed vehicles are on no road.
+pub fn Assignment.fixed_vehicles(self, city: City, at: Int) -> Int {
+  if @link_minutes[at] is none { 0 } else { city.links[at].fixed }
+}
+
+pub fn Assignment.all_vehicles(self, city: City, at: Int) -> F64 {
+  vehicles(@volumes[at]) + F64(@fixed_vehicles(city, at))
+}
+
 // A loading to shift toward: how it differs from the traffic on each arc, and what it would save.
 // It has no gap if it's slower than the traffic.
 data Target { loading: Loading, change: List<F64>, gap: F64? }

@@ -835,3 +835,271 @@ test "adding, removing or reordering plans changes no other scenario" (seed: u32
     }
   })
 }
+
+const fixed_header = "road,from,to,minutes,capacity,one_way,fixed\n"
+
+// The town has 1,200 trips from Market to Station.
+fn with_market_town(roads_csv: Str, scene: fn()) {
+  with_town(() => {
+    write_file("roads", roads_csv)
+    write_file("trips", "from,to,trips\nMarket,Station,1200\n")
+    scene()
+  })
+}
+
+test "a road shows its trips and its fixed vehicles, and only the trips drive hours"
+    with scenarios {
+  roads_csv = """
+    road,from,to,minutes,capacity,fixed
+    Old Bridge,Market,Station,4,1500,300
+    """
+
+  with_market_town(roads_csv, () => {
+    ran = run_command("roads trips")
+    expect ran.exit_code == 0 and ran.stderr == ""
+    expect ran.stdout == """
+      scenario  traffic  rounds  gap  routed  unreachable  hours driven
+      all open  settled       1    0   1,200            0          92.0
+
+      == all open ==
+
+      Busiest roads
+      road        from     to       vehicles  of capacity  minutes
+      Old Bridge  Market   Station     1,500         100%      4.6
+      Old Bridge  Station  Market        300          20%      4.0
+
+      """
+  })
+}
+
+test "the busiest roads include those that have only fixed vehicles" with scenarios {
+  roads_csv = """
+    road,from,to,minutes,capacity,one_way,fixed
+    Old Bridge,Market,Station,4,500,,1000
+    Bypass,Market,Station,8,2000,yes,
+    """
+
+  with_market_town(roads_csv, () => {
+    ran = run_command("roads trips")
+    expect ran.exit_code == 0 and ran.stderr == ""
+    expect ran.stdout == """
+      scenario  traffic  rounds  gap  routed  unreachable  hours driven
+      all open  settled       1    0   1,200            0         163.1
+
+      == all open ==
+
+      Busiest roads
+      road        from     to       vehicles  of capacity  minutes
+      Old Bridge  Market   Station     1,000         200%     13.6
+      Old Bridge  Station  Market      1,000         200%     13.6
+      Bypass      Market   Station     1,200          60%      8.2
+
+      """
+  })
+}
+
+test "a closure's trips join the fixed vehicles on another road" with scenarios {
+  roads_csv = """
+    road,from,to,minutes,capacity,one_way,fixed
+    Old Bridge,Market,Station,4,1500,,
+    Bus Lane,Market,Station,8,1000,yes,300
+    Causeway,Station,Island,5,600,,60
+    """
+
+  with_market_town(roads_csv, () => {
+    ran = run_command("roads trips --close 'Old Bridge'")
+    expect ran.exit_code == 0 and ran.stderr == ""
+    expect ran.stdout == """
+      scenario            traffic  rounds  gap  routed  unreachable  hours driven
+      all open            settled       1    0   1,200            0          84.9
+      without Old Bridge  settled       1    0   1,200            0         281.5
+
+      == all open ==
+
+      Busiest roads
+      road        from     to       vehicles  of capacity  minutes
+      Old Bridge  Market   Station     1,200          80%      4.2
+      Bus Lane    Market   Station       300          30%      8.0
+      Causeway    Station  Island         60          10%      5.0
+      Causeway    Island   Station        60          10%      5.0
+
+      == without Old Bridge ==
+
+      The average trip that can still be made goes from 4.2 to 14.1 minutes.
+
+      Roads that change most, in vehicles
+      road        from    to       before   after  change
+      Old Bridge  Market  Station   1,200  closed  -1,200
+      Bus Lane    Market  Station     300   1,500  +1,200
+
+      Journeys that change most, in minutes
+      from    to       trips  before  after  change
+      Market  Station  1,200     4.2   14.1    +9.8
+
+      """
+  })
+}
+
+test "a plan's change keeps a road's fixed vehicles, and its new road has none" with scenarios {
+  roads_csv = """
+    road,from,to,minutes,capacity,fixed
+    Old Bridge,Market,Station,4,1500,300
+    """
+
+  with_market_town(roads_csv, () => {
+    write_plans([
+      "One lane,change,Old Bridge,Market,Station,,750,",
+      "Relief,add,Pontoon,Market,Station,2,1500,yes",
+    ])
+
+    ran = run_command("roads trips --plans plans")
+    expect ran.exit_code == 0 and ran.stderr == ""
+    expect ran.stdout == """
+      scenario  traffic  rounds  gap  routed  unreachable  hours driven
+      all open  settled       1    0   1,200            0          92.0
+      One lane  settled       1    0   1,200            0         272.0
+      Relief    settled       1    0   1,200            0          42.5
+
+      == all open ==
+
+      Busiest roads
+      road        from     to       vehicles  of capacity  minutes
+      Old Bridge  Market   Station     1,500         100%      4.6
+      Old Bridge  Station  Market        300          20%      4.0
+
+      == One lane ==
+
+      The average trip that can still be made goes from 4.6 to 13.6 minutes.
+
+      Changed and new roads
+      road        from    to       vehicles  of capacity  minutes
+      Old Bridge  Market  Station     1,500         200%     13.6
+
+      Journeys that change most, in minutes
+      from    to       trips  before  after  change
+      Market  Station  1,200     4.6   13.6    +9.0
+
+      == Relief ==
+
+      The average trip that can still be made goes from 4.6 to 2.1 minutes.
+
+      Changed and new roads
+      road     from    to       vehicles  of capacity  minutes
+      Pontoon  Market  Station     1,200          80%      2.1
+
+      Roads that change most, in vehicles
+      road        from    to       before  after  change
+      Old Bridge  Market  Station   1,500    300  -1,200
+      Pontoon     Market  Station     new  1,200  +1,200
+
+      Journeys that change most, in minutes
+      from    to       trips  before  after  change
+      Market  Station  1,200     4.6    2.1    -2.5
+
+      """
+  })
+}
+
+test "fixed vehicles are neither routed nor unreachable" with scenarios {
+  roads_csv = """
+    road,from,to,minutes,capacity,one_way,fixed
+    Depot Road,Depot,Market,2,1000000,yes,1000000
+    """
+
+  with_market_town(roads_csv, () => {
+    write_file("trips", "from,to,trips\nMarket,Depot,40\nMarket,Market,5\n")
+    ran = run_command("roads trips")
+    expect ran.exit_code == 0 and ran.stderr == ""
+    expect ran.stdout == """
+      scenario  traffic  rounds  gap  routed  unreachable  hours driven
+      all open  settled       1    0       5           40           0.0
+
+      == all open ==
+
+      Busiest roads
+      road        from   to       vehicles  of capacity  minutes
+      Depot Road  Depot  Market  1,000,000         100%      2.3
+
+      Unreachable journeys
+      from    to     trips
+      Market  Depot     40
+
+      """
+  })
+}
+
+test "the gap covers only the trips, at the delays that all the vehicles cause" with scenarios {
+  roads_csv = """
+    road,from,to,minutes,capacity,one_way,fixed
+    Old Bridge,Market,Station,4,900,yes,300
+    Bypass,Market,Station,6,1000,yes,500
+    """
+
+  with_market_town(roads_csv, () => {
+    ran = run_command("roads trips --max-rounds 1")
+    expect ran.exit_code == 1 and ran.stderr == ""
+    expect ran.stdout == """
+      scenario  traffic                     rounds    gap  routed  unreachable  hours driven
+      all open  NOT SETTLED: out of rounds       1  0.298   1,200            0         172.6
+
+      == all open ==
+
+      Busiest roads
+      road        from    to       vehicles  of capacity  minutes
+      Old Bridge  Market  Station     1,500         167%      8.6
+      Bypass      Market  Station       500          50%      6.1
+
+      """
+  })
+}
+
+test "a bad number of fixed vehicles is refused by its line" with scenarios {
+  (cell, rule) = each(("1000001", "from 0 to 1000000"), ("2.5", "a whole number"))
+  rows = "Old Bridge,Market,Station,4,1500,0\nBypass,Market,Station,8,2000,{cell}\n"
+  with_market_town("road,from,to,minutes,capacity,fixed\n{rows}", () => {
+    expect run_command("roads trips") == refusal("in the roads file, line 3: fixed: must be {rule}")
+  })
+}
+
+test "a closed direction loses its fixed vehicles, and no other road gains them" with scenarios {
+  rows = "Bridge,Market,Station,4,1500,,300\nBypass,Market,Station,8,1200,,\n"
+  with_market_town(fixed_header + rows, () => {
+    write_plans(["Works,close,Bridge,Station,Market,,,"])
+    expect run_command("roads trips --close Bridge --plans plans").stdout == """
+      scenario        traffic  rounds  gap  routed  unreachable  hours driven
+      all open        settled       1    0   1,200            0          92.0
+      without Bridge  settled       1    0   1,200            0         184.0
+      Works           settled       1    0   1,200            0          92.0
+
+      == all open ==
+
+      Busiest roads
+      road    from     to       vehicles  of capacity  minutes
+      Bridge  Market   Station     1,500         100%      4.6
+      Bridge  Station  Market        300          20%      4.0
+
+      == without Bridge ==
+
+      The average trip that can still be made goes from 4.6 to 9.2 minutes.
+
+      Roads that change most, in vehicles
+      road    from     to       before   after  change
+      Bridge  Market   Station   1,500  closed  -1,500
+      Bypass  Market   Station       0   1,200  +1,200
+      Bridge  Station  Market      300  closed    -300
+
+      Journeys that change most, in minutes
+      from    to       trips  before  after  change
+      Market  Station  1,200     4.6    9.2    +4.6
+
+      == Works ==
+
+      The average trip that can still be made goes from 4.6 to 4.6 minutes.
+
+      Roads that change most, in vehicles
+      road    from     to      before   after  change
+      Bridge  Station  Market     300  closed    -300
+
+      """
+  })
+}

@@ -96,6 +96,7 @@ claim every ending: Ending {
   describe(ending).starts_with("NOT SETTLED") == (ending is not :settled)
 }
 
+// Fixed vehicles aren't counted.
 fn hours_driven(assignment: Assignment) -> F64 {
   var minutes = 0.0
   for link, volume in assignment.volumes {
@@ -108,7 +109,9 @@ fn hours_driven(assignment: Assignment) -> F64 {
 }
 
 fn busiest_roads(city: City, assignment: Assignment, rows: Int) -> Text {
-  roads_by_load("Busiest roads", city, assignment, rows, link => assignment.volumes[link] > 0)
+  roads_by_load("Busiest roads", city, assignment, rows, link => {
+    assignment.all_vehicles(city, link) > 0.0
+  })
 }
 
 fn planned_roads(planned: City, before: Assignment, outcome: Outcome, rows: Int) -> Text {
@@ -131,7 +134,7 @@ fn roads_by_load(
   header: List<Text> = ["road", "from", "to", "vehicles", "of capacity", "minutes"]
   section(title, header, 3, ranking, link => {
     link_cells(city, city.links[link]) + [
-      vehicle_count(assignment, link).with_commas(),
+      vehicle_count(city, assignment, link).with_commas(),
       "{(100.0 * load(city, assignment, link)).to_fixed(0)}%",
       (assignment.link_minutes[link] else panic("a listed road is open")).to_fixed(1),
     ]
@@ -164,13 +167,13 @@ fn average_journey(city: City, before: Assignment, after: Assignment) -> Text {
 
 fn changed_roads(planned: City, before: Assignment, after: Assignment, rows: Int) -> Text {
   ranking = rank(planned.links.size, rows, link => {
-    change = vehicle_count(after, link) - count_before(before, link)
+    change = vehicle_count(planned, after, link) - count_before(planned, before, link)
     if change != 0 { F64(change.abs()) } else { none }
   })
 
   header: List<Text> = ["road", "from", "to", "before", "after", "change"]
   section("Roads that change most, in vehicles", header, 3, ranking, link => {
-    (was, now) = (count_before(before, link), vehicle_count(after, link))
+    (was, now) = (count_before(planned, before, link), vehicle_count(planned, after, link))
     link_cells(planned, planned.links[link]) + [
       if is_new(before, link) { "new" } else { was.with_commas() },
       if after.link_minutes[link] is none { "closed" } else { now.with_commas() },
@@ -220,18 +223,19 @@ fn minutes_in_both(before: Assignment, after: Assignment, journey: Int) -> (F64,
 }
 
 fn load(city: City, assignment: Assignment, link: Int) -> F64 {
-  vehicles(assignment.volumes[link]) / city.links[link].capacity
+  assignment.all_vehicles(city, link) / city.links[link].capacity
 }
 
-fn vehicle_count(assignment: Assignment, link: Int) -> Int {
-  (assignment.volumes[link] + whole / 2) / whole
+fn vehicle_count(city: City, assignment: Assignment, link: Int) -> Int {
+  (assignment.volumes[link] + whole / 2) / whole + assignment.fixed_vehicles(city, link)
 }
 
 // A plan's new links follow those of the roads file.
 fn is_new(before: Assignment, link: Int) -> Bool { link >= before.volumes.size }
 
-fn count_before(before: Assignment, link: Int) -> Int {
-  if is_new(before, link) { 0 } else { vehicle_count(before, link) }
+// A plan keeps each link's fixed vehicles, so its city has those of `before` too.
+fn count_before(planned: City, before: Assignment, link: Int) -> Int {
+  if is_new(before, link) { 0 } else { vehicle_count(planned, before, link) }
 }
 
 fn link_cells(city: City, link: Link) -> List<Text> {
