@@ -38,6 +38,7 @@ pub data City {
   roads: Frozen<List<Text>>,
   links: Frozen<List<Link>>,
   journeys: Frozen<List<Journey>>,  // sorted by origin and then destination, with no pair twice
+  has_fixed_column: Bool,           // whether the roads file has it, even all blank
 }
 
 pub fn City.new(
@@ -45,12 +46,14 @@ pub fn City.new(
   take roads: List<Text>,
   take links: List<Link>,
   take journeys: List<Journey>,
+  has_fixed_column: Bool = false,
 ) -> City {
   City {
     places: Frozen.of(places),
     roads: Frozen.of(roads),
     links: Frozen.of(links),
     journeys: Frozen.of(journeys),
+    has_fixed_column,
   }
 }
 

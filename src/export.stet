@@ -13,23 +13,29 @@ const pieces_per_batch = 16
 pub fn write_volumes<E>(city: City, outcomes: [Outcome], add: fn([u8]) fails E) {
   var (roads, places) =
     parallel.both_complete(() => Names.new(city.roads), () => Names.new(city.places))
-  add("scenario,settled,road,from,to,status,vehicles,minutes\n")
+  add("scenario,settled,road,from,to,status,vehicles,minutes")
+  add(if city.has_fixed_column { ",trip_vehicles\n" } else { "\n" })
   for outcome in outcomes {
     (start, assignment) = (start_row(outcome), outcome.assignment)
     roads.replace_from(city.roads.size, outcome.scenario.new_roads)
     places.replace_from(city.places.size, outcome.scenario.new_places)
-    links = outcome.scenario.applied_to(city).links
-    write_in_pieces(links.size, add, (first, end) => {
+    planned = outcome.scenario.applied_to(city)
+    write_in_pieces(planned.links.size, add, (first, end) => {
       var rows = Rows {}
       for at in first..end {
-        (link, minutes) = (links[at], assignment.link_minutes[at])
+        (link, minutes) = (planned.links[at], assignment.link_minutes[at])
         rows.start_with(start)
         rows.add_name(roads, link.road)
         rows.add_name(places, link.from)
         rows.add_name(places, link.to)
         rows.add_word(if minutes is none { "closed" } else { "open" })
-        rows.add_number(vehicles(assignment.volumes[at]), ',')
-        rows.add_number(minutes, '\n')
+        rows.add_number(assignment.all_vehicles(planned, at), ',')
+        if city.has_fixed_column {
+          rows.add_number(minutes, ',')
+          rows.add_number(vehicles(assignment.volumes[at]), '\n')
+        } else {
+          rows.add_number(minutes, '\n')
+        }
       }
 
       take rows.text

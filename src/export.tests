@@ -62,14 +62,15 @@ fn any_scenario(edit rng: random.Rng) -> Scenario {
   Scenario { name: any_name(edit rng), new_places, new_roads, new_links }
 }
 
-fn expect_same_tables(seed: Int, rows: Int) {
+fn expect_same_tables(seed: Int, rows: Int, has_fixed_column: Bool) {
   var rng = random.new(seed)
   city = City(
     places: List.filled_by(8, _ => any_name(edit rng)),
     roads: List.filled_by(8, _ => any_name(edit rng)),
     links: List.filled_by(min(rows, 50), _ => {
       (from, to) = (Place(rng.below(8)), Place(rng.below(8)))
-      Link { road: rng.below(8), from, to, free_minutes: 1.0, capacity: 1.0 }
+      fixed = if has_fixed_column { rng.below(10.pow(rng.below(7))) } else { 0 }
+      Link { road: rng.below(8), from, to, free_minutes: 1.0, capacity: 1.0, fixed }
     }),
     journeys: List.filled_by(rows, at => {
       Journey {
@@ -78,6 +79,7 @@ fn expect_same_tables(seed: Int, rows: Int) {
         trips: i32(10.pow(rng.below(10))),
       }
     }),
+    has_fixed_column,
   )
 
   outcomes = List.filled_by(3, _ => {
@@ -107,9 +109,9 @@ fn expect_same_tables(seed: Int, rows: Int) {
 }
 
 test "the tables are the plain writer's, whatever the names and numbers" (seed: u32, rows: u8) {
-  expect_same_tables(seed, rows % 32)
+  expect_same_tables(seed, rows % 32, has_fixed_column: each(false, true))
 }
 
 test "no row is lost between pieces or batches" {
-  expect_same_tables(1, rows_per_piece * (pieces_per_batch + 1) + 1)
+  expect_same_tables(1, rows_per_piece * (pieces_per_batch + 1) + 1, has_fixed_column: false)
 }

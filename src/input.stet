@@ -50,14 +50,15 @@ fn Places.number(edit self, cell: Str) -> Place {
 
 pub fn read_city(roads_csv: Str, trips_csv: Str) -> City {
   var places = Places {}
-  (roads, links) = read_roads(roads_csv, edit places)
+  (roads, links, columns) = read_roads(roads_csv, edit places)
   journeys = read_journeys(trips_csv, edit places)
-  City(places.numbers.keys(), roads, links, journeys)
+  City(places.numbers.keys(), roads, links, journeys, has_fixed_column: columns.has("fixed"))
 }
 
-fn read_roads(text: Str, edit places: Places) -> (List<Text>, List<Link>) {
+// Returns the roads' names, their links and the file's columns.
+fn read_roads(text: Str, edit places: Places) -> (List<Text>, List<Link>, List<Text>) {
   var names = Set<Text>(), links = List<Link>()
-  each_row<RoadRow>(:roads, text, (line, row) => {
+  columns = each_row<RoadRow>(:roads, text, (line, row) => {
     name = row.road.trim()
     if names.has(name) {
       fail invalid(:roads, line, "there's already a road called {name}")
@@ -67,7 +68,7 @@ fn read_roads(text: Str, edit places: Places) -> (List<Text>, List<Link>) {
     names.add(name)
   })
 
-  (names.keys(), links)
+  (names.keys(), links, columns)
 }
 
 // Adds a link for each direction of the road. `number` finds a place by its name.
@@ -99,7 +100,7 @@ fn read_journeys(text: Str, edit places: Places) -> List<Journey> {
 // Returns the rows that have trips, in the file's order.
 fn read_trip_rows(text: Str, edit places: Places) -> List<Journey> {
   var journeys = List<Journey>(), total = 0
-  each_row<TripRow>(:trips, text, (line, row) => {
+  _ = each_row<TripRow>(:trips, text, (line, row) => {
     if row.trips > max_trips - total {
       fail invalid(:trips, line, "the trips add up to more than {max_trips.with_commas()}")
     }
@@ -148,18 +149,20 @@ spec fn trips_between(journeys: [Journey], pair: (Place, Place)) -> Int {
   journeys.sum(journey => if (journey.from, journey.to) == pair { journey.trips } else { 0 })
 }
 
-// Passes each row to `handle`, with the number of the line that it starts on.
+// Passes each row to `handle`, with the number of the line that it starts on. Returns the names of
+// the file's columns.
 pub fn each_row<Row: csv.Csv + Owned>(
   source: Source,
   text: Str,
   handle: fn(Int, Row) fails InvalidInput,
-) {
+) -> List<Text> {
   options = csv.RecordOptions { allow_missing: source.optional_columns, trim_cells: true }
   {
     var reader = csv.named_reader(text, ',')
     reader.rename_columns(name => name.trim().lower_ascii())
     check_header(source, reader.names, csv.column_names<Row>())
     while reader.next() { handle(reader.line, reader.decode<Row>(options)) }
+    copy reader.names
   } catch e {
     match e {
       InvalidInput(problem) => fail problem

@@ -1103,3 +1103,45 @@ test "a closed direction loses its fixed vehicles, and no other road gains them"
       """
   })
 }
+
+test "the saved volumes have each road's total, and last the trips' part" with scenarios {
+  with_market_town(fixed_header + "Bridge,Market,Station,10,1500,,300\n", () => {
+    write_plans([
+      "Works,close,Bridge,Market,Station,,,",
+      "Works,change,Bridge,Station,Market,,300,",
+      "Works,add,Pontoon,Market,Station,20,1200,yes",
+    ])
+
+    expect run_command("roads trips --plans plans --volumes v --journeys j").exit_code == 0
+    expect read_file("v") == """
+      scenario,settled,road,from,to,status,vehicles,minutes,trip_vehicles
+      all open,yes,Bridge,Market,Station,open,1500,11.5,1200
+      all open,yes,Bridge,Station,Market,open,300,10.0024,0
+      Works,yes,Bridge,Market,Station,closed,0,,0
+      Works,yes,Bridge,Station,Market,open,300,11.5,0
+      Works,yes,Pontoon,Market,Station,open,1200,23,1200
+
+      """
+    expect read_file("j") == """
+      scenario,settled,from,to,status,trips,minutes
+      all open,yes,Market,Station,routed,1200,11.5
+      Works,yes,Market,Station,routed,1200,23
+
+      """
+  })
+}
+
+test "a fixed column with no vehicles changes nothing but the volumes' last column" with scenarios {
+  with_town(() => {
+    lines = roads.lines()[..each(1, 4)].map(line => copy line)
+    command = "roads trips --volumes v --journeys j"
+    write_file("roads", lines.join("\n"))
+    (ran, volumes, journeys) = (run_command(command), read_file("v") else "", read_file("j"))
+
+    cell = each("", "0")
+    write_file("roads", "{lines[0]}, FIXED\n" + lines[1..].map(row => "{row},{cell}\n").join(""))
+    expect run_command(command) == ran and read_file("j") == journeys
+    rows = volumes.lines()[1..].map(row => "{row},{row.split(',').get(6) else ""}\n")
+    expect read_file("v") == "{volumes.lines()[0]},trip_vehicles\n{rows.join("")}"
+  })
+}

@@ -26,7 +26,7 @@ data InvalidRow { problem: Text }
 pub fn read(city: City, text: Str) -> List<Scenario> {
   index = Index.new(city)
   var drafts = Map<Text, Draft>()
-  input.each_row<PlanRow>(:plans, text, (line, row) => {
+  _ = input.each_row<PlanRow>(:plans, text, (line, row) => {
     add_row(edit drafts, city, index, row) catch e { fail input.invalid(:plans, line, e.problem) }
   })
 

@@ -61,10 +61,10 @@ pub fn Scenario.applied_to(self, city: City) -> City {
   }
 
   City {
+    ..city,
     places: extended(city.places, @new_places),
     roads: extended(city.roads, @new_roads),
     links: extended(links, @new_links),
-    journeys: city.journeys,
   }
 }
 

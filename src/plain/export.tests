@@ -7,21 +7,26 @@ import ../scenario { Outcome }
 const piece_bytes = 1 << 16
 
 pub fn write_volumes<E>(city: City, outcomes: [Outcome], add: fn([u8]) fails E) {
-  var out = start(["road", "from", "to", "status", "vehicles", "minutes"])
+  columns = ["road", "from", "to", "status", "vehicles", "minutes", "trip_vehicles"]
+  count = if city.has_fixed_column { 7 } else { 6 }
+  var out = start(columns[..count])
   for outcome in outcomes {
     roads = city.roads.value + outcome.scenario.new_roads
     places = city.places.value + outcome.scenario.new_places
     for at, link in city.links.value + outcome.scenario.new_links {
       minutes = outcome.assignment.link_minutes[at]
-      write_row(edit out, outcome, [
+      trips = vehicles(outcome.assignment.volumes[at])
+      cells: List<Text> = [
         roads[link.road],
         places[link.from],
         places[link.to],
         if minutes is none { "closed" } else { "open" },
-        "{vehicles(outcome.assignment.volumes[at])}",
+        "{if minutes is none { trips } else { trips + F64(link.fixed) }}",
         number_or_blank(minutes),
-      ])
+        "{trips}",
+      ]
 
+      write_row(edit out, outcome, cells[..count].map(cell => cell[..]))
       if out.pending_bytes() >= piece_bytes { add(out.take_text()) }
     }
   }
