@@ -15,6 +15,10 @@ import ./route
 import ./routing { Loading, quickest_routes }
 import ./timetable { quickest_minutes }
 
+// No empty road takes longer than this, so only fixed vehicles can make one slower before any trip
+// is routed. Such a road is blocked.
+const blocked_minutes = 1_000_000.0
+
 pub data Goal { tolerance: F64, max_rounds: Int }
 
 pub type Ending =
@@ -84,8 +88,9 @@ pub fn assign(city: City, closed: [Int], goal: Goal, worker_count: Int) -> Assig
 
   // The first routes allow for the fixed vehicles, which are in the curves and never in the mix.
   first_minutes = curves.minutes(List.filled(graph.arc_count(), 0))
+  is_any_blocked = first_minutes.any(minutes => minutes > blocked_minutes)
   var traffic = Mix.new(
-    if edit fast is some(router) {
+    if not is_any_blocked and edit fast is some(router) {
       router.load_quickest(first_minutes)
     } else {
       quickest_routes(city, graph, first_minutes, worker_count).loading
@@ -103,7 +108,13 @@ pub fn assign(city: City, closed: [Int], goal: Goal, worker_count: Int) -> Assig
     // the gap look small, so a verdict always comes from the exact searches below.
     if edit fast is some(router) {
       if rounds < goal.max_rounds {
-        estimate = aim(city, traffic, arc_minutes, driving, router.load_quickest(arc_minutes))
+        loading = if is_any_blocked {
+          router.load_quickest(capped(arc_minutes, traffic.volumes))
+        } else {
+          router.load_quickest(arc_minutes)
+        }
+
+        estimate = aim(city, traffic, arc_minutes, driving, loading)
         is_far = estimate.gap is some(room) and verdict_of(room, margin, rounds, goal) is none
         if is_far and shift(edit traffic, curves, estimate) { continue }
       }
@@ -153,6 +164,17 @@ pub spec fn has_quickest_times(city: City, closed: [Int], assignment: Assignment
       assignment.journey_minutes[at],
     )
   }
+}
+
+// The fast router's ticks are a part of all the arcs' time, so one blocked road would make them too
+// coarse for the rest. No quickest route takes longer than the arcs that have trips do together, so
+// capping the times well above that changes none of those routes.
+fn capped(minutes: [F64], volumes: [Int]) -> List<F64> {
+  in_use = math.sum_of_pairs(volumes, minutes, (volume, each_vehicle) => {
+    if volume > 0 { each_vehicle } else { 0.0 }
+  })
+
+  minutes.map(each_vehicle => min(each_vehicle, 2.0 * in_use + 1.0))
 }
 
 // Returns none if the traffic should be shifted again.

@@ -455,3 +455,20 @@ test "a billion trips can share the slowest, narrowest road with a million fixed
   city = city_with_fixed(["x,a,b,1000000,1,1000000"], "a,b,1000000000")
   expect_rules_hold(city, [], tight, assign(city, [], tight, 1))
 }
+
+// The busway takes 1.5e23 minutes. In ticks of that scale, the fast router can't tell x from y.
+test "a hopeless jam of fixed vehicles doesn't spoil the first routes elsewhere" {
+  (x, y) = each(("x,a,b,4,500,1000", "y,a,b,8,2000,0"), ("x,a,b,8,2000,0", "y,a,b,4,500,1000"))
+  city = city_with_fixed([x, y, "busway,a,b,1,1,1000000"], "a,b,100")
+  found = assign(city, [], Goal { ..tight, max_rounds: 1 }, 1)
+  expect found.verdict.ending is :settled and found.volumes[2] == 0
+}
+
+test "capping the times changes no journey's quickest time" (seed: u32, rounds: Rounds) {
+  city = with_fixed(random_city(seed, :extreme), seed, :extreme)
+  found = assign(city, [], Goal { tolerance: 1e-5, max_rounds: rounds }, 1)
+  minutes = capped(found.link_minutes.map(time => F64(time else panic("it's open"))), found.volumes)
+  for at, journey in city.journeys {
+    expect plain_minutes(city, [], minutes, journey.from)[journey.to] == found.journey_minutes[at]
+  }
+}

@@ -22,8 +22,9 @@ pub fn plain_assign(city: City, closed: [Int], goal: Goal) -> Assignment {
   curves = Curves.new(graph.links.map(link => city.links[link]))
   var fast = PlainRouter.build(city, graph, 1)
   free_minutes = curves.minutes(List.filled(graph.arc_count(), 0.0))
+  is_any_blocked = free_minutes.any(minutes => minutes > 1_000_000.0)
   var traffic = Mix.new(
-    if edit fast is some(router) {
+    if not is_any_blocked and edit fast is some(router) {
       router.load_quickest(free_minutes)
     } else {
       quickest_routes(city, graph, free_minutes, 1).loading
@@ -40,7 +41,8 @@ pub fn plain_assign(city: City, closed: [Int], goal: Goal) -> Assignment {
     // The fast router only keeps the work going. Its routes may be a little slow, which would make
     // the gap look small, so a verdict always comes from the plain trees below.
     if rounds < goal.max_rounds and edit fast is some(router) {
-      estimate = aim(traffic, now, router.load_quickest(now.minutes))
+      cap = if is_any_blocked { 2.0 * minutes_in_use(now) + 1.0 } else { F64.infinity() }
+      estimate = aim(traffic, now, router.load_quickest(now.minutes.map(time => min(time, cap))))
       is_far = estimate.gap >= goal.tolerance or margin < goal.tolerance <= estimate.gap + margin
       if is_far and shift(edit traffic, curves, now, estimate) { continue }
     }
@@ -86,6 +88,10 @@ fn aim(traffic: Mix, now: Conditions, take loading: Loading) -> Target {
 
   gap = relative_gap(-math.dot(change, now.minutes), counted_minutes(now))
   Target { loading, change, gap }
+}
+
+fn minutes_in_use(now: Conditions) -> F64 {
+  math.dot(now.vehicles.map(count => if count > 0.0 { 1.0 } else { 0.0 }), now.minutes)
 }
 
 // No road counts for more than an hour a vehicle.
