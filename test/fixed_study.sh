@@ -1,0 +1,72 @@
+#!/bin/sh
+# Puts buses and lorries on the main roads of the bridge study's city.
+set -eu
+awk -f "$(dirname "$0")/make_bridge_study.awk"
+awk 'NR == 1 { print $0 ",fixed"; next } { print $0 "," (/^(Avenue|Bridge|Motorway)/ ? NR % 400 : "") }' \
+  roads.csv > fixed.csv
+cat > plans.csv << END
+plan,action,road,from,to,minutes,capacity,one_way
+Works,change,Bridge 4,,,,1500,
+Works,close,Bridge 2,J6630,J6510,,,
+Works,add,Pontoon,J6631,J6511,1,900,
+END
+
+for threads in 2 7; do
+  STET_CORES=8 "$PROGRAM" fixed.csv trips.csv --threads "$threads" --plans plans.csv \
+    --volumes "volumes$threads" --journeys "journeys$threads" > "report$threads"
+  for output in report volumes journeys; do cmp "${output}2" "$output$threads"; done
+done
+
+# Works out from the files alone that each open road has its own fixed vehicles and the curve's time
+# for its total, and that the trips' part balances at every place and gives a gap below the tolerance.
+awk -F, '
+  function fail(message) { if (failed++ < 10) print message }
+  FNR == 1 { next }
+  { gsub(/"/, "") }
+  FILENAME == "fixed.csv" { free[$1] = $4; capacity[$1] = $5; fixed[$1] = $7; next }
+  FILENAME == "volumes2" && $6 == "closed" {
+    closed++
+    if ($7 != 0 || $9 != 0 || !fixed[$3]) fail("wrong closed road: " $0)
+    next
+  }
+  FILENAME == "volumes2" {
+    if ($7 != $9 + fixed[$3]) fail("wrong total: " $0)
+    room = $3 == "Pontoon" ? 900 : $1 == "Works" && $3 == "Bridge 4" ? 1500 : capacity[$3]
+    curve = ($3 == "Pontoon" ? 1 : free[$3]) * (1 + 0.15 * ($7 / room) ^ 4)
+    if (($8 / curve - 1) ^ 2 > 1e-24) fail("wrong time: " $0)
+    driven[$1] += $9 * $8; counted[$1] += $9 * ($8 < 60 ? $8 : 60)
+    surplus[$1, $4] -= $9; surplus[$1, $5] += $9
+    next
+  }
+  $5 == "routed" { needed[$1] += $6 * $7; surplus[$1, $3] += $6; surplus[$1, $4] -= $6 }
+  END {
+    for (place in surplus) if (surplus[place] != 0) fail("unbalanced: " place)
+    for (name in driven) {
+      scenarios++
+      gap = (driven[name] - needed[name]) / counted[name]
+      if (gap < 0 || gap >= 0.0001) fail(name ": the gap is " gap)
+    }
+    if (scenarios != 2 || closed != 1) fail("the scenarios are wrong")
+    exit failed > 0
+  }
+' fixed.csv volumes2 journeys2
+
+# A road that its fixed vehicles jam hopelessly leaves the work with the fast router. As in
+# island_study.sh, this compares processor time. Plain trees find the first routes, and may give the
+# verdict. If they did every round, it would take some 40 times as long.
+times > start
+"$PROGRAM" fixed.csv trips.csv > report
+times > middle
+echo "Busway,J100,J101,3,1,,1000000" >> fixed.csv
+"$PROGRAM" fixed.csv trips.csv > report
+times > end
+grep -Eq '^all open +settled .* 700,278 +0 ' report
+grep -Eq '^Busway +J100 +J101 +1,000,000 ' report
+awk -F '[ms ]' '
+  FNR == 2 { used[FILENAME] = 60 * $1 + $2 }
+  END {
+    alone = used["middle"] - used["start"]
+    blocked = used["end"] - used["middle"]
+    if (blocked > 6 * alone) { print blocked " s with the busway, " alone " s without"; exit 1 }
+  }
+' start middle end
