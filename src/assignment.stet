@@ -45,6 +45,14 @@ pub fn Assignment.fixed_vehicles(self, city: City, at: Int) -> Int {
 }
 
 pub fn Assignment.all_vehicles(self, city: City, at: Int) -> F64 {
+  // An open road's total is the one that sets its time: its trips and its own fixed vehicles.
+  claim if @link_minutes[at] is not none {
+    identical(result, delay.total_with(city.links[at], @volumes[at]))
+  }
+
+  // A closed road, which has no time and no trips, has no fixed vehicles either.
+  claim if @link_minutes[at] is none and @volumes[at] == 0 { result == 0.0 }
+
   vehicles(@volumes[at]) + F64(@fixed_vehicles(city, at))
 }
 

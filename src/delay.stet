@@ -18,10 +18,14 @@ const block = 64
 // The curve of each arc, a list to a column so that loops over them are vectorized.
 pub type Curves { free_minutes: List<F64>, inverse_capacities: List<F64>, fixed: List<i32> }
 
-// How long a link takes with this volume of trips and its fixed vehicles, rounded just as the code
-// rounds it.
+// The vehicles on an open link: this volume of trips, and its own fixed ones.
+pub spec fn total_with(link: Link, volume: Int) -> F64 {
+  F64(volume) / 4_294_967_296.0 + F64(link.fixed)
+}
+
+// How long a link takes with this volume of trips, rounded just as the code rounds it.
 pub spec fn minutes_with(link: Link, volume: Int) -> F64 {
-  load = (F64(volume) / 4_294_967_296.0 + F64(link.fixed)) * (1.0 / link.capacity)
+  load = total_with(link, volume) * (1.0 / link.capacity)
   link.free_minutes * (1.0 + 0.15 * (load * load) * (load * load))
 }
 

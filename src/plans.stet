@@ -96,6 +96,9 @@ type Draft {
     if @scenario.closed.has(at) or @scenario.changed.has(at) { @touched.has(at) }
   }
 
+  // A road that a plan adds has no fixed vehicles.
+  claim every link in @scenario.new_links { link.fixed == 0 }
+
 fn Draft.finish(self) -> Scenario {
   Scenario { ..@scenario, new_places: @new_places.keys(), new_roads: @new_roads.keys() }
 }
@@ -173,6 +176,8 @@ fn road_row(row: PlanRow) -> RoadRow {
 }
 
 fn Draft.add(edit self, city: City, index: Index, row: RoadRow) {
+  proved require row.fixed is none
+
   name = row.road.trim()
   if index.links.has(name) or @new_roads.has(name) {
     fail InvalidRow { problem: "there's already a road called {name}" }

@@ -80,7 +80,7 @@ pub spec fn Scenario.leaves(self, city: City, planned: City) -> Bool {
 
 spec fn is_changed_by(change: Change?, was: Link, now: Link) -> Bool {
   some(set) = change else return identical(now, was)
-  (now.road, now.from, now.to) == (was.road, was.from, was.to)
+  (now.road, now.from, now.to, now.fixed) == (was.road, was.from, was.to, was.fixed)
     and identical(now.free_minutes, set.free_minutes else was.free_minutes)
     and identical(now.capacity, set.capacity else was.capacity)
 }
