@@ -57,6 +57,24 @@ has trips.
 - With traffic, a road takes minutes × (1 + 0.15 × (vehicles / capacity)⁴).
 - Trips are whole numbers, and can add up to a billion.
 
+### Buses and lorries
+Vehicles on set routes take up room, but don't look for a quicker way. Give them in the roads file's
+optional `fixed` column, as the number on each direction of the road. It's a whole number from 0 to
+1,000,000, and a blank is 0.
+
+    road,from,to,minutes,capacity,fixed
+    Old Bridge,Market,Station,3,1500,300
+
+- A road's vehicles are its trips plus its fixed ones. That total sets its delay, and is what the
+  report's lists of roads show and rank. With 1,200 trips, Old Bridge has 1,500 vehicles and takes
+  3.45 minutes.
+- Fixed vehicles aren't trips. The routed and unreachable counts, hours driven, the average, the gap
+  and its margin cover only the trips, at the delays that all the vehicles cause.
+- They never move. If a scenario closes their direction, they're left out of it, and aren't diverted.
+- A plan's `change` keeps a road's fixed vehicles, and a road that it adds has none.
+- In the saved volumes, `vehicles` is the total. If the roads file has the `fixed` column, even all
+  blank, that table gains a last column, `trip_vehicles`, with the trips' part.
+
 ## Plans
 A plan can shut one direction, take away a lane or add a temporary bridge. These two are in
 example/plans.csv:
@@ -73,8 +91,8 @@ Plans come in the order that they first appear.
 - `close` closes a road of the roads file.
 - `change` sets such a road's `minutes`, `capacity` or both. A blank keeps the old value.
 - With `from` and `to`, those two touch only that direction. With neither, they touch the whole road.
-- `add` builds a road, given as in the roads file. It may reach new places, or ones that only trips
-  name. It exists only in its plan.
+- `add` builds a road, given as in the roads file but with no `fixed`. It may reach new places, or
+  ones that only trips name. It exists only in its plan.
 
 A row is refused, by its line, if it has an unknown action, road or direction, lacks a cell that its
 action needs, or fills one that it doesn't use. So is one that adds a name which the roads file or
@@ -109,6 +127,7 @@ Each round, threads grow a route tree from every origin and load its trips onto 
 their own, which are then merged (src/routing.stet). Frank-Wolfe shifts a share of the traffic onto
 that loading (src/assignment.stet), and evens out the earlier loadings (src/rebalance.stet). The
 traffic is kept as integer shares of the loadings, so nothing is lost to rounding (src/mix.stet).
+Fixed vehicles are kept apart from it, in each road's delay curve (src/delay.stet).
 
 The scenarios are settled side by side, and cores that run out of scenarios help with the rest. A plan
 is kept as its differences from the roads file (src/plans.stet), and is worked out on a city of its
@@ -140,6 +159,8 @@ to 4 MB more while it's being settled.
 An island with 2,000 trips and a 20-minute ferry of capacity 100 hardly slows that study. A far worse
 jam makes the fast router's times too coarse, so plain trees do more of the rounds. With a capacity
 of 10 it takes eight times as long, and with 1 each scenario takes a minute to run out of precision.
+Fixed vehicles can jam a road that no trip takes. If they make one take over 1,000,000 minutes, plain
+trees find the first routes, and the fast router gets capped times, so the study stays quick.
 
 ## What's proved
 These hold for any result that `assign` (src/assignment.stet) returns, whichever router did the work.
@@ -147,8 +168,9 @@ For a plan, the roads are those of the roads file with the plan's changes and ne
 - A journey is unreachable exactly when it has no route on open roads. Otherwise its time is that of
   such a route at the reported delays, and no route is quicker. A route's time is its roads' times
   added in order, as floats (src/drive.stet).
-- An open road's reported time is the curve's value at its reported volume.
-- A closed direction carries nothing.
+- An open road's total is its trips plus its own fixed vehicles, and its reported time is the curve's
+  value at that total. Reading the `fixed` column, and writing the totals, are only tested.
+- A closed direction carries nothing, fixed or not.
 - A scenario is called settled exactly when its gap plus its margin is below the tolerance. That
   those two are the right ones is checked at run time, and that the exact gap is then below the
   tolerance too is only tested.
@@ -158,8 +180,9 @@ For a plan, the roads are those of the roads file with the plan's changes and ne
 These are about the parts:
 - `--close` closes both directions of the roads that it found, and no others.
 - A plan's row that's accepted closes or changes just the directions that it names, and never one
-  that an earlier row of its plan closed or changed. A change keeps the values that it leaves blank.
-  Which rows are accepted, and what an `add` builds, are only tested.
+  that an earlier row of its plan closed or changed. A change keeps the values that it leaves blank,
+  and the fixed vehicles. A new road has none. Which rows are accepted, and the rest of what an `add`
+  builds, are only tested.
 - A row leaves every other plan as it was, and each scenario's result is the one that it has alone.
   That this carries through to the report and the tables is only tested.
 - Plain trees load each journey's trips exactly once, on a quickest route from its own origin to its
@@ -185,7 +208,8 @@ No proof says that a run finishes, or that it doesn't panic.
 
 ## What's checked at run time
 The volumes mostly come from the fast router, so every result is checked before anything is printed
-or saved (src/audit.stet). It's proved that no result skips these two checks:
+or saved (src/audit.stet). These two checks count only the trips' part of each volume, and it's proved
+that no result skips them:
 - No volume is negative, and at every place the vehicles balance exactly with the trips that are
   reported as routed. The check is proved to accept just such results.
 - The reported volumes, delays and journey times give the reported gap, to within the margin, and
@@ -228,6 +252,11 @@ Generated plans are compared with editing a list of directions by hand (src/plai
 same rows are refused, and the same roads are left. Adding, removing or reordering them changes
 nothing in another scenario's report or saved rows. test/plan_study.sh checks that in the bridge
 study's city, a plan gives the very numbers that editing the roads file does.
+
+Generated cities with fixed vehicles are checked against the slow search, the exact gap and
+src/plain/ too. That the first routes allow for them, and that hours driven leave them out, are tested
+by examples. test/fixed_study.sh puts them on the bridge study's main roads, and checks the totals,
+the times, the balance and the gap from the saved tables.
 
 Reading the files, finding a road by its name, and writing the report are otherwise tested by
 examples.
