@@ -163,48 +163,50 @@ Fixed vehicles can jam a road that no trip takes. If they make one take over 1,0
 trees find the first routes, and the fast router gets capped times, so the study stays quick.
 
 ## What's proved
-These hold for any result that `assign` (src/assignment.stet) returns, whichever router did the work.
-For a plan, the roads are those of the roads file with the plan's changes and new roads:
+The proofs are about working out the traffic. Reading the files and the options is only tested, and
+so are writing the report and the tables and choosing the exit code, unless a line below says more.
+No proof says that a run finishes, that it doesn't panic, or that its traffic settles.
+
+Every scenario's result, on the roads as its closure or plan leaves them (src/assignment.stet):
 - A journey is unreachable exactly when it has no route on open roads. Otherwise its time is that of
-  such a route at the reported delays, and no route is quicker. A route's time is its roads' times
-  added in order, as floats (src/drive.stet).
-- An open road's total is its trips plus its own fixed vehicles, and its reported time is the curve's
-  value at that total. Reading the `fixed` column, and writing the totals, are only tested.
+  the quickest such route at the reported delays, with the roads' times added in order, as floats.
+- An open road's total is its trips plus its own fixed vehicles, and its time is the delay curve's
+  value at that total.
 - A closed direction carries nothing, fixed or not.
-- A scenario is called settled exactly when its gap plus its margin is below the tolerance. That
-  those two are the right ones is checked at run time, and that the exact gap is then below the
-  tolerance too is only tested.
+- A scenario is called settled exactly when its gap plus its margin is below the tolerance. The gap
+  and the margin themselves are checked at run time. That the margin covers all the rounding, so that
+  the exact gap is below the tolerance too, is only tested.
 - It's never called out of rounds before the last round, or when its gap is below the tolerance and
-  its margin isn't.
+  its margin isn't. That it doesn't give up as out of precision too soon is only tested.
+- Its result is the one that it has alone, whatever other scenarios are in the run.
 
-These are about the parts:
-- `--close` closes both directions of the roads that it found, and no others.
-- A plan's row that's accepted closes or changes just the directions that it names, and never one
-  that an earlier row of its plan closed or changed. A change keeps the values that it leaves blank,
-  and the fixed vehicles. A new road has none. Which rows are accepted, and the rest of what an `add`
-  builds, are only tested.
-- A row leaves every other plan as it was, and each scenario's result is the one that it has alone.
-  That this carries through to the report and the tables is only tested.
-- Plain trees load each journey's trips exactly once, on a quickest route from its own origin to its
-  own destination, and give the same loading and times with any number of workers.
-- The fast router's batches have each journey once, and each batch is routed once, with any number of
-  workers. The proof stops there: what it does with a batch is tested, and checked at run time.
+Closures and plans:
+- `--close` closes both directions of its roads, and no others. Finding those roads by their names is
+  only tested.
+- A plan's `close` or `change` row touches just the directions that it names, and never one that an
+  earlier row of its plan touched. No row affects another plan.
+- A change keeps the values that it leaves blank, and the fixed vehicles. A new road has none.
+- The scenarios of a run have different names, and a name is only refused as a repeat if it is one.
+
+Those proofs take a plan's rows one at a time. Which rows are accepted, that every one of them ends up
+in its plan, and where a new road runs and with what minutes and capacity, are only tested.
+
+Routing and shifting the trips:
+- Plain trees put each journey's trips exactly once on a quickest route from its origin to its
+  destination, and give the same answer with any number of threads.
+- The fast router is handed each journey exactly once, with any number of threads. What it does with
+  them is tested, and checked at run time.
 - Merging the threads' totals gives their exact sum.
-- However traffic is shifted, the loadings' shares are never negative and add up to the whole, and
-  each road's volume is exactly what those shares put on it. Storing a loading in 16 bits loses
-  no trip.
-- The journeys' times only give a gap if every value within the margin of it is on the same side of
-  the tolerance, both with the margin added and without. That `assign` asks with the planner's
-  tolerance, and that rounding stays within the margin, are only tested.
-- Adding up rows for the same two districts loses no trip. The summary counts as unreachable the
-  trips of the journeys that have no time, and all the others as routed.
-- The summary's words for a scenario's ending begin with NOT SETTLED exactly when it isn't settled.
-  That each scenario gets its own ending there, in the tables and in the exit code is only tested.
-- The scenarios that the command works out have different names, and the check for that only refuses
-  a name that two of them have. Writing the names to the report and the tables is only tested.
-- A run that exits with 2 hasn't begun to save either table.
+- Shifting traffic between routes never makes or loses a vehicle, or any fraction of one.
 
-No proof says that a run finishes, or that it doesn't panic.
+The fast router does most of the rounds. So it's not proved that the final volumes carry every routed
+trip, which is checked on every run, or that they're identical at any thread count, which is tested.
+
+Counting and reporting:
+- Adding up rows for the same two districts loses no trip.
+- The summary counts each trip once: as unreachable if its journey is, and otherwise as routed.
+- The summary's words for an ending begin with NOT SETTLED exactly when that ending isn't "settled".
+- A run that exits with 2 hasn't begun to save either table.
 
 ## What's checked at run time
 The volumes mostly come from the fast router, so every result is checked before anything is printed
@@ -213,7 +215,8 @@ that no result skips them:
 - No volume is negative, and at every place the vehicles balance exactly with the trips that are
   reported as routed. The check is proved to accept just such results.
 - The reported volumes, delays and journey times give the reported gap, to within the margin, and
-  give that margin too. The check's own arithmetic is only tested.
+  give that margin too. The check's own arithmetic is only tested, and it shares the margin's formula
+  and the 60-minute limit with the code that it checks.
 
 Lost trips upset the balance, unless they form a circuit, such as both halves of a round trip. Those
 are caught if they'd take more time than the gap allows. A smaller such loss could pass both checks,
