@@ -142,6 +142,9 @@ test "the gap counts a jammed ferry for an hour a vehicle" with scenarios {
       == "all open NOT SETTLED: out of rounds 1 0.102 2,300 0 325.0"
     expect line_of(ran.stdout, "without")
       == "without Causeway NOT SETTLED: out of rounds 1 0.0153 2,300 0 16000838.3"
+    expect ran.stdout.contains(
+      "to 417412.3 minutes.\nSmall changes may be noise, which shrinks with the gap.\n\nRoads"
+    )
   })
 }
 
@@ -719,6 +722,7 @@ test "a plan can fail to settle, or route only trips that all open can't" with s
       == Narrow ==
 
       The average trip that can still be made goes from 4.6 to 12.0 minutes.
+      Small changes may be noise, which shrinks with the gap.
 
       Changed and new roads
       road    from  to    vehicles  of capacity  minutes
@@ -1143,5 +1147,50 @@ test "a fixed column with no vehicles changes nothing but the volumes' last colu
     expect run_command(command) == ran and read_file("j") == journeys
     rows = volumes.lines()[1..].map(row => "{row},{row.split(',').get(6) else ""}\n")
     expect read_file("v") == "{volumes.lines()[0]},trip_vehicles\n{rows.join("")}"
+  })
+}
+
+// Only all open has a gap, but it's one side of every comparison.
+test "a scenario warns of noise if all open has a gap, even with no average" with scenarios {
+  with_town(() => {
+    write_one_way(["Bridge,A,B,4,1000", "Bypass,A,B,4.4,2000"], ["A,B,1000"])
+    ran = run_command("roads trips --tolerance 0.1 --close Bridge --close Bridge,Bypass")
+    expect ran.exit_code == 0
+    expect ran.stdout == """
+      scenario                 traffic  rounds     gap  routed  unreachable  hours driven
+      all open                 settled       1  0.0434   1,000            0          76.7
+      without Bridge           settled       1       0   1,000            0          74.0
+      without Bridge + Bypass  settled       1       0       0        1,000           0.0
+
+      == all open ==
+
+      Busiest roads
+      road    from  to  vehicles  of capacity  minutes
+      Bridge  A     B      1,000         100%      4.6
+
+      == without Bridge ==
+
+      The average trip that can still be made goes from 4.4 to 4.4 minutes.
+      Small changes may be noise, which shrinks with the gap.
+
+      Roads that change most, in vehicles
+      road    from  to  before   after  change
+      Bridge  A     B    1,000  closed  -1,000
+      Bypass  A     B        0   1,000  +1,000
+
+      == without Bridge + Bypass ==
+
+      No trip can be made.
+      Small changes may be noise, which shrinks with the gap.
+
+      Roads that change most, in vehicles
+      road    from  to  before   after  change
+      Bridge  A     B    1,000  closed  -1,000
+
+      Unreachable journeys
+      from  to  trips
+      A     B   1,000
+
+      """
   })
 }
