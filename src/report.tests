@@ -1,5 +1,7 @@
 import ./assignment { Goal }
 import ./input
+import ./plans
+import ./samples { Terrain, grid_city, random_city, random_closure }
 import ./scenario { Scenario }
 
 test "a ranking is the start of the sorted scores" (scores: List<u8?>, rows: u8) {
@@ -54,4 +56,52 @@ test "the report compares volumes and times, and lists who is cut off" {
     isle  b     100
 
     """
+}
+
+const warning = "Small changes may be noise, which shrinks with the gap."
+
+type Rounds = Int where 1 <= it <= 30
+
+// Returns the summary's gap and the lines below the heading, for all open and then for each
+// scenario.
+fn gaps_and_sections(city: City, scenarios: [Scenario], goal: Goal) -> List<(Text, List<Text>)> {
+  all = [Scenario.all_open()] + copy scenarios
+  report = write(city, all.map(scenario => scenario.work_out(city, goal, 1)), 1000)
+  parts = report.split_text("\n== ").list()
+  List.filled_by(all.size, at => {
+    shown_gap = parts[0].lines()[at + 1].words().list().reversed()[3]
+    (copy shown_gap, parts[at + 1].lines()[1..].map(line => copy line))
+  })
+}
+
+test "a scenario warns under its average exactly when its gap or all open's isn't 0" (
+  seed: u32,
+  terrain: Terrain,
+  max_rounds: Rounds,
+) {
+  city = random_city(seed, terrain)
+  closures =
+    [seed, seed ^ 1].map(own => Scenario { name: "{own}", closed: random_closure(city, own) })
+  found = gaps_and_sections(city, closures, Goal { tolerance: 0.01, max_rounds })
+  (base_gap, base_lines) = found[0]
+  expect not base_lines.has(warning)
+  for (own_gap, lines) in found[1..] {
+    is_exact = base_gap == "0" and own_gap == "0"
+    expect lines.count(line => line == warning) == if is_exact { 0 } else { 1 }
+    expect is_exact or lines[2] == warning
+  }
+}
+
+type Side = Int where 3 <= it <= 8
+
+// A grid has many ties, and a dead end changes which way they go.
+test "a road that no trip can use never seems to change anything without a warning" (
+  side: Side,
+  junction: u8,
+) {
+  city = grid_city(side, destinations: 5, most_trips: 100)
+  row = "Spur,add,Spur,{Int(junction) % (side * side)},Nowhere,1,1000"
+  spur = plans.read(city, "plan,action,road,from,to,minutes,capacity\n{row}\n")
+  (_, lines) = gaps_and_sections(city, spur, Goal { tolerance: 0.01, max_rounds: 30 })[1]
+  expect lines.has(warning) or not lines.any(line => line.contains("that change most"))
 }
