@@ -43,6 +43,27 @@ It exits with 0 if every scenario settled, 1 if one didn't, 2 for bad input, and
 If a result fails one of the checks below, which would be a bug, it reports nothing and exits with
 101.
 
+## Small changes may be noise
+Each scenario stops somewhere else within the tolerance, and the report lists that difference along
+with the scenario's real effect. No rule can tell the two apart. So if a closure's or a plan's gap,
+or all open's, is shown as anything but `0`, this line follows that scenario's average:
+
+    Small changes may be noise, which shrinks with the gap.
+
+The noise can be large on a single street. In the bridge study's city (test/make_bridge_study.awk),
+the plan `Spur,add,Spur,J100,Nowhere,1,1000` adds only a dead end, which no trip can use. Both
+scenarios settle, and all of these changes are noise:
+
+| `--tolerance` | Road directions that change | Largest change, in vehicles | Journeys that change | Time |
+|-|-:|-|-:|-:|
+| 0.0001, the default | 15,809 | 96, as Street 14784 goes from 250 to 154 | 5,145 | 1 s |
+| 0.00001 | 9,590 | 38 | 0 | 3 s |
+| 0.000001 | 4,582 | 21 | 0 | 20 s |
+
+To check a change, run the study again with a finer tolerance, such as `--tolerance 0.000001`, and
+raise `--max-rounds` if it runs out. Find the same road or journey by `--rows`, or in the saved
+tables. A real change stays about the same size, while noise shrinks or moves to other roads.
+
 ## Input
 The roads and trips files are CSV with a header. A place is any name, and a district is a place that
 has trips.
@@ -105,6 +126,7 @@ scenario's name.
     == Works ==
 
     The average trip that can still be made goes from 10.6 to 11.6 minutes.
+    Small changes may be noise, which shrinks with the gap.
 
     Changed and new roads
     road     from    to       vehicles  of capacity  minutes
@@ -260,6 +282,9 @@ Generated cities with fixed vehicles are checked against the slow search, the ex
 src/plain/ too. That the first routes allow for them, and that hours driven leave them out, are tested
 by examples. test/fixed_study.sh puts them on the bridge study's main roads, and checks the totals,
 the times, the balance and the gap from the saved tables.
+
+The report on generated cities has the warning of noise exactly where its summary's gaps call for
+one, and a dead end never seems to change anything without it.
 
 Reading the files, finding a road by its name, and writing the report are otherwise tested by
 examples.

@@ -50,6 +50,7 @@ pub fn write(city: City, outcomes: [Outcome], rows: Int) -> Text {
     } else {
       planned = outcome.scenario.applied_to(city)
       text.add(average_journey(city, base, outcome.assignment))
+      text.add(noise_warning(base, outcome.assignment))
       text.add(planned_roads(planned, base, outcome, rows))
       text.add(changed_roads(planned, base, outcome.assignment, rows))
       text.add(changed_journeys(city, base, outcome.assignment, rows))
@@ -163,6 +164,12 @@ fn average_journey(city: City, before: Assignment, after: Assignment) -> Text {
 
   (was, now) = ((total_before / F64(trips)).to_fixed(1), (total_after / F64(trips)).to_fixed(1))
   "\nThe average trip that can still be made goes from {was} to {now} minutes.\n"
+}
+
+// Each side stops somewhere else within its gap, and no rule can tell that from a real change.
+fn noise_warning(before: Assignment, after: Assignment) -> Text {
+  is_exact = gap.shown(before.verdict.gap) == "0" and gap.shown(after.verdict.gap) == "0"
+  if is_exact { "" } else { "Small changes may be noise, which shrinks with the gap.\n" }
 }
 
 fn changed_roads(planned: City, before: Assignment, after: Assignment, rows: Int) -> Text {
