@@ -1086,6 +1086,11 @@ test "a closed direction loses its fixed vehicles, and no other road gains them"
 
       The average trip that can still be made goes from 4.6 to 9.2 minutes.
 
+      Fixed vehicles left out
+      road    from     to       vehicles
+      Bridge  Market   Station       300
+      Bridge  Station  Market        300
+
       Roads that change most, in vehicles
       road    from     to       before   after  change
       Bridge  Market   Station   1,500  closed  -1,500
@@ -1099,6 +1104,10 @@ test "a closed direction loses its fixed vehicles, and no other road gains them"
       == Works ==
 
       The average trip that can still be made goes from 4.6 to 4.6 minutes.
+
+      Fixed vehicles left out
+      road    from     to      vehicles
+      Bridge  Station  Market       300
 
       Roads that change most, in vehicles
       road    from     to      before   after  change
@@ -1190,6 +1199,145 @@ test "a scenario warns of noise if all open has a gap, even with no average" wit
       Unreachable journeys
       from  to  trips
       A     B   1,000
+
+      """
+  })
+}
+
+test "a plan that rebuilds a road says that its fixed vehicles are left out" with scenarios {
+  with_town(() => {
+    write_file("roads", fixed_header + "Bridge,A,B,3,1500,,600\nBypass,A,B,8,1000,,\n")
+    write_file("trips", "from,to,trips\nA,B,1000\n")
+    write_plans(["Rebuild,close,Bridge,,,,,", "Rebuild,add,New Bridge,A,B,3,1500,"])
+    ran = run_command("roads trips --close Bypass --plans plans")
+    expect ran.exit_code == 0
+    expect ran.stdout == """
+      scenario        traffic  rounds  gap  routed  unreachable  hours driven
+      all open        settled       1    0   1,000            0          59.7
+      without Bypass  settled       1    0   1,000            0          59.7
+      Rebuild         settled       1    0   1,000            0          51.5
+
+      == all open ==
+
+      Busiest roads
+      road    from  to  vehicles  of capacity  minutes
+      Bridge  A     B      1,600         107%      3.6
+      Bridge  B     A        600          40%      3.0
+
+      == without Bypass ==
+
+      The average trip that can still be made goes from 3.6 to 3.6 minutes.
+
+      == Rebuild ==
+
+      The average trip that can still be made goes from 3.6 to 3.1 minutes.
+
+      Fixed vehicles left out
+      road    from  to  vehicles
+      Bridge  A     B        600
+      Bridge  B     A        600
+
+      Changed and new roads
+      road        from  to  vehicles  of capacity  minutes
+      New Bridge  A     B      1,000          67%      3.1
+      New Bridge  B     A          0           0%      3.0
+
+      Roads that change most, in vehicles
+      road        from  to  before   after  change
+      Bridge      A     B    1,600  closed  -1,600
+      New Bridge  A     B      new   1,000  +1,000
+      Bridge      B     A      600  closed    -600
+
+      Journeys that change most, in minutes
+      from  to  trips  before  after  change
+      A     B   1,000     3.6    3.1    -0.5
+
+      """
+  })
+}
+
+test "fixed vehicles that are left out are listed by direction, most first" with scenarios {
+  roads_csv = """
+    road,from,to,minutes,capacity,one_way,fixed
+    Lane,B,C,2,500,,40
+    Bridge,A,B,3,2400,,1200
+    Bypass,A,B,8,1000,yes,
+    Ring,A,B,9,2000,yes,
+    """
+
+  with_town(() => {
+    write_file("roads", roads_csv)
+    write_file("trips", "from,to,trips\nA,B,1000\n")
+    write_plans(["Eastbound shut,close,Bridge,A,B,,,", "Lane shut,close,Lane,C,B,,,"])
+    ran = run_command("roads trips --tolerance 0.1 --rows 3 -c Bypass,Bridge,Lane --plans plans")
+    expect ran.exit_code == 0
+    expect ran.stdout == """
+      scenario                        traffic  rounds     gap  routed  unreachable  hours driven
+      all open                        settled       1       0   1,000            0          55.3
+      without Bypass + Bridge + Lane  settled       1       0   1,000            0         151.4
+      Eastbound shut                  settled       1  0.0217   1,000            0         153.3
+      Lane shut                       settled       1       0   1,000            0          55.3
+
+      == all open ==
+
+      Busiest roads
+      road    from  to  vehicles  of capacity  minutes
+      Bridge  A     B      2,200          92%      3.3
+      Bridge  B     A      1,200          50%      3.0
+      Lane    B     C         40           8%      2.0
+      and 1 more
+
+      == without Bypass + Bridge + Lane ==
+
+      The average trip that can still be made goes from 3.3 to 9.1 minutes.
+
+      Fixed vehicles left out
+      road    from  to  vehicles
+      Bridge  A     B      1,200
+      Bridge  B     A      1,200
+      Lane    B     C         40
+      and 1 more
+
+      Roads that change most, in vehicles
+      road    from  to  before   after  change
+      Bridge  A     B    2,200  closed  -2,200
+      Bridge  B     A    1,200  closed  -1,200
+      Ring    A     B        0   1,000  +1,000
+      and 2 more
+
+      Journeys that change most, in minutes
+      from  to  trips  before  after  change
+      A     B   1,000     3.3    9.1    +5.8
+
+      == Eastbound shut ==
+
+      The average trip that can still be made goes from 3.3 to 9.0 minutes.
+      Small changes may be noise, which shrinks with the gap.
+
+      Fixed vehicles left out
+      road    from  to  vehicles
+      Bridge  A     B      1,200
+
+      Roads that change most, in vehicles
+      road    from  to  before   after  change
+      Bridge  A     B    2,200  closed  -2,200
+      Bypass  A     B        0   1,000  +1,000
+
+      Journeys that change most, in minutes
+      from  to  trips  before  after  change
+      A     B   1,000     3.3    9.0    +5.7
+
+      == Lane shut ==
+
+      The average trip that can still be made goes from 3.3 to 3.3 minutes.
+
+      Fixed vehicles left out
+      road  from  to  vehicles
+      Lane  C     B         40
+
+      Roads that change most, in vehicles
+      road  from  to  before   after  change
+      Lane  C     B       40  closed     -40
 
       """
   })
