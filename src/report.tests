@@ -1,7 +1,9 @@
+import random
 import ./assignment { Goal }
 import ./input
+import ./plain/plans as plain
 import ./plans
-import ./samples { Terrain, grid_city, random_city, random_closure }
+import ./samples { Terrain, grid_city, random_city, random_closure, with_fixed }
 import ./scenario { Scenario }
 
 test "a ranking is the start of the sorted scores" (scores: List<u8?>, rows: u8) {
@@ -104,4 +106,37 @@ test "a road that no trip can use never seems to change anything without a warni
   spur = plans.read(city, "plan,action,road,from,to,minutes,capacity\n{row}\n")
   (_, lines) = gaps_and_sections(city, spur, Goal { tolerance: 0.01, max_rounds: 30 })[1]
   expect lines.has(warning) or not lines.any(line => line.contains("that change most"))
+}
+
+// This goes by what each road still carries, and not by what the scenario closes.
+test "every fixed vehicle is still on its road, or is in the scenario's first list" (
+  seed: u32,
+  terrain: Terrain,
+) {
+  city = with_fixed(random_city(seed, terrain), seed, terrain)
+  var rng = random.new(seed)
+  scenarios = [Scenario { name: "closure", closed: random_closure(city, seed) }]
+    + plans.read(city, plain.file_of(plain.random_rows(city, edit rng, 12)))
+  goal = Goal { tolerance: 0.01, max_rounds: 3 }
+  for number, (_, lines) in gaps_and_sections(city, scenarios, goal)[1..] {
+    (planned, after) =
+      (scenarios[number].applied_to(city), scenarios[number].work_out(city, goal, 1).assignment)
+    var missing = List<(Int, Text)>()
+    for at, link in city.links {
+      carried = (after.all_vehicles(planned, at) - vehicles(after.volumes[at])).round()
+      lost = link.fixed - (carried.to_int() else panic("a volume is finite"))
+      direction = "{city.roads[link.road]} {city.places[link.from]} {city.places[link.to]}"
+      if lost != 0 { missing.push((lost, "{direction} {lost.with_commas()}")) }
+    }
+
+    // The first paragraph has the average.
+    paragraphs = lines[1..].split_where(line => line.is_empty())
+    title = "Fixed vehicles left out"
+    if missing.is_empty() {
+      expect not lines.has(title)
+    } else {
+      expect paragraphs.get(1)?.map(line => line.words().list().join(" "))
+        == [title, "road from to vehicles"] + missing.sorted_by(row => -row.0).map(row => row.1)
+    }
+  }
 }
