@@ -1,9 +1,7 @@
 # Notes
 
 ## Open questions
-- What becomes of the fixed vehicles on a direction that's closed? They can't stay (rule 2) or move
-  (rule 11), so they're left out of that scenario, and aren't counted as unreachable. Real buses
-  would be diverted, so the roads around a closure may look too quick.
+None.
 
 ## Rules that must always hold
 1. Every trip is either routed, all the way from its origin to its destination, or reported as
@@ -21,6 +19,7 @@
 9. Adding, removing or reordering plans changes no digit of any other scenario's results.
 10. A road's time is the delay curve's value for all of its vehicles, fixed or not.
 11. Fixed vehicles never move to another road, and are never counted as trips.
+12. A scenario never leaves out fixed vehicles without saying so.
 
 ## Other rules
 - Every road follows the delay curve of the US Bureau of Public Roads, with its usual constants of

@@ -91,7 +91,9 @@ optional `fixed` column, as the number on each direction of the road. It's a who
   3.45 minutes.
 - Fixed vehicles aren't trips. The routed and unreachable counts, hours driven, the average, the gap
   and its margin cover only the trips, at the delays that all the vehicles cause.
-- They never move. If a scenario closes their direction, they're left out of it, and aren't diverted.
+- They never move. If a scenario closes their direction, they're left out of it, and aren't diverted,
+  so the roads nearby may look too quick. That scenario's first list is then "Fixed vehicles left
+  out", with each such direction and its number, most first.
 - A plan's `change` keeps a road's fixed vehicles, and a road that it adds has none.
 - In the saved volumes, `vehicles` is the total. If the roads file has the `fixed` column, even all
   blank, that table gains a last column, `trip_vehicles`, with the trips' part.
@@ -284,7 +286,8 @@ by examples. test/fixed_study.sh puts them on the bridge study's main roads, and
 the times, the balance and the gap from the saved tables.
 
 The report on generated cities has the warning of noise exactly where its summary's gaps call for
-one, and a dead end never seems to change anything without it.
+one, and a dead end never seems to change anything without it. Under generated closures and plans,
+every fixed vehicle is either still on its road or in the list of those left out.
 
 Reading the files, finding a road by its name, and writing the report are otherwise tested by
 examples.

@@ -51,6 +51,7 @@ pub fn write(city: City, outcomes: [Outcome], rows: Int) -> Text {
       planned = outcome.scenario.applied_to(city)
       text.add(average_journey(city, base, outcome.assignment))
       text.add(noise_warning(base, outcome.assignment))
+      text.add(fixed_left_out(city, outcome.assignment, rows))
       text.add(planned_roads(planned, base, outcome, rows))
       text.add(changed_roads(planned, base, outcome.assignment, rows))
       text.add(changed_journeys(city, base, outcome.assignment, rows))
@@ -112,6 +113,19 @@ fn hours_driven(assignment: Assignment) -> F64 {
 fn busiest_roads(city: City, assignment: Assignment, rows: Int) -> Text {
   roads_by_load("Busiest roads", city, assignment, rows, link => {
     assignment.all_vehicles(city, link) > 0.0
+  })
+}
+
+// A closed direction's fixed vehicles aren't diverted, which can make a scenario look like a gain.
+fn fixed_left_out(city: City, assignment: Assignment, rows: Int) -> Text {
+  ranking = rank(city.links.size, rows, link => {
+    left_out = city.links[link].fixed - assignment.fixed_vehicles(city, link)
+    if left_out > 0 { F64(left_out) } else { none }
+  })
+
+  header: List<Text> = ["road", "from", "to", "vehicles"]
+  section("Fixed vehicles left out", header, 3, ranking, link => {
+    link_cells(city, city.links[link]) + [city.links[link].fixed.with_commas()]
   })
 }
 
