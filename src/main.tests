@@ -1342,3 +1342,20 @@ test "fixed vehicles that are left out are listed by direction, most first" with
       """
   })
 }
+
+test "a second --plans, --volumes or --journeys is refused, even with the same file"
+    with scenarios {
+  with_mill_town(mill_trips, () => {
+    write_file("a.csv", "plan,action,road\nFirst,close,Bridge\n")
+    write_file("b.csv", "plan,action,road\nSecond,close,Ring\n")
+    (options, name) = each(
+      ("--plans a.csv --plans b.csv", "--plans"),
+      ("--plans absent.csv --plans b.csv", "--plans"),
+      ("--volumes v.csv --volumes j.csv", "--volumes"),
+      ("--journeys j.csv --close Bridge --journeys j.csv", "--journeys"),
+    )
+
+    expect run_command("roads trips {options}") == refusal("{name} can only be given once")
+    expect read_file("v.csv") is none and read_file("j.csv") is none
+  })
+}
