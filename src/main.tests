@@ -1359,3 +1359,76 @@ test "a second --plans, --volumes or --journeys is refused, even with the same f
     expect read_file("v.csv") is none and read_file("j.csv") is none
   })
 }
+
+type FileOption = plans | volumes | journeys
+type Copies = Int where 1 <= it <= 2
+
+// One use of an option. It's written with an = if it's joined.
+data Use { option: FileOption, number: Copies, is_joined: Bool }
+type Uses = List<Use> where it.size <= 4
+
+fn Use.file(self) -> Text { "{@option.name}{@number}" }
+
+fn Use.words(self) -> Text {
+  "--{@option.name}{if @is_joined { "=" } else { " " }}{@file()}"
+}
+
+test "every file that's given is used, or the run is refused and saves nothing" (
+  uses: Uses,
+  operands_at: u8,
+) with scenarios {
+  with_town(() => {
+    for file in ["plans1", "plans2"] { write_file(file, "plan,action,road\n{file},close,wide\n") }
+    var words = uses.map(given => given.words())
+    words.insert(Int(operands_at) % (words.size + 1), "roads trips")
+    ran = run_command(words.join(" "))
+    for given in uses {
+      is_used = if given.option is :plans {
+        ran.stdout.contains("== {given.file()} ==")
+      } else {
+        read_file(given.file()) is not none
+      }
+
+      expect is_used == (ran.exit_code == 0)
+    }
+
+    is_repeated = Set.of(uses.map(given => given.option)).size < uses.size
+    expect ran.exit_code == if is_repeated { 2 } else { 0 }
+  })
+}
+
+test "any option that the help shows with a path can only be given once" with scenarios {
+  with_town(() => {
+    write_file("x", plan_header)
+    lines = run_command("--help").stdout.lines().map(line => copy line)
+    with_path = lines.filter(line => line.contains(" PATH "))
+    expect with_path.size >= 3
+    for line in with_path {
+      option = line.words().first_where(word => word.starts_with("--")) else panic("it has a name")
+      expect not line.contains("repeat")
+      expect run_command("roads trips {option} x {option} x")
+        == refusal("{option} can only be given once")
+    }
+  })
+}
+
+test "the last use of an option that takes a number wins" with scenarios {
+  with_town(() => {
+    (first, last) = each(
+      ("--tolerance 0.5", "--tolerance 0.001"),
+      ("--max-rounds 9", "--max-rounds 1"),
+      ("--rows 9", "--rows=1"),
+      ("-j 2", "--threads 1"),
+    )
+
+    expect run_command("roads trips {first} {last}") == run_command("roads trips {last}")
+  })
+}
+
+test "a road or an input that's named like an option isn't a use of it" with scenarios {
+  with_town(() => {
+    write_file("--plans", roads.replace("wide", "--plans"))
+    write_file("plans", plan_header)
+    expect run_command("--plans plans --close=--plans -- --plans trips").exit_code == 0
+  })
+}
