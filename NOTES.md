@@ -20,6 +20,7 @@ None.
 10. A road's time is the delay curve's value for all of its vehicles, fixed or not.
 11. Fixed vehicles never move to another road, and are never counted as trips.
 12. A scenario never leaves out fixed vehicles without saying so.
+13. Every plan that the planner gives is reported, or the run is refused and saves nothing.
 
 ## Other rules
 - Every road follows the delay curve of the US Bureau of Public Roads, with its usual constants of

@@ -39,6 +39,9 @@ include the margin, and a scenario with no driving time has neither.
 | `--volumes FILE`, `--journeys FILE` | Save every road and every journey of every scenario as CSV, unrounded. |
 | `--threads N` | Uses at most this many threads. The default is one for each core. |
 
+A second `--plans`, `--volumes` or `--journeys` is refused, even with the same file. If an option
+that takes a number is repeated, the last one wins.
+
 It exits with 0 if every scenario settled, 1 if one didn't, 2 for bad input, and 3 if output was lost.
 If a result fails one of the checks below, which would be a bug, it reports nothing and exits with
 101.
@@ -288,6 +291,9 @@ the times, the balance and the gap from the saved tables.
 The report on generated cities has the warning of noise exactly where its summary's gaps call for
 one, and a dead end never seems to change anything without it. Under generated closures and plans,
 every fixed vehicle is either still on its road or in the list of those left out.
+
+On generated command lines, every plans file is reported and every output is saved, or else the run
+is refused and saves nothing.
 
 Reading the files, finding a road by its name, and writing the report are otherwise tested by
 examples.

@@ -48,6 +48,19 @@ fn bad_input(take message: Text) -> Failure { Failure { exit_code: exit_bad_inpu
 
 fn output_lost(take message: Text) -> Failure { Failure { exit_code: exit_output_lost, message } }
 
+// std/cli would keep the last file and drop the others. It can only refuse a repeat of every option
+// or of none, and its help says that a list can be repeated. Once it has accepted the arguments,
+// any before `--` that looks like an option is one.
+fn refuse_repeated_files() {
+  args = Env.args()
+  before_dashes = args[..args.find_where(arg => arg == "--") else args.size]
+  for option in ["--plans", "--volumes", "--journeys"] {
+    if before_dashes.count(arg => arg.cut('=').0 == option) > 1 {
+      fail bad_input("{option} can only be given once")
+    }
+  }
+}
+
 fn read_input<T>(read: fn() -> T fails io.Error | InvalidInput) -> T {
   read() catch e {
     fail bad_input(match e {
@@ -141,6 +154,7 @@ fn assign_all(city: City, scenarios: [Scenario], goal: Goal, workers: Int) -> Li
 
 // Returns whether every scenario settled.
 fn run(options: Options) -> Bool {
+  refuse_repeated_files()
   if options.threads is some(threads) { cores.at_most(threads) }
   (roads, trips, plans_file) = (options.roads.path(), options.trips.path(), options.plans?.path())
   (volumes, journeys) = (options.volumes?.path(), options.journeys?.path())
