@@ -1,7 +1,7 @@
 // These tests run the real main on a simulated machine.
 import random
 import server/scenarios {
-  CommandResult, check_all_or_nothing, read_file, run_command, start_command, write_file,
+  CommandResult, check_all_or_nothing, main_host, read_file, run_command, start_command, write_file,
 }
 import ./plain/plans as plain
 
@@ -286,7 +286,24 @@ test "two outputs with one name are refused before either is saved" with scenari
 
 test "a table that can't be saved exits with 3" with scenarios {
   with_town(() => {
-    expect run_command("roads trips --journeys missing/j").exit_code == 3
+    main_host().edit_disk(disk => { disk.free_bytes = 0 })
+    expect run_command("roads trips --journeys j").exit_code == 3
+  })
+}
+
+test "an output with no folder, or that is one, is refused before anything is saved"
+    with scenarios {
+  with_town(() => {
+    write_file("results/old.csv", "old")
+    (path, problem) = each(
+      ("missing/j.csv", "its folder doesn't exist"),
+      ("roads/j.csv", "its folder isn't a folder"),
+      ("results", "it's a folder"),
+    )
+
+    outputs = each("--volumes v.csv --journeys {path}", "--volumes {path} --journeys {path}")
+    expect run_command("roads trips {outputs}") == refusal("can't save \"{path}\": {problem}")
+    expect read_file("v.csv") is none
   })
 }
 
