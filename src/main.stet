@@ -175,7 +175,8 @@ fn run(options: Options) -> Bool {
 }
 
 fn main() -> u8 {
-  // A run that's refused as bad input has saved nothing.
+  // A run that's refused as bad input has worked out no traffic, and has saved nothing.
+  claim if result == exit_bad_input { assign_all never called }
   claim if result == exit_bad_input { io.save_or_print never called }
 
   options = cli.read<Options>("rush-hour") catch e { return cli.report(e) }

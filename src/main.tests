@@ -307,6 +307,36 @@ test "an output with no folder, or that is one, is refused before anything is sa
   })
 }
 
+type Step = folder | file | absent
+type Steps = List<Step> where 1 <= it.size <= 3
+
+fn names_on_disk() -> (List<Text>, List<Text>) {
+  main_host().edit_disk(disk => (disk.files.keys().sorted(), disk.folders.keys().sorted()))
+}
+
+test "on a sound disk, any output is saved, or is refused by name with nothing saved or made" (
+  steps: Steps,
+  has_last_slash: Bool,
+  is_volumes: Bool,
+) with scenarios {
+  with_town(() => {
+    for depth in 0..=3 { write_file("{"folder/".repeat(depth)}file", "old") }
+    write_file("other", "old")
+    before = names_on_disk()
+
+    path = steps.map(step => step.name).join("/") + if has_last_slash { "/" } else { "" }
+    (volumes, journeys) = if is_volumes { (path, "other") } else { ("other", path) }
+    ran = run_command("roads trips --volumes {volumes} --journeys {journeys}")
+    is_in_folder = steps[..steps.size - 1].all(step => step is :folder)
+    if is_in_folder and steps.last() != :folder and not has_last_slash {
+      expect ran.exit_code == 0 and (read_file(path) else "").starts_with("scenario,")
+    } else {
+      expect ran.exit_code == 2 and ran.stdout == "" and ran.stderr.contains(path)
+      expect read_file("other") == "old" and names_on_disk() == before
+    }
+  })
+}
+
 test "whatever fails, a saved table is the old one or the new one" with scenarios {
   with_town(() => {
     write_file("v", "old")

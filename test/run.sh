@@ -31,4 +31,22 @@ code=0
 test "$code" = 3
 grep -q '^scenario,settled,road,' new
 
+# Links are followed to judge an output's folder, and a stream or a device needs none.
+save_to() { "$PROGRAM" "$example/roads.csv" "$example/trips.csv" --journeys "$1" > report 2> error; }
+mkdir folder
+ln -s folder to_folder
+ln -s folder/later to_new_file
+ln -s missing to_nothing
+for path in to_folder/j to_new_file folder/../j /dev/null /dev/stdout /dev/fd/1; do
+  save_to "$path"
+  test ! -s error
+done
+
+for path in to_folder to_nothing/j missing/../j . ..; do
+  code=0
+  save_to "$path" || code=$?
+  test "$code" = 2
+  grep -qF "\"$path\"" error
+done
+
 "$PROGRAM" --help | grep -q usage
