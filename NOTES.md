@@ -67,6 +67,8 @@ None.
   refused saves nothing. If one output is a link to the other's new file, only the volumes are
   saved, and it exits with 3. Sending the report to an output's file, as in `--volumes x > x`, loses
   the report, which is an accepted limit.
+- An output that ends with a slash is refused like a folder. One that's a link to a new file is judged
+  by the folder that the link is in, so if it leads into a missing one, the save fails with 3.
 - A saved number is the shortest decimal that reads back as the program's 64-bit float. Under 2e-308
   minutes those digits are too few to work out the gap from, unless they're read as floats.
 - A name that a spreadsheet would run as a formula is saved with a ' before it.

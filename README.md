@@ -44,7 +44,8 @@ that takes a number is repeated, the last one wins.
 
 It exits with 0 if every scenario settled, 1 if one didn't, 2 for bad input, and 3 if output was lost.
 If a result fails one of the checks below, which would be a bug, it reports nothing and exits with
-101.
+101. An output that's a folder, or whose folder doesn't exist or isn't one, is bad input, and is
+refused before any traffic is worked out.
 
 ## Small changes may be noise
 Each scenario stops somewhere else within the tolerance, and the report lists that difference along
@@ -233,7 +234,8 @@ Counting and reporting:
 - Adding up rows for the same two districts loses no trip.
 - The summary counts each trip once: as unreachable if its journey is, and otherwise as routed.
 - The summary's words for an ending begin with NOT SETTLED exactly when that ending isn't "settled".
-- A run that exits with 2 hasn't begun to save either table.
+- A run that exits with 2 has worked out no traffic, and hasn't begun to save either table. Which
+  runs exit with 2 is only tested.
 
 ## What's checked at run time
 The volumes mostly come from the fast router, so every result is checked before anything is printed
@@ -293,7 +295,8 @@ one, and a dead end never seems to change anything without it. Under generated c
 every fixed vehicle is either still on its road or in the list of those left out.
 
 On generated command lines, every plans file is reported and every output is saved, or else the run
-is refused and saves nothing.
+is refused and saves nothing. On a sound disk, every generated output path is either saved to, or
+refused by name with nothing saved or made.
 
 Reading the files, finding a road by its name, and writing the report are otherwise tested by
 examples.

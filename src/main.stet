@@ -7,6 +7,7 @@ import cores
 import io
 import parallel
 import system
+import unix { FileInfo }
 import ./assignment { Goal }
 import ./city { City }
 import ./export
@@ -123,6 +124,28 @@ fn refuse_shared_files(inputs: [Path?], volumes: Path?, journeys: Path?) {
   if is_shared { fail bad_input(need_own_files) }
 }
 
+fn refuse_bad_folder(output: Path, as_typed: Str) {
+  if folder_problem(output) is some(problem) {
+    fail bad_input("can't save \"{as_typed}\": {problem}")
+  }
+}
+
+// Anything else that's wrong with an output is left for the save to find.
+fn folder_problem(output: Path) -> Str? {
+  // `io.save_or_print` prints these, whether or not the system has them.
+  if output.display() is "/dev/stdout" | "/dev/fd/1" { return none }
+  if (io.stat(output) catch _ { return none }) is some(found) {
+    return if found.kind is :folder { "it's a folder" } else { none }
+  }
+
+  // The limits in package.stet cover only the output itself, so `io.stat` can't see its folder.
+  match FileInfo.open_parent(output, :read) {
+    :failed(:missing) => "its folder doesn't exist"
+    :failed(:not_folder) => "its folder isn't a folder"
+    else => if output.display().ends_with("/") { "it ends with a slash" } else { none }
+  }
+}
+
 fn save_tables(volumes: Path?, journeys: Path?, city: City, outcomes: [Outcome]) {
   {
     if volumes is some(file) {
@@ -155,6 +178,8 @@ fn assign_all(city: City, scenarios: [Scenario], goal: Goal, workers: Int) -> Li
 // Returns whether every scenario settled.
 fn run(options: Options) -> Bool {
   refuse_repeated_files()
+  if options.volumes is some(file) { refuse_bad_folder(file.path(), file.text()) }
+  if options.journeys is some(file) { refuse_bad_folder(file.path(), file.text()) }
   if options.threads is some(threads) { cores.at_most(threads) }
   (roads, trips, plans_file) = (options.roads.path(), options.trips.path(), options.plans?.path())
   (volumes, journeys) = (options.volumes?.path(), options.journeys?.path())

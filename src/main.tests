@@ -307,6 +307,13 @@ test "an output with no folder, or that is one, is refused before anything is sa
   })
 }
 
+test "a table can go to standard output on a machine that has no such file" with scenarios {
+  with_town(() => {
+    ran = run_command("roads trips --volumes {each("/dev/stdout", "/dev/fd/1")}")
+    expect ran.exit_code == 0 and ran.stdout.starts_with("scenario,settled,road,")
+  })
+}
+
 type Step = folder | file | absent
 type Steps = List<Step> where 1 <= it.size <= 3
 

@@ -42,7 +42,7 @@ for path in to_folder/j to_new_file folder/../j /dev/null /dev/stdout /dev/fd/1;
   test ! -s error
 done
 
-for path in to_folder to_nothing/j missing/../j . ..; do
+for path in to_folder to_nothing/j missing/./j missing/../j . ..; do
   code=0
   save_to "$path" || code=$?
   test "$code" = 2
