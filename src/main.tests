@@ -1486,3 +1486,53 @@ test "a road or an input that's named like an option isn't a use of it" with sce
     expect run_command("--plans plans --close=--plans -- --plans trips").exit_code == 0
   })
 }
+
+test "a trip from a place with no road is unreachable, unless it stays or a plan adds one"
+    with scenarios {
+  with_town(() => {
+    write_file("roads", "road,from,to,minutes,capacity,one_way\nBridge,A,B,4,1000,\n")
+    write_file("trips", "from,to,trips\nX1,B,30\nA,B,1000\nX2,X2,100\nX2,A,20\nX3,X1,7\n")
+    write_plans(["Track,add,Track,X2,A,6,100,yes"])
+    ran = run_command("roads trips --plans plans")
+    expect ran.exit_code == 0
+    expect ran.stdout == """
+      scenario  traffic  rounds  gap  routed  unreachable  hours driven
+      all open  settled       1    0   1,100           57          76.7
+      Track     settled       1    0   1,120           37          78.7
+
+      == all open ==
+
+      Busiest roads
+      road    from  to  vehicles  of capacity  minutes
+      Bridge  A     B      1,000         100%      4.6
+
+      Unreachable journeys
+      from  to  trips
+      X1    B      30
+      X2    A      20
+      X3    X1      7
+
+      == Track ==
+
+      The average trip that can still be made goes from 4.2 to 4.2 minutes.
+
+      Changed and new roads
+      road   from  to  vehicles  of capacity  minutes
+      Track  X2    A         20          20%      6.0
+
+      Roads that change most, in vehicles
+      road   from  to  before  after  change
+      Track  X2    A      new     20     +20
+
+      Journeys that become possible
+      from  to  trips  minutes
+      X2    A      20      6.0
+
+      Unreachable journeys
+      from  to  trips
+      X1    B      30
+      X3    X1      7
+
+      """
+  })
+}
