@@ -33,3 +33,24 @@ awk -f "$here/make_bridge_study.awk"
 compare 1200
 grep -Eq '^all open +settled +66 +0.0000994 +700,278 +100,000 +150529.8$' report
 cmp to_volumes volumes
+
+# Each search has to pass over them, in every kind of scenario. A busway that's blocked by its fixed
+# vehicles has plain trees find the first routes, before the fast router and the exact search.
+awk -v side=30 -v districts=50 -v trips=30000 -f "$here/make_bridge_study.awk"
+awk 'NR == 1 { print $0 ",fixed"; print "Busway,J1,Depot,3,1,,300"; next } { print $0 "," }' roads.csv > with_bus
+mv with_bus roads.csv
+printf 'plan,action,road,from,to,minutes,capacity\nTrack,add,Track,X7,J1,6,100\n' > plans.csv
+compare 50 --close "Bridge 4" --plans plans.csv
+grep -q '^Track,yes,X7,D7,routed,1,' journeys
+
+# These roads are too tangled for a hierarchy, so plain trees do every round.
+awk 'BEGIN {
+  print "road,from,to,minutes,capacity"
+  for (i = 0; i < 16000; i++) {
+    seed = ((i ? seed : 2027) * 48271) % 2147483647
+    print "R" i ",D" (i % 4000) ",D" (seed % 4000) "," (1 + seed % 7) ",100"
+  }
+}' > roads.csv
+printf 'from,to,trips\nD0,D1,300\nD2,D3,300\n' > trips.csv
+compare 2 --tolerance 0.01
+cmp to_volumes volumes
