@@ -25,7 +25,8 @@ None.
 ## Other rules
 - Every road follows the delay curve of the US Bureau of Public Roads, with its usual constants of
   0.15 and 4.
-- A trip to a place that no road touches is reported as unreachable, and isn't refused.
+- A trip to or from a place that no road touches is reported as unreachable, and isn't refused. One
+  from such a place to itself is routed.
 - A new version may settle on other volumes within the tolerance, unless its ticket says otherwise.
 - Tests are enough to show that the fast router swaps no destinations. It needs no proof or check.
 - The 60 minutes that a road can count for in the gap are for each vehicle on each road, and not for

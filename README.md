@@ -166,7 +166,9 @@ a detour beats (src/shortcuts.stet), and grow 64 neighboring origins' trees at a
 (src/forest.stet). The final gap and the journey times come from an exact search of the roads
 themselves (src/timetable.stet, src/gap.stet). Plain Dijkstra trees decide whenever rounding could
 change the verdict or the gap that's shown, and do every round in a network that's too tangled for a
-hierarchy.
+hierarchy. An origin that no open road leaves needs no search (src/dead_ends.stet), so a region's
+trips can be given with one city's roads. In the bridge study, 100,000 trips from as many places
+with no road add about a second to a scenario, and so do as many trips to such places.
 
 src/plain/ has the slower, simpler code that this replaced. Only the tests use it. The two break ties
 and add floats in the same order, since the least difference in one round leads to other volumes.
@@ -222,8 +224,8 @@ in its plan, and where a new road runs and with what minutes and capacity, are o
 Routing and shifting the trips:
 - Plain trees put each journey's trips exactly once on a quickest route from its origin to its
   destination, and give the same answer with any number of threads.
-- The fast router is handed each journey exactly once, with any number of threads. What it does with
-  them is tested, and checked at run time.
+- The fast router is handed each journey exactly once, with any number of threads, unless no open
+  road leaves its origin. What it does with them is tested, and checked at run time.
 - Merging the threads' totals gives their exact sum.
 - Shifting traffic between routes never makes or loses a vehicle, or any fraction of one.
 
@@ -297,6 +299,9 @@ every fixed vehicle is either still on its road or in the list of those left out
 On generated command lines, every plans file is reported and every output is saved, or else the run
 is refused and saves nothing. On a sound disk, every generated output path is either saved to, or
 refused by name with nothing saved or made.
+
+test/region_study.sh checks that trips from places with no road take about as long as trips to them,
+with the fast router and with plain trees.
 
 Reading the files, finding a road by its name, and writing the report are otherwise tested by
 examples.

@@ -5,6 +5,7 @@
 import parallel
 import ./batches { Batch, times_in }
 import ./city { City, Journey }
+import ./dead_ends
 import ./dealing { own_total, worker_for }
 import ./forest { Forest, Tally }
 import ./graph { Graph }
@@ -23,13 +24,16 @@ pub type FastRouter { shortcuts: Shortcuts, batches: List<Batch>, worker_count: 
 pub fn FastRouter.build(city: City, graph: Graph, worker_count: Int) -> FastRouter? {
   require worker_count >= 1
 
-  // The batches have each of the city's journeys once.
+  // The batches have each of the city's journeys once, unless no open road leaves its origin.
   claim if result is some(router) {
     every journey: Journey {
-      router.times_planned(journey) == city.journeys.count_of(journey)
+      router.times_planned(journey)
+        == if graph.tails.has(journey.from) { city.journeys.count_of(journey) } else { 0 }
     }
   }
 
+  // Dead ends count here too. Leaving them out would take some cities' hierarchies away, and so
+  // change their volumes.
   by_origin = city.journeys.chunks_by(journey => journey.from)
   proof batches.times_in_all(by_origin)
   max_work = work_per_origin_and_arc * by_origin.size * graph.arc_count()
@@ -42,7 +46,7 @@ pub fn FastRouter.build(city: City, graph: Graph, worker_count: Int) -> FastRout
   }
 
   shortcuts = Shortcuts.new(graph, layout, is_district)
-  planned = batches.plan(shortcuts.layout, by_origin)
+  planned = batches.plan(shortcuts.layout, dead_ends.leave_out(graph, by_origin))
   FastRouter { worker_count: min(worker_count, max(planned.size, 1)), shortcuts, batches: planned }
 }
 

@@ -169,6 +169,19 @@ test "a ring gets a hierarchy, and a hub with one origin doesn't" {
   }
 }
 
+// Without its hierarchy, such a city would settle on other volumes.
+test "places with no road get no batch, but count toward a hierarchy as in the plain router" {
+  hub = List.filled_by(99, at => "r{at},0,{at + 1},1,1\n").join("")
+  region = List.filled_by(200, at => "x{at},1,1\n").join("")
+  city = input.read_city("road,from,to,minutes,capacity\n{hub}", "from,to,trips\n0,1,5\n{region}")
+  graph = Graph.new(city, [])
+  var fast = FastRouter.build(city, graph, 2) else panic("it has many origins")
+  var plain = PlainRouter.build(city, graph, 1) else panic("it has many origins")
+  expect fast.batches.map(batch => batch.by_origin.size) == [1]
+  minutes = List.filled(graph.arc_count(), 1.0)
+  expect fast.load_quickest(minutes) == plain.load_quickest(minutes)
+}
+
 test "a route that takes every arc, and so has the largest key, still gets its trips" {
   chain = List.filled_by(200, at => "r{at},{at},{at + 1},1,1,yes\n").join("")
   city =

@@ -5,6 +5,7 @@
 // depend on how many workers there are.
 import parallel
 import ./city { City, Journey, Minutes, Place, have_one_origin }
+import ./dead_ends { is_dead_end }
 import ./dealing { own_total, worker_for }
 import ./graph { Graph }
 import ./route { Route, are_arc_times, is_quickest }
@@ -20,8 +21,10 @@ pub data Routes { loading: Loading, journey_minutes: List<Minutes?> }
 // `minutes_by_origin` is empty for the other workers' origins.
 type Worker { totals: Loading, minutes_by_origin: List<List<Minutes?>> }
 
-// The route that a journey's own tree has for it. It has no arcs if the journey is unreachable.
+// The route that a journey's own tree has for it. It has no arcs if the journey is unreachable, or
+// starts at a dead end, which gets no tree.
 pub spec fn route_of(graph: Graph, arc_minutes: [F64], journey: Journey) -> Route {
+  if not graph.tails.has(journey.from) { return Route { arcs: [] } }
   tree = tree_of(graph, arc_minutes, journey.from) else return Route { arcs: [] }
   tree.route_to(journey.to)
 }
@@ -187,6 +190,8 @@ fn route_origin(
   claim every arc in 0..totals.size {
     totals[arc] == old totals[arc] + trips_on(graph, arc_minutes, journeys, arc)
   }
+
+  if is_dead_end(graph, journeys[0].from) { return dead_ends.minutes(graph, arc_minutes, journeys) }
 
   tree = RouteTree.grow(graph, arc_minutes, journeys[0].from)
   tree.load(journeys, edit totals)

@@ -10,6 +10,7 @@ part proofs/timetable
 import masks
 import parallel
 import ./city { City, Journey, Minutes, Place, have_one_origin }
+import ./dead_ends { is_dead_end }
 import ./dealing { worker_for }
 import ./graph { Graph }
 import ./route { are_arc_times, are_quickest, max_route_minutes, takes }
@@ -150,6 +151,12 @@ fn Search.time_batch(
   claim every lane, found in result { are_quickest(graph, arc_minutes, by_origin[lane], found) }
 
   origins = by_origin.map(journeys => journeys[0].from)
+
+  // The places that no road touches have neighboring ranks, so they fill whole batches.
+  if origins.all(origin => is_dead_end(graph, origin)) {
+    return by_origin.map(journeys => dead_ends.minutes(graph, arc_minutes, journeys))
+  }
+
   if @run(graph, arc_minutes, origins, max_visits) {
     return List.filled_by(
       by_origin.size,
