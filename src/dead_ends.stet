@@ -24,7 +24,6 @@ pub fn minutes(graph: Graph, arc_minutes: [F64], journeys: [Journey]) -> List<Mi
   prove every at, journey in journeys {
     is_quickest(graph, arc_minutes, journey.from, journey.to, found[at])
   } by {
-    route.staying_put(graph, arc_minutes, journey.from)
     prove every way: Route {
       if way.leads(graph, journey.from, journey.to) { way.arcs.is_empty() }
     } by {
