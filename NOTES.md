@@ -32,7 +32,8 @@ None.
 - The 60 minutes that a road can count for in the gap are for each vehicle on each road, and not for
   a whole trip. Nothing else is capped: not routes, road times, journey times or hours driven.
 - Rows for the same two districts are added up, and a row with no trips is ignored.
-- A trip from a district to itself is routed, takes no time and uses no road.
+- A trip from a district to itself is routed, takes no time and uses no road. It counts in the
+  average, as 0 minutes.
 - Routes may pass through districts, and turning costs nothing.
 - Names are trimmed of spaces, tabs and line breaks, and their case matters. Columns may be in any
   order and case, and an unknown one is refused.
@@ -68,6 +69,8 @@ None.
   refused saves nothing. If one output is a link to the other's new file, only the volumes are
   saved, and it exits with 3. Sending the report to an output's file, as in `--volumes x > x`, loses
   the report, which is an accepted limit.
+- The two tables are replaced one after the other, so a run that's stopped while saving can leave new
+  volumes beside old journeys.
 - An output that ends with a slash is refused like a folder. One that's a link to a new file is judged
   by the folder that the link is in, so if it leads into a missing one, the save fails with 3.
 - A saved number is the shortest decimal that reads back as the program's 64-bit float. Under 2e-308
