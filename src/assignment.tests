@@ -4,6 +4,7 @@ import ./samples {
   Terrain, grid_city, is_close, large_city, plain_minutes, random_city, random_closure, with_fixed,
   with_island,
 }
+import ./towns { Town, one_way_town }
 
 const tight = Goal { tolerance: 1e-7, max_rounds: 1000 }
 
@@ -12,12 +13,6 @@ const example_trips: [u8] = embed "../example/trips.csv"
 
 type Rounds = Int where 1 <= it <= 30
 type WorkerCount = Int where 2 <= it <= 20
-
-// All the roads are one-way, so that road n is link n.
-fn city_of(roads: [Str], trips: Str) -> City {
-  rows = roads.map(road => "{road},yes\n").join("")
-  input.read_city("road,from,to,minutes,capacity,one_way\n{rows}", "from,to,trips\n{trips}")
-}
 
 fn rounded_vehicles(assignment: Assignment) -> List<F64> {
   assignment.volumes.map(volume => vehicles(volume).round())
@@ -240,7 +235,8 @@ test "the number of workers changes nothing when they each have batches" (
 }
 
 test "equally long roads share the traffic by their capacities, and a slow one gets none" {
-  city = city_of(["wide,a,b,10,300", "narrow,a,b,10,100", "slow,a,b,90,900"], "a,b,800")
+  city =
+    one_way_town(["wide,a,b,10,300", "narrow,a,b,10,100", "slow,a,b,90,900"], ["a,b,800"]).city()
   assignment = assign(city, [], tight, 1)
   expect assignment.verdict.ending is :settled
   expect rounded_vehicles(assignment) == [600.0, 200.0, 0.0]
@@ -248,10 +244,10 @@ test "equally long roads share the traffic by their capacities, and a slow one g
 }
 
 test "closing a shortcut can speed everyone up, as Braess showed" {
-  city = city_of(
+  city = one_way_town(
     ["an,a,n,1,100", "nb,n,b,45,1e9", "as,a,s,45,1e9", "sb,s,b,1,100", "shortcut,n,s,0,1e9"],
-    "a,b,400",
-  )
+    ["a,b,400"],
+  ).city()
 
   open = assign(city, [], tight, 2)
   expect rounded_vehicles(open) == [400.0, 0.0, 0.0, 400.0, 400.0]
@@ -263,17 +259,13 @@ test "closing a shortcut can speed everyone up, as Braess showed" {
 }
 
 test "closing one direction leaves the other open" {
-  city = input.read_city(
-    "road,from,to,minutes,capacity\nbridge,a,b,1,900\nring,a,b,9,900\n",
-    "from,to,trips\na,b,30\nb,a,20\n",
-  )
-
+  city = Town { roads: ["bridge,a,b,1,900", "ring,a,b,9,900"], trips: ["a,b,30", "b,a,20"] }.city()
   expect rounded_vehicles(assign(city, [0], tight, 1)) == [0.0, 20.0, 30.0, 0.0]
   expect rounded_vehicles(assign(city, [1], tight, 1)) == [30.0, 0.0, 0.0, 20.0]
 }
 
 test "a tolerance that's too fine to reach isn't called settled" {
-  city = city_of(["x,a,b,10,300", "y,a,b,11,100"], "a,b,800")
+  city = one_way_town(["x,a,b,10,300", "y,a,b,11,100"], ["a,b,800"]).city()
   goal = Goal { tolerance: 1e-30, max_rounds: 1000 }
   assignment = assign(city, [], goal, 1)
   expect assignment.verdict.ending is :stuck
@@ -281,14 +273,14 @@ test "a tolerance that's too fine to reach isn't called settled" {
 }
 
 test "a gap that equals the tolerance isn't below it" {
-  city = city_of(["x,a,b,10,300", "y,a,b,11,100"], "a,b,800")
+  city = one_way_town(["x,a,b,10,300", "y,a,b,11,100"], ["a,b,800"]).city()
   gap = assign(city, [], Goal { ..tight, max_rounds: 1 }, 1).verdict.gap
   expect assign(city, [], Goal { tolerance: gap, max_rounds: 1 }, 1).verdict.ending
     is :out_of_rounds
 }
 
 test "the rounds go on while the gap is below the tolerance by no more than the margin" {
-  city = city_of(["x,a,b,10,300", "y,a,b,11,100"], "a,b,400")
+  city = one_way_town(["x,a,b,10,300", "y,a,b,11,100"], ["a,b,400"]).city()
   first = assign(city, [], Goal { ..tight, max_rounds: 1 }, 1).verdict
   tolerance = first.gap + first.margin
   expect assign(city, [], Goal { tolerance, max_rounds: 1 }, 1).verdict.ending is :out_of_rounds
@@ -298,7 +290,7 @@ test "the rounds go on while the gap is below the tolerance by no more than the 
 }
 
 test "a margin that just reaches the tolerance ends the rounds, even in the last one" {
-  city = city_of(["x,a,b,10,300"], "a,b,400")
+  city = one_way_town(["x,a,b,10,300"], ["a,b,400"]).city()
   (margin, max_rounds) = (gap.rounding(city), each(1, 9))
   expect assign(city, [], Goal { tolerance: margin, max_rounds }, 1).verdict
     == Verdict { ending: :stuck, rounds: 1, gap: 0.0, margin }
@@ -322,7 +314,11 @@ test "a tolerance that's within rounding of the gap gets the plain trees' verdic
 // Beside the endless road, the other two take one tick each, so the fast router can't tell them
 // apart.
 test "a verdict doesn't rest on the fast router's rounded times" {
-  city = city_of(["slow,a,b,2e-15,1e9", "quick,a,b,1e-15,1e9", "endless,b,a,1000000,1"], "a,b,10")
+  city = one_way_town(
+    ["slow,a,b,2e-15,1e9", "quick,a,b,1e-15,1e9", "endless,b,a,1000000,1"],
+    ["a,b,10"],
+  ).city()
+
   assignment = assign(city, [], tight, 1)
   expect assignment.verdict
     == Verdict { ending: :settled, rounds: 2, gap: 0.0, margin: gap.rounding(city) }
@@ -330,7 +326,7 @@ test "a verdict doesn't rest on the fast router's rounded times" {
 }
 
 test "traffic isn't called settled because its times are too short to multiply" {
-  city = city_of(["x,a,b,1e-323,1", "y,a,b,2e-323,1e9"], "a,b,2")
+  city = one_way_town(["x,a,b,1e-323,1", "y,a,b,2e-323,1e9"], ["a,b,2"]).city()
   assignment = assign(city, [], tight, 1)
   is_anyone_slower = [0, 1].any(link => {
     assignment.volumes[link] > whole / 100
@@ -341,7 +337,7 @@ test "traffic isn't called settled because its times are too short to multiply" 
 }
 
 test "a billion trips can take the slowest, narrowest road" {
-  city = city_of(["x,a,b,1000000,1", "y,a,b,1000000,1"], "a,b,1000000000")
+  city = one_way_town(["x,a,b,1000000,1", "y,a,b,1000000,1"], ["a,b,1000000000"]).city()
   assignment = assign(city, [], tight, 1)
   expect assignment.verdict.ending is :stuck and assignment.verdict.gap < tight.tolerance
   expect rounded_vehicles(assignment) == [5e8, 5e8]
@@ -349,13 +345,13 @@ test "a billion trips can take the slowest, narrowest road" {
 }
 
 test "a city with no roads is settled at once, and only a trip that goes nowhere is routed" {
-  assignment = assign(city_of([], "a,b,5\na,a,2"), [], tight, 4)
+  assignment = assign(Town { trips: ["a,b,5", "a,a,2"] }.city(), [], tight, 4)
   expect assignment.verdict == Verdict { ending: :settled, rounds: 1, gap: 0.0, margin: 0.0 }
   expect assignment.journey_minutes == [0.0, none]
 }
 
 test "traffic that has lost trips has no gap, and not a perfect one" {
-  city = city_of(["x,a,b,10,300"], "a,b,800")
+  city = one_way_town(["x,a,b,10,300"], ["a,b,800"]).city()
   for (trips, expected) in [(800, some(0.0)), (799, none), (0, none)] {
     traffic = Mix.new([i32(trips)])
     expect aim(city, traffic, [10.0], Driving.new(traffic.volumes, [10.0]), [800]).gap == expected
@@ -410,7 +406,7 @@ test "the bound holds on a long route whose time is rounded the same way at ever
   short = F64.epsilon() * each(0.499, 0.501)
   chain = List.filled_by(3000, at => "r{at},{at + 1},{at + 2},{short},1")
   roads: List<Text> = ["slow,0,1,1.0123,1", "quick,0,1,1,1"] + chain
-  city = city_of(roads.map(road => road[..]), "0,3001,1000")
+  city = one_way_town(roads, ["0,3001,1000"]).city()
   graph = Graph.new(city, [])
   minutes = graph.links.map(link => city.links[link].free_minutes)
   expect 0.05 < rounding_used(city, graph, minutes, whole / 3) <= 0.5
@@ -432,14 +428,13 @@ test "an ordinary city with fixed vehicles settles" (seed: u32) {
   expect assign(city, [], Goal { tolerance: 1e-4, max_rounds: 1000 }, 1).verdict.ending is :settled
 }
 
-// As `city_of`, where each road ends with its fixed vehicles.
-fn city_with_fixed(roads: [Str], trips: Str) -> City {
-  rows = roads.map(road => "{road},yes\n").join("")
-  input.read_city("road,from,to,minutes,capacity,fixed,one_way\n{rows}", "from,to,trips\n{trips}")
-}
-
 test "trips make room for fixed vehicles, which stay however slow their road is" {
-  city = city_with_fixed(["x,a,b,10,300,200", "y,a,b,10,300,0", "z,a,b,10,300,900"], "a,b,800")
+  city = one_way_town(
+    ["x,a,b,10,300,200", "y,a,b,10,300,0", "z,a,b,10,300,900"],
+    ["a,b,800"],
+    [:fixed],
+  ).city()
+
   assignment = assign(city, [], tight, 1)
   expect assignment.verdict.ending is :settled
   expect rounded_vehicles(assignment) == [300.0, 500.0, 0.0]
@@ -447,19 +442,19 @@ test "trips make room for fixed vehicles, which stay however slow their road is"
 }
 
 test "the first routes allow for fixed vehicles" {
-  city = city_with_fixed(["x,a,b,4,500,1000", "y,a,b,8,2000,0"], "a,b,100")
+  city = one_way_town(["x,a,b,4,500,1000", "y,a,b,8,2000,0"], ["a,b,100"], [:fixed]).city()
   expect rounded_vehicles(assign(city, [], Goal { ..tight, max_rounds: 1 }, 1)) == [0.0, 100.0]
 }
 
 test "a billion trips can share the slowest, narrowest road with a million fixed vehicles" {
-  city = city_with_fixed(["x,a,b,1000000,1,1000000"], "a,b,1000000000")
+  city = one_way_town(["x,a,b,1000000,1,1000000"], ["a,b,1000000000"], [:fixed]).city()
   expect_rules_hold(city, [], tight, assign(city, [], tight, 1))
 }
 
 // The busway takes 1.5e23 minutes. In ticks of that scale, the fast router can't tell x from y.
 test "a hopeless jam of fixed vehicles doesn't spoil the first routes elsewhere" {
   (x, y) = each(("x,a,b,4,500,1000", "y,a,b,8,2000,0"), ("x,a,b,8,2000,0", "y,a,b,4,500,1000"))
-  city = city_with_fixed([x, y, "busway,a,b,1,1,1000000"], "a,b,100")
+  city = one_way_town([x, y, "busway,a,b,1,1,1000000"], ["a,b,100"], [:fixed]).city()
   found = assign(city, [], Goal { ..tight, max_rounds: 1 }, 1)
   expect found.verdict.ending is :settled and found.volumes[2] == 0
 }

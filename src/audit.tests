@@ -1,14 +1,14 @@
 import ./assignment { Goal, Verdict, assign }
-import ./input
 import ./samples { Terrain, random_city, random_closure }
+import ./towns { Town }
 
 // The links are a to b, b to a, b to c and c to b. The journeys are a to c, a to the island, and
 // c to a.
 fn town() -> (City, Assignment) {
-  city = input.read_city(
-    "road,from,to,minutes,capacity\nab,a,b,10,100\nbc,b,c,10,100\n",
-    "from,to,trips\na,c,50\na,island,7\nc,a,50\n",
-  )
+  city = Town {
+    roads: ["ab,a,b,10,100", "bc,b,c,10,100"],
+    trips: ["a,c,50", "a,island,7", "c,a,50"],
+  }.city()
 
   (city, assign(city, [], Goal { tolerance: 1e-4, max_rounds: 5 }, 1))
 }
@@ -58,11 +58,7 @@ test "a gap that isn't that of the reported volumes and times is caught" {
 // The road that's taken needs 394 minutes, of which 60 count, and the other needs 364 or 11.
 test "the gap must be a share of the time that's counted, and at most 1" {
   (other, right, wrong) = each((364, 0.5, 30.0 / 394.0), (11, 1.0, 383.0 / 60.0))
-  city = input.read_city(
-    "road,from,to,minutes,capacity\nx,a,b,10,300\ny,a,b,{other},100\n",
-    "from,to,trips\na,b,1200\n",
-  )
-
+  city = Town { roads: ["x,a,b,10,300", "y,a,b,{other},100"], trips: ["a,b,1200"] }.city()
   found = assign(city, [], Goal { tolerance: 1e-4, max_rounds: 1 }, 1)
   for claimed in [right, wrong, right - 1e-9] {
     verdict = Verdict { ..found.verdict, gap: claimed }
@@ -82,10 +78,10 @@ test "a margin that isn't that of the reported volumes and times is caught" {
 
 test "times so short that their products underflow pass" {
   minutes = each("5e-324", "1e-320", "1e-308", "1e-200")
-  city = input.read_city(
-    "road,from,to,minutes,capacity\nx,a,b,{minutes},1\ny,a,b,{minutes},1.5\n",
-    "from,to,trips\na,b,{each(1, 3, 1000)}\n",
-  )
+  city = Town {
+    roads: ["x,a,b,{minutes},1", "y,a,b,{minutes},1.5"],
+    trips: ["a,b,{each(1, 3, 1000)}"],
+  }.city()
 
   expect has_true_gap(city, assign(city, [], Goal { tolerance: 1e-9, max_rounds: 20 }, 1))
 }

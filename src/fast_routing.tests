@@ -1,8 +1,8 @@
 import random
-import ./input
 import ./plain/fast_routing { PlainRouter }
 import ./routing { quickest_routes }
 import ./samples { Terrain, large_city, plain_minutes, random_city, random_closure }
+import ./towns { Town, one_way_town }
 
 type WorkerCount = Int where 2 <= it <= 9
 
@@ -126,15 +126,15 @@ test "it chooses the very same routes as the plain router" (seed: u32, terrain: 
 
 // Every road is a quickest route, so the lowest places have more ways than a mask has bits.
 test "it chooses the plain router's routes where all places are joined" {
-  var roads = "road,from,to,minutes,capacity\n", trips = "from,to,trips\n"
+  var town = Town {}
   for a in 0..68 {
     for b in 0..68 {
-      if b < a { roads.add("{a}-{b},{a},{b},{2 + a * b % 3},1\n") }
-      trips.add("{a},{b},{1 + a + b}\n")
+      if b < a { town.roads.push("{a}-{b},{a},{b},{2 + a * b % 3},1") }
+      town.trips.push("{a},{b},{1 + a + b}")
     }
   }
 
-  city = input.read_city(roads, trips)
+  city = town.city()
   graph = Graph.new(city, [])
   var fast = FastRouter.build(city, graph, 2) else panic("it has many origins")
   var plain = PlainRouter.build(city, graph, 1) else panic("it has many origins")
@@ -160,20 +160,19 @@ test "no trip goes around a loop, even on roads that take no time" (seed: u32) {
 }
 
 test "a ring gets a hierarchy, and a hub with one origin doesn't" {
-  header = "road,from,to,minutes,capacity\n"
-  ring = List.filled_by(99, at => "r{at},{at},{(at + 1) % 99},1,1\n").join("")
-  hub = List.filled_by(99, at => "r{at},0,{at + 1},1,1\n").join("")
+  ring = List.filled_by(99, at => "r{at},{at},{(at + 1) % 99},1,1")
+  hub = List.filled_by(99, at => "r{at},0,{at + 1},1,1")
   for (roads, pays) in [(ring, true), (hub, false)] {
-    city = input.read_city(header + roads, "from,to,trips\n0,1,5\n")
+    city = Town { roads, trips: ["0,1,5"] }.city()
     expect (FastRouter.build(city, Graph.new(city, []), 1) is not none) == pays
   }
 }
 
 // Without its hierarchy, such a city would settle on other volumes.
 test "places with no road get no batch, but count toward a hierarchy as in the plain router" {
-  hub = List.filled_by(99, at => "r{at},0,{at + 1},1,1\n").join("")
-  region = List.filled_by(200, at => "x{at},1,1\n").join("")
-  city = input.read_city("road,from,to,minutes,capacity\n{hub}", "from,to,trips\n0,1,5\n{region}")
+  hub = List.filled_by(99, at => "r{at},0,{at + 1},1,1")
+  region = List.filled_by(200, at => "x{at},1,1")
+  city = Town { roads: hub, trips: ["0,1,5"] + region }.city()
   graph = Graph.new(city, [])
   var fast = FastRouter.build(city, graph, 2) else panic("it has many origins")
   var plain = PlainRouter.build(city, graph, 1) else panic("it has many origins")
@@ -183,9 +182,8 @@ test "places with no road get no batch, but count toward a hierarchy as in the p
 }
 
 test "a route that takes every arc, and so has the largest key, still gets its trips" {
-  chain = List.filled_by(200, at => "r{at},{at},{at + 1},1,1,yes\n").join("")
-  city =
-    input.read_city("road,from,to,minutes,capacity,one_way\n{chain}", "from,to,trips\n0,200,5\n")
+  chain = List.filled_by(200, at => "r{at},{at},{at + 1},1,1")
+  city = one_way_town(chain, ["0,200,5"]).city()
   var router = FastRouter.build(city, Graph.new(city, []), 1) else panic("a chain is simple")
   (first, rest) = (each(0.0, 5e-324, 1.0, 1e41), each(0.0, 5e-324, 1.0, 1e41))
   minutes = List.filled_by(200, arc => if arc == 0 { first } else { rest })

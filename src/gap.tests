@@ -1,5 +1,5 @@
-import ./input
 import ./mix { whole }
+import ./towns { Town }
 
 expect shown(0.000012345) == "0.0000123" and shown(1.0) == "1.00"
 expect shown(0.00009999) == "0.0000999"
@@ -27,7 +27,7 @@ test "a saving is only taken for zero if rounding can explain it" {
 
 // Ten trips have a route, and five don't.
 fn gap_of(quickest: F64, driven: F64, tolerance: F64, counted: F64? = none) -> F64? {
-  city = input.read_city("road,from,to,minutes,capacity\n", "from,to,trips\na,b,10\na,c,5\n")
+  city = Town { trips: ["a,b,10", "a,c,5"] }.city()
   driving = Driving { full: in_units(driven), counted: in_units(counted else driven) }
   from_journeys(city, [quickest, none], driving, tolerance)
 }

@@ -1,11 +1,11 @@
 import random
-import ./input
 import ./plain/hierarchy as plain
 import ./samples { random_city, random_closure }
+import ./towns { Town }
 
 fn graph_of(roads: [(Int, Int)]) -> Graph {
-  rows = roads.map(((from, to)) => "{from}-{to},{from},{to},1,1\n").join("")
-  Graph.new(input.read_city("road,from,to,minutes,capacity\n{rows}", "from,to,trips\n"), [])
+  town = Town { roads: roads.map(((from, to)) => "{from}-{to},{from},{to},1,1") }
+  Graph.new(town.city(), [])
 }
 
 test "every road is an edge, and so is every pair of a place's upper neighbors" (seed: u32) {

@@ -1,6 +1,6 @@
 import ./graph { Graph }
-import ./input
 import ./samples { random_city, random_closure }
+import ./towns { Town }
 
 fn hierarchy_of(graph: Graph) -> Hierarchy {
   Hierarchy.build(graph, Int.max_value()) else panic("a small city fits")
@@ -32,7 +32,6 @@ test "no other node takes a slot between the two ends of an edge" (seed: u32) {
 }
 
 test "a long ring needs only a few slots" {
-  ring = List.filled_by(500, at => "r{at},{at},{(at + 1) % 500},1,1\n").join("")
-  city = input.read_city("road,from,to,minutes,capacity\n{ring}", "from,to,trips\n")
-  expect Layout.new(hierarchy_of(Graph.new(city, []))).slot_count <= 4
+  ring = Town { roads: List.filled_by(500, at => "r{at},{at},{(at + 1) % 500},1,1") }
+  expect Layout.new(hierarchy_of(Graph.new(ring.city(), []))).slot_count <= 4
 }

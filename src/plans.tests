@@ -3,22 +3,21 @@ import ./assignment { Goal }
 import ./city { Link }
 import ./plain/plans as plain
 import ./samples { Terrain, is_close, plain_minutes, random_city, with_fixed }
+import ./towns { Town }
 
 const header = "plan,action,road,from,to,minutes,capacity,one_way\n"
 
 // The Bridge has links 0 and 1, the Ring 2 and 3, the Lane 4, and the Loop 5 and 6. The places are
 // West, East, Mill and Island, which only the trips name.
 fn town() -> City {
-  input.read_city(
-    """
-      road,from,to,minutes,capacity,one_way
-      Bridge,West,East,4,1000,
-      Ring,West,East,12,2000,
-      Lane,East,Mill,3,500,yes
-      Loop,Mill,Mill,1,100,
-      """,
-    "from,to,trips\nWest,East,1000\nIsland,West,50\n",
-  )
+  Town {
+    columns: [:one_way],
+    roads: [
+      "Bridge,West,East,4,1000,", "Ring,West,East,12,2000,", "Lane,East,Mill,3,500,yes",
+      "Loop,Mill,Mill,1,100,",
+    ],
+    trips: ["West,East,1000", "Island,West,50"],
+  }.city()
 }
 
 fn plan_of(rows: Str) -> Scenario {

@@ -1,10 +1,10 @@
 import random
 import ./assignment { Goal }
-import ./input
 import ./plain/plans as plain
 import ./plans
 import ./samples { Terrain, grid_city, random_city, random_closure, with_fixed }
 import ./scenario { Scenario }
+import ./towns { Town }
 
 test "a ranking is the start of the sorted scores" (scores: List<u8?>, rows: u8) {
   limit = 1 + Int(rows % 5)
@@ -17,10 +17,10 @@ test "a ranking is the start of the sorted scores" (scores: List<u8?>, rows: u8)
 // The bridge takes 11.5 minutes at its capacity, and the ford 23. The ferry is the island's only
 // road.
 test "the report compares volumes and times, and lists who is cut off" {
-  city = input.read_city(
-    "road,from,to,minutes,capacity\nbridge,a,b,10,1000\nford,a,b,20,1000\nferry,b,isle,60,100\n",
-    "from,to,trips\na,b,1000\nisle,b,100\n",
-  )
+  city = Town {
+    roads: ["bridge,a,b,10,1000", "ford,a,b,20,1000", "ferry,b,isle,60,100"],
+    trips: ["a,b,1000", "isle,b,100"],
+  }.city()
 
   goal = Goal { tolerance: 0.001, max_rounds: 9 }
   outcomes = [Scenario.all_open(), Scenario.closing(city, "bridge,ferry")].map(scenario => {

@@ -1,7 +1,7 @@
 // Generated cities, and slow and obvious answers about them, for other modules' tests.
 import random
 import ./city { City, Journey, Link, Minutes, Place }
-import ./input
+import ./towns { Town }
 
 // How much the roads of a generated city differ from each other.
 pub type Terrain =
@@ -13,19 +13,19 @@ pub type Terrain =
 pub fn random_city(seed: u32, terrain: Terrain, max_places: Int = 12) -> City {
   var rng = random.new(seed)
   places = 1 + rng.below(max_places)
-  var roads = "road,from,to,minutes,capacity,one_way\n", trips = "from,to,trips\n"
+  var town = Town { columns: [:one_way] }
   for road in 0..rng.below(3 * places + 1) {
     traits = road_traits(edit rng, terrain)
-    roads.add("r{road},p{rng.below(places)},p{rng.below(places)},{traits}\n")
+    town.roads.push("r{road},p{rng.below(places)},p{rng.below(places)},{traits}")
   }
 
   rows = rng.below(3 * places + 1)
   for _ in 0..rows {
     most = if terrain is :extreme { 1_000_000_000 / rows } else { 200 }
-    trips.add("p{rng.below(places)},p{rng.below(places)},{rng.below(most)}\n")
+    town.trips.push("p{rng.below(places)},p{rng.below(places)},{rng.below(most)}")
   }
 
-  input.read_city(roads, trips) catch e { panic("a generated city is valid: {e.message}") }
+  town.city()
 }
 
 // Returns a road's minutes, capacity and one_way cells.
@@ -44,43 +44,43 @@ fn road_traits(edit rng: random.Rng, terrain: Terrain) -> Text {
 pub fn large_city(seed: u32, terrain: Terrain) -> City {
   var rng = random.new(seed)
   (places, width) = (129 + rng.below(200), 4 + rng.below(12))
-  var roads = "road,from,to,minutes,capacity,one_way\n", trips = "from,to,trips\n"
+  var town = Town { columns: [:one_way] }
   most = if terrain is :extreme { 1_000_000_000 / (3 * places) } else { 100 }
   for at in 0..places {
     for road, other in [at - 1, at - width, at - rng.below(width)] {
       if other < 0 or rng.below(5) == 0 { continue }
       ends = if rng.below(2) == 0 { "p{at},p{other}" } else { "p{other},p{at}" }
-      roads.add("r{at}.{road},{ends},{road_traits(edit rng, terrain)}\n")
+      town.roads.push("r{at}.{road},{ends},{road_traits(edit rng, terrain)}")
     }
 
     for _ in 0..=rng.below(3) {
-      trips.add("p{at},p{rng.below(places)},{1 + rng.below(most)}\n")
+      town.trips.push("p{at},p{rng.below(places)},{1 + rng.below(most)}")
     }
   }
 
-  input.read_city(roads, trips) catch e { panic("a generated city is valid: {e.message}") }
+  town.city()
 }
 
 // Returns a grid of streets with many ties, where every junction has trips to `destinations`
 // others.
 pub fn grid_city(side: Int, destinations: Int, most_trips: Int) -> City {
   var rng = random.new(side)
-  var roads = "road,from,to,minutes,capacity\n", trips = "from,to,trips\n"
+  var town = Town {}
   for at in 0..side * side {
     if at % side > 0 {
-      roads.add("e{at},{at - 1},{at},{1 + rng.below(2)},{5 * most_trips}\n")
+      town.roads.push("e{at},{at - 1},{at},{1 + rng.below(2)},{5 * most_trips}")
     }
 
     if at >= side {
-      roads.add("s{at},{at - side},{at},{1 + rng.below(2)},{5 * most_trips}\n")
+      town.roads.push("s{at},{at - side},{at},{1 + rng.below(2)},{5 * most_trips}")
     }
 
     for _ in 0..destinations {
-      trips.add("{at},{rng.below(side * side)},{rng.below(most_trips)}\n")
+      town.trips.push("{at},{rng.below(side * side)},{rng.below(most_trips)}")
     }
   }
 
-  input.read_city(roads, trips) catch e { panic("a generated city is valid: {e.message}") }
+  town.city()
 }
 
 // Adds an island whose trips all take one ferry, to a harbor that no other road touches. The ferry

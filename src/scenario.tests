@@ -1,11 +1,8 @@
-import ./input
+import ./towns { Town }
 
 // The bridge has links 0 and 1, and the A1 has link 2.
 fn town() -> City {
-  input.read_city(
-    "road,from,to,minutes,capacity,one_way\nOld Bridge,a,b,1,9,\n\"A1, north\",b,c,1,9,yes\n",
-    "from,to,trips\n",
-  )
+  Town { columns: [:one_way], roads: ["Old Bridge,a,b,1,9,", "\"A1, north\",b,c,1,9,yes"] }.city()
 }
 
 test "a closure names one road or several" {
@@ -22,9 +19,7 @@ test "a closure that would close nothing is refused" {
 
 // A spreadsheet saves such a name if Alt+Enter was pressed at its end.
 test "a road can be closed though a line break follows its name in the file" {
-  city =
-    input.read_city("road,from,to,minutes,capacity\n\"Old Bridge\n\",a,b,1,9\n", "from,to,trips\n")
-
+  city = Town { roads: ["\"Old Bridge\n\",a,b,1,9"] }.city()
   expect Scenario.closing(city, each("Old Bridge", "\"Old Bridge\n\"")).closed == [0, 1]
 }
 
@@ -47,12 +42,11 @@ fn Padding.around(self, name: Str) -> Text {
 test "a name means the same in both files and in a closure, whatever blanks are around it" (
   pads: [Padding; 6],
 ) {
-  header = "road,from,to,minutes,capacity\n"
-  city = input.read_city(
-    "{header}{pads[0].around("Old Bridge")},{pads[1].around("a")},{pads[2].around("b")},1,9\n",
-    "from,to,trips\n{pads[3].around("b")},{pads[4].around("a")},5\n",
-  )
+  city = Town {
+    roads: ["{pads[0].around("Old Bridge")},{pads[1].around("a")},{pads[2].around("b")},1,9"],
+    trips: ["{pads[3].around("b")},{pads[4].around("a")},5"],
+  }.city()
 
-  expect city == input.read_city("{header}Old Bridge,a,b,1,9\n", "from,to,trips\nb,a,5\n")
+  expect city == Town { roads: ["Old Bridge,a,b,1,9"], trips: ["b,a,5"] }.city()
   expect Scenario.closing(city, pads[5].around("Old Bridge")).closed == [0, 1]
 }

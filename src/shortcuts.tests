@@ -1,10 +1,10 @@
 import random
 import ./city { City }
 import ./hierarchy { Hierarchy }
-import ./input
 import ./plain/hierarchy as plain_hierarchy
 import ./plain/legs { Legs }
 import ./samples { Terrain, random_city }
+import ./towns { one_way_town }
 
 fn Shortcuts.unpack_one(self, is_up: Bool, way: Int) -> List<i32> {
   one = List.filled_by(way + 1, at => i32(Int(at == way)))
@@ -73,8 +73,8 @@ fn fewest_ticks(city: City, link_ticks: [Int], origin: Int) -> List<Int?> {
 }
 
 test "a leg that's slower than a detour is left out, until the detour slows down" {
-  roads = "road,from,to,minutes,capacity,one_way\nab,a,b,1,1,yes\nbc,b,c,1,1,yes\nac,a,c,1,1,yes\n"
-  graph = Graph.new(input.read_city(roads, "from,to,trips\n"), [])
+  town = one_way_town(["ab,a,b,1,1", "bc,b,c,1,1", "ac,a,c,1,1"], trips: [])
+  graph = Graph.new(town.city(), [])
   built = Hierarchy.build(graph, Int.max_value()) else panic("a small city fits")
   var shortcuts = Shortcuts.new(graph, Layout.new(built), [true; 3])
   for (direct_minutes, ways_from_a) in [(5.0, 1), (4.0, 1), (1.5, 2)] {
