@@ -1,8 +1,8 @@
 import ./input
 import ./plain/assignment { plain_assign }
 import ./samples {
-  Terrain, grid_city, is_close, large_city, plain_minutes, random_city, random_closure, with_fixed,
-  with_island,
+  Terrain, free_arc_minutes, grid_city, is_close, large_city, plain_minutes, random_city,
+  random_closure, with_fixed, with_island,
 }
 import ./towns { Town, one_way_town }
 
@@ -396,7 +396,7 @@ test "each measure of the gap is within half the bound of the exact one" (
 ) {
   city = random_city(seed, terrain, max_places: 200)
   graph = Graph.new(city, [])
-  minutes = graph.links.map(link => city.links[link].free_minutes)
+  minutes = free_arc_minutes(city, graph)
   expect rounding_used(city, graph, minutes, share) <= 0.5
 }
 
@@ -408,7 +408,7 @@ test "the bound holds on a long route whose time is rounded the same way at ever
   roads: List<Text> = ["slow,0,1,1.0123,1", "quick,0,1,1,1"] + chain
   city = one_way_town(roads, ["0,3001,1000"]).city()
   graph = Graph.new(city, [])
-  minutes = graph.links.map(link => city.links[link].free_minutes)
+  minutes = free_arc_minutes(city, graph)
   expect 0.05 < rounding_used(city, graph, minutes, whole / 3) <= 0.5
 }
 

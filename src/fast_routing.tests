@@ -1,7 +1,10 @@
 import random
 import ./plain/fast_routing { PlainRouter }
 import ./routing { quickest_routes }
-import ./samples { Terrain, large_city, plain_minutes, random_city, random_closure }
+import ./samples {
+  Terrain, free_arc_minutes, free_link_minutes, large_city, plain_minutes, random_city,
+  random_closure,
+}
 import ./towns { Town, one_way_town }
 
 type WorkerCount = Int where 2 <= it <= 9
@@ -30,7 +33,7 @@ test "it routes the same trips as plain trees, as quickly, with any number of wo
   graph = Graph.new(city, random_closure(city, seed))
   var one = FastRouter.build(city, graph, 1) else return
   var many = FastRouter.build(city, graph, worker_count) else panic("workers don't change that")
-  free_minutes = graph.links.map(link => city.links[link].free_minutes)
+  free_minutes = free_arc_minutes(city, graph)
   for minutes in [free_minutes, free_minutes.reversed()] {
     (found, expected) =
       (one.load_quickest(minutes), quickest_routes(city, graph, minutes, 1).loading)
@@ -55,7 +58,7 @@ test "several batches give the same loading with any number of workers" (
   var many = FastRouter.build(city, graph, worker_count) else panic("workers don't change that")
   expect many.batches.size >= 3 and many.worker_count == min(worker_count, many.batches.size)
 
-  free_minutes = graph.links.map(link => city.links[link].free_minutes)
+  free_minutes = free_arc_minutes(city, graph)
   for minutes in [free_minutes, free_minutes.reversed()] {
     expect many.load_quickest(minutes) == one.load_quickest(minutes)
   }
@@ -79,9 +82,9 @@ test "each journey is loaded once, on a quickest route from its own origin to it
 
   closed = random_closure(city, seed)
   graph = Graph.new(city, closed)
-  link_minutes = city.links.map(link => link.free_minutes)
+  link_minutes = free_link_minutes(city)
   var router = FastRouter.build(city, graph, worker_count) else panic("it has many origins")
-  loading = router.load_quickest(graph.links.map(link => link_minutes[link]))
+  loading = router.load_quickest(free_arc_minutes(city, graph))
   expect loading.all(trips => 0 <= trips < 1 << 29)
   for at in marked {
     journey = city.journeys[at]
@@ -115,7 +118,7 @@ test "it chooses the very same routes as the plain router" (seed: u32, terrain: 
   expect (fast is none) == (plain is none)
   edit fast_router = fast else return
   edit plain_router = plain else return
-  var minutes = graph.links.map(link => city.links[link].free_minutes), rng = random.new(seed)
+  var minutes = free_arc_minutes(city, graph), rng = random.new(seed)
   for _ in 0..6 {
     expect fast_router.load_quickest(minutes) == plain_router.load_quickest(minutes)
     for _ in 0..minutes.size / 8 {
@@ -138,7 +141,7 @@ test "it chooses the plain router's routes where all places are joined" {
   graph = Graph.new(city, [])
   var fast = FastRouter.build(city, graph, 2) else panic("it has many origins")
   var plain = PlainRouter.build(city, graph, 1) else panic("it has many origins")
-  minutes = graph.links.map(link => city.links[link].free_minutes)
+  minutes = free_arc_minutes(city, graph)
   expect fast.load_quickest(minutes) == plain.load_quickest(minutes)
   expect fast.shortcuts.downs.firsts[1] > 64
 }

@@ -1,12 +1,14 @@
-import ./samples { Terrain, plain_minutes, random_city, random_closure }
+import ./samples {
+  Terrain, free_arc_minutes, free_link_minutes, plain_minutes, random_city, random_closure,
+}
 
 test "a tree has the quickest time to every place" (seed: u32, terrain: Terrain) {
   city = random_city(seed, terrain, max_places: 30)
   closed = random_closure(city, seed)
   graph = Graph.new(city, closed)
-  link_minutes = city.links.map(link => link.free_minutes)
+  link_minutes = free_link_minutes(city)
   for origin in 0..city.places.size {
-    tree = RouteTree.grow(graph, graph.links.map(link => link_minutes[link]), Place(origin))
+    tree = RouteTree.grow(graph, free_arc_minutes(city, graph), Place(origin))
     found = List.filled_by(city.places.size, place => tree.minutes_to(Place(place)))
     expect found == plain_minutes(city, closed, link_minutes, Place(origin))
   }
@@ -19,7 +21,7 @@ test "trips are loaded onto a quickest route, or onto nothing" (seed: u32, terra
   arc_numbers = List.filled_by(arcs.size, arc => arc)
   for journey in city.journeys {
     var totals = List.filled(arcs.size, i32(0))
-    tree = RouteTree.grow(graph, arcs.map(arc => arc.free_minutes), journey.from)
+    tree = RouteTree.grow(graph, free_arc_minutes(city, graph), journey.from)
     tree.load([journey], edit totals)
 
     // Drive along the loaded arcs and unload them, which has to leave nothing.

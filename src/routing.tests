@@ -1,10 +1,9 @@
-import ./samples { Terrain, is_close, plain_minutes, random_city, random_closure }
+import ./samples {
+  Terrain, free_arc_minutes, free_link_minutes, is_close, plain_minutes, random_city,
+  random_closure,
+}
 
 type WorkerCount = Int where 1 <= it <= 20
-
-fn free_minutes(city: City, graph: Graph) -> List<F64> {
-  graph.links.map(link => city.links[link].free_minutes)
-}
 
 test "any number of workers gives the same totals and times" (
   seed: u32,
@@ -13,7 +12,7 @@ test "any number of workers gives the same totals and times" (
 ) {
   city = random_city(seed, terrain, max_places: 30)
   graph = Graph.new(city, random_closure(city, seed))
-  minutes = free_minutes(city, graph)
+  minutes = free_arc_minutes(city, graph)
   expect quickest_routes(city, graph, minutes, worker_count)
     == quickest_routes(city, graph, minutes, 1)
 }
@@ -25,8 +24,8 @@ test "the totals hold every trip that has a route, at its quickest time" (
   city = random_city(seed, terrain)
   closed = random_closure(city, seed)
   graph = Graph.new(city, closed)
-  minutes = free_minutes(city, graph)
-  link_minutes = city.links.map(link => link.free_minutes)
+  minutes = free_arc_minutes(city, graph)
+  link_minutes = free_link_minutes(city)
   quickest = city.journeys.map(journey => {
     plain_minutes(city, closed, link_minutes, journey.from)[journey.to]
   })

@@ -1,6 +1,7 @@
 // Generated cities, and slow and obvious answers about them, for other modules' tests.
 import random
 import ./city { City, Journey, Link, Minutes, Place }
+import ./graph { Graph }
 import ./towns { Town }
 
 // How much the roads of a generated city differ from each other.
@@ -118,6 +119,12 @@ pub fn random_closure(city: City, seed: u32) -> List<Int> {
   roads = List.filled_by(rng.below(3), _ => rng.below(city.roads.size))
   directions = List.filled_by(rng.below(2) * (1 + rng.below(2)), _ => rng.below(city.links.size))
   city.links_of(roads) + directions
+}
+
+pub fn free_link_minutes(city: City) -> List<F64> { city.links.map(link => link.free_minutes) }
+
+pub fn free_arc_minutes(city: City, graph: Graph) -> List<F64> {
+  graph.links.map(link => city.links[link].free_minutes)
 }
 
 // Returns the time from `origin` to each place, by trying every open link until nothing improves.

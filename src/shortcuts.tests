@@ -3,7 +3,7 @@ import ./city { City }
 import ./hierarchy { Hierarchy }
 import ./plain/hierarchy as plain_hierarchy
 import ./plain/legs { Legs }
-import ./samples { Terrain, random_city }
+import ./samples { Terrain, free_link_minutes, random_city }
 import ./towns { one_way_town }
 
 fn Shortcuts.unpack_one(self, is_up: Bool, way: Int) -> List<i32> {
@@ -22,7 +22,7 @@ test "a leg that's a quickest route is kept, and stands for the same arcs as a p
   layout = Layout.new(Hierarchy.build(graph, Int.max_value()) else panic("a small city fits"))
   var shortcuts = Shortcuts.new(graph, layout, city.places.map(_ => true))
   var plain = Legs.new(graph, built), rng = random.new(seed)
-  var link_minutes = city.links.map(link => link.free_minutes)
+  var link_minutes = free_link_minutes(city)
   for _ in 0..3 {
     rng.shuffle(edit link_minutes)
     arc_minutes = graph.links.map(link => link_minutes[link])

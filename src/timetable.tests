@@ -1,6 +1,6 @@
 import random
 import ./routing { quickest_routes }
-import ./samples { Terrain, random_city, random_closure }
+import ./samples { Terrain, free_arc_minutes, random_city, random_closure }
 
 type WorkerCount = Int where 1 <= it <= 5
 
@@ -11,7 +11,7 @@ test "the times are those of plain trees, in any order of origins and with any w
 ) {
   city = random_city(seed, terrain, max_places: 150)
   graph = Graph.new(city, random_closure(city, seed))
-  minutes = graph.links.map(link => city.links[link].free_minutes)
+  minutes = free_arc_minutes(city, graph)
   var ranks = List.filled_by(city.places.size, place => u32(place)), rng = random.new(seed)
   rng.shuffle(edit ranks)
   expect quickest_minutes(city, graph, minutes, ranks, worker_count)
@@ -21,7 +21,7 @@ test "the times are those of plain trees, in any order of origins and with any w
 test "a search that's cut short gives the same times, and leaves no trace" (seed: u32, visits: u8) {
   city = random_city(seed, :varied, max_places: lanes)
   graph = Graph.new(city, [])
-  minutes = graph.links.map(link => city.links[link].free_minutes)
+  minutes = free_arc_minutes(city, graph)
   by_origin = city.journeys.chunks_by(journey => journey.from)
   expected = quickest_routes(city, graph, minutes, 1).journey_minutes
   var search = Search.new(graph)

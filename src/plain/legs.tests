@@ -11,7 +11,7 @@ import math
 import ../city { Place }
 import ../graph { Graph }
 import ./hierarchy { Hierarchy, Rank }
-import ../samples { Terrain, plain_minutes, random_city }
+import ../samples { Terrain, free_arc_minutes, free_link_minutes, plain_minutes, random_city }
 
 // The keys of all the arcs add up to about 2^60, so no route's key comes near this one, and two
 // such keys can still be added.
@@ -149,8 +149,8 @@ test "a leg stands for the quickest way between its ends that only passes lower 
   city = random_city(seed, if has_ties { Terrain.even } else { Terrain.varied })
   graph = Graph.new(city, [])
   built = Hierarchy.build(graph, Int.max_value()) else panic("a small city fits")
-  link_minutes = city.links.map(link => link.free_minutes)
-  arc_minutes = graph.links.map(link => link_minutes[link])
+  link_minutes = free_link_minutes(city)
+  arc_minutes = free_arc_minutes(city, graph)
   var legs = Legs.new(graph, built)
   legs.set_times(arc_minutes.reversed())  // An earlier round must leave no trace.
   legs.set_times(arc_minutes)
