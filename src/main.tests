@@ -4,41 +4,32 @@ import server/scenarios {
   CommandResult, check_all_or_nothing, main_host, read_file, run_command, start_command, write_file,
 }
 import ./plain/plans as plain
+import ./towns { Town, one_way_town }
 
 // The two bridges are equally long, so they share the traffic by their capacities, 3 to 1.
-const roads = """
-  road,from,to,minutes,capacity
-  wide,west,east,10,300
-  narrow,west,east,10,100
-  pier,east,island,2,100
-  """
+const bridge_town = Town {
+  roads: ["wide,west,east,10,300", "narrow,west,east,10,100", "pier,east,island,2,100"],
+  trips: ["west,east,400", "island,east,100"],
+}
 
-const trips = "from,to,trips\nwest,east,400\nisland,east,100\n"
-
-fn with_town(scene: fn()) {
+// Plays the scene on a machine that has the town's files, as `roads` and `trips`.
+fn with_town(town: Town, scene: fn()) {
+  (roads, trips) = (town.roads_file(), town.trips_file())
   scenarios.run(main, autostart: false, files: [("roads", roads), ("trips", trips)], scene)
 }
 
 // Without the Causeway, the island's trips have only the Ferry, and no other road is touched.
-fn write_island(ferry_capacity: Int) {
-  write_file("trips", "from,to,trips\nWest,East,200\nNorth,East,100\nIsland,West,2000\n")
-  write_file(
-    "roads",
-    """
-      road,from,to,minutes,capacity,one_way
-      Main Street,West,East,10,150,yes
-      Link,North,West,1,10000,yes
-      Bypass,North,East,15,10000,yes
-      Causeway,Island,West,4,2000,yes
-      Ferry,Island,West,20,{ferry_capacity},yes
-      """,
+fn island_town(ferry_capacity: Int) -> Town {
+  one_way_town(
+    [
+      "Main Street,West,East,10,150",
+      "Link,North,West,1,10000",
+      "Bypass,North,East,15,10000",
+      "Causeway,Island,West,4,2000",
+      "Ferry,Island,West,20,{ferry_capacity}",
+    ],
+    ["West,East,200", "North,East,100", "Island,West,2000"],
   )
-}
-
-fn write_one_way(road_rows: [Str], trip_rows: [Str]) {
-  rows = road_rows.map(row => "{row},yes\n").join("")
-  write_file("roads", "road,from,to,minutes,capacity,one_way\n{rows}")
-  write_file("trips", "from,to,trips\n{trip_rows.join("\n")}\n")
 }
 
 const wide = "Wide,West,East,10,300"
@@ -55,7 +46,7 @@ fn refusal(message: Str) -> CommandResult {
 }
 
 test "the summary accounts for every trip in every scenario" with scenarios {
-  with_town(() => {
+  with_town(bridge_town, () => {
     ran = run_command("roads trips --close narrow --close wide,narrow")
     expect ran.exit_code == 0 and ran.stderr == ""
     expect line_of(ran.stdout, "all open").starts_with("all open settled 2 0")
@@ -66,7 +57,7 @@ test "the summary accounts for every trip in every scenario" with scenarios {
 }
 
 test "traffic that hasn't settled says so, and exits with 1" with scenarios {
-  with_town(() => {
+  with_town(bridge_town, () => {
     ran = run_command("roads trips --max-rounds 1 --close narrow")
     expect ran.exit_code == 1
     expect line_of(ran.stdout, "all open")
@@ -78,8 +69,13 @@ test "traffic that hasn't settled says so, and exits with 1" with scenarios {
 
 // With the highway open, nobody wants a bridge. With the wide one closed too, there's no choice.
 test "one scenario that hasn't settled is marked everywhere, wherever it comes" with scenarios {
-  with_town(() => {
-    write_file("roads", roads.replace("10,100", "11,100") + "\nhighway,west,east,1,9000\n")
+  town = Town {
+    ..bridge_town,
+    roads: bridge_town.roads.map(row => row.replace("10,100", "11,100"))
+      + ["highway,west,east,1,9000"],
+  }
+
+  with_town(town, () => {
     (limit, reason) = each(("--max-rounds 1", "rounds"), ("--tolerance 1e-12", "precision"))
     closures = each("-c highway -c highway,wide", "-c highway,wide -c highway")
     ran = run_command("roads trips {limit} {closures} --volumes v --journeys j")
@@ -99,8 +95,7 @@ test "one scenario that hasn't settled is marked everywhere, wherever it comes" 
 }
 
 test "a closure that jams a ferry changes no other road" with scenarios {
-  with_town(() => {
-    write_island(ferry_capacity: 100)
+  with_town(island_town(ferry_capacity: 100), () => {
     ran = run_command("roads trips --close Causeway")
     expect ran.exit_code == 0
     expect ran.stdout == """
@@ -134,8 +129,7 @@ test "a closure that jams a ferry changes no other road" with scenarios {
 }
 
 test "the gap counts a jammed ferry for an hour a vehicle" with scenarios {
-  with_town(() => {
-    write_island(ferry_capacity: 100)
+  with_town(island_town(ferry_capacity: 100), () => {
     ran = run_command("roads trips --close Causeway --max-rounds 1")
     expect ran.exit_code == 1
     expect line_of(ran.stdout, "all open")
@@ -149,11 +143,9 @@ test "the gap counts a jammed ferry for an hour a vehicle" with scenarios {
 }
 
 test "the gap counts a road that's just long for an hour a vehicle" with scenarios {
-  with_town(() => {
-    write_one_way(
-      [wide, narrow, "Long Road,Far,West,600,100000"],
-      ["West,East,400", "Far,West,100"],
-    )
+  town =
+    one_way_town([wide, narrow, "Long Road,Far,West,600,100000"], ["West,East,400", "Far,West,100"])
+  with_town(town, () => {
     ran = run_command("roads trips --tolerance 0.13")
     expect ran.exit_code == 0
     expect line_of(ran.stdout, "all open") == "all open settled 1 0.125 500 0 1098.3"
@@ -162,8 +154,7 @@ test "the gap counts a road that's just long for an hour a vehicle" with scenari
 }
 
 test "a gap above 1 is given as 1" with scenarios {
-  with_town(() => {
-    write_one_way([wide, narrow], ["West,East,1200"])
+  with_town(one_way_town([wide, narrow], ["West,East,1200"]), () => {
     ran = run_command("roads trips --max-rounds 1")
     expect ran.exit_code == 1
     expect line_of(ran.stdout, "all open")
@@ -172,8 +163,7 @@ test "a gap above 1 is given as 1" with scenarios {
 }
 
 test "traffic isn't called settled at a tolerance that's finer than rounding" with scenarios {
-  with_town(() => {
-    write_one_way([wide], ["West,East,400"])
+  with_town(one_way_town([wide], ["West,East,400"]), () => {
     ran = run_command("roads trips --tolerance 1e-20 --close Wide")
     expect ran.exit_code == 1
     expect line_of(ran.stdout, "all open")
@@ -185,8 +175,7 @@ test "traffic isn't called settled at a tolerance that's finer than rounding" wi
 }
 
 test "traffic isn't called settled beside a jam whose rounding could hide the gap" with scenarios {
-  with_town(() => {
-    write_island(ferry_capacity: 1)
+  with_town(island_town(ferry_capacity: 1), () => {
     ran = run_command("roads trips --close Causeway")
     expect ran.exit_code == 1
     expect line_of(ran.stdout, "all open") == "all open settled 2 0 2,300 0 227.5"
@@ -196,7 +185,7 @@ test "traffic isn't called settled beside a jam whose rounding could hide the ga
 }
 
 test "bad input is refused before anything is printed" with scenarios {
-  with_town(() => {
+  with_town(bridge_town, () => {
     expect run_command("roads x") == refusal("\"x\": no such file or folder")
     expect run_command("roads roads")
       == refusal("in the trips file, the header has no column called trips")
@@ -210,8 +199,8 @@ test "bad input is refused before anything is printed" with scenarios {
 }
 
 test "two scenarios with one name are refused before anything is saved" with scenarios {
-  with_town(() => {
-    write_one_way([wide, narrow, "Wide + Narrow,West,East,12,100"], ["West,East,400"])
+  town = one_way_town([wide, narrow, "Wide + Narrow,West,East,12,100"], ["West,East,400"])
+  with_town(town, () => {
     (closures, name) = each(
       ("-c Wide -c Wide", "Wide"),
       ("-c Wide -c Narrow -c ' Wide'", "Wide"),
@@ -226,7 +215,7 @@ test "two scenarios with one name are refused before anything is saved" with sce
 }
 
 test "the same roads in another order have another name" with scenarios {
-  with_town(() => {
+  with_town(bridge_town, () => {
     ran = run_command("roads trips -c wide,narrow -c narrow,wide")
     expect ran.exit_code == 0
     expect ran.stdout.contains("== without wide + narrow ==")
@@ -235,8 +224,7 @@ test "the same roads in another order have another name" with scenarios {
 }
 
 test "the saved tables have every link and journey of every scenario" with scenarios {
-  with_town(() => {
-    write_file("roads", "road,from,to,minutes,capacity\n\"=a, b\",west,east,10,400\n")
+  with_town(Town { ..bridge_town, roads: ["\"=a, b\",west,east,10,400"] }, () => {
     expect run_command("roads trips --volumes v --journeys j").exit_code == 0
 
     // The writer marks a name that a spreadsheet would run, and quotes the rest of its row.
@@ -256,7 +244,7 @@ test "the saved tables have every link and journey of every scenario" with scena
 }
 
 test "the saved tables mark a closed road, and a scenario that didn't settle" with scenarios {
-  with_town(() => {
+  with_town(bridge_town, () => {
     expect run_command("roads trips -c wide --max-rounds 1 --volumes v").exit_code == 1
     lines = (read_file("v") else "").lines().map(line => copy line)
     expect lines.size == 13 and lines.has("all open,no,narrow,west,east,open,0,10")
@@ -266,16 +254,17 @@ test "the saved tables mark a closed road, and a scenario that didn't settle" wi
 }
 
 test "an output never replaces an input or the other output" with scenarios {
-  with_town(() => {
+  with_town(bridge_town, () => {
     outputs = each("--volumes ./roads", "--journeys trips", "--volumes x --journeys ./x")
     expect run_command("roads trips {outputs}")
       == refusal("--volumes and --journeys each need a file of their own")
-    expect read_file("roads") == roads and read_file("trips") == trips
+    expect read_file("roads") == bridge_town.roads_file()
+    expect read_file("trips") == bridge_town.trips_file()
   })
 }
 
 test "two outputs with one name are refused before either is saved" with scenarios {
-  with_town(() => {
+  with_town(bridge_town, () => {
     before = each<Str?>(none, "last week's study")
     if before is some(text) { write_file("x", text) }
     expect run_command("roads trips --volumes x --journeys {each("x", "./x")}")
@@ -285,7 +274,7 @@ test "two outputs with one name are refused before either is saved" with scenari
 }
 
 test "a table that can't be saved exits with 3" with scenarios {
-  with_town(() => {
+  with_town(bridge_town, () => {
     main_host().edit_disk(disk => { disk.free_bytes = 0 })
     expect run_command("roads trips --journeys j").exit_code == 3
   })
@@ -293,7 +282,7 @@ test "a table that can't be saved exits with 3" with scenarios {
 
 test "an output with no folder, or that is one, is refused before anything is saved"
     with scenarios {
-  with_town(() => {
+  with_town(bridge_town, () => {
     write_file("results/old.csv", "old")
     (path, problem) = each(
       ("missing/j.csv", "its folder doesn't exist"),
@@ -308,7 +297,7 @@ test "an output with no folder, or that is one, is refused before anything is sa
 }
 
 test "a table can go to standard output on a machine that has no such file" with scenarios {
-  with_town(() => {
+  with_town(bridge_town, () => {
     ran = run_command("roads trips --volumes {each("/dev/stdout", "/dev/fd/1")}")
     expect ran.exit_code == 0 and ran.stdout.starts_with("scenario,settled,road,")
   })
@@ -326,7 +315,7 @@ test "on a sound disk, any output is saved, or is refused by name with nothing s
   has_last_slash: Bool,
   is_volumes: Bool,
 ) with scenarios {
-  with_town(() => {
+  with_town(bridge_town, () => {
     for depth in 0..=3 { write_file("{"folder/".repeat(depth)}file", "old") }
     write_file("other", "old")
     before = names_on_disk()
@@ -345,42 +334,32 @@ test "on a sound disk, any output is saved, or is refused by name with nothing s
 }
 
 test "whatever fails, a saved table is the old one or the new one" with scenarios {
-  with_town(() => {
+  with_town(bridge_town, () => {
     write_file("v", "old")
     check_all_or_nothing("roads trips --volumes v")
   })
 }
 
 test "a reader that goes away ends the tool with 141" with scenarios {
-  with_town(() => {
+  with_town(bridge_town, () => {
     process = start_command("roads trips")
     process.close_output()
     expect process.wait_for_exit(1m) == 141
   })
 }
 
-const mill_trips = "West,East,1000\nEast,West,600\nEast,Mill,200\n"
 const plan_header = "plan,action,road,from,to,minutes,capacity,one_way\n"
 
-fn with_mill_town(trip_rows: Str, scene: fn()) {
-  mill_roads = """
-    road,from,to,minutes,capacity,one_way
-    Bridge,West,East,4,1000,
-    Ring,West,East,12,2000,
-    Lane,East,Mill,3,500,yes
-    """
-
-  with_town(() => {
-    write_file("roads", mill_roads)
-    write_file("trips", "from,to,trips\n{trip_rows}")
-    scene()
-  })
+const mill_town = Town {
+  columns: [:one_way],
+  roads: ["Bridge,West,East,4,1000,", "Ring,West,East,12,2000,", "Lane,East,Mill,3,500,yes"],
+  trips: ["West,East,1000", "East,West,600", "East,Mill,200"],
 }
 
 fn write_plans(rows: [Str]) { write_file("plans", plan_header + rows.join("\n")) }
 
 test "a plan closes one direction or both, and follows the closures" with scenarios {
-  with_mill_town(mill_trips, () => {
+  with_town(mill_town, () => {
     write_file(
       "plans",
       """
@@ -456,7 +435,7 @@ test "a plan closes one direction or both, and follows the closures" with scenar
 }
 
 test "a bad plans file is refused before anything is saved" with scenarios {
-  with_mill_town(mill_trips, () => {
+  with_town(mill_town, () => {
     expect run_command("roads trips --plans x") == refusal("\"x\": no such file or folder")
     write_plans(["Works,close,Ring,East,West,,,", "Works,close,Lane,Mill,East,,,"])
     expect run_command("roads trips --plans plans --volumes v --journeys j")
@@ -466,7 +445,7 @@ test "a bad plans file is refused before anything is saved" with scenarios {
 }
 
 test "a plan with another scenario's name is refused" with scenarios {
-  with_mill_town(mill_trips, () => {
+  with_town(mill_town, () => {
     name = each("without Ring", "all open")
     write_file("plans", "plan,action,road\n{name},close,Bridge\n")
     expect run_command("roads trips --plans plans --close Ring")
@@ -475,7 +454,7 @@ test "a plan with another scenario's name is refused" with scenarios {
 }
 
 test "an output never replaces the plans file" with scenarios {
-  with_mill_town(mill_trips, () => {
+  with_town(mill_town, () => {
     write_file("plans", plan_header)
     expect run_command("roads trips --plans plans {each("--volumes plans", "--journeys ./plans")}")
       == refusal("--volumes and --journeys each need a file of their own")
@@ -484,7 +463,7 @@ test "an output never replaces the plans file" with scenarios {
 }
 
 test "a plan's changed directions are listed at its values, even when empty" with scenarios {
-  with_mill_town(mill_trips, () => {
+  with_town(mill_town, () => {
     write_plans([
       "One lane,change,Bridge,,,,625,",
       "Crawl,change,Bridge,West,East,20,,",
@@ -547,7 +526,7 @@ test "a plan's changed directions are listed at its values, even when empty" wit
 }
 
 test "a row that touches a direction again is refused by its own line" with scenarios {
-  with_mill_town(mill_trips, () => {
+  with_town(mill_town, () => {
     write_plans([
       "Works,change,Bridge,,,,500,", "Other,close,Bridge,,,,,", "Works,close,Bridge,East,West,,,",
     ])
@@ -558,7 +537,7 @@ test "a row that touches a direction again is refused by its own line" with scen
 }
 
 test "a new road exists only in its plan, and is marked as new" with scenarios {
-  with_mill_town(mill_trips, () => {
+  with_town(mill_town, () => {
     write_plans([
       "Works,close,Bridge,,,,,", "Works,add,Pontoon,West,Pier,6,1000,",
       "Works,add,Ramp,Pier,East,2,1250,yes", "Shortcut,add,Pontoon,East,Mill,2,200,yes",
@@ -626,7 +605,7 @@ test "a new road exists only in its plan, and is marked as new" with scenarios {
 // Only Cape gets a road, and it still follows Island.
 test "a plan's saved volumes end with its new roads, and its journeys keep their order"
     with scenarios {
-  with_mill_town("Island,West,100\nCape,West,200\n", () => {
+  with_town(Town { ..mill_town, trips: ["Island,West,100", "Cape,West,200"] }, () => {
     write_plans([
       "Boats,add,Ferry,Cape,Pier,20,200,yes",
       "Walk,add,Ferry,Mill,Hut,1,10,yes",
@@ -666,8 +645,14 @@ test "a plan's saved volumes end with its new roads, and its journeys keep their
 }
 
 test "journeys that become possible are listed, and every list obeys --rows" with scenarios {
-  island_trips = "West,East,800\nIsland,West,150\nEast,Island,300\nMill,West,40\nIsland,Mill,60\n"
-  with_mill_town(island_trips, () => {
+  town = Town {
+    ..mill_town,
+    trips: [
+      "West,East,800", "Island,West,150", "East,Island,300", "Mill,West,40", "Island,Mill,60",
+    ],
+  }
+
+  with_town(town, () => {
     write_plans([
       "Ferry,add,Ferry,Island,East,20,300,",
       "Ferry,close,Lane,East,Mill,,,",
@@ -748,7 +733,7 @@ test "journeys that become possible are listed, and every list obeys --rows" wit
 }
 
 test "a plan can fail to settle, or route only trips that all open can't" with scenarios {
-  with_mill_town("West,East,1000\nMill,West,100\n", () => {
+  with_town(Town { ..mill_town, trips: ["West,East,1000", "Mill,West,100"] }, () => {
     write_plans([
       "Narrow,change,Bridge,,,,500,",
       "Swap,close,Bridge,West,East,,,",
@@ -818,7 +803,7 @@ test "a plan can fail to settle, or route only trips that all open can't" with s
 }
 
 test "a plan that routes nothing says so, and ties follow the saved tables" with scenarios {
-  with_mill_town("Mill,West,100\nMill,East,100\n", () => {
+  with_town(Town { ..mill_town, trips: ["Mill,West,100", "Mill,East,100"] }, () => {
     write_plans([
       "Back,add,Track,Mill,West,3,100,yes",
       "Idle,add,Spur,West,Hut,1,100,",
@@ -874,11 +859,15 @@ fn results_by_scenario(options: Str) -> Map<Text, List<Text>> {
 }
 
 test "adding, removing or reordering plans changes no other scenario" (seed: u32) with scenarios {
-  with_mill_town("p0,p1,700\nWest,p1,900\nWest,East,3000\np2,Mill,400\n", () => {
-    write_file("roads", "{read_file("roads") else ""}\nr0,p0,West,2,300,\nr1,p1,East,3,400,\n")
-    city = input.read_city(read_file("roads") else "", read_file("trips") else "")
+  town = Town {
+    ..mill_town,
+    roads: mill_town.roads + ["r0,p0,West,2,300,", "r1,p1,East,3,400,"],
+    trips: ["p0,p1,700", "West,p1,900", "West,East,3000", "p2,Mill,400"],
+  }
+
+  with_town(town, () => {
     var rng = random.new(seed)
-    rows = plain.random_rows(city, edit rng, 15)
+    rows = plain.random_rows(town.city(), edit rng, 15)
     write_file("plans", plain.file_of(rows))
     together = results_by_scenario("--plans plans")
 
@@ -894,25 +883,17 @@ test "adding, removing or reordering plans changes no other scenario" (seed: u32
   })
 }
 
-const fixed_header = "road,from,to,minutes,capacity,one_way,fixed\n"
-
-// The town has 1,200 trips from Market to Station.
-fn with_market_town(roads_csv: Str, scene: fn()) {
-  with_town(() => {
-    write_file("roads", roads_csv)
-    write_file("trips", "from,to,trips\nMarket,Station,1200\n")
-    scene()
-  })
-}
+const to_station: List<Text> = ["Market,Station,1200"]
 
 test "a road shows its trips and its fixed vehicles, and only the trips drive hours"
     with scenarios {
-  roads_csv = """
-    road,from,to,minutes,capacity,fixed
-    Old Bridge,Market,Station,4,1500,300
-    """
+  town = Town {
+    columns: [:fixed],
+    roads: ["Old Bridge,Market,Station,4,1500,300"],
+    trips: to_station,
+  }
 
-  with_market_town(roads_csv, () => {
+  with_town(town, () => {
     ran = run_command("roads trips")
     expect ran.exit_code == 0 and ran.stderr == ""
     expect ran.stdout == """
@@ -931,13 +912,13 @@ test "a road shows its trips and its fixed vehicles, and only the trips drive ho
 }
 
 test "the busiest roads include those that have only fixed vehicles" with scenarios {
-  roads_csv = """
-    road,from,to,minutes,capacity,one_way,fixed
-    Old Bridge,Market,Station,4,500,,1000
-    Bypass,Market,Station,8,2000,yes,
-    """
+  town = Town {
+    columns: [:one_way, :fixed],
+    roads: ["Old Bridge,Market,Station,4,500,,1000", "Bypass,Market,Station,8,2000,yes,"],
+    trips: to_station,
+  }
 
-  with_market_town(roads_csv, () => {
+  with_town(town, () => {
     ran = run_command("roads trips")
     expect ran.exit_code == 0 and ran.stderr == ""
     expect ran.stdout == """
@@ -957,14 +938,17 @@ test "the busiest roads include those that have only fixed vehicles" with scenar
 }
 
 test "a closure's trips join the fixed vehicles on another road" with scenarios {
-  roads_csv = """
-    road,from,to,minutes,capacity,one_way,fixed
-    Old Bridge,Market,Station,4,1500,,
-    Bus Lane,Market,Station,8,1000,yes,300
-    Causeway,Station,Island,5,600,,60
-    """
+  town = Town {
+    columns: [:one_way, :fixed],
+    roads: [
+      "Old Bridge,Market,Station,4,1500,,",
+      "Bus Lane,Market,Station,8,1000,yes,300",
+      "Causeway,Station,Island,5,600,,60",
+    ],
+    trips: to_station,
+  }
 
-  with_market_town(roads_csv, () => {
+  with_town(town, () => {
     ran = run_command("roads trips --close 'Old Bridge'")
     expect ran.exit_code == 0 and ran.stderr == ""
     expect ran.stdout == """
@@ -999,12 +983,13 @@ test "a closure's trips join the fixed vehicles on another road" with scenarios 
 }
 
 test "a plan's change keeps a road's fixed vehicles, and its new road has none" with scenarios {
-  roads_csv = """
-    road,from,to,minutes,capacity,fixed
-    Old Bridge,Market,Station,4,1500,300
-    """
+  town = Town {
+    columns: [:fixed],
+    roads: ["Old Bridge,Market,Station,4,1500,300"],
+    trips: to_station,
+  }
 
-  with_market_town(roads_csv, () => {
+  with_town(town, () => {
     write_plans([
       "One lane,change,Old Bridge,Market,Station,,750,",
       "Relief,add,Pontoon,Market,Station,2,1500,yes",
@@ -1059,13 +1044,13 @@ test "a plan's change keeps a road's fixed vehicles, and its new road has none" 
 }
 
 test "fixed vehicles are neither routed nor unreachable" with scenarios {
-  roads_csv = """
-    road,from,to,minutes,capacity,one_way,fixed
-    Depot Road,Depot,Market,2,1000000,yes,1000000
-    """
+  town = Town {
+    columns: [:one_way, :fixed],
+    roads: ["Depot Road,Depot,Market,2,1000000,yes,1000000"],
+    trips: ["Market,Depot,40", "Market,Market,5"],
+  }
 
-  with_market_town(roads_csv, () => {
-    write_file("trips", "from,to,trips\nMarket,Depot,40\nMarket,Market,5\n")
+  with_town(town, () => {
     ran = run_command("roads trips")
     expect ran.exit_code == 0 and ran.stderr == ""
     expect ran.stdout == """
@@ -1087,13 +1072,13 @@ test "fixed vehicles are neither routed nor unreachable" with scenarios {
 }
 
 test "the gap covers only the trips, at the delays that all the vehicles cause" with scenarios {
-  roads_csv = """
-    road,from,to,minutes,capacity,one_way,fixed
-    Old Bridge,Market,Station,4,900,yes,300
-    Bypass,Market,Station,6,1000,yes,500
-    """
+  town = Town {
+    columns: [:one_way, :fixed],
+    roads: ["Old Bridge,Market,Station,4,900,yes,300", "Bypass,Market,Station,6,1000,yes,500"],
+    trips: to_station,
+  }
 
-  with_market_town(roads_csv, () => {
+  with_town(town, () => {
     ran = run_command("roads trips --max-rounds 1")
     expect ran.exit_code == 1 and ran.stderr == ""
     expect ran.stdout == """
@@ -1113,15 +1098,25 @@ test "the gap covers only the trips, at the delays that all the vehicles cause" 
 
 test "a bad number of fixed vehicles is refused by its line" with scenarios {
   (cell, rule) = each(("1000001", "from 0 to 1000000"), ("2.5", "a whole number"))
-  rows = "Old Bridge,Market,Station,4,1500,0\nBypass,Market,Station,8,2000,{cell}\n"
-  with_market_town("road,from,to,minutes,capacity,fixed\n{rows}", () => {
+  town = Town {
+    columns: [:fixed],
+    roads: ["Old Bridge,Market,Station,4,1500,0", "Bypass,Market,Station,8,2000,{cell}"],
+    trips: to_station,
+  }
+
+  with_town(town, () => {
     expect run_command("roads trips") == refusal("in the roads file, line 3: fixed: must be {rule}")
   })
 }
 
 test "a closed direction loses its fixed vehicles, and no other road gains them" with scenarios {
-  rows = "Bridge,Market,Station,4,1500,,300\nBypass,Market,Station,8,1200,,\n"
-  with_market_town(fixed_header + rows, () => {
+  town = Town {
+    columns: [:one_way, :fixed],
+    roads: ["Bridge,Market,Station,4,1500,,300", "Bypass,Market,Station,8,1200,,"],
+    trips: to_station,
+  }
+
+  with_town(town, () => {
     write_plans(["Works,close,Bridge,Station,Market,,,"])
     expect run_command("roads trips --close Bridge --plans plans").stdout == """
       scenario        traffic  rounds  gap  routed  unreachable  hours driven
@@ -1172,7 +1167,13 @@ test "a closed direction loses its fixed vehicles, and no other road gains them"
 }
 
 test "the saved volumes have each road's total, and last the trips' part" with scenarios {
-  with_market_town(fixed_header + "Bridge,Market,Station,10,1500,,300\n", () => {
+  town = Town {
+    columns: [:one_way, :fixed],
+    roads: ["Bridge,Market,Station,10,1500,,300"],
+    trips: to_station,
+  }
+
+  with_town(town, () => {
     write_plans([
       "Works,close,Bridge,Market,Station,,,",
       "Works,change,Bridge,Station,Market,,300,",
@@ -1199,8 +1200,8 @@ test "the saved volumes have each road's total, and last the trips' part" with s
 }
 
 test "a fixed column with no vehicles changes nothing but the volumes' last column" with scenarios {
-  with_town(() => {
-    lines = roads.lines()[..each(1, 4)].map(line => copy line)
+  with_town(bridge_town, () => {
+    lines = bridge_town.roads_file().lines()[..each(1, 4)].map(line => copy line)
     command = "roads trips --volumes v --journeys j"
     write_file("roads", lines.join("\n"))
     (ran, volumes, journeys) = (run_command(command), read_file("v") else "", read_file("j"))
@@ -1215,8 +1216,8 @@ test "a fixed column with no vehicles changes nothing but the volumes' last colu
 
 // Only all open has a gap, but it's one side of every comparison.
 test "a scenario warns of noise if all open has a gap, even with no average" with scenarios {
-  with_town(() => {
-    write_one_way(["Bridge,A,B,4,1000", "Bypass,A,B,4.4,2000"], ["A,B,1000"])
+  town = one_way_town(["Bridge,A,B,4,1000", "Bypass,A,B,4.4,2000"], ["A,B,1000"])
+  with_town(town, () => {
     ran = run_command("roads trips --tolerance 0.1 --close Bridge --close Bridge,Bypass")
     expect ran.exit_code == 0
     expect ran.stdout == """
@@ -1259,9 +1260,13 @@ test "a scenario warns of noise if all open has a gap, even with no average" wit
 }
 
 test "a plan that rebuilds a road says that its fixed vehicles are left out" with scenarios {
-  with_town(() => {
-    write_file("roads", fixed_header + "Bridge,A,B,3,1500,,600\nBypass,A,B,8,1000,,\n")
-    write_file("trips", "from,to,trips\nA,B,1000\n")
+  town = Town {
+    columns: [:one_way, :fixed],
+    roads: ["Bridge,A,B,3,1500,,600", "Bypass,A,B,8,1000,,"],
+    trips: ["A,B,1000"],
+  }
+
+  with_town(town, () => {
     write_plans(["Rebuild,close,Bridge,,,,,", "Rebuild,add,New Bridge,A,B,3,1500,"])
     ran = run_command("roads trips --close Bypass --plans plans")
     expect ran.exit_code == 0
@@ -1311,17 +1316,16 @@ test "a plan that rebuilds a road says that its fixed vehicles are left out" wit
 }
 
 test "fixed vehicles that are left out are listed by direction, most first" with scenarios {
-  roads_csv = """
-    road,from,to,minutes,capacity,one_way,fixed
-    Lane,B,C,2,500,,40
-    Bridge,A,B,3,2400,,1200
-    Bypass,A,B,8,1000,yes,
-    Ring,A,B,9,2000,yes,
-    """
+  town = Town {
+    columns: [:one_way, :fixed],
+    roads: [
+      "Lane,B,C,2,500,,40", "Bridge,A,B,3,2400,,1200", "Bypass,A,B,8,1000,yes,",
+      "Ring,A,B,9,2000,yes,",
+    ],
+    trips: ["A,B,1000"],
+  }
 
-  with_town(() => {
-    write_file("roads", roads_csv)
-    write_file("trips", "from,to,trips\nA,B,1000\n")
+  with_town(town, () => {
     write_plans(["Eastbound shut,close,Bridge,A,B,,,", "Lane shut,close,Lane,C,B,,,"])
     ran = run_command("roads trips --tolerance 0.1 --rows 3 -c Bypass,Bridge,Lane --plans plans")
     expect ran.exit_code == 0
@@ -1399,7 +1403,7 @@ test "fixed vehicles that are left out are listed by direction, most first" with
 
 test "a second --plans, --volumes or --journeys is refused, even with the same file"
     with scenarios {
-  with_mill_town(mill_trips, () => {
+  with_town(mill_town, () => {
     write_file("a.csv", "plan,action,road\nFirst,close,Bridge\n")
     write_file("b.csv", "plan,action,road\nSecond,close,Ring\n")
     (options, name) = each(
@@ -1431,7 +1435,7 @@ test "every file that's given is used, or the run is refused and saves nothing" 
   uses: Uses,
   operands_at: u8,
 ) with scenarios {
-  with_town(() => {
+  with_town(bridge_town, () => {
     for file in ["plans1", "plans2"] { write_file(file, "plan,action,road\n{file},close,wide\n") }
     var words = uses.map(given => given.words())
     words.insert(Int(operands_at) % (words.size + 1), "roads trips")
@@ -1452,7 +1456,7 @@ test "every file that's given is used, or the run is refused and saves nothing" 
 }
 
 test "any option that the help shows with a path can only be given once" with scenarios {
-  with_town(() => {
+  with_town(bridge_town, () => {
     write_file("x", plan_header)
     lines = run_command("--help").stdout.lines().map(line => copy line)
     with_path = lines.filter(line => line.contains(" PATH "))
@@ -1467,7 +1471,7 @@ test "any option that the help shows with a path can only be given once" with sc
 }
 
 test "the last use of an option that takes a number wins" with scenarios {
-  with_town(() => {
+  with_town(bridge_town, () => {
     (first, last) = each(
       ("--tolerance 0.5", "--tolerance 0.001"),
       ("--max-rounds 9", "--max-rounds 1"),
@@ -1480,8 +1484,8 @@ test "the last use of an option that takes a number wins" with scenarios {
 }
 
 test "a road or an input that's named like an option isn't a use of it" with scenarios {
-  with_town(() => {
-    write_file("--plans", roads.replace("wide", "--plans"))
+  with_town(bridge_town, () => {
+    write_file("--plans", bridge_town.roads_file().replace("wide", "--plans"))
     write_file("plans", plan_header)
     expect run_command("--plans plans --close=--plans -- --plans trips").exit_code == 0
   })
@@ -1489,9 +1493,13 @@ test "a road or an input that's named like an option isn't a use of it" with sce
 
 test "a trip from a place with no road is unreachable, unless it stays or a plan adds one"
     with scenarios {
-  with_town(() => {
-    write_file("roads", "road,from,to,minutes,capacity,one_way\nBridge,A,B,4,1000,\n")
-    write_file("trips", "from,to,trips\nX1,B,30\nA,B,1000\nX2,X2,100\nX2,A,20\nX3,X1,7\n")
+  town = Town {
+    columns: [:one_way],
+    roads: ["Bridge,A,B,4,1000,"],
+    trips: ["X1,B,30", "A,B,1000", "X2,X2,100", "X2,A,20", "X3,X1,7"],
+  }
+
+  with_town(town, () => {
     write_plans(["Track,add,Track,X2,A,6,100,yes"])
     ran = run_command("roads trips --plans plans")
     expect ran.exit_code == 0
