@@ -199,7 +199,7 @@ fn run(options: Options) -> Bool {
   outcomes.all(outcome => outcome.assignment.verdict.ending is :settled)
 }
 
-fn main() -> u8 {
+pub fn main() -> u8 {
   // A run that's refused as bad input has worked out no traffic, and has saved nothing.
   claim if result == exit_bad_input { assign_all never called }
   claim if result == exit_bad_input { io.save_or_print never called }

@@ -1,21 +1,12 @@
 // These tests run the real main on a simulated machine.
 import random
 import server/scenarios {
-  CommandResult, check_all_or_nothing, main_host, read_file, run_command, start_command, write_file,
+  check_all_or_nothing, main_host, read_file, run_command, start_command, write_file,
 }
 import ./plain/plans as plain
 import ./towns { Town, one_way_town }
-
-// The two bridges are equally long, so they share the traffic by their capacities, 3 to 1.
-const bridge_town = Town {
-  roads: ["wide,west,east,10,300", "narrow,west,east,10,100", "pier,east,island,2,100"],
-  trips: ["west,east,400", "island,east,100"],
-}
-
-// Plays the scene on a machine that has the town's files, as `roads` and `trips`.
-fn with_town(town: Town, scene: fn()) {
-  (roads, trips) = (town.roads_file(), town.trips_file())
-  scenarios.run(main, autostart: false, files: [("roads", roads), ("trips", trips)], scene)
+import ./command/scenes {
+  bridge_town, line_of, mill_town, plan_header, refusal, with_town, write_plans,
 }
 
 // Without the Causeway, the island's trips have only the Ferry, and no other road is touched.
@@ -34,16 +25,6 @@ fn island_town(ferry_capacity: Int) -> Town {
 
 const wide = "Wide,West,East,10,300"
 const narrow = "Narrow,West,East,11,100"
-
-// Returns the words of the first line that starts with `start`, with one space between them.
-fn line_of(output: Str, start: Str) -> Text {
-  line = output.lines().first_where(line => line.starts_with(start)) else return "no such line"
-  line.words().list().join(" ")
-}
-
-fn refusal(message: Str) -> CommandResult {
-  CommandResult { exit_code: 2, stderr: "rush-hour: {message}\n" }
-}
 
 test "the summary accounts for every trip in every scenario" with scenarios {
   with_town(bridge_town, () => {
@@ -347,16 +328,6 @@ test "a reader that goes away ends the tool with 141" with scenarios {
     expect process.wait_for_exit(1m) == 141
   })
 }
-
-const plan_header = "plan,action,road,from,to,minutes,capacity,one_way\n"
-
-const mill_town = Town {
-  columns: [:one_way],
-  roads: ["Bridge,West,East,4,1000,", "Ring,West,East,12,2000,", "Lane,East,Mill,3,500,yes"],
-  trips: ["West,East,1000", "East,West,600", "East,Mill,200"],
-}
-
-fn write_plans(rows: [Str]) { write_file("plans", plan_header + rows.join("\n")) }
 
 test "a plan closes one direction or both, and follows the closures" with scenarios {
   with_town(mill_town, () => {
