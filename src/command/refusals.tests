@@ -1,7 +1,7 @@
-// These tests run the real main on a simulated machine.
+// Which input files and command lines are refused. The refusals of outputs are in saving.tests.
 import server/scenarios { read_file, run_command, write_file }
-import ./towns { one_way_town }
-import ./command/scenes { bridge_town, mill_town, plan_header, refusal, with_town, write_plans }
+import ../towns { one_way_town }
+import ./scenes { bridge_town, mill_town, plan_header, refusal, with_town, write_plans }
 
 test "bad input is refused before anything is printed" with scenarios {
   with_town(bridge_town, () => {
@@ -14,6 +14,27 @@ test "bad input is refused before anything is printed" with scenarios {
       ran = run_command("roads trips {option}")
       expect ran.exit_code == 2 and ran.stdout == ""
     }
+  })
+}
+
+test "a bad plans file is refused before anything is saved" with scenarios {
+  with_town(mill_town, () => {
+    expect run_command("roads trips --plans x") == refusal("\"x\": no such file or folder")
+    write_plans(["Works,close,Ring,East,West,,,", "Works,close,Lane,Mill,East,,,"])
+    expect run_command("roads trips --plans plans --volumes v --journeys j")
+      == refusal("in the plans file, line 3: Lane doesn't run from Mill to East")
+    expect read_file("v") is none and read_file("j") is none
+  })
+}
+
+test "a row that touches a direction again is refused by its own line" with scenarios {
+  with_town(mill_town, () => {
+    write_plans([
+      "Works,change,Bridge,,,,500,", "Other,close,Bridge,,,,,", "Works,close,Bridge,East,West,,,",
+    ])
+    expect run_command("roads trips --plans plans") == refusal(
+      "in the plans file, line 4: this plan has already touched Bridge from East to West"
+    )
   })
 }
 
@@ -36,33 +57,12 @@ test "two scenarios with one name are refused before anything is saved" with sce
   })
 }
 
-test "a bad plans file is refused before anything is saved" with scenarios {
-  with_town(mill_town, () => {
-    expect run_command("roads trips --plans x") == refusal("\"x\": no such file or folder")
-    write_plans(["Works,close,Ring,East,West,,,", "Works,close,Lane,Mill,East,,,"])
-    expect run_command("roads trips --plans plans --volumes v --journeys j")
-      == refusal("in the plans file, line 3: Lane doesn't run from Mill to East")
-    expect read_file("v") is none and read_file("j") is none
-  })
-}
-
 test "a plan with another scenario's name is refused" with scenarios {
   with_town(mill_town, () => {
     name = each("without Ring", "all open")
     write_file("plans", "plan,action,road\n{name},close,Bridge\n")
     expect run_command("roads trips --plans plans --close Ring")
       == refusal("--plans: two scenarios would be called \"{name}\"")
-  })
-}
-
-test "a row that touches a direction again is refused by its own line" with scenarios {
-  with_town(mill_town, () => {
-    write_plans([
-      "Works,change,Bridge,,,,500,", "Other,close,Bridge,,,,,", "Works,close,Bridge,East,West,,,",
-    ])
-    expect run_command("roads trips --plans plans") == refusal(
-      "in the plans file, line 4: this plan has already touched Bridge from East to West"
-    )
   })
 }
 
@@ -80,6 +80,21 @@ test "a second --plans, --volumes or --journeys is refused, even with the same f
 
     expect run_command("roads trips {options}") == refusal("{name} can only be given once")
     expect read_file("v.csv") is none and read_file("j.csv") is none
+  })
+}
+
+test "any option that the help shows with a path can only be given once" with scenarios {
+  with_town(bridge_town, () => {
+    write_file("x", plan_header)
+    lines = run_command("--help").stdout.lines().map(line => copy line)
+    with_path = lines.filter(line => line.contains(" PATH "))
+    expect with_path.size >= 3
+    for line in with_path {
+      option = line.words().first_where(word => word.starts_with("--")) else panic("it has a name")
+      expect not line.contains("repeat")
+      expect run_command("roads trips {option} x {option} x")
+        == refusal("{option} can only be given once")
+    }
   })
 }
 
@@ -117,21 +132,6 @@ test "every file that's given is used, or the run is refused and saves nothing" 
 
     is_repeated = Set.of(uses.map(given => given.option)).size < uses.size
     expect ran.exit_code == if is_repeated { 2 } else { 0 }
-  })
-}
-
-test "any option that the help shows with a path can only be given once" with scenarios {
-  with_town(bridge_town, () => {
-    write_file("x", plan_header)
-    lines = run_command("--help").stdout.lines().map(line => copy line)
-    with_path = lines.filter(line => line.contains(" PATH "))
-    expect with_path.size >= 3
-    for line in with_path {
-      option = line.words().first_where(word => word.starts_with("--")) else panic("it has a name")
-      expect not line.contains("repeat")
-      expect run_command("roads trips {option} x {option} x")
-        == refusal("{option} can only be given once")
-    }
   })
 }
 
