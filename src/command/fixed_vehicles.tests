@@ -110,6 +110,33 @@ test "the gap covers only the trips, at the delays that all the vehicles cause" 
   })
 }
 
+test "the first routes avoid the fixed vehicles, even beside a road that they block"
+    with scenarios {
+  town = Town {
+    columns: [:one_way, :fixed],
+    roads: ["Bridge,A,B,4,500,yes,1000", "Bypass,A,B,8,2000,yes,", "Busway,A,B,1,1,yes,100"],
+    trips: ["A,B,1200"],
+  }
+
+  with_town(town, () => {
+    ran = run_command("roads trips --max-rounds 1")
+    expect ran.exit_code == 0 and ran.stderr == ""
+    expect ran.stdout == """
+      scenario  traffic  rounds  gap  routed  unreachable  hours driven
+      all open  settled       1    0   1,200            0         163.1
+
+      == all open ==
+
+      Busiest roads
+      road    from  to  vehicles  of capacity     minutes
+      Busway  A     B        100       10000%  15000001.0
+      Bridge  A     B      1,000         200%        13.6
+      Bypass  A     B      1,200          60%         8.2
+
+      """
+  })
+}
+
 test "a fixed column with no vehicles changes nothing but the volumes' last column" with scenarios {
   with_town(bridge_town, () => {
     lines = bridge_town.roads_file().lines()[..each(1, 4)].map(line => copy line)

@@ -1,7 +1,7 @@
 // Which input files and command lines are refused. The refusals of outputs are in saving.tests.
 import server/scenarios { read_file, run_command, write_file }
 import ../towns { one_way_town }
-import ./scenes { bridge_town, mill_town, plan_header, refusal, with_town, write_plans }
+import ./scenes { bridge_town, mill_town, plan_header, refusal, with_files, with_town, write_plans }
 
 test "bad input is refused before anything is printed" with scenarios {
   with_town(bridge_town, () => {
@@ -14,6 +14,14 @@ test "bad input is refused before anything is printed" with scenarios {
       ran = run_command("roads trips {option}")
       expect ran.exit_code == 2 and ran.stdout == ""
     }
+  })
+}
+
+test "a misspelled column is refused by its name" with scenarios {
+  roads = "road,from,to,minutes,capacity,oneway\nBridge,A,B,4,1000,yes\n"
+  with_files(roads, "from,to,trips\nA,B,1000\n", () => {
+    expect run_command("roads trips")
+      == refusal("in the roads file, the header has an unknown column, \"oneway\"")
   })
 }
 
@@ -153,5 +161,20 @@ test "a road or an input that's named like an option isn't a use of it" with sce
     write_file("--plans", bridge_town.roads_file().replace("wide", "--plans"))
     write_file("plans", plan_header)
     expect run_command("--plans plans --close=--plans -- --plans trips").exit_code == 0
+  })
+}
+
+// Each command line has the next one's problem too.
+test "of several problems, the one that's checked first is named" with scenarios {
+  with_town(bridge_town, () => {
+    (options, message) = each(
+      ("--volumes a/v --plans x --plans x", "--plans can only be given once"),
+      ("--journeys a/j --volumes a/v", "can't save \"a/v\": its folder doesn't exist"),
+      ("--volumes roads --journeys a/j", "can't save \"a/j\": its folder doesn't exist"),
+      ("--volumes roads", "--volumes and --journeys each need a file of their own"),
+      ("", "\"absent\": no such file or folder"),
+    )
+
+    expect run_command("roads absent {options}") == refusal(message)
   })
 }

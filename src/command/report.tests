@@ -1,7 +1,7 @@
 // How the report names its scenarios, accounts for their trips and warns of noise.
 import server/scenarios { run_command }
 import ../towns { Town, one_way_town }
-import ./scenes { bridge_town, line_of, with_town, write_plans }
+import ./scenes { bridge_town, line_of, with_files, with_town, write_plans }
 
 test "the summary accounts for every trip in every scenario" with scenarios {
   with_town(bridge_town, () => {
@@ -72,6 +72,51 @@ test "a trip from a place with no road is unreachable, unless it stays or a plan
       from  to  trips
       X1    B      30
       X3    X1      7
+
+      """
+  })
+}
+
+test "a spreadsheet's files are read, and a name in another case is another place" with scenarios {
+  roads = "\u{feff}To, From,Road,CAPACITY,Minutes\r\n"
+    + "East, West ,\"A1, north\",1000,4\r\nEast,West,Ring,2000,12\r\n"
+  trips = "Trips,From,To\r\n1000,West,East\r\n600,East,West\r\n70,west,East\r\n"
+  with_files(roads, trips, () => {
+    ran = run_command(`roads trips --rows 9 --close '"A1, north"' --rows 1`)
+    expect ran.exit_code == 0 and ran.stderr == ""
+    expect ran.stdout == """
+      scenario           traffic  rounds  gap  routed  unreachable  hours driven
+      all open           settled       1    0   1,600           70         117.4
+      without A1, north  settled       1    0   1,600           70         322.0
+
+      == all open ==
+
+      Busiest roads
+      road       from  to    vehicles  of capacity  minutes
+      A1, north  West  East     1,000         100%      4.6
+      and 1 more
+
+      Unreachable journeys
+      from  to    trips
+      west  East     70
+
+      == without A1, north ==
+
+      The average trip that can still be made goes from 4.4 to 12.1 minutes.
+
+      Roads that change most, in vehicles
+      road       from  to    before   after  change
+      A1, north  West  East   1,000  closed  -1,000
+      and 3 more
+
+      Journeys that change most, in minutes
+      from  to    trips  before  after  change
+      East  West    600     4.1   12.0    +7.9
+      and 1 more
+
+      Unreachable journeys
+      from  to    trips
+      west  East     70
 
       """
   })

@@ -3,7 +3,7 @@ import server/scenarios {
   check_all_or_nothing, main_host, read_file, run_command, start_command, write_file,
 }
 import ../towns { Town }
-import ./scenes { bridge_town, mill_town, plan_header, refusal, with_town }
+import ./scenes { bridge_town, mill_town, plan_header, refusal, with_town, write_plans }
 
 test "the saved tables have every link and journey of every scenario" with scenarios {
   with_town(Town { ..bridge_town, roads: ["\"=a, b\",west,east,10,400"] }, () => {
@@ -35,6 +35,103 @@ test "the saved tables mark a closed road, and a scenario that didn't settle" wi
   })
 }
 
+test "the volumes can be printed before the report" with scenarios {
+  town = Town { columns: [:fixed], roads: ["Bridge,A,B,10,1500,300"], trips: ["A,B,1200"] }
+
+  with_town(town, () => {
+    write_plans(["Works,close,Bridge,A,B,,,", "Works,add,=Pontoon,A,B,20,1200,yes"])
+    ran = run_command("roads trips --plans plans --volumes /dev/stdout")
+    expect ran.exit_code == 0 and ran.stderr == ""
+    expect ran.stdout == """
+      scenario,settled,road,from,to,status,vehicles,minutes,trip_vehicles
+      all open,yes,Bridge,A,B,open,1500,11.5,1200
+      all open,yes,Bridge,B,A,open,300,10.0024,0
+      Works,yes,Bridge,A,B,closed,0,,0
+      Works,yes,Bridge,B,A,open,300,10.0024,0
+      Works,yes,"'=Pontoon","A","B","open","1200","23","1200"
+      scenario  traffic  rounds  gap  routed  unreachable  hours driven
+      all open  settled       1    0   1,200            0         230.0
+      Works     settled       1    0   1,200            0         460.0
+
+      == all open ==
+
+      Busiest roads
+      road    from  to  vehicles  of capacity  minutes
+      Bridge  A     B      1,500         100%     11.5
+      Bridge  B     A        300          20%     10.0
+
+      == Works ==
+
+      The average trip that can still be made goes from 11.5 to 23.0 minutes.
+
+      Fixed vehicles left out
+      road    from  to  vehicles
+      Bridge  A     B        300
+
+      Changed and new roads
+      road      from  to  vehicles  of capacity  minutes
+      =Pontoon  A     B      1,200         100%     23.0
+
+      Roads that change most, in vehicles
+      road      from  to  before   after  change
+      Bridge    A     B    1,500  closed  -1,500
+      =Pontoon  A     B      new   1,200  +1,200
+
+      Journeys that change most, in minutes
+      from  to  trips  before  after  change
+      A     B   1,200    11.5   23.0   +11.5
+
+      """
+  })
+}
+
+test "the journeys can be printed before the report, with a row for each pair" with scenarios {
+  town = Town {
+    columns: [:one_way],
+    roads: ["High Street,Town,Docks,10,400,", "Causeway,Island,Town,20,100,yes"],
+    trips: [
+      "Town,Docks,150", "Island,Town,100", "Docks,Nowhere,0", "Island,Island,100", "Town,Docks,250",
+    ],
+  }
+
+  with_town(town, () => {
+    ran = run_command("roads trips --close Causeway --journeys /dev/stdout")
+    expect ran.exit_code == 0 and ran.stderr == ""
+    expect ran.stdout == """
+      scenario,settled,from,to,status,trips,minutes
+      all open,yes,Town,Docks,routed,400,11.5
+      all open,yes,Island,Town,routed,100,23
+      all open,yes,Island,Island,routed,100,0
+      without Causeway,yes,Town,Docks,routed,400,11.5
+      without Causeway,yes,Island,Town,unreachable,100,
+      without Causeway,yes,Island,Island,routed,100,0
+      scenario          traffic  rounds  gap  routed  unreachable  hours driven
+      all open          settled       1    0     600            0         115.0
+      without Causeway  settled       1    0     500          100          76.7
+
+      == all open ==
+
+      Busiest roads
+      road         from    to     vehicles  of capacity  minutes
+      High Street  Town    Docks       400         100%     11.5
+      Causeway     Island  Town        100         100%     23.0
+
+      == without Causeway ==
+
+      The average trip that can still be made goes from 9.2 to 9.2 minutes.
+
+      Roads that change most, in vehicles
+      road      from    to    before   after  change
+      Causeway  Island  Town     100  closed    -100
+
+      Unreachable journeys
+      from    to    trips
+      Island  Town    100
+
+      """
+  })
+}
+
 test "a table can go to standard output on a machine that has no such file" with scenarios {
   with_town(bridge_town, () => {
     ran = run_command("roads trips --volumes {each("/dev/stdout", "/dev/fd/1")}")
@@ -44,7 +141,12 @@ test "a table can go to standard output on a machine that has no such file" with
 
 test "an output never replaces an input or the other output" with scenarios {
   with_town(bridge_town, () => {
-    outputs = each("--volumes ./roads", "--journeys trips", "--volumes x --journeys ./x")
+    outputs = each(
+      "--volumes ./roads",
+      "--journeys trips",
+      "--journeys ./trips",
+      "--volumes x --journeys ./x",
+    )
     expect run_command("roads trips {outputs}")
       == refusal("--volumes and --journeys each need a file of their own")
     expect read_file("roads") == bridge_town.roads_file()
@@ -79,6 +181,7 @@ test "an output with no folder, or that is one, is refused before anything is sa
       ("missing/j.csv", "its folder doesn't exist"),
       ("roads/j.csv", "its folder isn't a folder"),
       ("results", "it's a folder"),
+      ("new/", "it ends with a slash"),
     )
 
     outputs = each("--volumes v.csv --journeys {path}", "--volumes {path} --journeys {path}")

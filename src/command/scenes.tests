@@ -3,10 +3,13 @@ import server/scenarios { CommandResult, write_file }
 import ../main
 import ../towns { Town }
 
-// Plays the scene on a machine that has the town's files, as `roads` and `trips`.
-pub fn with_town(town: Town, scene: fn()) {
-  (roads, trips) = (town.roads_file(), town.trips_file())
+// Plays the scene on a machine that has these two files, which are called roads and trips.
+pub fn with_files(roads: Str, trips: Str, scene: fn()) {
   scenarios.run(main.main, autostart: false, files: [("roads", roads), ("trips", trips)], scene)
+}
+
+pub fn with_town(town: Town, scene: fn()) {
+  with_files(town.roads_file(), town.trips_file(), scene)
 }
 
 // The two bridges are equally long, so they share the traffic by their capacities, 3 to 1.
