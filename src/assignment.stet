@@ -6,7 +6,7 @@ import ./audit
 import ./city { City, Minutes }
 import ./delay { Curves }
 import ./drive
-import ./fast_routing { FastRouter }
+import ./fast_rounds { FastRounds }
 import ./gap { Driving }
 import ./graph { Graph }
 import ./mix { Mix, vehicles, whole }
@@ -14,10 +14,6 @@ import ./rebalance { rebalance }
 import ./route
 import ./routing { Loading, quickest_routes }
 import ./timetable { quickest_minutes }
-
-// No empty road takes longer than this, so only fixed vehicles can make one slower before any trip
-// is routed. Such a road is blocked.
-const blocked_minutes = 1_000_000.0
 
 pub data Goal { tolerance: F64, max_rounds: Int }
 
@@ -56,9 +52,27 @@ pub fn Assignment.all_vehicles(self, city: City, at: Int) -> F64 {
   vehicles(@volumes[at]) + F64(@fixed_vehicles(city, at))
 }
 
+// What stays the same in all of a scenario's rounds.
+type Problem {
+  city: City,
+  closed: List<Int>,
+  graph: Graph,
+  curves: Curves,
+  goal: Goal,
+  worker_count: Int,
+}
+  claim @graph.is_of(@city, @closed)
+  claim identical(@curves, Curves.new(@graph.links.map(at => @city.links[at])))
+
+// The traffic's delays and driving time, as a round finds them. The first round is number 1.
+data Round { number: Int, arc_minutes: List<F64>, driving: Driving, margin: F64 }
+
 // A loading to shift toward: how it differs from the traffic on each arc, and what it would save.
 // It has no gap if it's slower than the traffic.
 data Target { loading: Loading, change: List<F64>, gap: F64? }
+
+// What the last round finds.
+data Finding { verdict: Verdict, journey_minutes: List<Minutes?> }
 
 // `closed` has positions in `City.links`.
 pub fn assign(city: City, closed: [Int], goal: Goal, worker_count: Int) -> Assignment {
@@ -90,62 +104,19 @@ pub fn assign(city: City, closed: [Int], goal: Goal, worker_count: Int) -> Assig
   claim audit.carries_routed_trips(city, result)
   claim audit.has_true_gap(city, result)
 
-  graph = Graph.new(city, closed)
-  curves = Curves.new(graph.links.map(link => city.links[link]))
-  var fast = FastRouter.build(city, graph, worker_count)
+  problem = Problem.new(city, closed, goal, worker_count)
+  var (traffic, fast) = problem.start()
+  var number = 0
 
-  // The first routes allow for the fixed vehicles, which are in the curves and never in the mix.
-  first_minutes = curves.minutes(List.filled(graph.arc_count(), 0))
-  is_any_blocked = first_minutes.any(minutes => minutes > blocked_minutes)
-  var traffic = Mix.new(
-    if not is_any_blocked and edit fast is some(router) {
-      router.load_quickest(first_minutes)
-    } else {
-      quickest_routes(city, graph, first_minutes, worker_count).loading
-    }
-  )
-
-  var rounds = 0
+  // A round tries three steps, quickest first, until one shifts the traffic or gives a verdict.
   loop {
-    rounds += 1
-    arc_minutes = curves.minutes(traffic.volumes)
-    driving = Driving.new(traffic.volumes, arc_minutes)
-    margin = gap.margin(city, driving)
-
-    // The fast router only keeps the work going. Its routes may be a little slow, which would make
-    // the gap look small, so a verdict always comes from the exact searches below.
-    if edit fast is some(router) {
-      if rounds < goal.max_rounds {
-        loading = if is_any_blocked {
-          router.load_quickest(capped(arc_minutes, traffic.volumes))
-        } else {
-          router.load_quickest(arc_minutes)
-        }
-
-        estimate = aim(city, traffic, arc_minutes, driving, loading)
-        is_far = estimate.gap is some(room) and verdict_of(room, margin, rounds, goal) is none
-        if is_far and shift(edit traffic, curves, estimate) { continue }
-      }
-
-      // This is nearly always the last round, which needs no routes.
-      quickest = quickest_minutes(city, graph, arc_minutes, router.ranks(), worker_count)
-      if gap.from_journeys(city, quickest, driving, goal.tolerance) is some(measured)
-          and verdict_of(measured, margin, rounds, goal) is some(verdict) {
-        return conclude(city, closed, graph, verdict, traffic, arc_minutes, quickest)
-      }
-    }
-
-    routes = quickest_routes(city, graph, arc_minutes, worker_count)
-    target = aim(city, traffic, arc_minutes, driving, routes.loading)
-    measured = target.gap else panic("traffic that has every trip can't beat the quickest routes")
-    if verdict_of(measured, margin, rounds, goal) is some(verdict) {
-      return conclude(city, closed, graph, verdict, traffic, arc_minutes, routes.journey_minutes)
-    }
-
-    if not shift(edit traffic, curves, target) {
-      verdict = Verdict { ending: :stuck, rounds, gap: gap.given(measured), margin }
-      return conclude(city, closed, graph, verdict, traffic, arc_minutes, routes.journey_minutes)
-    }
+    number += 1
+    round = problem.measure(traffic, number)
+    if problem.shift_by_fast_router(round, edit traffic, edit fast) { continue }
+    finding = problem.judge_by_exact_search(round, fast)
+      else problem.judge_or_shift_by_trees(round, edit traffic)
+      else continue
+    return problem.conclude(round, traffic, finding)
   }
 }
 
@@ -174,64 +145,109 @@ pub spec fn has_quickest_times(city: City, closed: [Int], assignment: Assignment
   }
 }
 
-// The fast router's ticks are a part of all the arcs' time, so one blocked road would make them too
-// coarse for the rest. No quickest route takes longer than the arcs that have trips do together, so
-// capping the times well above that changes none of those routes.
-fn capped(minutes: [F64], volumes: [Int]) -> List<F64> {
-  in_use = math.sum_of_pairs(volumes, minutes, (volume, each_vehicle) => {
-    if volume > 0 { each_vehicle } else { 0.0 }
-  })
+fn Problem.new(city: City, closed: [Int], goal: Goal, worker_count: Int) -> Problem {
+  graph = Graph.new(city, closed)
+  curves = Curves.new(graph.links.map(at => city.links[at]))
+  Problem { city, closed, graph, curves, goal, worker_count }
+}
 
-  minutes.map(each_vehicle => min(each_vehicle, 2.0 * in_use + 1.0))
+// Puts every trip on its first route. That allows for the fixed vehicles, which are in the curves
+// and never in the mix.
+fn Problem.start(self) -> (Mix, FastRounds) {
+  minutes = @curves.minutes(List.filled(@graph.arc_count(), 0))
+  var fast = FastRounds.new(@city, @graph, minutes, @worker_count)
+  loading =
+    fast.first_loading(minutes) else quickest_routes(@city, @graph, minutes, @worker_count).loading
+  (Mix.new(loading), fast)
+}
+
+fn Problem.measure(self, traffic: Mix, number: Int) -> Round {
+  arc_minutes = @curves.minutes(traffic.volumes)
+  driving = Driving.new(traffic.volumes, arc_minutes)
+  Round { number, arc_minutes, driving, margin: gap.margin(@city, driving) }
+}
+
+// Returns whether it shifted the traffic, as it does in most rounds. The fast router's routes may
+// be a little slow, which would make the gap look small, so this step never gives a verdict.
+fn Problem.shift_by_fast_router(
+  self,
+  round: Round,
+  edit traffic: Mix,
+  edit fast: FastRounds,
+) -> Bool {
+  if round.number >= @goal.max_rounds { return false }
+  loading = fast.next_loading(round.arc_minutes, traffic.volumes) else return false
+  estimate = aim(@city, traffic, round.arc_minutes, round.driving, loading)
+  is_far = estimate.gap is some(room) and round.verdict(room, @goal) is none
+  is_far and shift(edit traffic, @curves, estimate)
+}
+
+// A round that gets here is nearly always the last, which needs the journeys' times but no routes.
+// Returns none if those times don't clearly end the rounds, or if there's no fast router.
+fn Problem.judge_by_exact_search(self, round: Round, fast: FastRounds) -> Finding? {
+  claim if result is some(finding) { @are_quickest(round, finding.journey_minutes) }
+
+  ranks = try fast.ranks()
+  journey_minutes = quickest_minutes(@city, @graph, round.arc_minutes, ranks, @worker_count)
+  measured = try gap.from_journeys(@city, journey_minutes, round.driving, @goal.tolerance)
+  Finding { verdict: try round.verdict(measured, @goal), journey_minutes }
+}
+
+// Dijkstra trees are slow, but they always decide. Returns none if it shifted the traffic.
+fn Problem.judge_or_shift_by_trees(self, round: Round, edit traffic: Mix) -> Finding? {
+  claim if result is some(finding) { @are_quickest(round, finding.journey_minutes) }
+
+  routes = quickest_routes(@city, @graph, round.arc_minutes, @worker_count)
+  target = aim(@city, traffic, round.arc_minutes, round.driving, routes.loading)
+  measured = target.gap else panic("traffic that has every trip can't beat the quickest routes")
+  verdict = round.verdict(measured, @goal) else {
+    if shift(edit traffic, @curves, target) { return none }
+    round.end_as(:stuck, measured)
+  }
+
+  Finding { verdict, journey_minutes: routes.journey_minutes }
 }
 
 // Returns none if the traffic should be shifted again.
-fn verdict_of(measured: F64, margin: F64, rounds: Int, goal: Goal) -> Verdict? {
+fn Round.verdict(self, measured: F64, goal: Goal) -> Verdict? {
   room = gap.given(measured)
-  ending: Ending = if room + margin < goal.tolerance {
-    :settled
-  } else if room < goal.tolerance <= margin {
-    :stuck
-  } else if rounds >= goal.max_rounds {
-    :out_of_rounds
+  if room + @margin < goal.tolerance {
+    @end_as(:settled, measured)
+  } else if room < goal.tolerance <= @margin {
+    @end_as(:stuck, measured)
+  } else if @number >= goal.max_rounds {
+    @end_as(:out_of_rounds, measured)
   } else {
-    return none
+    none
   }
-
-  Verdict { ending, rounds, gap: room, margin }
 }
 
-inline fn conclude(
-  city: City,
-  closed: [Int],
-  graph: Graph,
-  verdict: Verdict,
-  traffic: Mix,
-  arc_minutes: [F64],
-  take journey_minutes: List<Minutes?>,
-) -> Assignment {
-  proved require graph.is_of(city, closed),
-    route.are_quickest(graph, arc_minutes, city.journeys, journey_minutes)
-  proved require are_delays(city, graph, traffic.volumes, arc_minutes)
-  claim identical(result.verdict, verdict)
-  claim has_true_delays(city, closed, result) and has_quickest_times(city, closed, result)
-  claim audit.carries_routed_trips(city, result) and audit.has_true_gap(city, result)
+fn Round.end_as(self, ending: Ending, measured: F64) -> Verdict {
+  Verdict { ending, rounds: @number, gap: gap.given(measured), margin: @margin }
+}
+
+inline fn Problem.conclude(self, round: Round, traffic: Mix, take finding: Finding) -> Assignment {
+  proved require @are_quickest(round, finding.journey_minutes)
+  proved require are_delays(@city, @graph, traffic.volumes, round.arc_minutes)
+  claim identical(result.verdict, finding.verdict)
+  claim has_true_delays(@city, @closed, result) and has_quickest_times(@city, @closed, result)
+  claim audit.carries_routed_trips(@city, result) and audit.has_true_gap(@city, result)
 
   assignment = Assignment {
-    verdict,
-    volumes: graph.by_link(city, traffic.volumes, 0),
-    link_minutes: graph.by_link<Minutes?>(
-      city,
-      arc_minutes.map(minutes => some(Minutes(minutes))),
+    verdict: finding.verdict,
+    volumes: @graph.by_link(@city, traffic.volumes, 0),
+    link_minutes: @graph.by_link<Minutes?>(
+      @city,
+      round.arc_minutes.map(minutes => some(Minutes(minutes))),
       none,
     ),
-    journey_minutes,
+    journey_minutes: finding.journey_minutes,
   }
 
-  prove every at, journey in city.journeys {
+  prove every at, journey in @city.journeys {
     drive.is_quickest(
-      city,
-      closed,
+      @city,
+      @closed,
       assignment.link_minutes,
       journey.from,
       journey.to,
@@ -239,20 +255,24 @@ inline fn conclude(
     )
   } by {
     drive.quickest_route_is_quickest_drive(
-      city,
-      closed,
+      @city,
+      @closed,
       assignment.link_minutes,
-      graph,
-      arc_minutes,
+      @graph,
+      round.arc_minutes,
       journey.from,
       journey.to,
       assignment.journey_minutes[at],
     )
   }
 
-  if not audit.is_balanced(city, assignment) { panic("the volumes carry every routed trip") }
-  if not audit.has_true_gap(city, assignment) { panic("the gap is that of the reported volumes") }
+  if not audit.is_balanced(@city, assignment) { panic("the volumes carry every routed trip") }
+  if not audit.has_true_gap(@city, assignment) { panic("the gap is that of the reported volumes") }
   assignment
+}
+
+spec fn Problem.are_quickest(self, round: Round, journey_minutes: [Minutes?]) -> Bool {
+  route.are_quickest(@graph, round.arc_minutes, @city.journeys, journey_minutes)
 }
 
 spec fn are_delays(city: City, graph: Graph, volumes: [Int], arc_minutes: [F64]) -> Bool {

@@ -1,3 +1,4 @@
+import ./fast_routing { FastRouter }
 import ./input
 import ./plain/assignment { plain_assign }
 import ./samples {
@@ -457,13 +458,4 @@ test "a hopeless jam of fixed vehicles doesn't spoil the first routes elsewhere"
   city = one_way_town([x, y, "busway,a,b,1,1,1000000"], ["a,b,100"], [:fixed]).city()
   found = assign(city, [], Goal { ..tight, max_rounds: 1 }, 1)
   expect found.verdict.ending is :settled and found.volumes[2] == 0
-}
-
-test "capping the times changes no journey's quickest time" (seed: u32, rounds: Rounds) {
-  city = with_fixed(random_city(seed, :extreme), seed, :extreme)
-  found = assign(city, [], Goal { tolerance: 1e-5, max_rounds: rounds }, 1)
-  minutes = capped(found.link_minutes.map(time => F64(time else panic("it's open"))), found.volumes)
-  for at, journey in city.journeys {
-    expect plain_minutes(city, [], minutes, journey.from)[journey.to] == found.journey_minutes[at]
-  }
 }
