@@ -2,13 +2,88 @@
 import printf
 import unicode
 import ./assignment { Assignment, Ending }
-import ./city { City, Journey, Link }
+import ./city { City, Minutes }
 import ./gap
 import ./mix { vehicles, whole }
-import ./scenario { Outcome }
+import ./scenario { Outcome, Scenario }
 
 // A smaller change in a journey's time would be printed as 0.0.
 const least_minutes_shown = 0.05
+
+// One side of a comparison: a scenario's result, with the city as that scenario leaves it. Any two
+// sides have the same journeys, and the roads file's links at the same positions.
+type Side { scenario: read Scenario, city: City, assignment: read Assignment }
+
+fn Side.new(city: City, outcome: Outcome) -> Side {
+  Side {
+    scenario: outcome.scenario,
+    city: outcome.scenario.applied_to(city),
+    assignment: outcome.assignment,
+  }
+}
+
+// The names of a table's columns. Words line up on the left, and the numbers after them on the
+// right.
+data Header { words: List<Text>, numbers: List<Text> }
+
+// The first outcome is the one that the others are compared with. No list shows more than `rows`.
+pub fn write(city: City, outcomes: [Outcome], rows: Int) -> Text {
+  require not outcomes.is_empty(), rows >= 1
+
+  base = Side.new(city, outcomes[0])
+  var summary = List<List<Text>>(), text = ""
+  for at, outcome in outcomes {
+    side = Side.new(city, outcome)
+    summary.push(summary_row(side))
+    text.add("\n== {printf.replace_control_chars(side.scenario.name)} ==\n")
+    if at == 0 {
+      text.add(busiest_roads(side, rows))
+    } else {
+      text.add(average_journey(base, side))
+      text.add(noise_warning(base, side))
+      text.add(fixed_left_out(side, rows))
+      text.add(planned_roads(base, side, rows))
+      text.add(changed_roads(base, side, rows))
+      text.add(changed_journeys(base, side, rows))
+      text.add(new_journeys(base, side, rows))
+    }
+
+    text.add(unreachable_journeys(side, rows))
+  }
+
+  text.insert(0, table_of(summary_header, summary))
+  text
+}
+
+const summary_header = Header {
+  words: ["scenario", "traffic"],
+  numbers: ["rounds", "gap", "routed", "unreachable", "hours driven"],
+}
+
+fn summary_row(side: Side) -> List<Text> {
+  verdict = side.assignment.verdict
+  counts = count_trips(side.city, side.assignment)
+  [
+    side.scenario.name,
+    describe(verdict.ending),
+    verdict.rounds.with_commas(),
+    side.shown_gap(),
+    counts.routed.with_commas(),
+    counts.unreachable.with_commas(),
+    hours_driven(side).to_fixed(1),
+  ]
+}
+
+table describe(ending: Ending) -> Str {
+  :settled       => "settled"
+  :out_of_rounds => "NOT SETTLED: out of rounds"
+  :stuck         => "NOT SETTLED: out of precision"
+}
+
+// Traffic that hasn't settled is always marked so, for whatever reason.
+claim every ending: Ending {
+  describe(ending).starts_with("NOT SETTLED") == (ending is not :settled)
+}
 
 data TripCounts { routed: Int, unreachable: Int }
 
@@ -37,72 +112,11 @@ fn count_trips(city: City, assignment: Assignment) -> TripCounts {
   counts
 }
 
-// The first outcome is the one that the others are compared with. No list shows more than `rows`.
-pub fn write(city: City, outcomes: [Outcome], rows: Int) -> Text {
-  require not outcomes.is_empty(), rows >= 1
-
-  var text = summary(city, outcomes)
-  base = outcomes[0].assignment
-  for at, outcome in outcomes {
-    text.add("\n== {printf.replace_control_chars(outcome.scenario.name)} ==\n")
-    if at == 0 {
-      text.add(busiest_roads(city, base, rows))
-    } else {
-      planned = outcome.scenario.applied_to(city)
-      text.add(average_journey(city, base, outcome.assignment))
-      text.add(noise_warning(base, outcome.assignment))
-      text.add(fixed_left_out(city, outcome.assignment, rows))
-      text.add(planned_roads(planned, base, outcome, rows))
-      text.add(changed_roads(planned, base, outcome.assignment, rows))
-      text.add(changed_journeys(city, base, outcome.assignment, rows))
-      text.add(new_journeys(city, base, outcome.assignment, rows))
-    }
-
-    text.add(unreachable_journeys(city, outcome.assignment, rows))
-  }
-
-  text
-}
-
-// Has a line for each scenario.
-fn summary(city: City, outcomes: [Outcome]) -> Text {
-  var rows: List<List<Text>> = [
-    ["scenario", "traffic", "rounds", "gap", "routed", "unreachable", "hours driven"],
-  ]
-
-  for outcome in outcomes {
-    verdict = outcome.assignment.verdict
-    counts = count_trips(city, outcome.assignment)
-    rows.push([
-      outcome.scenario.name,
-      describe(verdict.ending),
-      verdict.rounds.with_commas(),
-      gap.shown(verdict.gap),
-      counts.routed.with_commas(),
-      counts.unreachable.with_commas(),
-      hours_driven(outcome.assignment).to_fixed(1),
-    ])
-  }
-
-  table_of(rows, text_columns: 2)
-}
-
-table describe(ending: Ending) -> Str {
-  :settled       => "settled"
-  :out_of_rounds => "NOT SETTLED: out of rounds"
-  :stuck         => "NOT SETTLED: out of precision"
-}
-
-// Traffic that hasn't settled is always marked so, for whatever reason.
-claim every ending: Ending {
-  describe(ending).starts_with("NOT SETTLED") == (ending is not :settled)
-}
-
 // Fixed vehicles aren't counted.
-fn hours_driven(assignment: Assignment) -> F64 {
+fn hours_driven(side: Side) -> F64 {
   var minutes = 0.0
-  for link, volume in assignment.volumes {
-    if assignment.link_minutes[link] is some(each_vehicle) {
+  for at, volume in side.assignment.volumes {
+    if side.assignment.link_minutes[at] is some(each_vehicle) {
       minutes += vehicles(volume) * each_vehicle
     }
   }
@@ -110,57 +124,11 @@ fn hours_driven(assignment: Assignment) -> F64 {
   minutes / 60.0
 }
 
-fn busiest_roads(city: City, assignment: Assignment, rows: Int) -> Text {
-  roads_by_load("Busiest roads", city, assignment, rows, link => {
-    assignment.all_vehicles(city, link) > 0.0
-  })
-}
-
-// A closed direction's fixed vehicles aren't diverted, which can make a scenario look like a gain.
-fn fixed_left_out(city: City, assignment: Assignment, rows: Int) -> Text {
-  ranking = rank(city.links.size, rows, link => {
-    left_out = city.links[link].fixed - assignment.fixed_vehicles(city, link)
-    if left_out > 0 { F64(left_out) } else { none }
-  })
-
-  header: List<Text> = ["road", "from", "to", "vehicles"]
-  section("Fixed vehicles left out", header, 3, ranking, link => {
-    link_cells(city, city.links[link]) + [city.links[link].fixed.with_commas()]
-  })
-}
-
-fn planned_roads(planned: City, before: Assignment, outcome: Outcome, rows: Int) -> Text {
-  roads_by_load("Changed and new roads", planned, outcome.assignment, rows, link => {
-    outcome.scenario.changed.has(link) or is_new(before, link)
-  })
-}
-
-fn roads_by_load(
-  title: Str,
-  city: City,
-  assignment: Assignment,
-  rows: Int,
-  is_listed: fn(Int) -> Bool,
-) -> Text {
-  ranking = rank(city.links.size, rows, link => {
-    if is_listed(link) { load(city, assignment, link) } else { none }
-  })
-
-  header: List<Text> = ["road", "from", "to", "vehicles", "of capacity", "minutes"]
-  section(title, header, 3, ranking, link => {
-    link_cells(city, city.links[link]) + [
-      vehicle_count(city, assignment, link).with_commas(),
-      "{(100.0 * load(city, assignment, link)).to_fixed(0)}%",
-      (assignment.link_minutes[link] else panic("a listed road is open")).to_fixed(1),
-    ]
-  })
-}
-
 // A trip that only one side can make is left out of both, or losing a long one would look like a
 // gain.
-fn average_journey(city: City, before: Assignment, after: Assignment) -> Text {
+fn average_journey(before: Side, after: Side) -> Text {
   var trips = 0, total_before = 0.0, total_after = 0.0
-  for at, journey in city.journeys {
+  for at, journey in after.city.journeys {
     (was, now) = minutes_in_both(before, after, at) else continue
     trips += journey.trips
     total_before += F64(journey.trips) * was
@@ -168,7 +136,7 @@ fn average_journey(city: City, before: Assignment, after: Assignment) -> Text {
   }
 
   if trips == 0 {
-    is_any_routed = count_trips(city, after).routed > 0
+    is_any_routed = count_trips(after.city, after.assignment).routed > 0
     return if is_any_routed {
       "\nNo trip can be made in both.\n"
     } else {
@@ -181,90 +149,166 @@ fn average_journey(city: City, before: Assignment, after: Assignment) -> Text {
 }
 
 // Each side stops somewhere else within its gap, and no rule can tell that from a real change.
-fn noise_warning(before: Assignment, after: Assignment) -> Text {
-  is_exact = gap.shown(before.verdict.gap) == "0" and gap.shown(after.verdict.gap) == "0"
+fn noise_warning(before: Side, after: Side) -> Text {
+  is_exact = before.shown_gap() == "0" and after.shown_gap() == "0"
   if is_exact { "" } else { "Small changes may be noise, which shrinks with the gap.\n" }
 }
 
-fn changed_roads(planned: City, before: Assignment, after: Assignment, rows: Int) -> Text {
-  ranking = rank(planned.links.size, rows, link => {
-    change = vehicle_count(planned, after, link) - count_before(planned, before, link)
-    if change != 0 { F64(change.abs()) } else { none }
-  })
+fn busiest_roads(side: Side, rows: Int) -> Text {
+  roads_by_load("Busiest roads", side, rows, at => side.all_vehicles(at) > 0.0)
+}
 
-  header: List<Text> = ["road", "from", "to", "before", "after", "change"]
-  section("Roads that change most, in vehicles", header, 3, ranking, link => {
-    (was, now) = (count_before(planned, before, link), vehicle_count(planned, after, link))
-    link_cells(planned, planned.links[link]) + [
-      if is_new(before, link) { "new" } else { was.with_commas() },
-      if after.link_minutes[link] is none { "closed" } else { now.with_commas() },
-      "{if now > was { "+" } else { "" }}{(now - was).with_commas()}",
-    ]
+fn planned_roads(before: Side, after: Side, rows: Int) -> Text {
+  roads_by_load("Changed and new roads", after, rows, at => {
+    after.scenario.changed.has(at) or not before.has_link(at)
   })
 }
 
-fn changed_journeys(city: City, before: Assignment, after: Assignment, rows: Int) -> Text {
-  ranking = rank(city.journeys.size, rows, at => {
-    (was, now) = try minutes_in_both(before, after, at)
-    if (now - was).abs() >= least_minutes_shown { (now - was).abs() } else { none }
+fn roads_by_load(title: Str, side: Side, rows: Int, is_listed: fn(Int) -> Bool) -> Text {
+  side.list_links(
+    title,
+    ["vehicles", "of capacity", "minutes"],
+    rows,
+    score: at => if is_listed(at) { side.load(at) } else { none },
+    cells: at => [
+      side.vehicle_count(at).with_commas(),
+      "{(100.0 * side.load(at)).to_fixed(0)}%",
+      (side.assignment.link_minutes[at] else panic("a listed road is open")).to_fixed(1),
+    ],
+  )
+}
+
+// A closed direction's fixed vehicles aren't diverted, which can make a scenario look like a gain.
+fn fixed_left_out(side: Side, rows: Int) -> Text {
+  side.list_links(
+    "Fixed vehicles left out",
+    ["vehicles"],
+    rows,
+    score: at => {
+      left_out = side.city.links[at].fixed - side.fixed_vehicles(at)
+      if left_out > 0 { F64(left_out) } else { none }
+    },
+    cells: at => [side.city.links[at].fixed.with_commas()],
+  )
+}
+
+fn changed_roads(before: Side, after: Side, rows: Int) -> Text {
+  after.list_links(
+    "Roads that change most, in vehicles",
+    ["before", "after", "change"],
+    rows,
+    score: at => {
+      change = after.vehicle_count(at) - before.vehicle_count(at)
+      if change != 0 { F64(change.abs()) } else { none }
+    },
+    cells: at => {
+      (was, now) = (before.vehicle_count(at), after.vehicle_count(at))
+      [
+        if before.has_link(at) { was.with_commas() } else { "new" },
+        if after.assignment.link_minutes[at] is none { "closed" } else { now.with_commas() },
+        with_sign((now - was).with_commas(), is_rise: now > was),
+      ]
+    },
+  )
+}
+
+fn changed_journeys(before: Side, after: Side, rows: Int) -> Text {
+  after.list_journeys(
+    "Journeys that change most, in minutes",
+    ["before", "after", "change"],
+    rows,
+    score: at => {
+      (was, now) = try minutes_in_both(before, after, at)
+      if (now - was).abs() >= least_minutes_shown { (now - was).abs() } else { none }
+    },
+    cells: at => {
+      (was, now) = minutes_in_both(before, after, at) else panic("a ranked journey has both times")
+      [was.to_fixed(1), now.to_fixed(1), with_sign((now - was).to_fixed(1), is_rise: now > was)]
+    },
+  )
+}
+
+fn new_journeys(before: Side, after: Side, rows: Int) -> Text {
+  after.list_journeys(
+    "Journeys that become possible",
+    ["minutes"],
+    rows,
+    score: at => {
+      is_gained = before.journey_minutes(at) is none and after.journey_minutes(at) is not none
+      if is_gained { F64(after.trips(at)) } else { none }
+    },
+    cells: at => [(after.journey_minutes(at) else panic("a ranked journey is routed")).to_fixed(1)],
+  )
+}
+
+fn unreachable_journeys(side: Side, rows: Int) -> Text {
+  side.list_journeys(
+    "Unreachable journeys",
+    [],
+    rows,
+    score: at => if side.journey_minutes(at) is none { F64(side.trips(at)) } else { none },
+    cells: _ => [],
+  )
+}
+
+// A fall already has its minus sign.
+fn with_sign(change: Str, is_rise: Bool) -> Text {
+  if is_rise { "+{change}" } else { change }
+}
+
+fn Side.shown_gap(self) -> Text { gap.shown(@assignment.verdict.gap) }
+
+// In these five, `at` is a position in `City.links`. A plan's new links follow the roads file's.
+fn Side.has_link(self, at: Int) -> Bool { at < @city.links.size }
+fn Side.fixed_vehicles(self, at: Int) -> Int { @assignment.fixed_vehicles(@city, at) }
+fn Side.all_vehicles(self, at: Int) -> F64 { @assignment.all_vehicles(@city, at) }
+fn Side.load(self, at: Int) -> F64 { @all_vehicles(at) / @city.links[at].capacity }
+
+// Rounds to whole vehicles. A link that only the other side has carries none.
+fn Side.vehicle_count(self, at: Int) -> Int {
+  if not @has_link(at) { return 0 }
+  (@assignment.volumes[at] + whole / 2) / whole + @fixed_vehicles(at)
+}
+
+// In these three, `at` is a position in `City.journeys`.
+fn Side.trips(self, at: Int) -> Int { @city.journeys[at].trips }
+fn Side.journey_minutes(self, at: Int) -> Minutes? { @assignment.journey_minutes[at] }
+
+fn minutes_in_both(before: Side, after: Side, at: Int) -> (F64, F64)? {
+  (try before.journey_minutes(at), try after.journey_minutes(at))
+}
+
+// Lists the links that have a score, highest first. `cells` fills `columns`, which follow the
+// link's road and ends.
+fn Side.list_links(
+  self,
+  title: Str,
+  columns: [Text],
+  rows: Int,
+  score: fn(Int) -> F64?,
+  cells: fn(Int) -> List<Text>,
+) -> Text {
+  header = Header { words: ["road", "from", "to"], numbers: columns }
+  section(title, header, rank(@city.links.size, rows, score), at => {
+    link = @city.links[at]
+    [@city.roads[link.road], @city.places[link.from], @city.places[link.to]] + cells(at)
   })
+}
 
-  header: List<Text> = ["from", "to", "trips", "before", "after", "change"]
-  section("Journeys that change most, in minutes", header, 2, ranking, at => {
-    (was, now) = minutes_in_both(before, after, at) else panic("a ranked journey has both times")
-    change = "{if now > was { "+" } else { "" }}{(now - was).to_fixed(1)}"
-    journey_cells(city, city.journeys[at]) + [was.to_fixed(1), now.to_fixed(1), change]
+// As `list_links`, where `columns` follow the journey's ends and trips.
+fn Side.list_journeys(
+  self,
+  title: Str,
+  columns: [Text],
+  rows: Int,
+  score: fn(Int) -> F64?,
+  cells: fn(Int) -> List<Text>,
+) -> Text {
+  header = Header { words: ["from", "to"], numbers: ["trips"] + copy columns }
+  section(title, header, rank(@city.journeys.size, rows, score), at => {
+    journey = @city.journeys[at]
+    [@city.places[journey.from], @city.places[journey.to], @trips(at).with_commas()] + cells(at)
   })
-}
-
-fn new_journeys(city: City, before: Assignment, after: Assignment, rows: Int) -> Text {
-  ranking = rank(city.journeys.size, rows, at => {
-    is_gained = before.journey_minutes[at] is none and after.journey_minutes[at] is not none
-    if is_gained { F64(city.journeys[at].trips) } else { none }
-  })
-
-  header: List<Text> = ["from", "to", "trips", "minutes"]
-  section("Journeys that become possible", header, 2, ranking, at => {
-    minutes = after.journey_minutes[at] else panic("a ranked journey is routed")
-    journey_cells(city, city.journeys[at]) + [minutes.to_fixed(1)]
-  })
-}
-
-fn unreachable_journeys(city: City, assignment: Assignment, rows: Int) -> Text {
-  ranking = rank(city.journeys.size, rows, at => {
-    if assignment.journey_minutes[at] is none { F64(city.journeys[at].trips) } else { none }
-  })
-
-  header: List<Text> = ["from", "to", "trips"]
-  section("Unreachable journeys", header, 2, ranking, at => journey_cells(city, city.journeys[at]))
-}
-
-fn minutes_in_both(before: Assignment, after: Assignment, journey: Int) -> (F64, F64)? {
-  (try before.journey_minutes[journey], try after.journey_minutes[journey])
-}
-
-fn load(city: City, assignment: Assignment, link: Int) -> F64 {
-  assignment.all_vehicles(city, link) / city.links[link].capacity
-}
-
-fn vehicle_count(city: City, assignment: Assignment, link: Int) -> Int {
-  (assignment.volumes[link] + whole / 2) / whole + assignment.fixed_vehicles(city, link)
-}
-
-// A plan's new links follow those of the roads file.
-fn is_new(before: Assignment, link: Int) -> Bool { link >= before.volumes.size }
-
-// A plan keeps each link's fixed vehicles, so its city has those of `before` too.
-fn count_before(planned: City, before: Assignment, link: Int) -> Int {
-  if is_new(before, link) { 0 } else { vehicle_count(planned, before, link) }
-}
-
-fn link_cells(city: City, link: Link) -> List<Text> {
-  [city.roads[link.road], city.places[link.from], city.places[link.to]]
-}
-
-fn journey_cells(city: City, journey: Journey) -> List<Text> {
-  [city.places[journey.from], city.places[journey.to], Int(journey.trips).with_commas()]
 }
 
 data Ranking { top: List<Int>, left_out: Int }
@@ -287,24 +331,15 @@ fn rank(count: Int, rows: Int, score: fn(Int) -> F64?) -> Ranking {
 }
 
 // A section with no rows is left out.
-fn section(
-  title: Str,
-  header: List<Text>,
-  text_columns: Int,
-  ranking: Ranking,
-  cells: fn(Int) -> List<Text>,
-) -> Text {
+fn section(title: Str, header: Header, ranking: Ranking, cells: fn(Int) -> List<Text>) -> Text {
   if ranking.top.is_empty() { return "" }
-  var text = "\n{title}\n{table_of([header] + ranking.top.map(cells), text_columns)}"
+  var text = "\n{title}\n{table_of(header, ranking.top.map(cells))}"
   if ranking.left_out > 0 { text.add("and {ranking.left_out.with_commas()} more\n") }
   text
 }
 
-// The first columns hold words and line up on the left. The rest hold numbers.
-fn table_of(rows: [List<Text>], text_columns: Int) -> Text {
-  alignments = List<unicode.Align>.filled_by(rows[0].size, column => {
-    if column < text_columns { :left } else { :right }
-  })
-
-  unicode.format_table(rows, alignments)
+fn table_of(header: Header, take rows: List<List<Text>>) -> Text {
+  alignments =
+    header.words.map(_ => unicode.Align.left) + header.numbers.map(_ => unicode.Align.right)
+  unicode.format_table([header.words + header.numbers] + rows, alignments)
 }

@@ -94,11 +94,11 @@ test "a scenario warns under its average exactly when its gap or all open's isn'
   }
 }
 
-type Side = Int where 3 <= it <= 8
+type GridSide = Int where 3 <= it <= 8
 
 // A grid has many ties, and a dead end changes which way they go.
 test "a road that no trip can use never seems to change anything without a warning" (
-  side: Side,
+  side: GridSide,
   junction: u8,
 ) {
   city = grid_city(side, destinations: 5, most_trips: 100)
