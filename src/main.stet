@@ -7,11 +7,10 @@ import cores
 import io
 import parallel
 import system
-import unix { FileInfo }
 import ./assignment { Goal }
 import ./city { City }
-import ./export
 import ./input { InvalidInput }
+import ./outputs { Outputs }
 import ./plans
 import ./report
 import ./scenario { InvalidClosure, Outcome, Scenario, have_own_names, repeated_name }
@@ -19,8 +18,6 @@ import ./scenario { InvalidClosure, Outcome, Scenario, have_own_names, repeated_
 const exit_not_settled: u8 = 1
 const exit_bad_input: u8 = 2
 const exit_output_lost: u8 = 3
-
-const need_own_files = "--volumes and --journeys each need a file of their own"
 
 type Tolerance = F64 where 0.0 < it < 1.0, "must be above 0 and below 1"
 type Positive = Int where it >= 1, "must be at least 1"
@@ -100,68 +97,6 @@ fn refuse_repeated_name(option: Str, scenarios: [Scenario]) {
   }
 }
 
-// A file that doesn't exist yet is the same as no other.
-fn is_same_file(first: Path?, second: Path?) -> Bool {
-  (first, second) is (some(one), some(other)) and io.is_same_file(one, other)
-}
-
-// If a path can't be followed, saving to it will say why.
-fn is_same_new_file(first: Path?, second: Path?) -> Bool {
-  (some(one), some(other)) = (first, second) else return false
-  (not io.exists(one) and io.is_within(one, other) and io.is_within(other, one)) catch _ { false }
-}
-
-// An output that named an input or the other output would replace it.
-fn refuse_shared_files(inputs: [Path?], volumes: Path?, journeys: Path?) {
-  is_shared = {
-    [volumes, journeys].any(output => inputs.any(file => is_same_file(output, file)))
-      or is_same_file(volumes, journeys)
-      or is_same_new_file(volumes, journeys)
-  } catch e {
-    fail bad_input("{e}")
-  }
-
-  if is_shared { fail bad_input(need_own_files) }
-}
-
-fn refuse_bad_folder(output: Path, as_typed: Str) {
-  if folder_problem(output) is some(problem) {
-    fail bad_input("can't save \"{as_typed}\": {problem}")
-  }
-}
-
-// Anything else that's wrong with an output is left for the save to find.
-fn folder_problem(output: Path) -> Str? {
-  // `io.save_or_print` prints these, whether or not the system has them.
-  if output.display() is "/dev/stdout" | "/dev/fd/1" { return none }
-  if (io.stat(output) catch _ { return none }) is some(found) {
-    return if found.kind is :folder { "it's a folder" } else { none }
-  }
-
-  // The limits in package.stet cover only the output itself, so `io.stat` can't see its folder.
-  match FileInfo.open_parent(output, :read) {
-    :failed(:missing) => "its folder doesn't exist"
-    :failed(:not_folder) => "its folder isn't a folder"
-    else => if output.display().ends_with("/") { "it ends with a slash" } else { none }
-  }
-}
-
-fn save_tables(volumes: Path?, journeys: Path?, city: City, outcomes: [Outcome]) {
-  {
-    if volumes is some(file) {
-      io.save_or_print(file, add => export.write_volumes(city, outcomes, add))
-    }
-
-    // A link to a new file can only be told to be the same once that file exists.
-    if is_same_file(journeys, volumes) { fail output_lost(need_own_files) }
-    if journeys is some(file) {
-      io.save_or_print(file, add => export.write_journeys(city, outcomes, add))
-    }
-  } catch io.Error(problem) {
-    fail output_lost("{problem}")
-  }
-}
-
 fn assign_all(city: City, scenarios: [Scenario], goal: Goal, workers: Int) -> List<Outcome> {
   // No work is done for a run in which two scenarios have the same name.
   proved require have_own_names(scenarios)
@@ -178,12 +113,11 @@ fn assign_all(city: City, scenarios: [Scenario], goal: Goal, workers: Int) -> Li
 // Returns whether every scenario settled.
 fn run(options: Options) -> Bool {
   refuse_repeated_files()
-  if options.volumes is some(file) { refuse_bad_folder(file.path(), file.text()) }
-  if options.journeys is some(file) { refuse_bad_folder(file.path(), file.text()) }
   if options.threads is some(threads) { cores.at_most(threads) }
   (roads, trips, plans_file) = (options.roads.path(), options.trips.path(), options.plans?.path())
-  (volumes, journeys) = (options.volumes?.path(), options.journeys?.path())
-  refuse_shared_files([roads, trips, plans_file], volumes, journeys)
+  outputs = Outputs.check(options.volumes, options.journeys, [roads, trips, plans_file]) catch e {
+    fail bad_input(e.message)
+  }
 
   city = read_input(() => input.read_city(io.read_text(roads), io.read_text(trips)))
   scenarios = read_scenarios(city, options.close, plans_file)
@@ -191,7 +125,7 @@ fn run(options: Options) -> Bool {
   outcomes = assign_all(city, scenarios, goal, cores.count())
 
   // The files come first, because a reader that closes the pipe early ends the program.
-  save_tables(volumes, journeys, city, outcomes)
+  outputs.save(city, outcomes) catch e { fail output_lost(e.message) }
   io.with_stdout(print => print(report.write(city, outcomes, options.rows))) catch e {
     fail output_lost("the report is incomplete: {e}")
   }
