@@ -55,7 +55,7 @@ or all open's, is shown as anything but `0`, this line follows that scenario's a
     Small changes may be noise, which shrinks with the gap.
 
 The noise can be large on a single street. In the bridge study's city (test/make_bridge_study.awk),
-the plan `Spur,add,Spur,J100,Nowhere,1,1000` adds only a dead end, which no trip can use. Both
+the plan `Spur,add,Spur,J100,Nowhere,1,1000` adds only a two-way spur, which no trip can use. Both
 scenarios settle, and all of these changes are noise:
 
 | `--tolerance` | Road directions that change | Largest change, in vehicles | Journeys that change | Time |

@@ -22,7 +22,7 @@ pub type Ending =
   | out_of_rounds
   // The shift that would help is too small for a share to hold, or rounding could hide a gap as
   // large as the tolerance.
-  | stuck
+  | out_of_precision
 
 // The margin is the most that rounding could hide in the gap.
 pub data Verdict { ending: Ending, rounds: Int, gap: F64, margin: F64 }
@@ -202,7 +202,7 @@ fn Problem.judge_or_shift_by_trees(self, round: Round, edit traffic: Mix) -> Fin
   measured = target.gap else panic("traffic that has every trip can't beat the quickest routes")
   verdict = round.verdict(measured, @goal) else {
     if shift(edit traffic, @curves, target) { return none }
-    round.end_as(:stuck, measured)
+    round.end_as(:out_of_precision, measured)
   }
 
   Finding { verdict, journey_minutes: routes.journey_minutes }
@@ -214,7 +214,7 @@ fn Round.verdict(self, measured: F64, goal: Goal) -> Verdict? {
   if room + @margin < goal.tolerance {
     @end_as(:settled, measured)
   } else if room < goal.tolerance <= @margin {
-    @end_as(:stuck, measured)
+    @end_as(:out_of_precision, measured)
   } else if @number >= goal.max_rounds {
     @end_as(:out_of_rounds, measured)
   } else {

@@ -70,7 +70,7 @@ fn expect_rules_hold(city: City, closed: [Int], goal: Goal, assignment: Assignme
   rounding = F64.epsilon() * F64(city.places.size + 4 * city.links.size + 64)
   expect is_close(verdict.margin, rounding * growth)
   expect (verdict.ending is :settled) == (verdict.gap + verdict.margin < goal.tolerance)
-  if verdict.gap < goal.tolerance <= verdict.margin { expect verdict.ending is :stuck }
+  if verdict.gap < goal.tolerance <= verdict.margin { expect verdict.ending is :out_of_precision }
   if verdict.ending is :out_of_rounds { expect verdict.rounds == goal.max_rounds }
   expect 1 <= verdict.rounds <= goal.max_rounds
 }
@@ -269,7 +269,7 @@ test "a tolerance that's too fine to reach isn't called settled" {
   city = one_way_town(["x,a,b,10,300", "y,a,b,11,100"], ["a,b,800"]).city()
   goal = Goal { tolerance: 1e-30, max_rounds: 1000 }
   assignment = assign(city, [], goal, 1)
-  expect assignment.verdict.ending is :stuck
+  expect assignment.verdict.ending is :out_of_precision
   expect_rules_hold(city, [], goal, assignment)
 }
 
@@ -294,7 +294,7 @@ test "a margin that just reaches the tolerance ends the rounds, even in the last
   city = one_way_town(["x,a,b,10,300"], ["a,b,400"]).city()
   (margin, max_rounds) = (gap.rounding(city), each(1, 9))
   expect assign(city, [], Goal { tolerance: margin, max_rounds }, 1).verdict
-    == Verdict { ending: :stuck, rounds: 1, gap: 0.0, margin }
+    == Verdict { ending: :out_of_precision, rounds: 1, gap: 0.0, margin }
 
   tolerance = F64.from_bits(margin.bits() + 1)
   expect assign(city, [], Goal { tolerance, max_rounds }, 1).verdict.ending is :settled
@@ -340,7 +340,7 @@ test "traffic isn't called settled because its times are too short to multiply" 
 test "a billion trips can take the slowest, narrowest road" {
   city = one_way_town(["x,a,b,1000000,1", "y,a,b,1000000,1"], ["a,b,1000000000"]).city()
   assignment = assign(city, [], tight, 1)
-  expect assignment.verdict.ending is :stuck and assignment.verdict.gap < tight.tolerance
+  expect assignment.verdict.ending is :out_of_precision and assignment.verdict.gap < tight.tolerance
   expect rounded_vehicles(assignment) == [5e8, 5e8]
   expect_rules_hold(city, [], tight, assignment)
 }

@@ -87,7 +87,7 @@ fn expect_same_tables(seed: Int, rows: Int, has_fixed_column: Bool) {
     links = scenario.applied_to(city).links
     assignment = Assignment {
       verdict: Verdict {
-        ending: if rng.below(2) == 0 { :settled } else { :stuck },
+        ending: if rng.below(2) == 0 { :settled } else { :out_of_precision },
         rounds: 1,
         gap: 0.0,
         margin: 0.0,

@@ -3,8 +3,9 @@ import csv
 import ./bare_trips
 import ./city { City, Fixed, Journey, Link, Place, Trips, max_trips }
 
-// With these two bounds, a delay stays finite however many trips crowd onto a road.
-pub type Minutes = F64 where 0.0 <= it <= 1_000_000.0, "must be from 0 to 1000000"
+// An empty road's time. With its bound and the capacity's, a delay stays finite however many trips
+// crowd onto a road.
+pub type FreeMinutes = F64 where 0.0 <= it <= 1_000_000.0, "must be from 0 to 1000000"
 
 pub type Capacity = F64
   where 1.0 <= it <= F64.max_value(), "must be a finite number, and at least 1"
@@ -18,7 +19,7 @@ pub data RoadRow {
   road: Name,
   from: Name,
   to: Name,
-  minutes: Minutes,
+  minutes: FreeMinutes,
   capacity: Capacity,
   one_way: Answer?,
   fixed: Fixed?,

@@ -2,7 +2,7 @@
 // city and the earlier rows of its own plan.
 import csv
 import ./city { City, Place }
-import ./input { Answer, Capacity, Minutes, Name, RoadRow }
+import ./input { Answer, Capacity, FreeMinutes, Name, RoadRow }
 import ./scenario { Change, Scenario }
 
 type Action = close | change | add
@@ -13,7 +13,7 @@ data PlanRow {
   road: Name,
   from: Text?,
   to: Text?,
-  minutes: Minutes?,
+  minutes: FreeMinutes?,
   capacity: Capacity?,
   one_way: Answer?,
 }

@@ -75,9 +75,9 @@ fn summary_row(side: Side) -> List<Text> {
 }
 
 table describe(ending: Ending) -> Str {
-  :settled       => "settled"
-  :out_of_rounds => "NOT SETTLED: out of rounds"
-  :stuck         => "NOT SETTLED: out of precision"
+  :settled          => "settled"
+  :out_of_rounds    => "NOT SETTLED: out of rounds"
+  :out_of_precision => "NOT SETTLED: out of precision"
 }
 
 // Traffic that hasn't settled is always marked so, for whatever reason.

@@ -96,7 +96,7 @@ test "a scenario warns under its average exactly when its gap or all open's isn'
 
 type GridSide = Int where 3 <= it <= 8
 
-// A grid has many ties, and a dead end changes which way they go.
+// A grid has many ties, and a spur changes which way they go.
 test "a road that no trip can use never seems to change anything without a warning" (
   side: GridSide,
   junction: u8,

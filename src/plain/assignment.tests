@@ -53,13 +53,13 @@ pub fn plain_assign(city: City, closed: [Int], goal: Goal) -> Assignment {
     ending: Ending = if gap + margin < goal.tolerance {
       :settled
     } else if gap < goal.tolerance and margin >= goal.tolerance {
-      :stuck
+      :out_of_precision
     } else if rounds >= goal.max_rounds {
       :out_of_rounds
     } else if shift(edit traffic, curves, now, target) {
       continue
     } else {
-      :stuck
+      :out_of_precision
     }
 
     return Assignment {
