@@ -164,7 +164,7 @@ own, which shares the lists that the plan leaves alone (src/scenario.stet).
 Most rounds run on a contraction hierarchy (src/fast_routing.stet). They leave out the shortcuts that
 a detour beats (src/shortcuts.stet), and grow 64 neighboring origins' trees at a time, in vectors
 (src/forest.stet). The final gap and the journey times come from an exact search of the roads
-themselves (src/timetable.stet, src/gap.stet). Plain Dijkstra trees decide whenever rounding could
+themselves (src/timetable.stet, src/gap.stet). Dijkstra trees decide whenever rounding could
 change the verdict or the gap that's shown, and do every round in a network that's too tangled for a
 hierarchy. An origin that no open road leaves needs no search (src/dead_ends.stet), so a region's
 trips can be given with one city's roads. In the bridge study, 100,000 trips from as many places
@@ -187,9 +187,9 @@ Each scenario that's being settled has memory of its own, so fewer threads need 
 to 4 MB more while it's being settled.
 
 An island with 2,000 trips and a 20-minute ferry of capacity 100 hardly slows that study. A far worse
-jam makes the fast router's times too coarse, so plain trees do more of the rounds. With a capacity
+jam makes the fast router's times too coarse, so Dijkstra trees do more of the rounds. With a capacity
 of 10 it takes eight times as long, and with 1 each scenario takes a minute to run out of precision.
-Fixed vehicles can jam a road that no trip takes. If they make one take over 1,000,000 minutes, plain
+Fixed vehicles can jam a road that no trip takes. If they make one take over 1,000,000 minutes, Dijkstra
 trees find the first routes, and the fast router gets capped times, so the study stays quick.
 
 ## What's proved
@@ -222,7 +222,7 @@ Those proofs take a plan's rows one at a time. Which rows are accepted, that eve
 in its plan, and where a new road runs and with what minutes and capacity, are only tested.
 
 Routing and shifting the trips:
-- Plain trees put each journey's trips exactly once on a quickest route from its origin to its
+- Dijkstra trees put each journey's trips exactly once on a quickest route from its origin to its
   destination, and give the same answer with any number of threads.
 - The fast router is handed each journey exactly once, with any number of threads, unless no open
   road leaves its origin. What it does with them is tested, and checked at run time.
@@ -301,7 +301,7 @@ is refused and saves nothing. On a sound disk, every generated output path is ei
 refused by name with nothing saved or made.
 
 test/region_study.sh checks that trips from places with no road take about as long as trips to them,
-with the fast router and with plain trees.
+with the fast router and with Dijkstra trees.
 
 Reading the files, finding a road by its name, and writing the report are otherwise tested by
 examples.

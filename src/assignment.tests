@@ -2,8 +2,8 @@ import ./fast_routing { FastRouter }
 import ./input
 import ./plain/assignment { plain_assign }
 import ./samples {
-  Terrain, free_arc_minutes, grid_city, is_close, large_city, plain_minutes, random_city,
-  random_closure, with_fixed, with_island,
+  Terrain, free_arc_minutes, grid_city, is_close, large_city, random_city, random_closure,
+  slow_search, with_fixed, with_island,
 }
 import ./towns { Town, one_way_town }
 
@@ -46,7 +46,7 @@ fn expect_rules_hold(city: City, closed: [Int], goal: Goal, assignment: Assignme
   var needed = 0.0, from_origin = List<Minutes?>()
   for at, journey in city.journeys {
     if at == 0 or journey.from != city.journeys[at - 1].from {
-      from_origin = plain_minutes(city, closed, link_minutes, journey.from)
+      from_origin = slow_search(city, closed, link_minutes, journey.from)
     }
 
     quickest = from_origin[journey.to]
@@ -169,7 +169,7 @@ test "the gap is that of the reported volumes and times, however short the roads
   expect (min(driven - needed, counted) - found.verdict.gap * counted).abs() <= 1e-12 * driven
 }
 
-// With one origin a hierarchy doesn't pay, so plain trees do every round.
+// With one origin a hierarchy doesn't pay, so Dijkstra trees do every round.
 test "the rules hold in a large city that has no hierarchy" (seed: u32, terrain: Terrain) {
   everyone = large_city(seed, terrain)
   journeys = Frozen.of(everyone.journeys.filter(journey => journey.from == 70))
@@ -210,7 +210,7 @@ test "an ordinary city settles" (seed: u32) {
   expect assign(city, [], goal, 1).verdict.ending is :settled
 }
 
-// Plain pairwise steps zigzagged here for 1,262 rounds.
+// Pairwise steps that weren't conjugate zigzagged here for 1,262 rounds.
 test "a city with both jammed and empty roads settles quickly" {
   city = random_city(1476373446, :varied, max_places: 8)
   expect assign(city, [], Goal { tolerance: 1e-4, max_rounds: 20 }, 1).verdict.ending is :settled
@@ -300,8 +300,8 @@ test "a margin that just reaches the tolerance ends the rounds, even in the last
   expect assign(city, [], Goal { tolerance, max_rounds }, 1).verdict.ending is :settled
 }
 
-// The gap from the journeys' times can be a few bits to either side of the one from plain trees.
-test "a tolerance that's within rounding of the gap gets the plain trees' verdict" (seed: u32) {
+// The gap from the journeys' times can be a few bits to either side of the one from Dijkstra trees.
+test "a tolerance that's within rounding of the gap gets the Dijkstra trees' verdict" (seed: u32) {
   city = random_city(seed, :varied, max_places: 40)
   first = plain_assign(city, [], Goal { ..tight, max_rounds: 1 }).verdict
   if first.gap == 0.0 { return }

@@ -132,9 +132,9 @@ inline fn Rows.add_number(edit self, number: F64?, ending: Ascii) {
   })
 }
 
-inline fn Rows.add_cell(edit self, ending: Ascii, add_plain_text: fn(edit Text)) {
+inline fn Rows.add_cell(edit self, ending: Ascii, add_bare_text: fn(edit Text)) {
   if @is_quoting { @text.push('"') }
-  add_plain_text(edit @text)
+  add_bare_text(edit @text)
   if @is_quoting { @text.push('"') }
   @text.push(ending)
 }

@@ -1,5 +1,5 @@
 import ./assignment { Goal, assign }
-import ./samples { plain_minutes, random_city, with_fixed }
+import ./samples { random_city, slow_search, with_fixed }
 
 type Rounds = Int where 1 <= it <= 30
 
@@ -8,6 +8,6 @@ test "capping the times changes no journey's quickest time" (seed: u32, rounds: 
   found = assign(city, [], Goal { tolerance: 1e-5, max_rounds: rounds }, 1)
   minutes = capped(found.link_minutes.map(time => F64(time else panic("it's open"))), found.volumes)
   for at, journey in city.journeys {
-    expect plain_minutes(city, [], minutes, journey.from)[journey.to] == found.journey_minutes[at]
+    expect slow_search(city, [], minutes, journey.from)[journey.to] == found.journey_minutes[at]
   }
 }

@@ -15,7 +15,7 @@ import ./routing { Loading, add_up }
 import ./shortcuts { Shortcuts }
 
 // Building a hierarchy may take this many steps for each origin and arc. One that takes more has so
-// many shortcuts that timing them would be slower than plain trees.
+// many shortcuts that timing them would be slower than Dijkstra trees.
 const work_per_origin_and_arc = 8
 
 pub type FastRouter { shortcuts: Shortcuts, batches: List<Batch>, worker_count: Int }

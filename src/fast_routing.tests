@@ -2,8 +2,8 @@ import random
 import ./plain/fast_routing { PlainRouter }
 import ./routing { quickest_routes }
 import ./samples {
-  Terrain, free_arc_minutes, free_link_minutes, large_city, plain_minutes, random_city,
-  random_closure,
+  Terrain, free_arc_minutes, free_link_minutes, large_city, random_city, random_closure,
+  slow_search,
 }
 import ./towns { Town, one_way_town }
 
@@ -24,7 +24,7 @@ fn total_minutes(loading: Loading, arc_minutes: [F64]) -> F64 {
   List.filled_by(loading.size, arc => F64(loading[arc]) * arc_minutes[arc]).sum()
 }
 
-test "it routes the same trips as plain trees, as quickly, with any number of workers" (
+test "it routes the same trips as Dijkstra trees, as quickly, with any number of workers" (
   seed: u32,
   terrain: Terrain,
   worker_count: WorkerCount,
@@ -93,7 +93,7 @@ test "each journey is loaded once, on a quickest route from its own origin to it
       if loading[arc] & journey.trips != 0 { left.push(link) }
     }
 
-    if plain_minutes(city, closed, link_minutes, journey.from)[journey.to] is some(quickest) {
+    if slow_search(city, closed, link_minutes, journey.from)[journey.to] is some(quickest) {
       var place = journey.from, minutes = 0.0
       while place != journey.to {
         next = left.find_where(link => city.links[link].from == place)

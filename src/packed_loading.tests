@@ -3,7 +3,7 @@ fn loading_of(count: Int, first: i32) -> Loading {
   List.filled_by(count, arc => if arc == 0 { first } else { i32(arc + 1) })
 }
 
-test "the vector sum is the plain one" (count: u8, is_wide: Bool) {
+test "the vector sum is the ordinary one" (count: u8, is_wide: Bool) {
   loading = loading_of(count, if is_wide { 65_536 } else { 65_535 })
   packed = PackedLoading.new(loading)
   expect (packed is :wide(_)) == (is_wide and count > 0)

@@ -2,7 +2,7 @@ import random
 import ./assignment { Goal }
 import ./city { Link }
 import ./plain/plans as plain
-import ./samples { Terrain, is_close, plain_minutes, random_city, with_fixed }
+import ./samples { Terrain, is_close, random_city, slow_search, with_fixed }
 import ./towns { Town }
 
 const header = "plan,action,road,from,to,minutes,capacity,one_way\n"
@@ -208,7 +208,7 @@ test "a plan is worked out on the roads that editing them by hand gives" (
     link_minutes = result.link_minutes.map(minutes => F64(minutes else 0.0))
     for at, journey in city.journeys {
       expect result.journey_minutes[at]
-        == plain_minutes(planned, plan.closed, link_minutes, journey.from)[journey.to]
+        == slow_search(planned, plan.closed, link_minutes, journey.from)[journey.to]
     }
   }
 }

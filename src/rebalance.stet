@@ -1,5 +1,5 @@
 // Shifts traffic from the slowest loading in the mix to the quickest: the pairwise steps of
-// Frank-Wolfe. Its plain step takes from every loading alike, so a bad one from an early round only
+// Frank-Wolfe. Its usual step takes from every loading alike, so a bad one from an early round only
 // fades slowly. These steps need no route trees, and a jammed city takes a fraction of the rounds.
 //
 // Beside a jammed road each step would mostly undo the last, and the traffic would zigzag for

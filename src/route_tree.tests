@@ -1,5 +1,5 @@
 import ./samples {
-  Terrain, free_arc_minutes, free_link_minutes, plain_minutes, random_city, random_closure,
+  Terrain, free_arc_minutes, free_link_minutes, random_city, random_closure, slow_search,
 }
 
 test "a tree has the quickest time to every place" (seed: u32, terrain: Terrain) {
@@ -10,7 +10,7 @@ test "a tree has the quickest time to every place" (seed: u32, terrain: Terrain)
   for origin in 0..city.places.size {
     tree = RouteTree.grow(graph, free_arc_minutes(city, graph), Place(origin))
     found = List.filled_by(city.places.size, place => tree.minutes_to(Place(place)))
-    expect found == plain_minutes(city, closed, link_minutes, Place(origin))
+    expect found == slow_search(city, closed, link_minutes, Place(origin))
   }
 }
 

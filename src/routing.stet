@@ -1,4 +1,5 @@
-// Sends every trip by its quickest route, with the origins shared out among threads.
+// Sends every trip by its quickest route, on a Dijkstra tree for each origin. The origins are
+// shared out among threads.
 //
 // A worker adds trips to whole-number totals of its own, so it needs no lock. Whole numbers add up
 // to the same sum in any order, and a tree depends only on its origin, so the merged totals don't

@@ -1,6 +1,5 @@
 import ./samples {
-  Terrain, free_arc_minutes, free_link_minutes, is_close, plain_minutes, random_city,
-  random_closure,
+  Terrain, free_arc_minutes, free_link_minutes, is_close, random_city, random_closure, slow_search,
 }
 
 type WorkerCount = Int where 1 <= it <= 20
@@ -27,7 +26,7 @@ test "the totals hold every trip that has a route, at its quickest time" (
   minutes = free_arc_minutes(city, graph)
   link_minutes = free_link_minutes(city)
   quickest = city.journeys.map(journey => {
-    plain_minutes(city, closed, link_minutes, journey.from)[journey.to]
+    slow_search(city, closed, link_minutes, journey.from)[journey.to]
   })
 
   routes = quickest_routes(city, graph, minutes, 3)

@@ -128,7 +128,7 @@ pub fn free_arc_minutes(city: City, graph: Graph) -> List<F64> {
 }
 
 // Returns the time from `origin` to each place, by trying every open link until nothing improves.
-pub fn plain_minutes(
+pub fn slow_search(
   city: City,
   closed: [Int],
   link_minutes: [F64],

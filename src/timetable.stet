@@ -1,4 +1,4 @@
-// The quickest time of every journey, to the last bit as Dijkstra's trees give it, but with no
+// The quickest time of every journey, to the last bit as Dijkstra trees give it, but with no
 // routes.
 //
 // Those times are the only ones that no arc can improve, so the order of the search doesn't matter.

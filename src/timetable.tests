@@ -4,7 +4,7 @@ import ./samples { Terrain, free_arc_minutes, random_city, random_closure }
 
 type WorkerCount = Int where 1 <= it <= 5
 
-test "the times are those of plain trees, in any order of origins and with any workers" (
+test "the times are those of Dijkstra trees, in any order of origins and with any workers" (
   seed: u32,
   terrain: Terrain,
   worker_count: WorkerCount,

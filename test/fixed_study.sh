@@ -52,7 +52,7 @@ awk -F, '
 ' fixed.csv volumes2 journeys2
 
 # A road that its fixed vehicles jam hopelessly leaves the work with the fast router. As in
-# island_study.sh, this compares processor time. Plain trees find the first routes, and may give the
+# island_study.sh, this compares processor time. Dijkstra trees find the first routes, and may give the
 # verdict. If they did every round, it would take some 40 times as long.
 times > start
 "$PROGRAM" fixed.csv trips.csv > report

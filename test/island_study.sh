@@ -22,7 +22,7 @@ awk -F, '
 ' alone with_island
 
 # The fast router still does the work. This compares processor time, which a busy machine changes
-# least. One round of plain trees, as a verdict may need, takes nearly as much as all the others.
+# least. One round of Dijkstra trees, as a verdict may need, takes nearly as much as all the others.
 awk -F '[ms ]' '
   FNR == 2 { used[FILENAME] = 60 * $1 + $2 }
   END {

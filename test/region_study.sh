@@ -35,7 +35,7 @@ grep -Eq '^all open +settled +66 +0.0000994 +700,278 +100,000 +150529.8$' report
 cmp to_volumes volumes
 
 # Each search has to pass over them, in every kind of scenario. A busway that's blocked by its fixed
-# vehicles has plain trees find the first routes, before the fast router and the exact search.
+# vehicles has Dijkstra trees find the first routes, before the fast router and the exact search.
 awk -v side=30 -v districts=50 -v trips=30000 -f "$here/make_bridge_study.awk"
 awk 'NR == 1 { print $0 ",fixed"; print "Busway,J1,Depot,3,1,,300"; next } { print $0 "," }' roads.csv > with_bus
 mv with_bus roads.csv
@@ -43,7 +43,7 @@ printf 'plan,action,road,from,to,minutes,capacity\nTrack,add,Track,X7,J1,6,100\n
 compare 50 --close "Bridge 4" --plans plans.csv
 grep -q '^Track,yes,X7,D7,routed,1,' journeys
 
-# These roads are too tangled for a hierarchy, so plain trees do every round.
+# These roads are too tangled for a hierarchy, so Dijkstra trees do every round.
 awk 'BEGIN {
   print "road,from,to,minutes,capacity"
   for (i = 0; i < 16000; i++) {

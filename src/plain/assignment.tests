@@ -39,7 +39,7 @@ pub fn plain_assign(city: City, closed: [Int], goal: Goal) -> Assignment {
     margin = if driven == 0.0 { 0.0 } else { rounding(city) * (driven / counted_minutes(now)) }
 
     // The fast router only keeps the work going. Its routes may be a little slow, which would make
-    // the gap look small, so a verdict always comes from the plain trees below.
+    // the gap look small, so a verdict always comes from the Dijkstra trees below.
     if rounds < goal.max_rounds and edit fast is some(router) {
       cap = if is_any_blocked { 2.0 * minutes_in_use(now) + 1.0 } else { F64.infinity() }
       estimate = aim(traffic, now, router.load_quickest(now.minutes.map(time => min(time, cap))))

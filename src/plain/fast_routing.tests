@@ -8,7 +8,7 @@ import ./legs { Legs }
 import ../routing { Loading, add_up }
 
 // Building a hierarchy may take this many steps for each origin and arc. One that takes more has so
-// many shortcuts that timing them would be slower than plain trees.
+// many shortcuts that timing them would be slower than Dijkstra trees.
 const work_per_origin_and_arc = 8
 
 type Worker { forest: Forest, totals: List<i32> }

@@ -11,7 +11,7 @@ import math
 import ../city { Place }
 import ../graph { Graph }
 import ./hierarchy { Hierarchy, Rank }
-import ../samples { Terrain, free_arc_minutes, free_link_minutes, plain_minutes, random_city }
+import ../samples { Terrain, free_arc_minutes, free_link_minutes, random_city, slow_search }
 
 // The keys of all the arcs add up to about 2^60, so no route's key comes near this one, and two
 // such keys can still be added.
@@ -165,7 +165,7 @@ test "a leg stands for the quickest way between its ends that only passes lower 
       )
       .map(link => link.road)
 
-    quickest = plain_minutes(city, city.links_of(too_high), link_minutes, from)[to]
+    quickest = slow_search(city, city.links_of(too_high), link_minutes, from)[to]
     expect (key >= no_route) == (quickest is none)
     expected = quickest else continue
 
