@@ -156,14 +156,18 @@ fn Names.replace_from(edit self, count: Int, new_names: [Text]) {
 
   var writer = new_writer()
   for name in new_names {
-    for before in ["a", "="] {
-      for cell in [before, name, "z"] { writer.write_cell(cell) }
+    for is_quoting in [false, true] {
+      // The writer doesn't say whether it's quoting, so it's given a trial row with the name in the
+      // middle. A first cell of "=" looks like a formula and starts the quoting, while "a" doesn't.
+      // The last, "z", needs no quotes itself, so it only gets them if the quoting has started.
+      first_cell = if is_quoting { "=" } else { "a" }
+      for cell in [first_cell, name, "z"] { writer.write_cell(cell) }
       writer.end_row()
       row = writer.take_text()
       (up_to_name, last_cell) = row.cut_last(',')
       @spellings.add(up_to_name[up_to_name.find_or_end(',') + 1..])
       @ends.push(@spellings.size)
-      if before == "a" { @starts_quoting.push(last_cell != "z\n") }
+      if not is_quoting { @starts_quoting.push(last_cell != "z\n") }
     }
   }
 }
