@@ -1,7 +1,10 @@
 #!/bin/sh
 # Puts buses and lorries on the main roads of the bridge study's city.
 set -eu
-awk -f "$(dirname "$0")/make_bridge_study.awk"
+here=$(dirname "$0")
+. "$here/timing.sh"
+
+awk -f "$here/make_bridge_study.awk"
 awk 'NR == 1 { print $0 ",fixed"; next } { print $0 "," (/^(Avenue|Bridge|Motorway)/ ? NR % 400 : "") }' \
   roads.csv > fixed.csv
 cat > plans.csv << END
@@ -51,22 +54,12 @@ awk -F, '
   }
 ' fixed.csv volumes2 journeys2
 
-# A road that its fixed vehicles jam hopelessly leaves the work with the fast router. As in
-# island_study.sh, this compares processor time. Dijkstra trees find the first routes, and may give the
-# verdict. If they did every round, it would take some 40 times as long.
-times > start
-"$PROGRAM" fixed.csv trips.csv > report
-times > middle
+# A road that its fixed vehicles jam hopelessly leaves the work with the fast router. Dijkstra
+# trees find the first routes, and may give the verdict. If they did every round, it would take some
+# 40 times as long.
+timed alone "$PROGRAM" fixed.csv trips.csv > report
 echo "Busway,J100,J101,3,1,,1000000" >> fixed.csv
-"$PROGRAM" fixed.csv trips.csv > report
-times > end
+timed with_busway "$PROGRAM" fixed.csv trips.csv > report
 grep -Eq '^all open +settled .* 700,278 +0 ' report
 grep -Eq '^Busway +J100 +J101 +1,000,000 ' report
-awk -F '[ms ]' '
-  FNR == 2 { used[FILENAME] = 60 * $1 + $2 }
-  END {
-    alone = used["middle"] - used["start"]
-    blocked = used["end"] - used["middle"]
-    if (blocked > 6 * alone) { print blocked " s with the busway, " alone " s without"; exit 1 }
-  }
-' start middle end
+takes_at_most with_busway 6 alone

@@ -1,15 +1,15 @@
 #!/bin/sh
 # Adds an island to the bridge study's city. Its 2,000 trips jam the one ferry, and use no other road.
 set -eu
-awk -f "$(dirname "$0")/make_bridge_study.awk"
-times > start
-"$PROGRAM" roads.csv trips.csv --volumes alone > report
-times > middle
+here=$(dirname "$0")
+. "$here/timing.sh"
+
+awk -f "$here/make_bridge_study.awk"
+timed alone "$PROGRAM" roads.csv trips.csv --volumes alone > report
 
 echo "Ferry,Island,J100,20,100," >> roads.csv
 echo "Island,J100,2000" >> trips.csv
-"$PROGRAM" roads.csv trips.csv --volumes with_island > report
-times > end
+timed with_island "$PROGRAM" roads.csv trips.csv --volumes with_island > report
 grep -Eq '^all open +settled .* 702,278 +0 ' report
 
 # The mainland settles as it does without the island. The tolerance leaves some play, so a few of
@@ -21,13 +21,6 @@ awk -F, '
   END { if (moved > 5) { print moved " mainland volumes changed"; exit 1 } }
 ' alone with_island
 
-# The fast router still does the work. This compares processor time, which a busy machine changes
-# least. One round of Dijkstra trees, as a verdict may need, takes nearly as much as all the others.
-awk -F '[ms ]' '
-  FNR == 2 { used[FILENAME] = 60 * $1 + $2 }
-  END {
-    alone = used["middle"] - used["start"]
-    with_island = used["end"] - used["middle"]
-    if (with_island > 4 * alone) { print with_island " s with the island, " alone " s alone"; exit 1 }
-  }
-' start middle end
+# The fast router still does the work. One round of Dijkstra trees, as a verdict may need, takes
+# nearly as much time as all the others.
+takes_at_most with_island 4 alone

@@ -3,29 +3,18 @@
 # as the same trips to those places.
 set -eu
 here=$(dirname "$0")
+. "$here/timing.sh"
 
 # Runs the program on trips.csv plus 100,000 such trips, first to the places and then from them. It
-# takes the number of districts, and then any options. It compares processor time, which a busy
-# machine changes least.
+# takes the number of districts, and then any options.
 compare() {
   awk -v n="$1" 'BEGIN { for (i = 0; i < 100000; i++) print "X" i ",D" (i % n) ",1" }' > rows
   shift
   cat trips.csv rows > from.csv
   awk -F, '{ print $2 "," $1 "," $3 }' rows | cat trips.csv - > to.csv
-  times > start
-  "$PROGRAM" roads.csv to.csv --volumes to_volumes "$@" > to_report
-  times > middle
-  "$PROGRAM" roads.csv from.csv --volumes volumes --journeys journeys "$@" > report
-  times > end
-  awk -F '[ms ]' '
-    FNR == 2 { used[FILENAME] = 60 * $1 + $2 }
-    END {
-      to = used["middle"] - used["start"]
-      from = used["end"] - used["middle"]
-      if (from > 3 * to + 1) { print from " s from those places, " to " s to them"; exit 1 }
-    }
-  ' start middle end
-
+  timed to_places "$PROGRAM" roads.csv to.csv --volumes to_volumes "$@" > to_report
+  timed from_places "$PROGRAM" roads.csv from.csv --volumes volumes --journeys journeys "$@" > report
+  takes_at_most from_places 3 to_places 1
   test "$(grep -c '^all open,yes,X[0-9]*,D[0-9]*,unreachable,1,$' journeys)" = 100000
 }
 
