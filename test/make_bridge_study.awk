@@ -1,5 +1,6 @@
-# Writes roads.csv and trips.csv for the load in TICKET.md: about 16,000 places, 28,000 roads, 1,200
-# districts and 700,000 trips in 420,000 rows. Any of these numbers can be changed, as in
+# Writes roads.csv and trips.csv for the bridge study, which the program was tuned for. Its city has
+# about 16,000 places, 28,000 roads, 1,200 districts and 700,000 trips in 420,000 rows. Any of these
+# numbers can be changed, as in
 #
 #   awk -v side=60 -v districts=300 -v trips=100000 -v seed=7 -f make_bridge_study.awk
 #
