@@ -20,16 +20,18 @@ for threads in 2 7; do
   for output in report volumes journeys; do cmp "${output}2" "$output$threads"; done
 done
 
+awk -v tolerance=0.0001 -v scenarios=2 -v closed=1 -f "$here/check_traffic.awk" \
+  trips.csv volumes2 journeys2
+
 # Works out from the files alone that each open road has its own fixed vehicles and the curve's time
-# for its total, and that the trips' part balances at every place and gives a gap below the tolerance.
+# for its total. The closed road has to have had some, or its being empty would show little.
 awk -F, '
   function fail(message) { if (failed++ < 10) print message }
   FNR == 1 { next }
   { gsub(/"/, "") }
   FILENAME == "fixed.csv" { free[$1] = $4; capacity[$1] = $5; fixed[$1] = $7; next }
   FILENAME == "volumes2" && $6 == "closed" {
-    closed++
-    if ($7 != 0 || $9 != 0 || !fixed[$3]) fail("wrong closed road: " $0)
+    if (!fixed[$3]) fail("no fixed vehicles to leave out: " $0)
     next
   }
   FILENAME == "volumes2" {
@@ -37,22 +39,9 @@ awk -F, '
     room = $3 == "Pontoon" ? 900 : $1 == "Works" && $3 == "Bridge 4" ? 1500 : capacity[$3]
     curve = ($3 == "Pontoon" ? 1 : free[$3]) * (1 + 0.15 * ($7 / room) ^ 4)
     if (($8 / curve - 1) ^ 2 > 1e-24) fail("wrong time: " $0)
-    driven[$1] += $9 * $8; counted[$1] += $9 * ($8 < 60 ? $8 : 60)
-    surplus[$1, $4] -= $9; surplus[$1, $5] += $9
-    next
   }
-  $5 == "routed" { needed[$1] += $6 * $7; surplus[$1, $3] += $6; surplus[$1, $4] -= $6 }
-  END {
-    for (place in surplus) if (surplus[place] != 0) fail("unbalanced: " place)
-    for (name in driven) {
-      scenarios++
-      gap = (driven[name] - needed[name]) / counted[name]
-      if (gap < 0 || gap >= 0.0001) fail(name ": the gap is " gap)
-    }
-    if (scenarios != 2 || closed != 1) fail("the scenarios are wrong")
-    exit failed > 0
-  }
-' fixed.csv volumes2 journeys2
+  END { exit failed > 0 }
+' fixed.csv volumes2
 
 # A road that its fixed vehicles jam hopelessly leaves the work with the fast router. Dijkstra
 # trees find the first routes, and may give the verdict. If they did every round, it would take some
