@@ -54,8 +54,8 @@ pub fn Assignment.all_vehicles(self, city: City, at: Int) -> F64 {
 
 // What stays the same in all of a scenario's rounds.
 type Problem {
-  city: City,
-  closed: List<Int>,
+  city: read City,
+  closed: [Int],
   graph: Graph,
   curves: Curves,
   goal: Goal,
