@@ -24,17 +24,16 @@ fn Side.new(city: City, outcome: Outcome) -> Side {
 
 // The names of a table's columns. Words line up on the left, and the numbers after them on the
 // right.
-data Header { words: List<Text>, numbers: List<Text> }
+data Header { words: [Str], numbers: [Str] }
 
 // The first outcome is the one that the others are compared with. No list shows more than `rows`.
 pub fn write(city: City, outcomes: [Outcome], rows: Int) -> Text {
   require not outcomes.is_empty(), rows >= 1
 
+  var text = summary(city, outcomes)
   base = Side.new(city, outcomes[0])
-  var summary = List<List<Text>>(), text = ""
   for at, outcome in outcomes {
     side = Side.new(city, outcome)
-    summary.push(summary_row(side))
     text.add("\n== {printf.replace_control_chars(side.scenario.name)} ==\n")
     if at == 0 {
       text.add(busiest_roads(side, rows))
@@ -51,27 +50,32 @@ pub fn write(city: City, outcomes: [Outcome], rows: Int) -> Text {
     text.add(unreachable_journeys(side, rows))
   }
 
-  text.insert(0, table_of(summary_header, summary))
   text
 }
 
-const summary_header = Header {
-  words: ["scenario", "traffic"],
-  numbers: ["rounds", "gap", "routed", "unreachable", "hours driven"],
-}
+// Has a line for each scenario. It needs no sides, since it only uses the city's journeys.
+fn summary(city: City, outcomes: [Outcome]) -> Text {
+  header = Header {
+    words: ["scenario", "traffic"],
+    numbers: ["rounds", "gap", "routed", "unreachable", "hours driven"],
+  }
 
-fn summary_row(side: Side) -> List<Text> {
-  verdict = side.assignment.verdict
-  counts = count_trips(side.city, side.assignment)
-  [
-    side.scenario.name,
-    describe(verdict.ending),
-    verdict.rounds.with_commas(),
-    side.shown_gap(),
-    counts.routed.with_commas(),
-    counts.unreachable.with_commas(),
-    hours_driven(side).to_fixed(1),
-  ]
+  var rows = List<List<Text>>()
+  for outcome in outcomes {
+    verdict = outcome.assignment.verdict
+    counts = count_trips(city, outcome.assignment)
+    rows.push([
+      outcome.scenario.name,
+      describe(verdict.ending),
+      verdict.rounds.with_commas(),
+      gap.shown(verdict.gap),
+      counts.routed.with_commas(),
+      counts.unreachable.with_commas(),
+      hours_driven(outcome.assignment).to_fixed(1),
+    ])
+  }
+
+  table_of(header, rows)
 }
 
 table describe(ending: Ending) -> Str {
@@ -113,10 +117,10 @@ fn count_trips(city: City, assignment: Assignment) -> TripCounts {
 }
 
 // Fixed vehicles aren't counted.
-fn hours_driven(side: Side) -> F64 {
+fn hours_driven(assignment: Assignment) -> F64 {
   var minutes = 0.0
-  for at, volume in side.assignment.volumes {
-    if side.assignment.link_minutes[at] is some(each_vehicle) {
+  for at, volume in assignment.volumes {
+    if assignment.link_minutes[at] is some(each_vehicle) {
       minutes += vehicles(volume) * each_vehicle
     }
   }
@@ -206,7 +210,7 @@ fn changed_roads(before: Side, after: Side, rows: Int) -> Text {
       [
         if before.has_link(at) { was.with_commas() } else { "new" },
         if after.assignment.link_minutes[at] is none { "closed" } else { now.with_commas() },
-        with_sign((now - was).with_commas(), is_rise: now > was),
+        "{plus_sign(now > was)}{(now - was).with_commas()}",
       ]
     },
   )
@@ -223,7 +227,7 @@ fn changed_journeys(before: Side, after: Side, rows: Int) -> Text {
     },
     cells: at => {
       (was, now) = minutes_in_both(before, after, at) else panic("a ranked journey has both times")
-      [was.to_fixed(1), now.to_fixed(1), with_sign((now - was).to_fixed(1), is_rise: now > was)]
+      [was.to_fixed(1), now.to_fixed(1), "{plus_sign(now > was)}{(now - was).to_fixed(1)}"]
     },
   )
 }
@@ -252,8 +256,8 @@ fn unreachable_journeys(side: Side, rows: Int) -> Text {
 }
 
 // A fall already has its minus sign.
-fn with_sign(change: Str, is_rise: Bool) -> Text {
-  if is_rise { "+{change}" } else { change }
+fn plus_sign(is_rise: Bool) -> Str {
+  if is_rise { "+" } else { "" }
 }
 
 fn Side.shown_gap(self) -> Text { gap.shown(@assignment.verdict.gap) }
@@ -283,7 +287,7 @@ fn minutes_in_both(before: Side, after: Side, at: Int) -> (F64, F64)? {
 fn Side.list_links(
   self,
   title: Str,
-  columns: [Text],
+  columns: [Str],
   rows: Int,
   score: fn(Int) -> F64?,
   cells: fn(Int) -> List<Text>,
@@ -299,12 +303,13 @@ fn Side.list_links(
 fn Side.list_journeys(
   self,
   title: Str,
-  columns: [Text],
+  columns: [Str],
   rows: Int,
   score: fn(Int) -> F64?,
   cells: fn(Int) -> List<Text>,
 ) -> Text {
-  header = Header { words: ["from", "to"], numbers: ["trips"] + copy columns }
+  numbers: List<Str> = ["trips"] + copy columns
+  header = Header { words: ["from", "to"], numbers }
   section(title, header, rank(@city.journeys.size, rows, score), at => {
     journey = @city.journeys[at]
     [@city.places[journey.from], @city.places[journey.to], @trips(at).with_commas()] + cells(at)
@@ -339,7 +344,8 @@ fn section(title: Str, header: Header, ranking: Ranking, cells: fn(Int) -> List<
 }
 
 fn table_of(header: Header, take rows: List<List<Text>>) -> Text {
-  alignments =
-    header.words.map(_ => unicode.Align.left) + header.numbers.map(_ => unicode.Align.right)
-  unicode.format_table([header.words + header.numbers] + rows, alignments)
+  (words, count) = (header.words.size, header.words.size + header.numbers.size)
+  names = List<Text>.filled_by(count, at => header.words.get(at) else header.numbers[at - words])
+  alignments = List<unicode.Align>.filled_by(count, at => if at < words { :left } else { :right })
+  unicode.format_table([names] + rows, alignments)
 }
