@@ -20,8 +20,7 @@
 
 ## Other rules
 ### Input
-- Names are trimmed of spaces, tabs and line breaks, and their case matters. Columns may be in any
-  order and case, and an unknown one is refused.
+- Columns may be in any order and case, and an unknown one is refused.
 - Rows for the same two districts are added up, and a row with no trips is ignored.
 - `fixed` is read like a count of trips, so `300.0` is 300. Fixed vehicles don't count toward the
   billion trips.
@@ -29,7 +28,7 @@
 ### Routes
 - Routes may pass through districts, and turning costs nothing.
 - A trip from a place to itself is routed, takes no time and uses no road, even if no road touches
-  that place. It counts in the average, as 0 minutes.
+  that place.
 - Any other trip to or from a place that no road touches is unreachable, and isn't refused.
 
 ### Closures and plans
@@ -49,13 +48,11 @@
 - A scenario that its margin stops is "out of precision" even in the last round that's allowed. So is
   one where the shift that would help is under 2^-32 of a loading, which can happen in an ordinary
   city at a tolerance of 1e-8, and at a coarser one beside a bad jam.
-- A scenario that doesn't settle is still reported and saved, and is marked in both.
 - A new version may settle on other volumes within the tolerance, unless its ticket says otherwise.
 
 ### The report
 - The average that compares two scenarios only covers trips that can be made in both. If a plan
   routes some trips, but none that all open routes, "No trip can be made in both." takes its place.
-- "Hours driven" covers each scenario's own routed trips, so it can fall when trips are cut off.
 - The report rounds volumes to whole vehicles and rounds the gap down. It leaves out a road whose
   rounded volume is unchanged, and a journey that changes by under 0.05 minutes. So a new road that
   stays empty is only in "Changed and new roads". Every list breaks ties in the saved tables' order.

@@ -7,6 +7,12 @@ example=$(dirname "$0")/../example
 grep -Eq '^all open +settled .* 7,410 +0 ' report
 grep -Eq '^without Causeway +settled .* 7,200 +210 ' report
 
+# README.md shows this whole report.
+"$PROGRAM" "$example/roads.csv" "$example/trips.csv" --rows 3 \
+  --close "Old Bridge" --close "Old Bridge,Causeway" > report
+shown=$(sed -n '/^    scenario  /,/^#/p' "$example/../README.md" | sed -e '$d' -e 's/^    //')
+echo "$shown" | diff - report
+
 # README.md shows this plan.
 "$PROGRAM" "$example/roads.csv" "$example/trips.csv" --plans "$example/plans.csv" > report
 grep -Eq '^Pontoon +Market +Station +new +706 +[+]706$' report
