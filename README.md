@@ -275,7 +275,12 @@ to 4 MB more while it's being settled.
 An island with 2,000 trips and a 20-minute ferry of capacity 100 hardly slows that study, but a far
 worse jam does. With a capacity of 10 it takes eight times as long, and with 1 each scenario takes a
 minute to run out of precision. If fixed vehicles make a road take over 1,000,000 minutes and no trip
-takes it, the study stays quick.
+takes it, the study stays quick. But one trip that needs such a road is enough to slow a study. With
+the road `Busway,5:5,Isle,3,1,300`, whose last cell is `fixed`, and the trip `D1,Isle,1`, the largest
+city above takes over five minutes.
+
+A large closure takes many more rounds, and can take a minute. The test city needs 690 rounds without
+Bridges 0 to 4. Without Bridges 0 to 5 it runs out of rounds, but settles with `--tolerance 0.001`.
 
 You can give a whole region's trips with one city's roads. In the test city, 100,000 trips from as
 many places with no road add about a second to a scenario, and so do as many trips to such places.
