@@ -126,6 +126,7 @@ pub fn RouteTree.load(self, journeys: [Journey], edit totals: [i32]) {
 
   var passing = List.filled(@minutes.size, i32(0))
   prove every arc in 0..totals.size { @still_to_load(passing, arc) == 0 } by {
+    // So each place adds nothing to the sum.
     @nothing_to_load(passing, arc)
   }
 
@@ -163,6 +164,7 @@ pub fn RouteTree.load(self, journeys: [Journey], edit totals: [i32]) {
 
   // Every trip is back at the origin, whose route has no arcs.
   prove every arc in 0..totals.size { @still_to_load(passing, arc) == 0 } by {
+    // So each place adds nothing to the sum.
     @nothing_to_load(passing, arc)
   }
 }
